@@ -12,6 +12,14 @@ pub const alphabet: List<Text> =
 // One product's code, as the value of each segment.
 pub type Code = List<Int>
 
+pub fn with_value(code: Code, segment: Size, value: Int) -> Code {
+  require segment < code.size
+
+  var changed = code
+  changed[segment] = value
+  changed
+}
+
 pub data Choice { code: Text, label: Text }
 
 pub type Kind =
