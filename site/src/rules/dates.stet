@@ -1,4 +1,5 @@
 // The ways in which a factory stamps a date into a code.
+import json { Json }
 import time { Date }
 
 // A stamp has two digits for the year, so it can only name a day of this century.
@@ -10,6 +11,8 @@ pub table DateStyle | pattern: Str | hint: Str {
   month_day_year    | "MMDDYY"     | "month, day, year"
   day_of_year       | "YYDDD"      | "year, day of the year"
 }
+
+pub DateStyle is Json
 
 pub fn can_stamp(date: Date) -> Bool { century <= date.year < century + 100 }
 

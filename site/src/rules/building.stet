@@ -1,0 +1,174 @@
+// Turns a draft into a Recall, or says what's wrong with it. Nothing is guessed or skipped, since a
+// limit that was quietly dropped would change which products are recalled.
+import time { Date }
+import ./batches { Batch, Limit, Rule, batch_letter }
+import ./dates
+import ./drafts { BatchDraft, Draft, LimitDraft, RuleDraft, SegmentDraft }
+import ./recalls { Recall }
+import ./segments { Choice, Kind, Segment }
+import ./spans { Span }
+
+// Any number with this many digits fits in an Int.
+const max_digits = 18
+
+pub data Problems { messages: List<Text> }
+data Problem { message: Text }
+
+pub fn build(draft: Draft) -> Recall fails Problems {
+  var messages = List<Text>()
+  if draft.product.is_blank() { messages.push("Name the product.") }
+  if draft.segments.is_empty() { messages.push("Add a segment to the code.") }
+  if draft.batches.is_empty() { messages.push("Add a batch.") }
+
+  // A batch can't be checked against segments that are wrong themselves.
+  parts = build_segments(draft, edit messages)
+  if parts.size < draft.segments.size { fail Problems { messages } }
+  listed = build_batches(draft, parts, edit messages)
+  if not messages.is_empty() { fail Problems { messages } }
+
+  Recall {
+    product: draft.product.trim(),
+    hazard: draft.hazard.trim(),
+    separator: draft.separator.mark,
+    segments: parts,
+    batches: listed,
+  }
+}
+
+fn build_segments(draft: Draft, edit messages: List<Text>) -> List<Segment> {
+  var built = List<Segment>()
+  for at, entry in draft.segments {
+    name = entry.name.trim()
+    if name.is_empty() {
+      messages.push("Segment {at + 1} needs a name.")
+      continue
+    }
+
+    if built.any(other => other.name.equals_no_case_ascii(name)) {
+      messages.push("Two segments are named {name}.")
+    }
+
+    built.push(Segment { name, kind: build_kind(entry) }) catch problem {
+      messages.push("{name}: {problem.message}.")
+    }
+  }
+
+  built
+}
+
+fn build_kind(entry: SegmentDraft) -> Kind {
+  (from, to) = (entry.from.trim(), entry.to.trim())
+  match entry.kind {
+    :list => :listed(read_choices(entry.choices))
+    :number => :number(max(from.size, to.size), read_span(from, to, read_number))
+    :date => :date(entry.style, read_span(from, to, read_day))
+  }
+}
+
+// The choices as they stand, without checking them.
+pub fn split_choices(lines: Str) -> List<Choice> {
+  lines.replace("\t", " ").lines().filter(line => not line.is_blank()).map(line => {
+    (code, label) = line.trim().cut(' ')
+    Choice { code: code.upper_ascii(), label: (label else "").trim() }
+  })
+}
+
+fn read_choices(lines: Str) -> List<Choice> {
+  choices = split_choices(lines)
+  first = choices.first() else fail Problem { message: "list at least one code" }
+  for choice in choices {
+    if not choice.code.bytes.all(byte => byte is 'A'..='Z' | '0'..='9') {
+      fail Problem { message: "{choice.code} should have only letters and digits" }
+    }
+
+    if choice.code.size != first.code.size {
+      fail Problem { message: "{choice.code} and {first.code} should be the same length" }
+    }
+
+    if choices.count(other => other.code == choice.code) > 1 {
+      fail Problem { message: "{choice.code} is listed twice" }
+    }
+  }
+
+  choices
+}
+
+fn read_number(typed: Str) -> Int {
+  if typed.size <= max_digits and typed.parse_digits(10) is some(number) { return Int(number) }
+  fail Problem { message: "{typed} isn't a whole number of up to {max_digits} digits" }
+}
+
+fn read_day(typed: Str) -> Int {
+  if Date.parse(typed) is some(date) and dates.can_stamp(date) { return date.day_number() }
+  fail Problem { message: "{typed} isn't a date from 2000 to 2099" }
+}
+
+fn read_span(from: Str, to: Str, read_end: fn(Str) -> Int fails Problem) -> Span {
+  if from.is_empty() or to.is_empty() { fail Problem { message: "give both ends of the range" } }
+  (first, last) = (read_end(from), read_end(to))
+  if first > last { fail Problem { message: "the range ends before it begins" } }
+  Span { first, last }
+}
+
+fn build_batches(draft: Draft, parts: [Segment], edit messages: List<Text>) -> List<Batch> {
+  var built = List<Batch>()
+  for at, entry in draft.batches {
+    name = "Batch {batch_letter(at)}"
+    var batch = Batch { rule: build_rule(draft, parts, entry.rule, name, edit messages) }
+    for number, exception in entry.exceptions {
+      batch.exceptions.push(
+        build_rule(draft, parts, exception, "{name}, exception {number + 1}", edit messages)
+      )
+    }
+
+    built.push(batch)
+  }
+
+  built
+}
+
+fn build_rule(
+  draft: Draft,
+  parts: [Segment],
+  rule: RuleDraft,
+  name: Str,
+  edit messages: List<Text>,
+) -> Rule {
+  if rule.limits.all(limit => limit.is_blank()) {
+    messages.push("{name}: limit at least one segment.")
+  }
+
+  var limits = List<Limit>()
+  for at, segment in parts {
+    entry = rule.limit_on(draft.segments[at].id)
+    if entry.is_blank() { continue }
+    limits.push(Limit { segment: at, spans: read_limit(segment, entry) }) catch problem {
+      messages.push("{name}, {segment.name}: {problem.message}.")
+    }
+  }
+
+  Rule { limits }
+}
+
+fn read_limit(segment: Segment, entry: LimitDraft) -> List<Span> {
+  span = match segment.kind {
+    :listed(_) => return read_picks(segment, entry.picked)
+    :number(_, _) => read_span(entry.from.trim(), entry.to.trim(), read_number)
+    :date(_, _) => read_span(entry.from.trim(), entry.to.trim(), read_day)
+  }
+
+  made = segment.values()
+  if not made.has(span.first) or not made.has(span.last) {
+    fail Problem {
+      message: "codes only run from {segment.meaning(made.first)} to {segment.meaning(made.last)}",
+    }
+  }
+
+  [span]
+}
+
+fn read_picks(segment: Segment, codes: [Text]) -> List<Span> {
+  values =
+    codes.map(code => segment.read(code) else fail Problem { message: "{code} isn't in the list" })
+  values.sorted().map(Span.only)
+}
