@@ -11,9 +11,9 @@ pub data Rule { limits: List<Limit> }
 // An exception takes codes out of its own batch only, so another batch may still cover them.
 pub data Batch { rule: Rule, exceptions: List<Rule> = [] }
 
-pub fn Limit.admits(self, code: Code) -> Bool {
-  code.get(@segment) is some(value) and @spans.any(span => span.has(value))
-}
+pub fn Limit.has(self, value: Int) -> Bool { @spans.any(span => span.has(value)) }
+
+pub fn Limit.admits(self, code: Code) -> Bool { code.get(@segment) is some(value) and @has(value) }
 
 pub fn Rule.matches(self, code: Code) -> Bool { @limits.all(limit => limit.admits(code)) }
 
@@ -46,4 +46,27 @@ pub fn is_recalled(batches: [Batch], code: Code) -> Bool {
 pub fn batch_letter(index: Size) -> Text {
   last = "{Char('A' + u8(index % 26))}"
   if index < 26 { last } else { batch_letter(index / 26 - 1) + last }
+}
+
+// Where a rule stands in the notice: a batch's own, or one of its exceptions.
+pub data Clause { batch: Size, exception: Size? = none }
+
+pub fn clauses(batches: [Batch]) -> List<Clause> {
+  var found = List<Clause>()
+  for at, batch in batches {
+    found.push(Clause { batch: at })
+    for exception in 0..batch.exceptions.size { found.push(Clause { batch: at, exception }) }
+  }
+
+  found
+}
+
+pub fn Clause.rule(self, batches: [Batch]) -> Rule {
+  if @exception is some(at) { batches[@batch].exceptions[at] } else { batches[@batch].rule }
+}
+
+// Such as "Batch B", or "Exception B1".
+pub fn Clause.name(self) -> Text {
+  letter = batch_letter(@batch)
+  if @exception is some(at) { "Exception {letter}{at + 1}" } else { "Batch {letter}" }
 }

@@ -1,7 +1,7 @@
 // Turns a draft into a Recall, or says what's wrong with it. Nothing is guessed or skipped, since a
 // limit that was quietly dropped would change which products are recalled.
 import time { Date }
-import ./batches { Batch, Limit, Rule, batch_letter }
+import ./batches { Batch, Clause, Limit, Rule }
 import ./dates
 import ./drafts { BatchDraft, Draft, LimitDraft, RuleDraft, SegmentDraft }
 import ./recalls { Recall }
@@ -113,12 +113,13 @@ fn read_span(from: Str, to: Str, read_end: fn(Str) -> Int fails Problem) -> Span
 fn build_batches(draft: Draft, parts: [Segment], edit messages: List<Text>) -> List<Batch> {
   var built = List<Batch>()
   for at, entry in draft.batches {
-    name = "Batch {batch_letter(at)}"
-    var batch = Batch { rule: build_rule(draft, parts, entry.rule, name, edit messages) }
-    for number, exception in entry.exceptions {
-      batch.exceptions.push(
-        build_rule(draft, parts, exception, "{name}, exception {number + 1}", edit messages)
-      )
+    var batch = Batch {
+      rule: build_rule(draft, parts, entry.rule, Clause { batch: at }, edit messages),
+    }
+
+    for exception, rule in entry.exceptions {
+      clause = Clause { batch: at, exception }
+      batch.exceptions.push(build_rule(draft, parts, rule, clause, edit messages))
     }
 
     built.push(batch)
@@ -131,9 +132,10 @@ fn build_rule(
   draft: Draft,
   parts: [Segment],
   rule: RuleDraft,
-  name: Str,
+  clause: Clause,
   edit messages: List<Text>,
 ) -> Rule {
+  name = clause.name()
   if rule.limits.all(limit => limit.is_blank()) {
     messages.push("{name}: limit at least one segment.")
   }

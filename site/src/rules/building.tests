@@ -61,7 +61,7 @@ test "a limit that can't be read is refused, and isn't dropped" {
   expect problems_after(draft => draft.segments[1].choices = "LZ\nGZ")
     == ["Batch A, Plant: LD isn't in the list."]
   expect problems_after(draft => draft.segments[3].to = "5")
-    == ["Batch A, exception 1, Line: codes only run from 1 to 5."]
+    == ["Exception A1, Line: codes only run from 1 to 5."]
   expect problems_after(draft => draft.batches[1].rule.limits[2].to = "")
     == ["Batch B, Date: give both ends of the range."]
   expect problems_after(draft => draft.batches[1].rule.limits[2].to = "2026-05-31")

@@ -1,0 +1,139 @@
+// An edge is a place in the notice where a small change to a code tips the verdict. This file finds
+// the edges, and nearly identical codes on either side of each.
+import random { Rng }
+import ./batches { Clause, Limit, clauses }
+import ./recalls { Recall }
+import ./segments { Code, Segment, with_value }
+import ./spans { Span }
+import ./stretches { stretches }
+
+// This is enough that an agent doesn't learn the codes by heart.
+const twins_per_edge = 16
+
+// The search tries every kind of code that a batch holds, unless there are more kinds than this.
+const max_cells = 500
+
+pub type Side = list | first | last
+
+pub data Twins { covered: Code, not_covered: Code }
+pub data Edge { clause: Clause, segment: Size, side: Side, twins: List<Twins> = [] }
+
+// A stretch of values for each segment. The notice treats all the codes in one cell alike.
+type Cell = List<Span>
+
+// An end of a range isn't an edge if nothing was made beyond it, or if another batch takes over
+// there.
+pub fn find_edges(recall: Recall, edit rng: Rng) -> List<Edge> {
+  var found = List<Edge>()
+  for clause in clauses(recall.batches) {
+    for limit in clause.rule(recall.batches).limits {
+      for side in sides_of(recall.segments[limit.segment]) {
+        var edge = Edge { clause, segment: limit.segment, side }
+        edge.twins = find_twins(recall, edge, limit, edit rng)
+        if not edge.twins.is_empty() { found.push(edge) }
+      }
+    }
+  }
+
+  found
+}
+
+// Such as "Batch A: Date, end of range".
+pub fn Edge.title(self, recall: Recall) -> Text {
+  name = recall.segments[@segment].name
+  match @side {
+    :list => "{@clause.name()}: {name}"
+    :first => "{@clause.name()}: {name}, start of range"
+    :last => "{@clause.name()}: {name}, end of range"
+  }
+}
+
+fn sides_of(segment: Segment) -> List<Side> {
+  if segment.is_listed() { [:list] } else { [:first, :last] }
+}
+
+fn find_twins(recall: Recall, edge: Edge, limit: Limit, edit rng: Rng) -> List<Twins> {
+  (inside, outside) = values_beside(limit, edge.side, recall.segments[edge.segment].values())
+  (covered, not_covered) = if edge.clause.exception is none {
+    (inside, outside)
+  } else {
+    (outside, inside)
+  }
+
+  cells = cells_along(recall, edge, edit rng)
+  if cells.is_empty() { return [] }
+
+  var found = List<Twins>()
+  for turn in 0..max(cells.size, 3 * twins_per_edge) {
+    code = cells[turn % cells.size].map(span => rng.between(span.first, span.last))
+    twins = twins_of(recall, edge, code, covered, not_covered, edit rng) else continue
+    if not found.has(twins) { found.push(twins) }
+    if found.size == twins_per_edge { break }
+  }
+
+  found
+}
+
+// The values that lie just inside one side of a limit, and those just outside it.
+fn values_beside(limit: Limit, side: Side, made: Span) -> (List<Int>, List<Int>) {
+  range = limit.spans[0]
+  match side {
+    :first => ([range.first], [range.first - 1].filter(value => made.has(value)))
+    :last => ([range.last], [range.last + 1].filter(value => made.has(value)))
+    :list => {
+      listed = limit.spans.map(span => span.first)
+      (
+        listed,
+        List.filled_by(made.last + 1, value => Int(value)).filter(value => not listed.has(value)),
+      )
+    }
+  }
+}
+
+// Tries the given values in `code`, and returns the two results that look the most alike.
+fn twins_of(
+  recall: Recall,
+  edge: Edge,
+  code: Code,
+  covered: [Int],
+  not_covered: [Int],
+  edit rng: Rng,
+) -> Twins? {
+  (batch, at) = (recall.batches[edge.clause.batch], edge.segment)
+  value = try rng.choice(covered.filter(value => batch.covers(with_value(code, at, value))))
+
+  // Across an exception's edge, it has to be the exception that spares the product.
+  var others = not_covered.filter(other => {
+    twin = with_value(code, at, other)
+    not recall.covers(twin) and (edge.clause.exception is none or batch.rule.matches(twin))
+  })
+
+  rng.shuffle(edit others)
+  closest = try others.min_by(other => differences(recall.segments[at], value, other))
+  Twins { covered: with_value(code, at, value), not_covered: with_value(code, at, closest) }
+}
+
+fn differences(segment: Segment, one: Int, other: Int) -> Int {
+  (left, right) = (segment.print(one), segment.print(other))
+  List.filled_by(left.size, at => left[at] != right[at]).count(differs => differs)
+}
+
+// The cells that are within the edge's batch and clause in every other segment, in a random order.
+fn cells_along(recall: Recall, edge: Edge, edit rng: Rng) -> List<Cell> {
+  limits = recall.batches[edge.clause.batch].rule.limits + edge.clause.rule(recall.batches).limits
+  var cells: List<Cell> = [[]]
+  for at, segment in recall.segments {
+    options: List<Span> = if at == edge.segment {
+      [segment.values()]
+    } else {
+      stretches(recall.batches, at, segment.values())
+        .filter(span => limits.all(limit => limit.segment != at or limit.has(span.first)))
+    }
+
+    cells = cells.flat_map(cell => options.map(span => cell + [span]))
+    rng.shuffle(edit cells)
+    cells.truncate(max_cells)
+  }
+
+  cells
+}

@@ -1,0 +1,86 @@
+import ./batches { Batch, Rule }
+import ./building { build }
+import ./fixtures { toasters }
+import ./samples
+
+fn edges_of(recall: Recall) -> List<Edge> {
+  var rng = random.new(1)
+  find_edges(recall, edit rng)
+}
+
+// What changes between the twins, as in "K20/K70".
+fn steps(recall: Recall, edge: Edge) -> List<Text> {
+  (segment, at) = (recall.segments[edge.segment], edge.segment)
+  all = edge.twins.map(
+    twins => "{segment.print(twins.covered[at])}/{segment.print(twins.not_covered[at])}"
+  )
+  Set.of(all).keys().sorted()
+}
+
+test "each edge has the closest codes on either side" {
+  recall = toasters()
+  expect edges_of(recall).map(edge => "{edge.title(recall)} {steps(recall, edge).join(" ")}") == [
+    "Batch A: Model A1/B1 A2/B1 A2/C7",
+    "Batch A: Date, start of range 100326/090326",
+    "Batch A: Date, end of range 290326/300326",
+    "Exception A1: Lot, start of range 24/25",
+    "Exception A1: Lot, end of range 35/34",
+  ]
+}
+
+test "the end of production isn't an edge" {
+  recall = build(samples.kettles())
+  titles = edges_of(recall).map(edge => edge.title(recall))
+  expect titles.size == 9 and titles.has("Exception A1: Line, start of range")
+  expect not titles.has("Exception A1: Line, end of range")
+}
+
+type Digit = Int where 0 <= it <= 5
+data Block { across: (Digit, Digit), down: (Digit, Digit) }
+
+fn Block.rule(self) -> Rule {
+  var limits = List<Limit>()
+  for segment, (one, other) in [@across, @down] {
+    limits.push(Limit { segment, spans: [Span { first: min(one, other), last: max(one, other) }] })
+  }
+
+  Rule { limits }
+}
+
+fn grid(blocks: [(Block, Block?)]) -> Recall {
+  digit = Segment { name: "Digit", kind: :number(1, Span { first: 0, last: 5 }) }
+  listed = blocks.first_items(4).map(((block, hole)) => Batch {
+    rule: block.rule(),
+    exceptions: if hole is some(spared) { [spared.rule()] } else { [] },
+  })
+
+  Recall { product: "grid", segments: [digit, digit], batches: listed }
+}
+
+test "however batches overlap, twins are one step apart and get opposite verdicts" (
+  blocks: List<(Block, Block?)>,
+) {
+  recall = grid(blocks)
+  for edge in edges_of(recall) {
+    for twins in edge.twins {
+      expect recall.covers(twins.covered) and not recall.covers(twins.not_covered)
+      expect (twins.covered[edge.segment] - twins.not_covered[edge.segment]).abs() == 1
+      expect twins.covered[1 - edge.segment] == twins.not_covered[1 - edge.segment]
+    }
+  }
+}
+
+test "every step that tips a verdict is some edge's" (blocks: List<(Block, Block?)>) {
+  recall = grid(blocks)
+  found = edges_of(recall)
+    .filter(edge => edge.segment == 0)
+    .map(edge => (edge.twins[0].covered[0], edge.twins[0].not_covered[0]))
+  for x in 0..5 {
+    for y in 0..=5 {
+      (left, right) = (recall.covers([x, y]), recall.covers([x + 1, y]))
+      if left != right {
+        expect found.has(if left { (x, x + 1) } else { (x + 1, x) })
+      }
+    }
+  }
+}
