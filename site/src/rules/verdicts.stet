@@ -1,4 +1,5 @@
 // The right answer to give a caller.
+import json { Json }
 import ./readings { Gap, Reading }
 import ./recalls { Recall }
 import ./segments { Code, alphabet, with_value }
@@ -9,6 +10,8 @@ pub table Verdict | label: Str {
   not_covered     | "Not covered"
   ask_for_more    | "Ask for more"
 }
+
+pub Verdict is Json
 
 pub fn decide(recall: Recall, reading: Reading) -> Verdict {
   spec code = reading.code

@@ -1,0 +1,100 @@
+// Who is ready for the phones.
+import ./agents { Agent, Attempt, Tally }
+import ./syllabus { Check, Syllabus }
+
+// Clearing a recalled product is recent until both of these have gone by. With only the calls, an
+// agent could click it away in a minute, and with only the time, they could wait it out.
+pub const hold_calls = 20
+pub const hold_time = 1h
+
+pub const accuracy_calls = 20
+pub const right_calls_needed = 18
+
+pub table Status | label: Str {
+  ready          | "Ready"
+  training       | "In training"
+  not_started    | "Not started"
+  on_hold        | "On hold"
+}
+
+pub table Progress | label: Str {
+  untried          | "not tried yet"
+  missed           | "missed"
+  mending          | "right once since a miss"
+  passed           | "passed"
+}
+
+pub data Hold { calls_left: Int, time_left: Duration }
+
+pub data Standing { status: Status, checks_passed: Int, recent: Tally, hold: Hold? }
+
+spec fn latest_was_right(attempts: [Attempt], check: Check) -> Bool {
+  attempts.filter(attempt => attempt.check_id == check.id).last() is some(latest)
+    and latest.given == latest.expected
+}
+
+// One right answer passes a check, but it takes two in a row to make up for a miss.
+pub fn progress(attempts: [Attempt], check: Check) -> Progress {
+  claim if result == :passed { latest_was_right(attempts, check) }
+
+  tries = attempts.filter(attempt => attempt.check_id == check.id)
+  latest = tries.last() else return :untried
+  if not latest.is_right() { return :missed }
+  if tries.size == 1 or tries[tries.size - 2].is_right() { :passed } else { :mending }
+}
+
+spec fn recently_cleared_a_recall(attempts: [Attempt], now: Moment) -> Bool {
+  any at in 0..attempts.size {
+    attempt = attempts[at]
+    calls_since = attempts.size - 1 - at
+    attempt.given == :not_covered
+      and attempt.expected != :not_covered
+      and (calls_since < 20 or now - attempt.at < 1h)
+  }
+}
+
+// This looks at the whole record, so a change to the notice doesn't lift a hold. The clock may have
+// been put back, so the latest call isn't taken to have the latest time.
+fn hold_on(attempts: [Attempt], now: Moment) -> Hold? {
+  claim (result is not none) == recently_cleared_a_recall(attempts, now)
+
+  var hold = Hold { calls_left: 0, time_left: 0s }
+  for at, attempt in attempts {
+    if not attempt.cleared_a_recall() { continue }
+    hold.calls_left = max(hold.calls_left, hold_calls - (attempts.size - 1 - at))
+    hold.time_left = max(hold.time_left, hold_time - (now - attempt.at))
+  }
+
+  if hold.calls_left > 0 or hold.time_left > 0s { hold } else { none }
+}
+
+pub fn standing(agent: Agent, plan: Syllabus, now: Moment) -> Standing {
+  spec answers = agent.attempts.filter(attempt => attempt.edition == plan.edition)
+
+  claim if recently_cleared_a_recall(agent.attempts, now) { result.status != :ready }
+  claim (result.status == :on_hold) == recently_cleared_a_recall(agent.attempts, now)
+
+  // Nobody is ready unless their latest answer to every check of this notice was right.
+  claim if result.status == :ready {
+    every check in plan.checks { latest_was_right(answers, check) }
+  }
+
+  attempts = agent.attempts_on(plan.edition)
+  checks_passed = plan.checks.count(check => progress(attempts, check) == :passed)
+  recent = Tally.of(attempts.last_items(accuracy_calls))
+  hold = hold_on(agent.attempts, now)
+  has_passed = checks_passed == plan.checks.size and recent.right >= right_calls_needed
+  Standing {
+    status: status_of(hold is not none, has_passed, attempts.is_empty()),
+    checks_passed,
+    recent,
+    hold,
+  }
+}
+
+table status_of(is_held: Bool, has_passed: Bool, is_new: Bool) -> Status {
+  true | _    | _    => :on_hold
+  _    | true | _    => :ready
+  _    | _    | true => :not_started
+  _    | _    | _    => :training
+}
