@@ -21,6 +21,8 @@ pub data Question { reading: Reading, twin: Code? = none }
 pub data Check {
   key id: Text,
   topic: Topic,
+  // The topic that a deciding gap hides.
+  hidden_topic: Topic? = none,
   title: Text,
   verdict: Verdict,
   questions: List<Question>,
@@ -66,14 +68,14 @@ pub fn Topic.name(self, recall: Recall) -> Text {
   }
 }
 
+fn topic_of(edge: Edge) -> Topic {
+  if edge.clause.exception is none { :segment(edge.segment) } else { :exception(edge.clause) }
+}
+
 fn edge_checks(recall: Recall, edge: Edge) -> List<Check> {
   [Verdict.covered, :not_covered].map(verdict => Check {
     id: "{edge.clause.name()}/{edge.segment}/{edge.side.name}/{verdict.name}",
-    topic: if edge.clause.exception is none {
-      :segment(edge.segment)
-    } else {
-      :exception(edge.clause)
-    },
+    topic: topic_of(edge),
     title: edge.title(recall),
     verdict,
     questions: edge.twins.map(twins => {
@@ -90,14 +92,13 @@ fn edge_checks(recall: Recall, edge: Edge) -> List<Check> {
 
 // Recalled products with a gap in just the segment that would show it.
 fn deciding_gap(recall: Recall, found: [Edge], damage: Damage, at: Size, edit rng: Rng) -> Check {
-  twins = rng.sample(
-    found.filter(edge => edge.segment == at).flat_map(edge => edge.twins),
-    codes_to_damage,
-  )
+  on_segment = found.filter(edge => edge.segment == at)
+  twins = rng.sample(on_segment.flat_map(edge => edge.twins), codes_to_damage)
   damaged = twins.flat_map(pair => damage.readings(recall, pair.covered, at))
   Check {
     id: "{damage.name}/{at}",
     topic: damage.topic,
+    hidden_topic: on_segment.map(topic_of).first(),
     title: "{damage.label}: {recall.segments[at].name}",
     verdict: :ask_for_more,
     questions: questions_with(recall, damaged, :ask_for_more),

@@ -1,0 +1,97 @@
+// Learns what an agent overlooks, and chooses their next call to match.
+import fnv
+import random
+import ./agents { Agent, Attempt, Tally }
+import ./readiness { Progress, progress }
+import ./readings { Reading }
+import ./segments { Code }
+import ./syllabus { Check, Syllabus, Topic }
+import ./verdicts { Verdict, decide }
+
+// A topic is judged by this many of its latest calls, so a habit that's been mended is forgotten.
+pub const calls_per_topic = 10
+
+pub data TopicScore { key topic: Topic, tally: Tally }
+
+// An agent's first call has the number 1. `seed` chooses the caller's name and manner.
+pub data Call { number: Int, check_id: Text, reading: Reading, twin: Code?, seed: Int }
+
+// Someone who never looks at the plant also misses that a smudged plant matters. That says nothing
+// about smudges, so such calls count toward the plant for as long as it's a blind spot.
+pub fn topic_scores(agent: Agent, plan: Syllabus) -> List<TopicScore> {
+  attempts = agent.attempts_on(plan.edition)
+  var topic_of = Map.of(plan.checks, check => (check.id, check.topic))
+  for spot in blind_spots(score_by(topic_of, attempts, plan)) {
+    for check in plan.checks {
+      if check.hidden_topic == spot.topic { topic_of[check.id] = spot.topic }
+    }
+  }
+
+  score_by(topic_of, attempts, plan)
+}
+
+fn score_by(topic_of: Map<Text, Topic>, attempts: [Attempt], plan: Syllabus) -> List<TopicScore> {
+  plan.topics().map(topic => {
+    on_topic = attempts.filter(attempt => topic_of.get(attempt.check_id) == topic)
+    TopicScore { topic, tally: Tally.of(on_topic.last_items(calls_per_topic)) }
+  })
+}
+
+// The topics that the agent keeps missing, with the worst first. A single miss may be just a slip.
+pub fn blind_spots(scores: [TopicScore]) -> List<TopicScore> {
+  scores.filter(score => score.tally.wrong() >= 2).sorted_by(score => -score.percent_missed())
+}
+
+pub fn TopicScore.percent_missed(self) -> Int {
+  if @tally.total == 0 { 0 } else { 100 * @tally.wrong() / @tally.total }
+}
+
+// The call follows from the agent's record alone, so reloading the page can't get rid of a hard
+// one. There's none if the recall has no edges.
+pub fn next_call(agent: Agent, plan: Syllabus) -> Call? {
+  var rng = random.stream(fnv.hash_64("{plan.edition} {agent.name}"), agent.attempts.size)
+  check = plan.checks[try rng.weighted(weights(agent, plan))]
+  heard = Set.of(agent.attempts.map(attempt => attempt.code))
+  fresh = check.questions.filter(question => not heard.has(question.reading.text(plan.recall)))
+  question = try rng.choice(if fresh.is_empty() { check.questions } else { fresh })
+  Call {
+    number: agent.attempts.size + 1,
+    check_id: check.id,
+    reading: question.reading,
+    twin: question.twin,
+    seed: rng.below(1_000_000),
+  }
+}
+
+// How likely each check is to come next.
+fn weights(agent: Agent, plan: Syllabus) -> List<F64> {
+  attempts = agent.attempts_on(plan.edition)
+  percent_missed = Map.of(topic_scores(agent, plan), score => (score.topic, score.percent_missed()))
+  previous: read Check? = plan.checks.first_where(check => attempts.last()?.check_id == check.id)
+  plan.checks.map(check => {
+    // The agent has just been shown both sides of this edge, so asking again would test nothing.
+    if previous?.title == check.title { return 0.0 }
+    F64(urgency(progress(attempts, check)) + percent_missed[check.topic])
+  })
+}
+
+table urgency(state: Progress) -> Int {
+  :missed  => 300
+  :mending => 150
+  :untried => 100
+  :passed  => 1
+}
+
+pub fn Call.answered(self, plan: Syllabus, given: Verdict, at: Moment) -> Attempt {
+  claim result.at == at and result.given == given
+  claim if plan.recall.covers(@reading.code) and given == :not_covered { result.cleared_a_recall() }
+
+  Attempt {
+    at,
+    edition: plan.edition,
+    check_id: @check_id,
+    code: @reading.text(plan.recall),
+    expected: decide(plan.recall, @reading),
+    given,
+  }
+}

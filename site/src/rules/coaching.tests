@@ -1,0 +1,53 @@
+import ./building { build }
+import ./readiness { standing }
+import ./samples
+import ./trainees { Habit, trainee }
+
+const noon = Moment.from_ms(1_800_000_000_000)
+
+fn kettles() -> Syllabus { Syllabus(build(samples.kettles())) }
+
+fn worst_topic(agent: Agent, plan: Syllabus) -> Text? {
+  blind_spots(topic_scores(agent, plan)).first().map(score => score.topic.name(plan.recall))
+}
+
+test "a careful agent is soon ready, and has no blind spot" {
+  plan = kettles()
+  agent = trainee(each("Ada", "Ben", "Cy"), :careful, plan, 40, noon)
+  expect standing(agent, plan, noon).status == :ready
+  expect worst_topic(agent, plan) is none
+}
+
+test "the drill names the habit that an agent has, and doesn't pass them" {
+  plan = kettles()
+  name = each("Ada", "Ben", "Cy")
+  for (habit, topic) in [
+    (Habit.skips_segment(0), "Model"),
+    (:skips_segment(1), "Plant"),
+    (:skips_segment(2), "Date"),
+    (:skips_exceptions, "Exception A1"),
+    (:asks_at_every_smudge, "Smudges"),
+  ] {
+    agent = trainee(name, habit, plan, 60, noon)
+    expect worst_topic(agent, plan) == topic
+    expect standing(agent, plan, noon + 24h).status != :ready
+  }
+}
+
+test "an agent who skips the exception hears about it three times as often" {
+  plan = kettles()
+  counts = [Habit.careful, :skips_exceptions].map(habit => {
+    trainee("Ada", habit, plan, 60, noon).attempts
+      .count(attempt => attempt.check_id.starts_with("Exception"))
+  })
+
+  expect counts[0] > 0 and counts[1] >= 3 * counts[0]
+}
+
+test "no edge is asked about twice running" {
+  plan = kettles()
+  title_of = Map.of(plan.checks, check => (check.id, check.title))
+  titles = trainee("Ada", :skips_exceptions, plan, 80, noon).attempts
+    .map(attempt => title_of[attempt.check_id])
+  for at in 1..titles.size { expect titles[at] != titles[at - 1] }
+}
