@@ -161,9 +161,7 @@ fn read_limit(segment: Segment, entry: LimitDraft) -> List<Span> {
 
   made = segment.values()
   if not made.has(span.first) or not made.has(span.last) {
-    fail Problem {
-      message: "codes only run from {segment.meaning(made.first)} to {segment.meaning(made.last)}",
-    }
+    fail Problem { message: "codes only run from {segment.describe(made)}" }
   }
 
   [span]

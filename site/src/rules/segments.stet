@@ -77,3 +77,8 @@ pub fn Segment.meaning(self, value: Int) -> Text {
     else => @print(value)
   }
 }
+
+pub fn Segment.describe(self, span: Span) -> Text {
+  if span.first == span.last { return @meaning(span.first) }
+  "{@meaning(span.first)} to {@meaning(span.last)}"
+}
