@@ -40,3 +40,21 @@ body { background: var(--desk); }
   text-transform: uppercase;
   color: var(--muted-foreground);
 }
+
+.panel {
+  display: grid;
+  grid-template-columns: minmax(0, 1fr);
+  align-content: start;
+  gap: 1rem;
+  padding: clamp(0.9rem, 2.5vw, 1.4rem);
+  border: 1px solid var(--border);
+  border-radius: 14px;
+  background: var(--paper);
+  box-shadow: var(--lift);
+}
+
+.beside-notice { display: grid; grid-template-columns: minmax(0, 1fr); align-items: start; gap: 1.5rem; }
+
+@media (min-width: 900px) {
+  .beside-notice { grid-template-columns: minmax(0, 3fr) minmax(0, 2fr); }
+}

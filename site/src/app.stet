@@ -1,7 +1,7 @@
 import icons { Icon }
 import site
-import ./notice/notice { Notice }
-import ./state/current
+import ./drill/drill { Drill }
+import ./state/team
 
 const config = site.Config { base: "./" }
 
@@ -10,6 +10,8 @@ view Page() {
     <header>
       <span class="brand"><Icon name={icons.scan_barcode}/>"Is This Batch Recalled?"</span>
     </header>
-    <main class="flow"><Notice recall={current.plan.recall}/></main>
+    <main class="flow">
+      if not team.is_loading { <Drill/> }
+    </main>
   </div>
 }

@@ -15,13 +15,13 @@
   background: repeating-linear-gradient(-45deg, #f5b800 0 12px, #26211c 12px 24px);
 }
 
-header { padding: 1rem 1.25rem 0; }
+header { display: block; margin: 0; padding: 1rem 1.25rem 0; }
 header p { margin: 0; color: var(--muted-foreground); }
 header .kicker { color: var(--covered); }
 h2 { margin: 0.15rem 0; font: 700 1.45rem/1.2 var(--font-serif); }
 h3 { margin: 0 0 0.25rem; font: 700 1.05rem var(--font-serif); }
 h4 { margin: 0; font-size: 0.85rem; font-weight: 700; }
-code { padding: 0; background: none; font: 700 1em var(--font-code); }
+code { padding: 0; border-radius: 0; background: none; font: 700 1em var(--font-code); }
 dl { display: block; margin: 0; }
 
 .anatomy { display: flex; flex-wrap: wrap; gap: 0.6rem; margin: 0; padding: 0.9rem 1.25rem; list-style: none; }

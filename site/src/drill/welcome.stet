@@ -1,0 +1,43 @@
+// The first screen, where an agent says who they are.
+import avatar { Avatar }
+import icons { Icon }
+import unicode
+import ../state/current
+import ../state/team
+import ./twins { TwinCodes }
+
+pub view Welcome() {
+  <section class="panel welcome">
+    <p class="kicker">"A drill for recall hotlines"</p>
+    <h1>"They look alike. Only one is recalled."</h1>
+    if current.plan.checks.first() is some(check) and check.questions[0].twin is some(twin) {
+      <TwinCodes recall={current.plan.recall} code={check.questions[0].reading.code} twin={twin}/>
+    }
+    <p class="pitch">
+      "Made-up callers will read you codes from the very edges of this notice. Some labels are smudged, and some are torn. "
+      "The drill learns what you overlook, and keeps calling about it until you're ready for the phones."
+    </p>
+    <SignIn/>
+  </section>
+}
+
+view SignIn() {
+  var name = ""
+
+  <form on.submit={team.take_seat(@name)}>
+    <label>"Your name" <input maxlength="40" autocomplete="off" value={edit @name}/></label>
+    <button class="primary" disabled={unicode.trim(@name).is_empty()}>
+      <Icon name={icons.headset}/>"Start taking calls"
+    </button>
+  </form>
+  if not team.members.is_empty() {
+    <div class="row returning">
+      <span class="muted">"Or carry on as"</span>
+      for agent in team.members key agent.name {
+        <button aria-label="Carry on as {agent.name}" on.click={team.take_seat(agent.name)}>
+          <Avatar name={agent.name}/>{agent.name}
+        </button>
+      }
+    </div>
+  }
+}

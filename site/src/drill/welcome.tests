@@ -1,0 +1,25 @@
+import test_tabs { css, open_tab }
+import ../steps { sign_in }
+
+with test_tabs
+
+test "the first screen shows two codes that differ in one character, and needs a name" {
+  tab = open_tab("/")
+  expect tab.texts(css(".twins strong")) == ["Covered", "Not covered"]
+  expect tab.count(css(".twins mark")) == 2
+  tab.type("Your name", "  ")
+  expect tab.is_disabled("Start taking calls")
+}
+
+test "an agent is remembered, however their name is typed" {
+  tab = sign_in(" Zoë ")
+  tab.reload()
+  expect tab.texts(css("h1")) == ["Zoë"]
+  tab.click("Switch agent")
+  tab.type("Your name", "ZOË")
+  tab.press("enter")
+  tab.click("Switch agent")
+  expect tab.count(css(".returning button")) == 1
+  tab.click("Carry on as Zoë")
+  expect tab.texts(css("h1")) == ["Zoë"]
+}
