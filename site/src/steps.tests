@@ -1,9 +1,73 @@
-// Steps that the page tests share.
-import test_tabs { BrowserTab, open_tab }
+// Steps that the page tests share. They know the kettles' notice by heart, and use none of the
+// page's rules, so they can tell whether the page marks a call correctly.
+import test_tabs { BrowserTab, css, open_tab, wait }
+import time { Date }
 
 pub fn sign_in(name: Str) -> BrowserTab {
   tab = open_tab("/")
   tab.type("Your name", name)
   tab.click("Start taking calls")
   tab
+}
+
+pub fn code_on_label(tab: BrowserTab) -> Text { tab.texts(css(".product-label code"))[0] }
+
+const kettle_days: List<Text> = Date { year: 2026, month: 1, day: 5 }.through(Date {
+  year: 2026,
+  month: 10,
+  day: 30,
+}).map(date => "{date}"[2..].replace("-", ""))
+
+fn lookalikes(seen: Str, all: [Text]) -> List<Text> {
+  all.filter(
+    real => List
+      .filled_by(seen.size, at => seen[at] == '?' or seen[at] == real[at])
+      .all(fits => fits)
+  )
+}
+
+fn is_recalled_kettle(model: Str, plant: Str, day: Str, line: Str) -> Bool {
+  if model == "K28" { return plant != "LD" and "260601" <= day <= "260624" }
+  model != "K70" and plant == "LD" and "260309" <= day <= "260417" and line < "5"
+}
+
+// The label of the right button for the call that's showing.
+pub fn right_answer(tab: BrowserTab) -> Text {
+  code = code_on_label(tab)
+  parts = code.split('-').list()
+  var found = Set<Bool>()
+  for model in lookalikes(parts[0], ["K20", "K26", "K28", "K70"]) {
+    for plant in lookalikes(parts[1], ["LD", "LZ", "GZ"]) {
+      for day in lookalikes(parts[2], kettle_days) {
+        for line in lookalikes(parts[3], ["1", "2", "3", "4", "5", "6"]) {
+          found.add(is_recalled_kettle(model, plant, day, line))
+        }
+      }
+    }
+  }
+
+  if found.size == 2 { "Ask for more" } else if found.has(true) { "Covered" } else { "Not covered" }
+}
+
+pub fn next_call(tab: BrowserTab) {
+  tab.click("Next call")
+  wait(1s)
+}
+
+pub fn answer_rightly(tab: BrowserTab, calls: Int) {
+  for _ in 0..calls {
+    tab.click(right_answer(tab))
+    expect tab.has_text(css(".debrief h2"), "Right.")
+    next_call(tab)
+  }
+}
+
+// Answers rightly until a call comes that needs this answer, and returns how many that took.
+pub fn play_until(tab: BrowserTab, answer: Str) -> Int {
+  for calls in 0..200 {
+    if right_answer(tab) == answer { return calls }
+    answer_rightly(tab, 1)
+  }
+
+  panic("no such call came")
 }

@@ -3,13 +3,26 @@ import avatar { Avatar }
 import ../notice/notice { Notice }
 import ../rules/agents { Agent }
 import ../state/current
+import ../state/line
 import ../state/team
+import ./call { CallCard }
+import ./debrief { Debrief }
 import ./welcome { Welcome }
 
 pub view Drill() {
   <div class="beside-notice">
-    if team.seated is some(agent) { <Headset agent={agent}/> } else { <Welcome/> }
+    if team.seated is some(agent) { <Desk agent={agent}/> } else { <Welcome/> }
     <Notice recall={current.plan.recall}/>
+  </div>
+}
+
+view Desk(agent: Agent) {
+  <div class="stack">
+    <Headset agent={agent}/>
+    if line.call is some(on_line) {
+      <CallCard recall={current.plan.recall} call={on_line}/>
+      if line.attempt is some(attempt) { <Debrief attempt={attempt}/> }
+    }
   </div>
 }
 

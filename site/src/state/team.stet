@@ -1,7 +1,7 @@
 // The agents and their records, which are saved in the browser.
 import storage
 import unicode
-import ../rules/agents { Agent }
+import ../rules/agents { Agent, Attempt }
 
 // Each agent is kept under their name's key, so retyping a name in another case can't start a clean
 // record.
@@ -29,3 +29,7 @@ pub fn take_seat(name: Str) {
 }
 
 pub fn leave_seat() { @seat.set("") }
+
+pub fn record(name: Str, attempt: Attempt) {
+  @records.change(unicode.name_key(name), agent => agent.record(attempt))
+}

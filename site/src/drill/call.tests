@@ -1,0 +1,53 @@
+import test_tabs { css, open_tab, wait }
+import ../steps { answer_rightly, code_on_label, next_call, play_until, sign_in }
+
+with test_tabs
+
+test "each kind of mistake is named, and the right answer is shown" {
+  tab = sign_in("Ada")
+  for (expected, given, headline) in [
+    ("Covered", "Not covered", "You cleared a recalled product."),
+    ("Covered", "Ask for more", "You already had enough to answer."),
+    ("Not covered", "Covered", "That was a false alarm."),
+    ("Ask for more", "Covered", "That was a guess."),
+    ("Ask for more", "Not covered", "You guessed, and cleared a recalled product."),
+  ] {
+    _ = play_until(tab, expected)
+    tab.click(given)
+    expect tab.texts(css(".debrief h2")) == [headline]
+    expect tab.name_of(css(".expected")) == expected and tab.name_of(css(".mistaken")) == given
+    next_call(tab)
+  }
+}
+
+test "reloading doesn't get rid of a call, or take back an answer" {
+  tab = sign_in("Ada")
+  answer_rightly(tab, 2)
+  code = code_on_label(tab)
+  tab.reload()
+  expect code_on_label(tab) == code
+  tab.click("Covered")
+  tab.reload()
+  expect tab.name_of(css("#call")) == "Call 4"
+}
+
+test "the keys answer a call once, and not while it rings or while they're held down" {
+  tab = sign_in("Ada")
+  tab.press("3")
+  tab.press("1")
+  expect tab.is_focused("Next call")
+  tab.press("enter")
+  tab.key_down("2")
+  wait(1s)
+  tab.key_repeat("2")
+  expect tab.name_of(css("#call")) == "Call 2" and tab.is_enabled("Covered")
+}
+
+test "a second tab can't have another go at the same call" {
+  first = sign_in("Ada")
+  second = open_tab("/")
+  second.click("Carry on as Ada")
+  first.click("Covered")
+  wait(1s)
+  expect second.name_of(css("#call")) == "Call 2"
+}

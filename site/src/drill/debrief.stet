@@ -1,0 +1,28 @@
+// What an agent is told after a call.
+import icons { Icon }
+import ../rules/agents { Attempt }
+import ../rules/verdicts { Verdict }
+import ../state/line
+
+table headline(expected: Verdict, given: Verdict) -> Str {
+  :covered      | :covered      => "Right. That one is recalled."
+  :not_covered  | :not_covered  => "Right. That one isn't recalled."
+  :ask_for_more | :ask_for_more => "Right. It could go either way."
+  :covered      | :not_covered  => "You cleared a recalled product."
+  :ask_for_more | :not_covered  => "You guessed, and cleared a recalled product."
+  :ask_for_more | :covered      => "That was a guess."
+  :not_covered  | :covered      => "That was a false alarm."
+  _             | :ask_for_more => "You already had enough to answer."
+}
+
+pub view Debrief(attempt: Attempt) {
+  <section class="panel debrief tone-{if attempt.is_right() { "right" } else { "wrong" }}">
+    <div class="outcome">
+      <Icon name={if attempt.is_right() { icons.circle_check } else { icons.circle_x }}/>
+      <h2 id="outcome">{headline(attempt.expected, attempt.given)}</h2>
+      <button class="primary" autofocus aria-describedby="outcome" on.click={line.take_next_call()}>
+        "Next call"<Icon name={icons.arrow_right}/>
+      </button>
+    </div>
+  </section>
+}

@@ -1,0 +1,43 @@
+// The call that's on the line in this tab.
+import ../rules/agents { Attempt }
+import ../rules/coaching { Call, next_call }
+import ../rules/verdicts { Verdict }
+import ./current
+import ./team
+
+const ring_time = 500ms
+
+data Answered { agent_name: Text, call: Call, attempt: Attempt }
+
+var last_answered: Answered? = none
+
+// An answered call stays on the line until the agent moves on, or the agent or the notice changes.
+live answered: Answered? = match @last_answered {
+  some(last)
+    if team.seated?.name == last.agent_name and last.attempt.edition == current.plan.edition => last
+  else => none
+}
+
+live waiting: Call? = if team.seated is some(agent) { next_call(agent, current.plan) } else { none }
+
+pub live call: Call? = if @answered is some(last) { last.call } else { @waiting }
+pub live attempt: Attempt? = @answered?.attempt
+pub live is_ringing = take_next_call.running
+pub live can_answer = @call is not none and @attempt is none and not @is_ringing
+
+pub fn answer(given: Verdict) {
+  if not @can_answer { return }
+  (some(agent), some(asked)) = copy (team.seated, @call) else return
+  made = asked.answered(current.plan, given, Clock.now())
+  team.record(agent.name, made)
+  @last_answered = Answered { agent_name: agent.name, call: asked, attempt: made }
+}
+
+// The phone rings for a moment, so that the second half of a double click can't answer it.
+pub action take_next_call() {
+  skip if running
+
+  @last_answered = none
+  Window.focus("call")
+  await sleep(ring_time)
+}
