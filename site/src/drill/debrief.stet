@@ -1,8 +1,12 @@
 // What an agent is told after a call.
 import icons { Icon }
+import ../notice/reasons { Reasons }
 import ../rules/agents { Attempt }
+import ../rules/coaching { Call }
+import ../rules/recalls { Recall }
 import ../rules/verdicts { Verdict }
 import ../state/line
+import ./twins { TwinCodes }
 
 table headline(expected: Verdict, given: Verdict) -> Str {
   :covered      | :covered      => "Right. That one is recalled."
@@ -15,7 +19,7 @@ table headline(expected: Verdict, given: Verdict) -> Str {
   _             | :ask_for_more => "You already had enough to answer."
 }
 
-pub view Debrief(attempt: Attempt) {
+pub view Debrief(recall: Recall, call: Call, attempt: Attempt) {
   <section class="panel debrief tone-{if attempt.is_right() { "right" } else { "wrong" }}">
     <div class="outcome">
       <Icon name={if attempt.is_right() { icons.circle_check } else { icons.circle_x }}/>
@@ -24,5 +28,10 @@ pub view Debrief(attempt: Attempt) {
         "Next call"<Icon name={icons.arrow_right}/>
       </button>
     </div>
+    <Reasons recall={recall} reading={call.reading}/>
+    if call.twin is some(twin) {
+      <p class="kicker">"This code, and its twin across the edge"</p>
+      <TwinCodes recall={recall} code={call.reading.code} twin={twin}/>
+    }
   </section>
 }

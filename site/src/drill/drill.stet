@@ -12,7 +12,7 @@ import ./welcome { Welcome }
 pub view Drill() {
   <div class="beside-notice">
     if team.seated is some(agent) { <Desk agent={agent}/> } else { <Welcome/> }
-    <Notice recall={current.plan.recall}/>
+    <Notice recall={current.plan.recall} reading={line.answered_reading}/>
   </div>
 }
 
@@ -21,7 +21,9 @@ view Desk(agent: Agent) {
     <Headset agent={agent}/>
     if line.call is some(on_line) {
       <CallCard recall={current.plan.recall} call={on_line}/>
-      if line.attempt is some(attempt) { <Debrief attempt={attempt}/> }
+      if line.attempt is some(attempt) {
+        <Debrief recall={current.plan.recall} call={on_line} attempt={attempt}/>
+      }
     }
   </div>
 }

@@ -36,6 +36,11 @@ dl { display: block; margin: 0; }
 dt { color: var(--muted-foreground); font-weight: 400; }
 dd { display: flex; flex-wrap: wrap; gap: 0 1rem; margin: 0; }
 
+.fit { display: flex; align-items: center; align-self: center; gap: 0.2rem; padding: 0 0.45rem; border-radius: 1rem; font-size: 0.75rem; font-weight: 700; white-space: nowrap; }
+.fit-within { background: var(--foreground); color: var(--paper); }
+.fit-outside { background: var(--muted); color: var(--muted-foreground); }
+.fit-unknown { background: var(--ask-for-more); color: var(--paper); }
+
 .small-print { margin: 0 1.25rem 0.8rem; font-size: 0.8rem; color: var(--muted-foreground); }
 
 footer { padding: 0.8rem 1.25rem; border-top: 1px dashed var(--border); background: var(--muted); font-size: 0.82rem; }

@@ -1,6 +1,7 @@
 // The call that's on the line in this tab.
 import ../rules/agents { Attempt }
 import ../rules/coaching { Call, next_call }
+import ../rules/readings { Reading }
 import ../rules/verdicts { Verdict }
 import ./current
 import ./team
@@ -22,6 +23,7 @@ live waiting: Call? = if team.seated is some(agent) { next_call(agent, current.p
 
 pub live call: Call? = if @answered is some(last) { last.call } else { @waiting }
 pub live attempt: Attempt? = @answered?.attempt
+pub live answered_reading: Reading? = @answered?.call.reading
 pub live is_ringing = take_next_call.running
 pub live can_answer = @call is not none and @attempt is none and not @is_ringing
 

@@ -1,0 +1,19 @@
+// The reason for a verdict, with all that a gap could be hiding.
+import ../rules/explaining { explain, possibilities }
+import ../rules/readings { Reading }
+import ../rules/recalls { Recall }
+
+pub view Reasons(recall: Recall, reading: Reading) {
+  <p class="reason">{explain(recall, reading)}</p>
+  if reading.gap is some(gap) {
+    <ul class="possibilities" aria-label="What it could be">
+      for at, option in possibilities(recall, reading.code, gap) key at {
+        <li class="tone-{option.verdict.name}">
+          if not option.printed.is_empty() { <code>{option.printed}</code> }
+          if option.meaning != option.printed { <span>{option.meaning}</span> }
+          <strong>{option.verdict.label}</strong>
+        </li>
+      }
+    </ul>
+  }
+}
