@@ -1,6 +1,5 @@
 // What a made-up caller says. Their small talk is chosen without looking at the verdict, so it can
 // mislead as a real caller's does, but can't give the answer away.
-import random
 import ./coaching { Call }
 import ./readings { Reading }
 import ./recalls { Recall }
@@ -23,6 +22,7 @@ const openers: List<Text> = [
   "My daughter says I have to ring you. Let me find my glasses.",
   "I tried your website, and I couldn't make head or tail of it.",
   "I'm certain mine's one of the bad ones. I'd like my refund.",
+  "I've had no trouble with it, but I thought I'd better ask.",
   "We keep it in the staff room, and somebody's put a note on it.",
 ]
 
@@ -51,18 +51,17 @@ const letter_words: List<Text> = [
 pub data Caller { name: Text, opener: Text, code_aloud: Text }
 
 pub fn Caller.of(recall: Recall, call: Call) -> Caller {
-  var rng = random.new(call.seed)
-  var opener = one_of(openers, edit rng)
+  var opener = in_turn(openers, call)
   match call.reading.gap {
-    some(:smudged(_, _)) => opener += " {one_of(smudge_excuses, edit rng)}"
-    some(:missing(_)) => opener += " {one_of(missing_excuses, edit rng)}"
+    some(:smudged(_, _)) => opener += " {in_turn(smudge_excuses, call)}"
+    some(:missing(_)) => opener += " {in_turn(missing_excuses, call)}"
     none => {}
   }
 
-  Caller { name: one_of(names, edit rng), opener, code_aloud: aloud(recall, call.reading) }
+  Caller { name: in_turn(names, call), opener, code_aloud: aloud(recall, call.reading) }
 }
 
-fn one_of(lines: [Text], edit rng: random.Rng) -> Text { lines[rng.below(lines.size)] }
+fn in_turn(lines: [Text], call: Call) -> Text { lines[(call.number - 1) % lines.size] }
 
 fn aloud(recall: Recall, reading: Reading) -> Text {
   parts = List.filled_by(recall.segments.size, at => {

@@ -13,8 +13,8 @@ pub const calls_per_topic = 10
 
 pub data TopicScore { key topic: Topic, tally: Tally }
 
-// An agent's first call has the number 1. `seed` chooses the caller's name and manner.
-pub data Call { number: Int, check_id: Text, reading: Reading, twin: Code?, seed: Int }
+// An agent's first call has the number 1.
+pub data Call { number: Int, check_id: Text, reading: Reading, twin: Code? }
 
 // Someone who never looks at the plant also misses that a smudged plant matters. That says nothing
 // about smudges, so such calls count toward the plant for as long as it's a blind spot.
@@ -59,7 +59,6 @@ pub fn next_call(agent: Agent, plan: Syllabus) -> Call? {
     check_id: check.id,
     reading: question.reading,
     twin: question.twin,
-    seed: rng.below(1_000_000),
   }
 }
 
