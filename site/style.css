@@ -53,6 +53,8 @@ body { background: var(--desk); }
   box-shadow: var(--lift);
 }
 
+.panel > * { margin-block: 0; }
+
 .beside-notice { display: grid; grid-template-columns: minmax(0, 1fr); align-items: start; gap: 1.5rem; }
 
 @media (min-width: 900px) {

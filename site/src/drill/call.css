@@ -1,6 +1,6 @@
 section { outline: none; scroll-margin-top: 5rem; }
 
-.caller { display: grid; grid-template-columns: auto 1fr; gap: 0.8rem; min-height: 6.4rem; }
+.caller { display: grid; grid-template-columns: auto 1fr; gap: 0.8rem; min-height: 7.5rem; }
 .face { width: 2.8rem; height: 2.8rem; font-size: 1rem; }
 
 blockquote {

@@ -1,5 +1,4 @@
 // The drill: an agent takes calls, with the notice beside them.
-import avatar { Avatar }
 import ../notice/notice { Notice }
 import ../rules/agents { Agent }
 import ../state/current
@@ -7,6 +6,7 @@ import ../state/line
 import ../state/team
 import ./call { CallCard }
 import ./debrief { Debrief }
+import ./headset { Headset }
 import ./welcome { Welcome }
 
 pub view Drill() {
@@ -18,20 +18,12 @@ pub view Drill() {
 
 view Desk(agent: Agent) {
   <div class="stack">
-    <Headset agent={agent}/>
+    <Headset agent={agent} plan={current.plan}/>
     if line.call is some(on_line) {
       <CallCard recall={current.plan.recall} call={on_line}/>
       if line.attempt is some(attempt) {
         <Debrief recall={current.plan.recall} call={on_line} attempt={attempt}/>
       }
     }
-  </div>
-}
-
-view Headset(agent: Agent) {
-  <div class="row headset">
-    <Avatar name={agent.name}/>
-    <h1>{agent.name}</h1>
-    <button class="ghost small end" on.click={team.leave_seat()}>"Switch agent"</button>
   </div>
 }

@@ -3,6 +3,7 @@ import ../rules/agents { Attempt }
 import ../rules/coaching { Call, next_call }
 import ../rules/readings { Reading }
 import ../rules/verdicts { Verdict }
+import ./clock
 import ./current
 import ./team
 
@@ -30,7 +31,8 @@ pub live can_answer = @call is not none and @attempt is none and not @is_ringing
 pub fn answer(given: Verdict) {
   if not @can_answer { return }
   (some(agent), some(asked)) = copy (team.seated, @call) else return
-  made = asked.answered(current.plan, given, Clock.now())
+  clock.catch_up()
+  made = asked.answered(current.plan, given, clock.now)
   team.record(agent.name, made)
   @last_answered = Answered { agent_name: agent.name, call: asked, attempt: made }
 }

@@ -1,0 +1,32 @@
+// Who is taking calls, and how close they are to the phones.
+import avatar { Avatar }
+import icons { Icon }
+import ../report/standing { CheckMeter, StatusBadge, next_step }
+import ../rules/agents { Agent }
+import ../rules/coaching { blind_spots, topic_scores }
+import ../rules/readiness
+import ../rules/syllabus { Syllabus }
+import ../state/clock
+import ../state/team
+
+pub view Headset(agent: Agent, plan: Syllabus) {
+  live judged = readiness.standing(agent, plan, clock.now)
+
+  <div class="headset" class.ready={@judged.status == :ready}>
+    <div class="row">
+      <Avatar name={agent.name}/>
+      <h1>{agent.name}</h1>
+      <StatusBadge status={@judged.status}/>
+      <button class="ghost small end" on.click={team.leave_seat()}>"Switch agent"</button>
+    </div>
+    <CheckMeter agent={agent} plan={plan}/>
+    <div class="row notes">
+      <span class="next-step" role="status">{next_step(@judged, plan)}</span>
+      if blind_spots(topic_scores(agent, plan)).first() is some(spot) {
+        <span class="focus end">
+          <Icon name={icons.crosshair}/>"Extra practice: {spot.topic.name(plan.recall)}"
+        </span>
+      }
+    </div>
+  </div>
+}
