@@ -42,6 +42,8 @@ body { background: var(--desk); }
 }
 
 .panel {
+  --background: var(--paper);
+
   display: grid;
   grid-template-columns: minmax(0, 1fr);
   align-content: start;

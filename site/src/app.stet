@@ -1,27 +1,51 @@
 import icons { Icon }
+import router
 import site
 import widgets/shortcuts
 import ./drill/call { answers }
 import ./drill/drill { Drill }
+import ./report/report { Report }
 import ./state/line
 import ./state/team
 
+// The screen is in the address's query, and not its path, so the site works in any host's folder.
 const config = site.Config { base: "./" }
+
+table Screen | label: Str {
+  drill      | "Drill"
+  team       | "Team"
+}
+
+live screen = Screen.from_name(router.query("screen") else "") else :drill
 
 view Page() {
   var listener = shortcuts.Listener()
 
   fn hear(key: KeyEvent) {
-    if key.repeat { return }
+    if @screen != :drill or key.repeat { return }
     if @listener.press(key, answers) is some(verdict) { line.answer(verdict) }
   }
 
   <div class="shell" on.keydown={hear(event)}>
     <header>
       <span class="brand"><Icon name={icons.scan_barcode}/>"Is This Batch Recalled?"</span>
+      <nav>
+        <ScreenLink to={:drill}><Icon name={icons.headset}/></ScreenLink>
+        <ScreenLink to={:team}><Icon name={icons.users}/></ScreenLink>
+      </nav>
     </header>
     <main class="flow">
-      if not team.is_loading { <Drill/> }
+      match @screen {
+        _ if team.is_loading => <span class="spinner" role="status" aria-label="Loading"></span>
+        :drill => <Drill/>
+        :team => <Report/>
+      }
     </main>
   </div>
+}
+
+view ScreenLink(to: Screen, children: view()) {
+  <a href="?screen={to.name}" aria-current={if @screen == to { "page" }}>
+    children() {to.label}
+  </a>
 }

@@ -16,23 +16,23 @@ pub data TopicScore { key topic: Topic, tally: Tally }
 // An agent's first call has the number 1.
 pub data Call { number: Int, check_id: Text, reading: Reading, twin: Code? }
 
-// Someone who never looks at the plant also misses that a smudged plant matters. That says nothing
-// about smudges, so such calls count toward the plant for as long as it's a blind spot.
+// Someone who never looks at the plant also gets it wrong when the label is smudged. That says
+// nothing about smudges, so such calls count toward the plant for as long as it's a blind spot.
 pub fn topic_scores(agent: Agent, plan: Syllabus) -> List<TopicScore> {
   attempts = agent.attempts_on(plan.edition)
-  var topic_of = Map.of(plan.checks, check => (check.id, check.topic))
-  for spot in blind_spots(score_by(topic_of, attempts, plan)) {
-    for check in plan.checks {
-      if check.hidden_topic == spot.topic { topic_of[check.id] = spot.topic }
-    }
-  }
-
-  score_by(topic_of, attempts, plan)
+  at_face_value = tally_topics(attempts, plan, blamed: [])
+  tally_topics(attempts, plan, blamed: blind_spots(at_face_value).map(spot => spot.topic))
 }
 
-fn score_by(topic_of: Map<Text, Topic>, attempts: [Attempt], plan: Syllabus) -> List<TopicScore> {
+fn tally_topics(attempts: [Attempt], plan: Syllabus, blamed: [Topic]) -> List<TopicScore> {
+  check_topics = Map.of(plan.checks, check => (check.id, check.topic))
+  by_topic = attempts.group_by(attempt => match plan.topic_under_gap.get(attempt.code) {
+    some(topic) if blamed.has(topic) => some(topic)
+    else => check_topics.get(attempt.check_id)
+  })
+
   plan.topics().map(topic => {
-    on_topic = attempts.filter(attempt => topic_of.get(attempt.check_id) == topic)
+    on_topic = by_topic.get(topic) else []
     TopicScore { topic, tally: Tally.of(on_topic.last_items(calls_per_topic)) }
   })
 }

@@ -25,6 +25,7 @@ test "the drill names the habit that an agent has, and doesn't pass them" {
     (Habit.skips_segment(0), "Model"),
     (:skips_segment(1), "Plant"),
     (:skips_segment(2), "Date"),
+    (:stops_short, "Date"),
     (:skips_exceptions, "Exception A1"),
     (:asks_at_every_smudge, "Smudges"),
   ] {

@@ -43,7 +43,7 @@ pub fn progress(attempts: [Attempt], check: Check) -> Progress {
   if tries.size == 1 or tries[tries.size - 2].is_right() { :passed } else { :mending }
 }
 
-spec fn recently_cleared_a_recall(attempts: [Attempt], now: Moment) -> Bool {
+pub spec fn recently_cleared_a_recall(attempts: [Attempt], now: Moment) -> Bool {
   any at in 0..attempts.size {
     attempt = attempts[at]
     calls_since = attempts.size - 1 - at

@@ -11,24 +11,30 @@ import ./verdicts { Verdict, decide }
 // How many codes are tried with gaps in them, for each check on unclear calls.
 const codes_to_damage = 16
 
+const sides = [Verdict.covered, :not_covered]
+
 // What an agent may overlook.
 pub type Topic = segment(Size) | exception(Clause) | smudges | missing_segments
 
-// A whole code has a twin, which is the nearly identical code across the edge.
-pub data Question { reading: Reading, twin: Code? = none }
+// Every code comes from an edge. A whole one has a twin, which is the code across that edge.
+pub data Question { reading: Reading, edge_topic: Topic, twin: Code? = none }
 
 // One side of an edge, or one kind of gap. Every one of its questions has this verdict.
 pub data Check {
   key id: Text,
   topic: Topic,
-  // The topic that a deciding gap hides.
-  hidden_topic: Topic? = none,
   title: Text,
   verdict: Verdict,
   questions: List<Question>,
 }
 
-pub data Syllabus { recall: Recall, edition: Text, checks: List<Check> }
+pub data Syllabus {
+  recall: Recall,
+  edition: Text,
+  checks: List<Check>,
+  // For each code with a gap, as it's read out, the topic of the edge that it came from.
+  topic_under_gap: Map<Text, Topic>,
+}
 
 table Damage | label: Str | topic: Topic {
   smudged    | "Smudged"  | :smudges
@@ -39,17 +45,24 @@ pub fn Syllabus.new(take recall: Recall) -> Syllabus {
   // The seed is fixed, so that a recall has the same checks at every visit.
   var rng = random.new(1)
   found = find_edges(recall, edit rng)
-  var checks = found.flat_map(edge => edge_checks(recall, edge))
+  var checks = found.flat_map(edge => sides.map(verdict => edge_check(recall, edge, verdict)))
   for damage in Damage.all {
     for at in 0..recall.segments.size {
       checks.push(deciding_gap(recall, found, damage, at, edit rng))
     }
 
-    checks.append(harmless_gaps(recall, found, damage, edit rng))
+    for verdict in sides {
+      checks.push(harmless_gap(recall, found, damage, verdict, edit rng))
+    }
   }
 
   checks.retain(check => not check.questions.is_empty())
-  Syllabus { edition: edition_of(recall), recall, checks }
+  Syllabus {
+    edition: edition_of(recall),
+    topic_under_gap: topics_under_gaps(recall, checks),
+    recall,
+    checks,
+  }
 }
 
 pub fn Syllabus.topics(self) -> List<Topic> {
@@ -72,70 +85,76 @@ fn topic_of(edge: Edge) -> Topic {
   if edge.clause.exception is none { :segment(edge.segment) } else { :exception(edge.clause) }
 }
 
-fn edge_checks(recall: Recall, edge: Edge) -> List<Check> {
-  [Verdict.covered, :not_covered].map(verdict => Check {
+fn edge_check(recall: Recall, edge: Edge, verdict: Verdict) -> Check {
+  Check {
     id: "{edge.clause.name()}/{edge.segment}/{edge.side.name}/{verdict.name}",
     topic: topic_of(edge),
     title: edge.title(recall),
     verdict,
-    questions: edge.twins.map(twins => {
-      (code, twin) = if verdict == :covered {
-        (twins.covered, twins.not_covered)
-      } else {
-        (twins.not_covered, twins.covered)
-      }
+    questions: questions_on(edge, verdict),
+  }
+}
 
-      Question { reading: Reading { code }, twin }
-    }),
+fn questions_on(edge: Edge, verdict: Verdict) -> List<Question> {
+  edge.twins.map(twins => Question {
+    reading: Reading { code: if verdict == :covered { twins.covered } else { twins.not_covered } },
+    twin: if verdict == :covered { twins.not_covered } else { twins.covered },
+    edge_topic: topic_of(edge),
   })
 }
 
 // Recalled products with a gap in just the segment that would show it.
 fn deciding_gap(recall: Recall, found: [Edge], damage: Damage, at: Size, edit rng: Rng) -> Check {
-  on_segment = found.filter(edge => edge.segment == at)
-  twins = rng.sample(on_segment.flat_map(edge => edge.twins), codes_to_damage)
-  damaged = twins.flat_map(pair => damage.readings(recall, pair.covered, at))
+  recalled = found.filter(edge => edge.segment == at).flat_map(edge => questions_on(edge, :covered))
+  damaged = rng.sample(recalled, codes_to_damage).flat_map(whole => damage.apply(recall, whole, at))
   Check {
     id: "{damage.name}/{at}",
     topic: damage.topic,
-    hidden_topic: on_segment.map(topic_of).first(),
     title: "{damage.label}: {recall.segments[at].name}",
     verdict: :ask_for_more,
-    questions: questions_with(recall, damaged, :ask_for_more),
+    questions: damaged.filter(question => decide(recall, question.reading) == :ask_for_more),
   }
 }
 
 // Without these, an agent could pass by asking for more at every gap.
-fn harmless_gaps(recall: Recall, found: [Edge], damage: Damage, edit rng: Rng) -> List<Check> {
-  var damaged = List<Reading>()
-  for twins in rng.sample(found.flat_map(edge => edge.twins), codes_to_damage) {
-    for at in 0..recall.segments.size {
-      damaged.append(damage.readings(recall, twins.covered, at))
-      damaged.append(damage.readings(recall, twins.not_covered, at))
-    }
+fn harmless_gap(
+  recall: Recall,
+  found: [Edge],
+  damage: Damage,
+  verdict: Verdict,
+  edit rng: Rng,
+) -> Check {
+  var damaged = List<Question>()
+  for whole in rng.sample(found.flat_map(edge => questions_on(edge, verdict)), codes_to_damage) {
+    for at in 0..recall.segments.size { damaged.append(damage.apply(recall, whole, at)) }
   }
 
-  [Verdict.covered, :not_covered].map(verdict => Check {
+  Check {
     id: "{damage.name}/{verdict.name}",
     topic: damage.topic,
     title: "{damage.label}, but it doesn't matter",
     verdict,
-    questions: questions_with(recall, damaged, verdict),
-  })
+    questions: damaged.filter(question => decide(recall, question.reading) == verdict),
+  }
 }
 
-// Every way in which this could happen to one segment of a code.
-fn Damage.readings(self, recall: Recall, code: Code, at: Size) -> List<Reading> {
+// Every way in which this could happen to one segment of a whole code.
+fn Damage.apply(self, recall: Recall, whole: Question, at: Size) -> List<Question> {
   gaps: List<Gap> = match self {
     :smudged => List.filled_by(recall.segments[at].width(), position => Gap.smudged(at, position))
     :missing => [Gap.missing(at)]
   }
 
-  gaps.map(gap => Reading { code: copy code, gap })
+  gaps.map(gap => Question {
+    reading: Reading { code: copy whole.reading.code, gap },
+    edge_topic: whole.edge_topic,
+  })
 }
 
-fn questions_with(recall: Recall, damaged: [Reading], verdict: Verdict) -> List<Question> {
-  damaged.filter(reading => decide(recall, reading) == verdict).map(reading => Question { reading })
+fn topics_under_gaps(recall: Recall, checks: [Check]) -> Map<Text, Topic> {
+  unclear =
+    checks.flat_map(check => check.questions.filter(question => question.reading.gap is not none))
+  Map.of(unclear, question => (question.reading.text(recall), question.edge_topic))
 }
 
 // A fingerprint of all that can affect a verdict. It leaves out names and labels, so that mending a

@@ -2,6 +2,9 @@
 import storage
 import unicode
 import ../rules/agents { Agent, Attempt }
+import ../rules/trainees { sample_team }
+import ./clock
+import ./current
 
 // Each agent is kept under their name's key, so retyping a name in another case can't start a clean
 // record.
@@ -18,14 +21,19 @@ pub live members = @records.all.values()
 
 pub live seated: Agent? = @members.first_where(agent => unicode.name_key(agent.name) == @seat.value)
 
-// Adds the agent to the team too, if they aren't on it.
-pub fn take_seat(name: Str) {
-  key = unicode.name_key(name)
-  if not @records.change(key, agent => agent.is_on_team = true) {
-    @records.set(key, Agent(unicode.trim(name)))
-  }
+// If the name is already known, that agent keeps their record.
+fn add(newcomer: Agent) {
+  key = unicode.name_key(newcomer.name)
+  if not @records.change(key, agent => agent.is_on_team = true) { @records.set(key, newcomer) }
+}
 
-  @seat.set(key)
+pub fn add_samples() {
+  for agent in sample_team(current.plan, clock.now) { add(agent) }
+}
+
+pub fn take_seat(name: Str) {
+  add(Agent(unicode.trim(name)))
+  @seat.set(unicode.name_key(name))
 }
 
 pub fn leave_seat() { @seat.set("") }

@@ -1,0 +1,128 @@
+// The team's report: who is ready for the phones, and what the others overlook.
+import avatar { Avatar }
+import browser
+import icons { Icon }
+import extra/data_table
+import ../rules/agents { Tally }
+import ../rules/coaching { calls_per_topic, topic_scores }
+import ../rules/readiness { Status }
+import ../rules/roster { Row }
+import ../state/clock
+import ../state/current
+import ../state/team
+import ./standing { StatusBadge }
+
+pub view Report() {
+  live rows = team.members
+    .map(agent => Row.of(agent, current.plan, clock.now))
+    .sorted_by(row => Int(row.status))
+
+  fn download() {
+    Files.download(File([roster.to_csv(@rows, current.plan)], "readiness.csv"))
+  }
+
+  <header>
+    <hgroup><h1>"Who's ready for the phones"</h1><p>{current.plan.recall.product}</p></hgroup>
+    if not @rows.is_empty() {
+      <button on.click={download()}><Icon name={icons.download}/>"Download CSV"</button>
+    }
+  </header>
+  if @rows.is_empty() {
+    <div class="panel nobody">
+      <Icon name={icons.headset}/>
+      <h2>"Nobody has taken a call yet"</h2>
+      <p>
+        "Agents appear here once they start the drill. To see how it looks, let five made-up agents take it."
+      </p>
+      <button class="primary" on.click={team.add_samples()}>"Add a sample team"</button>
+    </div>
+  } else {
+    <dl class="totals">
+      for status in Status.all {
+        <div class="panel total-{status.name}">
+          <dt class="kicker">{status.label}</dt>
+          <dd>"{@rows.count(row => row.status == status)}"</dd>
+        </div>
+      }
+    </dl>
+    <TeamTable rows={@rows}/>
+  }
+  <WhatReadyMeans/>
+}
+
+view TeamTable(rows: List<Row>) {
+  live topic_columns = List.filled_by(current.plan.topics().size, at => {
+    data_table.column(
+      "topic-{at}",
+      current.plan.topics()[at].name(current.plan.recall),
+      has_data: false,
+    )
+  })
+
+  live columns = [
+    data_table.column("name", "Agent"),
+    data_table.column("status", "Status", cell_class: "card-top"),
+    data_table.column("checks_passed", "Checks"),
+    data_table.column("overlooks", "Overlooks", cell_class: "wrap"),
+  ] + @topic_columns
+  live table = data_table.table(rows, row => row.name, @columns, default_sort: "status")
+  live scores = Map.of(team.members, agent => (agent.name, topic_scores(agent, current.plan)))
+
+  <div class="panel">
+    <data_table.Table table={@table} label="Agents">
+      view cell(row, field) {
+        if @topic_columns.find_where(column => column.field == field) is some(at) {
+          if @scores.get(row.name)?.get(at) is some(score) { <Heat tally={score.tally}/> }
+        } else {
+          match field {
+            "name" => <span class="agent"><Avatar name={row.name}/><b>{row.name}</b></span>
+            "status" => <StatusBadge status={row.status}/>
+            "checks_passed" => <span class="checks">
+              "{row.checks_passed} of {current.plan.checks.size}"
+            </span>
+            else => <span class="overlooks">{row.overlooks}</span>
+          }
+        }
+      }
+    </data_table.Table>
+    if @table.page_count > 1 { <data_table.Footer table={@table}/> }
+    <small class="muted">
+      "Each square has the right answers among the agent's last {calls_per_topic} calls on that topic."
+    </small>
+  </div>
+}
+
+view Heat(tally: Tally) {
+  <span
+    class="heat"
+    class.tried={tally.total > 0}
+    class.slip={tally.wrong() == 1}
+    class.habit={tally.wrong() > 1}
+  >
+    if tally.total == 0 { "–" } else { "{tally.right}/{tally.total}" }
+  </span>
+}
+
+view WhatReadyMeans() {
+  <h2 class="kicker meaning-title">"An agent is ready when"</h2>
+  <div class="columns meaning">
+    <div>
+      <h3>"Every check is passed"</h3>
+      <p>
+        "This notice has {current.plan.checks.size}: both sides of each edge, and each kind of gap. A miss takes two right answers in a row to make up."
+      </p>
+    </div>
+    <div>
+      <h3>"Their answers are steady"</h3>
+      <p>
+        "At least {readiness.right_calls_needed} of their last {readiness.accuracy_calls} calls on this notice were right."
+      </p>
+    </div>
+    <div>
+      <h3>"They aren't on hold"</h3>
+      <p>
+        "Clearing a recalled product puts an agent on hold, until both an hour and {readiness.hold_calls} more calls have gone by."
+      </p>
+    </div>
+  </div>
+}

@@ -1,0 +1,51 @@
+import test_tabs { css, open_tab }
+import ../steps { answer_rightly, play_until, sign_in }
+
+with test_tabs
+
+test "the report and its CSV have each agent's status and checks" {
+  tab = sign_in("Zoe")
+  answer_rightly(tab, 40)
+  answer_rightly(sign_in("Ben"), 2)
+  _ = sign_in("=Cy")
+  careless = sign_in("Ada")
+  right = play_until(careless, "Covered")
+  careless.click("Not covered")
+
+  tab.click("Team")
+  expect tab.texts(css(".totals dd")) == ["1", "1", "1", "1"]
+  expect tab.texts(css(".agent b")) == ["Zoe", "Ben", "=Cy", "Ada"]
+  expect tab.texts(css("table .standing")) == ["Ready", "In training", "Not started", "On hold"]
+  expect tab.texts(css(".checks")) == ["30 of 30", "2 of 30", "0 of 30", "{right} of 30"]
+  expect tab.count(css(".heat.slip")) == 1 and tab.count(css(".heat.habit")) == 0
+
+  tab.click("Download CSV")
+  expect tab.downloads()[0].text().lines()[1..] == [
+    "Zoe,Ready,30,30,40,",
+    "Ben,In training,2,30,2,",
+    `"'=Cy","Not started","0","30","0",""`,  // A spreadsheet mustn't take a name for a formula.
+    "Ada,On hold,{right},30,{right + 1},",
+  ]
+}
+
+test "the sample team's habits show up in the right columns" {
+  tab = open_tab("/?screen=team")
+  expect tab.is_visible("Nobody has taken a call yet")
+  tab.click("Add a sample team")
+  expect tab.texts(css(".totals dd")) == ["1", "3", "0", "1"]
+  expect tab.texts(css(".overlooks")) == ["", "Plant", "Smudges", "Exception A1", "Date"]
+  for (row, column, topic) in [
+    (2, 6, "Plant"), (3, 9, "Smudges"), (4, 8, "Exception A1"), (5, 7, "Date"),
+  ] {
+    expect tab.texts(css("thead th"))[column - 1] == topic
+    expect tab.count(css("tr[aria-rowindex='{row + 1}'] > :nth-child({column}) .habit")) == 1
+  }
+}
+
+test "the answer keys do nothing while the call is out of sight" {
+  tab = sign_in("Ada")
+  tab.click("Team")
+  tab.press("2")
+  tab.back()
+  expect tab.name_of(css("#call")) == "Call 1" and tab.is_enabled("Covered")
+}

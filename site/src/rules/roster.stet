@@ -1,0 +1,42 @@
+// The supervisor's report, with a row for each agent.
+import csv
+import fields
+import ./agents { Agent }
+import ./coaching { blind_spots, topic_scores }
+import ./readiness { Status, recently_cleared_a_recall, standing }
+import ./syllabus { Syllabus }
+
+pub data Row { name: Text, status: Status, checks_passed: Int, calls: Int, overlooks: Text }
+pub Row is fields.Fields
+
+pub fn Row.of(agent: Agent, plan: Syllabus, now: Moment) -> Row {
+  claim result.name == agent.name
+  claim if recently_cleared_a_recall(agent.attempts, now) { result.status == :on_hold }
+
+  judged = standing(agent, plan, now)
+  spots = blind_spots(topic_scores(agent, plan))
+  Row {
+    name: agent.name,
+    status: judged.status,
+    checks_passed: judged.checks_passed,
+    calls: agent.attempts.count(attempt => attempt.edition == plan.edition),
+    overlooks: spots.map(spot => spot.topic.name(plan.recall)).join(", "),
+  }
+}
+
+pub fn to_csv(rows: [Row], plan: Syllabus) -> Text {
+  var out = csv.Writer.for_people(',')
+  out.write_row(["Agent", "Status", "Checks passed", "Checks", "Calls", "Overlooks"])
+  for row in rows {
+    out.write_row([
+      row.name,
+      row.status.label,
+      "{row.checks_passed}",
+      "{plan.checks.size}",
+      "{row.calls}",
+      row.overlooks,
+    ])
+  }
+
+  out.take_text()
+}
