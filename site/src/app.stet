@@ -2,6 +2,7 @@ import icons { Icon }
 import router
 import site
 import widgets/shortcuts
+import widgets/toasts
 import ./drill/call { answers }
 import ./drill/drill { Drill }
 import ./report/report { Report }
@@ -41,6 +42,7 @@ view Page() {
         :team => <Report/>
       }
     </main>
+    <toasts.ToastList/>
   </div>
 }
 

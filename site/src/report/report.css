@@ -8,7 +8,7 @@
 .total-ready dd { color: var(--right); }
 .total-on_hold dd { color: var(--wrong); }
 
-.agent { display: inline-flex; align-items: center; gap: 0.5rem; }
+.agent { display: inline-flex; align-items: center; gap: 0.5rem; color: inherit; text-decoration: none; }
 
 .heat {
   display: inline-block;

@@ -2,6 +2,7 @@
 import avatar { Avatar }
 import browser
 import icons { Icon }
+import router
 import extra/data_table
 import ../rules/agents { Tally }
 import ../rules/coaching { calls_per_topic, topic_scores }
@@ -10,6 +11,7 @@ import ../rules/roster { Row }
 import ../state/clock
 import ../state/current
 import ../state/team
+import ./record { AgentRecord }
 import ./standing { StatusBadge }
 
 pub view Report() {
@@ -48,7 +50,20 @@ pub view Report() {
     <TeamTable rows={@rows}/>
   }
   <WhatReadyMeans/>
+  if team.members.first_where(agent => agent.name == router.query("agent")) is some(agent) {
+    <AgentRecord
+      agent={agent}
+      plan={current.plan}
+      on.close={close_record()}
+      on.remove={
+        team.remove(agent.name)
+        close_record()
+      }
+    />
+  }
 }
+
+fn close_record() { router.return_to("?screen=team") }
 
 view TeamTable(rows: List<Row>) {
   live topic_columns = List.filled_by(current.plan.topics().size, at => {
@@ -75,7 +90,13 @@ view TeamTable(rows: List<Row>) {
           if @scores.get(row.name)?.get(at) is some(score) { <Heat tally={score.tally}/> }
         } else {
           match field {
-            "name" => <span class="agent"><Avatar name={row.name}/><b>{row.name}</b></span>
+            "name" => <a
+              class="agent row-link"
+              aria-label={row.name}
+              href="?screen=team&agent={row.name}"
+            >
+              <Avatar name={row.name}/><b>{row.name}</b>
+            </a>
             "status" => <StatusBadge status={row.status}/>
             "checks_passed" => <span class="checks">
               "{row.checks_passed} of {current.plan.checks.size}"

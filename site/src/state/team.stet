@@ -1,6 +1,7 @@
 // The agents and their records, which are saved in the browser.
 import storage
 import unicode
+import widgets/toasts
 import ../rules/agents { Agent, Attempt }
 import ../rules/trainees { sample_team }
 import ./clock
@@ -40,4 +41,15 @@ pub fn leave_seat() { @seat.set("") }
 
 pub fn record(name: Str, attempt: Attempt) {
   @records.change(unicode.name_key(name), agent => agent.record(attempt))
+}
+
+// The record is kept, so that leaving and joining again can't lift a hold.
+pub action remove(name: Text) {
+  overlap if running
+
+  key = unicode.name_key(name)
+  @records.change(key, agent => agent.is_on_team = false)
+  if await toasts.show_with_button("{name} is off the team.", "Undo") {
+    @records.change(key, agent => agent.is_on_team = true)
+  }
 }
