@@ -1,10 +1,12 @@
 import icons { Icon }
 import router
 import site
+import widgets/dialog
 import widgets/shortcuts
 import widgets/toasts
 import ./drill/call { answers }
 import ./drill/drill { Drill }
+import ./editor/editor { Editor }
 import ./report/report { Report }
 import ./state/line
 import ./state/team
@@ -15,6 +17,7 @@ const config = site.Config { base: "./" }
 table Screen | label: Str {
   drill      | "Drill"
   team       | "Team"
+  recall     | "Recall"
 }
 
 live screen = Screen.from_name(router.query("screen") else "") else :drill
@@ -33,6 +36,7 @@ view Page() {
       <nav>
         <ScreenLink to={:drill}><Icon name={icons.headset}/></ScreenLink>
         <ScreenLink to={:team}><Icon name={icons.users}/></ScreenLink>
+        <ScreenLink to={:recall}><Icon name={icons.clipboard_pen}/></ScreenLink>
       </nav>
     </header>
     <main class="flow">
@@ -40,8 +44,10 @@ view Page() {
         _ if team.is_loading => <span class="spinner" role="status" aria-label="Loading"></span>
         :drill => <Drill/>
         :team => <Report/>
+        :recall => <Editor/>
       }
     </main>
+    <dialog.ConfirmDialog/>
     <toasts.ToastList/>
   </div>
 }

@@ -10,11 +10,7 @@ pub table Separator | label: Str | mark: Str {
   nothing           | "Nothing"  | ""
 }
 
-pub table SegmentKind | label: Str {
-  list                | "List"
-  number              | "Number"
-  date                | "Date"
-}
+pub type SegmentKind = list | number | date
 
 pub Separator is Json
 pub SegmentKind is Json
@@ -50,10 +46,40 @@ pub data Draft is Json {
   batches: List<BatchDraft>,
 }
 
+pub fn SegmentDraft.title(self) -> Text {
+  if @name.is_blank() { "New {@kind.name}" } else { @name.trim() }
+}
+
 pub fn LimitDraft.is_blank(self) -> Bool {
   @picked.is_empty() and @from.is_empty() and @to.is_empty()
 }
 
 pub fn RuleDraft.limit_on(self, segment_id: Int) -> LimitDraft {
   @limits.first_where(limit => limit.segment_id == segment_id) else LimitDraft { segment_id }
+}
+
+pub fn RuleDraft.clear_limit(edit self, segment_id: Int) {
+  @limits.retain(limit => limit.segment_id != segment_id)
+}
+
+fn Draft.rules(self) -> List<RuleDraft> {
+  @batches.flat_map(batch => [batch.rule] + batch.exceptions)
+}
+
+pub fn Draft.has_limit_on(self, segment_id: Int) -> Bool {
+  @rules().any(rule => not rule.limit_on(segment_id).is_blank())
+}
+
+pub fn Draft.add_segment(edit self, kind: SegmentKind) {
+  var id = 1
+  while @segments.any(segment => segment.id == id) { id += 1 }
+  @segments.push(SegmentDraft { id, kind })
+}
+
+pub fn Draft.remove_segment(edit self, id: Int) {
+  @segments.retain(segment => segment.id != id)
+  for edit batch in @batches {
+    batch.rule.clear_limit(id)
+    for edit exception in batch.exceptions { exception.clear_limit(id) }
+  }
 }

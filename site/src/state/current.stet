@@ -1,15 +1,42 @@
 // The recall that the team is drilling, which is saved in the browser.
 import storage
+import widgets/dialog
+import widgets/toasts
 import ../rules/building { build }
 import ../rules/drafts { Draft }
-import ../rules/recalls { Recall }
 import ../rules/samples
 import ../rules/syllabus { Syllabus }
 
-live saved = storage.slot("recall", samples.kettles())
+// A crash mustn't put the team back on an older notice, and this area outlasts one.
+live saved = storage.slot("recall", samples.kettles(), area: :unsent)
 
-pub live plan = Syllabus(recall_of(@saved.value))
+pub live draft = @saved.value
+pub live plan = plan_for(@draft)
 
-fn recall_of(sound_draft: Draft) -> Recall {
-  build(sound_draft) catch _ { panic("a draft is checked before it's saved or loaded") }
+fn plan_for(sound_draft: Draft) -> Syllabus {
+  Syllabus(build(sound_draft) catch _ { panic("a draft is checked before it's saved or loaded") })
+}
+
+// Asks first if that would undo anyone's progress.
+pub fn save(sound_draft: Draft, has_progress: Bool) {
+  next = plan_for(sound_draft)
+  if next.checks.is_empty() {
+    toasts.show("Every code gets the same verdict, so there's nothing to drill.", kind: :error)
+    return
+  }
+
+  if has_progress and next.edition != @plan.edition and not await agrees_to_start_over() { return }
+
+  @saved.set(sound_draft)
+  if not @saved.has_failed {
+    toasts.show("Saved. The drill has {next.checks.size} checks.", kind: :success)
+  }
+}
+
+fn agrees_to_start_over() -> Bool {
+  await dialog.confirm(
+    "Have everyone qualify again?",
+    detail: "The codes or the batches have changed, so earlier answers no longer count. Holds stay in place.",
+    accept: "Save and start over",
+  )
 }

@@ -22,6 +22,9 @@ pub live members = @records.all.values()
 
 pub live seated: Agent? = @members.first_where(agent => unicode.name_key(agent.name) == @seat.value)
 
+pub live has_progress =
+  @members.any(agent => agent.attempts.any(attempt => attempt.edition == current.plan.edition))
+
 // If the name is already known, that agent keeps their record.
 fn add(newcomer: Agent) {
   key = unicode.name_key(newcomer.name)

@@ -1,0 +1,93 @@
+// The supervisor's screen, where a recall is described. Agents see nothing of it until it's saved.
+import storage
+import ../notice/notice { Notice }
+import ../rules/building { build }
+import ../rules/drafts { Draft }
+import ../rules/recalls { Recall }
+import ../state/current
+import ../state/team
+import ./code_fields { CodeFields }
+
+type Outcome = sound(Recall) | flawed(List<Text>)
+
+// This keeps the supervisor's work through a reload, or a visit to another screen.
+live unsaved = storage.slot<Draft?>("unsaved", none, area: :session)
+
+fn outcome_of(draft: Draft) -> Outcome {
+  :sound(build(draft) catch problems { return :flawed(problems.messages) })
+}
+
+pub view Editor() {
+  var draft = @unsaved.value else current.draft
+  live outcome = outcome_of(@draft)
+  live is_changed = @draft != current.draft
+
+  task keep_work {
+    restart on @draft, @is_changed
+
+    @unsaved.set(if @is_changed { @draft } else { none })
+  }
+
+  action save() {
+    skip if running
+
+    if @outcome is :sound(_) { await current.save(copy @draft, team.has_progress) }
+  }
+
+  <header>
+    <hgroup>
+      <h1>"Set up the recall"</h1>
+      <p>"Describe the codes and enter the batches. The drill finds the edges by itself."</p>
+    </hgroup>
+  </header>
+  <div class="beside-notice">
+    <form on.submit={save()}>
+      <section class="panel">
+        <h2>"1. The product"</h2>
+        <label>"Product" <input value={edit @draft.product}/></label>
+        <label>"What's wrong with it" <input value={edit @draft.hazard}/></label>
+      </section>
+      <section class="panel">
+        <h2>"2. How its codes are built"</h2>
+        <CodeFields draft={edit @draft}/>
+      </section>
+      <div class="row save-bar" class.changed={@is_changed}>
+        <span role="status">{summary(@outcome, @is_changed)}</span>
+        <button
+          type="button"
+          class="ghost end"
+          disabled={not @is_changed}
+          on.click={@draft = current.draft}
+        >
+          "Discard"
+        </button>
+        <button class="primary" disabled={not @is_changed or @outcome is :flawed(_)}>
+          "Save recall"
+        </button>
+      </div>
+    </form>
+    <Preview outcome={@outcome}/>
+  </div>
+}
+
+fn summary(outcome: Outcome, is_changed: Bool) -> Text {
+  match outcome {
+    :flawed(problems) => "{problems.size.with_noun("thing", "things")} to finish"
+    :sound(_) if is_changed => "Not saved yet"
+    :sound(_) => "The team is drilling this recall"
+  }
+}
+
+view Preview(outcome: Outcome) {
+  <div class="preview">
+    match outcome {
+      :sound(recall) => <Notice recall={recall}/>
+      :flawed(problems) => <section class="panel problems">
+        <h2>"Before the notice can be drawn"</h2>
+        <ul>
+          for at, problem in problems key at { <li>{problem}</li> }
+        </ul>
+      </section>
+    }
+  </div>
+}

@@ -1,0 +1,78 @@
+import test_tabs { css, open_tab }
+import ../steps { answer_rightly, code_on_label, play_until, sign_in }
+
+with test_tabs
+
+test "unsaved work outlasts a reload, stays out of the drill, and can be discarded" {
+  tab = open_tab("/?screen=recall")
+  tab.type("Product", "Teapot")
+  tab.click("Drill")
+  expect tab.texts(css(".notice h2")) == ["Brightwell electric kettle"]
+  tab.reload()
+  tab.click("Recall")
+  expect tab.texts(css(".notice h2")) == ["Teapot"] and tab.is_visible("Not saved yet")
+  tab.click("Discard")
+  expect tab.value("Product") == "Brightwell electric kettle" and tab.is_disabled("Save recall")
+}
+
+test "a half-filled segment can't be saved, and says what it lacks" {
+  tab = open_tab("/?screen=recall")
+  tab.click("Add a number")
+  expect tab.texts(css(".problems li")) == ["Segment 5 needs a name."]
+  tab.type("Segment 5 (number)", "Serial")
+  tab.type("Segment 5: lowest", "00001")
+  tab.press("enter")
+  expect tab.texts(css(".problems li")) == ["Serial: give both ends of the range."]
+  expect tab.is_disabled("Save recall")
+  tab.type("Segment 5: highest", "9000")
+  tab.click("Save recall")
+  tab.visit("/")
+  expect tab.texts(css(".anatomy code")).last() == "#####"
+}
+
+test "rewording keeps an agent's progress" {
+  tab = sign_in("Ada")
+  answer_rightly(tab, 2)
+  tab.click("Recall")
+  tab.type("Segment 2 (list)", "Factory")
+  tab.type("Between them", "A slash")
+  tab.click("Save recall")
+  tab.click("Drill")
+  expect tab.is_visible("28 checks to go.") and code_on_label(tab).has('/')
+}
+
+test "changing the codes asks first, and resets progress but not a hold" {
+  tab = sign_in("Ada")
+  answer_rightly(tab, 2)
+  _ = play_until(tab, "Covered")
+  tab.click("Not covered")
+
+  supervisor = open_tab("/?screen=recall")
+  supervisor.type("Segment 3: printed as", "YYDDD (year, day of the year)")
+  supervisor.click("Save recall")
+  supervisor.click("Cancel")
+  expect tab.is_visible("Next call") and tab.count(css(".pip-passed")) >= 2
+  supervisor.click("Save recall")
+  supervisor.click("Save and start over")
+  expect not tab.is_visible("Next call") and tab.count(css(".pip-passed")) == 0
+  expect code_on_label(tab).size == 14 and tab.texts(css(".standing")) == ["On hold"]
+}
+
+test "removing a segment that a batch limits asks first" {
+  tab = open_tab("/?screen=recall")
+  tab.click("Remove Segment 2")
+  tab.press("escape")
+  expect tab.count(css(".anatomy li")) == 4
+  tab.click("Remove Segment 2")
+  tab.click("Remove")
+  expect tab.texts(css(".batch dt")) == ["Model", "Date", "Line", "Model", "Date"]
+}
+
+test "segments can be put in another order, and their limits follow" {
+  tab = open_tab("/?screen=recall")
+  tab.press_in(css(".arrangement li:first-child button"), "space")
+  tab.press("right")
+  tab.press("space")
+  expect tab.texts(css(".anatomy span")) == ["Plant", "Model", "Date", "Line"]
+  expect tab.texts(css(".batch dd > span"))[..2] == ["LD Leeds", "K20 Classic"]
+}
