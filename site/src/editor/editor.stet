@@ -6,6 +6,7 @@ import ../rules/drafts { Draft }
 import ../rules/recalls { Recall }
 import ../state/current
 import ../state/team
+import ./batch_fields { BatchFields }
 import ./code_fields { CodeFields }
 
 type Outcome = sound(Recall) | flawed(List<Text>)
@@ -50,6 +51,13 @@ pub view Editor() {
       <section class="panel">
         <h2>"2. How its codes are built"</h2>
         <CodeFields draft={edit @draft}/>
+      </section>
+      <section class="panel">
+        <h2>"3. The batches that are covered"</h2>
+        <p class="muted">
+          "Leave a line blank if it doesn't matter. Both ends of a range are included."
+        </p>
+        <BatchFields draft={edit @draft}/>
       </section>
       <div class="row save-bar" class.changed={@is_changed}>
         <span role="status">{summary(@outcome, @is_changed)}</span>

@@ -58,7 +58,14 @@ pub fn RuleDraft.limit_on(self, segment_id: Int) -> LimitDraft {
   @limits.first_where(limit => limit.segment_id == segment_id) else LimitDraft { segment_id }
 }
 
-pub fn RuleDraft.clear_limit(edit self, segment_id: Int) {
+// The limits are kept in one order, so that undoing an edit by hand gives back an equal draft.
+pub fn RuleDraft.set_limit(edit self, limit: LimitDraft) {
+  @clear_limit(limit.segment_id)
+  if not limit.is_blank() { @limits.push(limit) }
+  @limits.sort_by(other => other.segment_id)
+}
+
+fn RuleDraft.clear_limit(edit self, segment_id: Int) {
   @limits.retain(limit => limit.segment_id != segment_id)
 }
 

@@ -1,0 +1,135 @@
+// The fields that say which batches are covered.
+import icons { Icon }
+import text_search
+import widgets/combobox { MultiSelect, Option }
+import widgets/dialog
+import ../rules/batches { Clause }
+import ../rules/building { split_choices }
+import ../rules/drafts { BatchDraft, Draft, LimitDraft, RuleDraft, SegmentDraft }
+
+pub view BatchFields(edit draft: Draft) {
+  // Removing a batch moves the later ones up, so they all start over and drop any half-typed
+  // search.
+  for at in 0..@draft.batches.size {
+    <OneBatch
+      key={@draft.batches.size}
+      batch={edit @draft.batches[at]}
+      at={at}
+      segments={@draft.segments}
+      on.remove={_ = @draft.batches.remove(at)}
+    />
+  }
+  <div>
+    <button type="button" on.click={@draft.batches.push(BatchDraft {})}>
+      <Icon name={icons.plus}/>"Add a batch"
+    </button>
+  </div>
+}
+
+view OneBatch(edit batch: BatchDraft, at: Size, segments: [SegmentDraft], on.remove) {
+  live name = Clause { batch: at }.name()
+
+  <div class="batch-fields">
+    <RuleFields rule={edit @batch.rule} name={@name} segments={segments} on.remove={on.remove()}/>
+    for exception in 0..@batch.exceptions.size {
+      <div class="exception-fields" key={@batch.exceptions.size}>
+        <RuleFields
+          rule={edit @batch.exceptions[exception]}
+          name={Clause { batch: at, exception }.name()}
+          segments={segments}
+          on.remove={_ = @batch.exceptions.remove(exception)}
+        />
+      </div>
+    }
+    <button type="button" class="ghost small add" on.click={@batch.exceptions.push(RuleDraft {})}>
+      <Icon name={icons.plus}/>"Add an exception to {@name}"
+    </button>
+  </div>
+}
+
+view RuleFields(edit rule: RuleDraft, name: Str, segments: [SegmentDraft], on.remove) {
+  // Without the question, a double click would also remove the batch that moves up into this place.
+  action remove() {
+    skip if running
+
+    if @rule.limits.is_empty()
+        or await dialog.confirm("Remove {name}?", accept: "Remove", is_destructive: true) {
+      await on.remove()
+    }
+  }
+
+  <div class="row">
+    <h3>{name}</h3>
+    <button type="button" class="ghost icon end" aria-label="Remove {name}" on.click={remove()}>
+      <Icon name={icons.trash_2}/>
+    </button>
+  </div>
+  for segment in segments {
+    (limit, label) = (@rule.limit_on(segment.id), "{name}: {segment.title()}")
+    <div class="limit">
+      <span class="muted">{segment.title()}</span>
+      if segment.kind == :list {
+        <Picker segment={segment} limit={limit} label={label} on.change={@rule.set_limit(value)}/>
+      } else {
+        <Range
+          is_date={segment.kind == :date}
+          limit={limit}
+          label={label}
+          on.change={@rule.set_limit(value)}
+        />
+      }
+    </div>
+  }
+}
+
+view Picker(segment: SegmentDraft, limit: LimitDraft, label: Str, on.change: LimitDraft) {
+  var search = ""
+  live options = Map.of(
+    split_choices(segment.choices),
+    choice => (
+      choice.code,
+      Option { value: choice.code, label: "{choice.code} {choice.label}".trim() },
+    ),
+  )
+
+  <MultiSelect
+    aria-label={label}
+    placeholder={if limit.picked.is_empty() { "Any" } else { "" }}
+    chosen={limit.picked.map(code => @options.get(code) else Option { value: code, label: code })}
+    options={@options.values().filter(option => text_search.contains(option.label, @search))}
+    on.search={@search = value}
+    on.change={on.change(LimitDraft { ..limit, picked: value.map(option => option.value) })}
+  />
+}
+
+view Range(is_date: Bool, limit: LimitDraft, label: Str, on.change: LimitDraft) {
+  <div class="range">
+    <End
+      is_date={is_date}
+      text={limit.from}
+      label="{label} from"
+      on.change={on.change(LimitDraft { ..limit, from: value })}
+    />
+    "to"
+    <End
+      is_date={is_date}
+      text={limit.to}
+      label="{label} to"
+      on.change={on.change(LimitDraft { ..limit, to: value })}
+    />
+  </div>
+}
+
+view End(is_date: Bool, text: Text, label: Str, on.change: Text) {
+  if is_date {
+    <input type="date" aria-label={label} value={text} on.input={on.change(value)}/>
+  } else {
+    <input
+      inputmode="numeric"
+      placeholder="Any"
+      aria-label={label}
+      value={text}
+      on.input={on.change(value)}
+    />
+  }
+}

@@ -1,0 +1,52 @@
+import test_tabs { BrowserTab, css, open_tab }
+
+with test_tabs
+
+fn pick(tab: BrowserTab, field: Str, typed: Str) {
+  tab.type(field, typed)
+  tab.click(css("[role=listbox] [role=option]"))
+}
+
+fn remove(tab: BrowserTab, name: Str) {
+  tab.click("Remove {name}")
+  tab.click("Remove")
+}
+
+fn terms(tab: BrowserTab) -> List<Text> { tab.texts(css(".batch h3, .batch h4, .batch dd > span")) }
+
+test "a batch with an exception can be entered in place of the others" {
+  tab = open_tab("/?screen=recall")
+  tab.click("Add a batch")
+  expect tab.texts(css(".problems li")) == ["Batch C: limit at least one segment."]
+  pick(tab, "Batch C: Model", "trav")
+  tab.type("Batch C: Date from", "2026-08-03")
+  tab.type("Batch C: Date to", "2026-08-03")
+  tab.click("Add an exception to Batch C")
+  tab.type("Exception C1: Line from", "2")
+  tab.type("Exception C1: Line to", "3")
+  remove(tab, "Batch A")
+  remove(tab, "Batch A")
+  expect tab.value("Exception A1: Line from") == "2"
+  tab.click("Save recall")
+  tab.visit("/")
+  expect terms(tab) == ["Batch A", "K70 Travel", "3 Aug 2026", "Exception A1: but not if", "2 to 3"]
+}
+
+test "a code that's taken off its list has to be taken out of its batches too" {
+  tab = open_tab("/?screen=recall")
+  tab.type("Segment 2: codes", "LD Leeds\nLZ Linz")
+  expect tab.texts(css(".problems li")) == ["Batch B, Plant: GZ isn't in the list."]
+  tab.click("Remove: GZ")
+  remove(tab, "Exception A1")
+  expect terms(tab)[5..] == ["Batch B", "K28 Glass Pro", "LZ Linz", "1 Jun 2026 to 24 Jun 2026"]
+}
+
+test "a recall of everything has no edges, and isn't saved" {
+  tab = open_tab("/?screen=recall")
+  tab.click("Add a batch")
+  tab.type("Batch C: Line from", "1")
+  tab.type("Batch C: Line to", "6")
+  tab.click("Save recall")
+  expect tab.is_visible("Every code gets the same verdict, so there's nothing to drill.")
+  expect tab.is_visible("Not saved yet")
+}
