@@ -8,6 +8,7 @@ import ./drill/call { answers }
 import ./drill/drill { Drill }
 import ./editor/editor { Editor }
 import ./report/report { Report }
+import ./state/current
 import ./state/line
 import ./state/team
 
@@ -40,6 +41,11 @@ view Page() {
       </nav>
     </header>
     <main class="flow">
+      if current.is_unreadable {
+        <p class="alert danger" role="alert">
+          "The saved recall couldn't be read, so this is the sample."
+        </p>
+      }
       match @screen {
         _ if team.is_loading => <span class="spinner" role="status" aria-label="Loading"></span>
         :drill => <Drill/>

@@ -8,6 +8,7 @@ import ../state/current
 import ../state/team
 import ./batch_fields { BatchFields }
 import ./code_fields { CodeFields }
+import ./toolbar { Toolbar }
 
 type Outcome = sound(Recall) | flawed(List<Text>)
 
@@ -40,6 +41,7 @@ pub view Editor() {
       <h1>"Set up the recall"</h1>
       <p>"Describe the codes and enter the batches. The drill finds the edges by itself."</p>
     </hgroup>
+    <Toolbar draft={edit @draft} is_changed={@is_changed}/>
   </header>
   <div class="beside-notice">
     <form on.submit={save()}>

@@ -69,7 +69,7 @@ fn RuleDraft.clear_limit(edit self, segment_id: Int) {
   @limits.retain(limit => limit.segment_id != segment_id)
 }
 
-fn Draft.rules(self) -> List<RuleDraft> {
+pub fn Draft.rules(self) -> List<RuleDraft> {
   @batches.flat_map(batch => [batch.rule] + batch.exceptions)
 }
 

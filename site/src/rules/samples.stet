@@ -11,6 +11,10 @@ fn between(segment: SegmentDraft, from: Str, to: Str) -> LimitDraft {
 
 fn rule(take limits: List<LimitDraft>) -> RuleDraft { RuleDraft { limits } }
 
+pub fn blank() -> Draft {
+  Draft { product: "", segments: [], batches: [BatchDraft {}] }
+}
+
 pub fn kettles() -> Draft {
   model = SegmentDraft {
     id: 1,

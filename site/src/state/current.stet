@@ -5,13 +5,21 @@ import widgets/toasts
 import ../rules/building { build }
 import ../rules/drafts { Draft }
 import ../rules/samples
+import ../rules/sharing
 import ../rules/syllabus { Syllabus }
 
 // A crash mustn't put the team back on an older notice, and this area outlasts one.
-live saved = storage.slot("recall", samples.kettles(), area: :unsent)
+live saved = storage.slot("recall", samples.kettles(), from_text: read_sound, area: :unsent)
 
 pub live draft = @saved.value
 pub live plan = plan_for(@draft)
+pub live is_unreadable = @saved.is_unreadable
+
+fn read_sound(text: Str) -> Draft? {
+  found = try sharing.read(text)
+  _ = build(found) catch _ { return none }
+  found
+}
 
 fn plan_for(sound_draft: Draft) -> Syllabus {
   Syllabus(build(sound_draft) catch _ { panic("a draft is checked before it's saved or loaded") })
