@@ -1,6 +1,5 @@
 // The supervisor's screen, where a recall is described. Agents see nothing of it until it's saved.
 import storage
-import ../notice/notice { Notice }
 import ../rules/building { build }
 import ../rules/drafts { Draft }
 import ../rules/recalls { Recall }
@@ -9,6 +8,7 @@ import ../state/team
 import ./batch_fields { BatchFields }
 import ./code_fields { CodeFields }
 import ./toolbar { Toolbar }
+import ./trial { NoticeOnTrial }
 
 type Outcome = sound(Recall) | flawed(List<Text>)
 
@@ -89,9 +89,11 @@ fn summary(outcome: Outcome, is_changed: Bool) -> Text {
 }
 
 view Preview(outcome: Outcome) {
+  var tried_code = ""
+
   <div class="preview">
     match outcome {
-      :sound(recall) => <Notice recall={recall}/>
+      :sound(recall) => <NoticeOnTrial recall={recall} typed={edit @tried_code}/>
       :flawed(problems) => <section class="panel problems">
         <h2>"Before the notice can be drawn"</h2>
         <ul>
