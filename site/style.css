@@ -58,7 +58,11 @@ body { background: var(--desk); }
 .panel > * { margin-block: 0; }
 
 .beside-notice { display: grid; grid-template-columns: minmax(0, 1fr); align-items: start; gap: 1.5rem; }
+.notice-pane { display: grid; grid-template-columns: minmax(0, 1fr); grid-auto-rows: max-content; gap: 1rem; }
 
-@media (min-width: 900px) {
+@media screen and (min-width: 900px) {
   .beside-notice { grid-template-columns: minmax(0, 3fr) minmax(0, 2fr); }
+
+  /* A long notice scrolls by itself, so that the call or the form stays in sight. */
+  .notice-pane { position: sticky; top: 4.5rem; max-height: calc(100dvh - 6rem); overflow-y: auto; }
 }

@@ -33,6 +33,12 @@ blockquote {
 .answers button.expected { background: var(--tone); color: var(--paper); opacity: 1; }
 .answers button.mistaken { border-style: dashed; text-decoration: line-through; opacity: 1; }
 
+@media (max-width: 600px) {
+  .caller { grid-template-columns: 1fr; }
+  .face, .answers :global(svg) { display: none; }
+  blockquote { font-size: 1.05rem; }
+}
+
 @media (prefers-reduced-motion: no-preference) {
   .ringing .face { animation: ring 125ms 4; }
   .ringing blockquote { animation: speak 500ms ease-out; }

@@ -1,5 +1,5 @@
 .debrief { gap: 0.7rem; border-color: var(--tone); }
-.outcome { display: flex; align-items: center; gap: 0.5rem; color: var(--tone); font-size: 1.35rem; }
+.outcome { display: flex; align-items: center; gap: 0.5rem; color: var(--tone); font-size: clamp(1.05rem, 3vw, 1.35rem); }
 .outcome button { flex: none; font-size: 1rem; }
 h2 { flex: 1; margin: 0; color: inherit; font-size: inherit; }
 

@@ -12,7 +12,9 @@ import ./welcome { Welcome }
 pub view Drill() {
   <div class="beside-notice">
     if team.seated is some(agent) { <Desk agent={agent}/> } else { <Welcome/> }
-    <Notice recall={current.plan.recall} reading={line.answered_reading}/>
+    <div class="notice-pane">
+      <Notice recall={current.plan.recall} reading={line.answered_reading}/>
+    </div>
   </div>
 }
 

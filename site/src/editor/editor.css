@@ -1,4 +1,5 @@
-form, .preview { display: grid; grid-template-columns: minmax(0, 1fr); gap: 1rem; max-width: none; }
+form { display: grid; grid-template-columns: minmax(0, 1fr); gap: 1rem; max-width: none; }
+section { margin: 0; }
 h2 { font: 700 1.3rem var(--font-serif); }
 
 .save-bar {
@@ -15,5 +16,4 @@ h2 { font: 700 1.3rem var(--font-serif); }
 
 @media screen and (min-width: 900px) {
   .save-bar.changed { bottom: 1rem; }
-  .preview { position: sticky; top: 4.5rem; grid-auto-rows: max-content; max-height: calc(100dvh - 5rem); overflow-y: auto; }
 }

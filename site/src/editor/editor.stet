@@ -91,7 +91,7 @@ fn summary(outcome: Outcome, is_changed: Bool) -> Text {
 view Preview(outcome: Outcome) {
   var tried_code = ""
 
-  <div class="preview">
+  <div class="notice-pane">
     match outcome {
       :sound(recall) => <NoticeOnTrial recall={recall} typed={edit @tried_code}/>
       :flawed(problems) => <section class="panel problems">

@@ -70,6 +70,7 @@ view TeamTable(rows: List<Row>) {
     data_table.column(
       "topic-{at}",
       current.plan.topics()[at].name(current.plan.recall),
+      cell_class: "wide-only",
       has_data: false,
     )
   })
@@ -107,8 +108,8 @@ view TeamTable(rows: List<Row>) {
       }
     </data_table.Table>
     if @table.page_count > 1 { <data_table.Footer table={@table}/> }
-    <small class="muted">
-      "Each square has the right answers among the agent's last {calls_per_topic} calls on that topic."
+    <small class="muted wide-only">
+      "Each square has the right answers among the agent's last {calls_per_topic} calls on that topic. Click a row for the details."
     </small>
   </div>
 }

@@ -56,7 +56,7 @@ pub fn oat_bars() -> Draft {
   packed = SegmentDraft {
     id: 1,
     kind: :date,
-    name: "Packed",
+    name: "Pack date",
     style: :day_of_year,
     from: "2025-09-01",
     to: "2026-04-30",
