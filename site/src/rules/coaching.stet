@@ -70,15 +70,20 @@ fn weights(agent: Agent, plan: Syllabus) -> List<F64> {
   plan.checks.map(check => {
     // The agent has just been shown both sides of this edge, so asking again would test nothing.
     if previous?.title == check.title { return 0.0 }
-    F64(urgency(progress(attempts, check)) + percent_missed[check.topic])
+    urgency(progress(attempts, check), percent_missed[check.topic], plan.checks.size)
   })
 }
 
-table urgency(state: Progress) -> Int {
-  :missed  => 300
-  :mending => 150
-  :untried => 100
-  :passed  => 1
+// The numbers suit a notice of 30 checks. They're scaled for a longer one, where a miss would be
+// lost in the crowd, and the last few checks would be buried under those that are passed.
+fn urgency(state: Progress, percent_missed: Int, check_count: Size) -> F64 {
+  crowding = max(1.0, F64(check_count) / 30.0)
+  match state {
+    :missed => F64(300 + percent_missed) * crowding
+    :mending => F64(150 + percent_missed) * crowding
+    :untried => F64(100 + percent_missed)
+    :passed => F64(1 + percent_missed) / crowding
+  }
 }
 
 pub fn Call.answered(self, plan: Syllabus, given: Verdict, at: Moment) -> Attempt {

@@ -1,4 +1,5 @@
 import ./building { build }
+import ./drafts { BatchDraft, LimitDraft, RuleDraft }
 import ./readiness { standing }
 import ./samples
 import ./trainees { Habit, trainee }
@@ -51,4 +52,16 @@ test "no edge is asked about twice running" {
   titles = trainee("Ada", :skips_exceptions, plan, 80, noon).attempts
     .map(attempt => title_of[attempt.check_id])
   for at in 1..titles.size { expect titles[at] != titles[at - 1] }
+}
+
+test "on a long notice too, a careful agent needs few more calls than there are checks" {
+  var draft = samples.oat_bars()
+  for lot in 500..800 by 10 {
+    limit = LimitDraft { segment_id: 4, from: "{lot}", to: "{lot + 4}" }
+    draft.batches.push(BatchDraft { rule: RuleDraft { limits: [limit] } })
+  }
+
+  plan = Syllabus(build(draft))
+  agent = trainee("Ada", :careful, plan, plan.checks.size + 8, noon)
+  expect plan.checks.size > 120 and standing(agent, plan, noon).status == :ready
 }
