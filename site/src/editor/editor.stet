@@ -21,13 +21,22 @@ fn outcome_of(draft: Draft) -> Outcome {
 
 pub view Editor() {
   var draft = @unsaved.value else current.draft
+  var last_saved = current.draft
   live outcome = outcome_of(@draft)
-  live is_changed = @draft != current.draft
+  live is_changed = @draft != current.draft or current.has_save_failed
 
   task keep_work {
     restart on @draft, @is_changed
 
     @unsaved.set(if @is_changed { @draft } else { none })
+  }
+
+  // If another tab saves, a form that hasn't been touched follows it, and doesn't offer to undo it.
+  task follow_saves {
+    restart on current.draft
+
+    if @draft == @last_saved { @draft = current.draft }
+    @last_saved = current.draft
   }
 
   action save() {

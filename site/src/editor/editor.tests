@@ -76,3 +76,24 @@ test "segments can be put in another order, and their limits follow" {
   expect tab.texts(css(".anatomy span")) == ["Plant", "Model", "Date", "Line"]
   expect tab.texts(css(".batch dd > span"))[..2] == ["LD Leeds", "K20 Classic"]
 }
+
+test "another tab's save reaches an untouched form, and leaves a changed one alone" {
+  (first, idle, busy) =
+    (open_tab("/?screen=recall"), open_tab("/?screen=recall"), open_tab("/?screen=recall"))
+  busy.type("Product", "Urn")
+  first.type("Product", "Teapot")
+  first.click("Save recall")
+  expect idle.value("Product") == "Teapot" and idle.is_disabled("Save recall")
+  expect busy.value("Product") == "Urn"
+}
+
+test "a recall that the browser can't store isn't called saved" {
+  tab = open_tab("/?screen=recall")
+  tab.type("Product", "Teapot")
+  tab.set_storage_full(true)
+  tab.click("Save recall")
+  expect not tab.is_visible("Saved. The drill has 30 checks.") and tab.is_visible("Not saved yet")
+  tab.set_storage_full(false)
+  tab.click("Save recall")
+  expect tab.is_visible("Saved. The drill has 30 checks.")
+}

@@ -14,6 +14,7 @@ live saved = storage.slot("recall", samples.kettles(), from_text: read_sound, ar
 pub live draft = @saved.value
 pub live plan = plan_for(@draft)
 pub live is_unreadable = @saved.is_unreadable
+pub live has_save_failed = @saved.has_failed
 
 fn read_sound(text: Str) -> Draft? {
   found = try sharing.read(text)
