@@ -25,6 +25,9 @@ pub view Report() {
 
   <header>
     <hgroup><h1>"Who's ready for the phones"</h1><p>{current.plan.recall.product}</p></hgroup>
+    if team.has_samples {
+      <button class="ghost" on.click={team.remove_samples()}>"Remove the sample team"</button>
+    }
     if not @rows.is_empty() {
       <button on.click={download()}><Icon name={icons.download}/>"Download CSV"</button>
     }
@@ -32,7 +35,7 @@ pub view Report() {
   if @rows.is_empty() {
     <div class="panel nobody">
       <Icon name={icons.headset}/>
-      <h2>"Nobody has taken a call yet"</h2>
+      <h2>"Nobody is on the team yet"</h2>
       <p>
         "Agents appear here once they start the drill. To see how it looks, let five made-up agents take it."
       </p>

@@ -30,7 +30,7 @@ test "the report and its CSV have each agent's status and checks" {
 
 test "the sample team's habits show up in the right columns" {
   tab = open_tab("/?screen=team")
-  expect tab.is_visible("Nobody has taken a call yet")
+  expect tab.is_visible("Nobody is on the team yet")
   tab.click("Add a sample team")
   expect tab.texts(css(".totals dd")) == ["1", "3", "0", "1"]
   expect tab.texts(css(".overlooks")) == ["", "Plant", "Smudges", "Exception A1", "Date"]
@@ -48,4 +48,19 @@ test "the answer keys do nothing while the call is out of sight" {
   tab.press("2")
   tab.back()
   expect tab.name_of(css("#call")) == "Call 1" and tab.is_enabled("Covered")
+}
+
+test "the sample team can take a new recall's drill, and leaves without the real agents" {
+  tab = open_tab("/?screen=team")
+  for step in [
+    "Add a sample team", "Remove the sample team", "Recall", "Start from", "The oat bar sample",
+    "Save recall", "Team", "Add a sample team",
+  ] {
+    tab.click(step)
+  }
+
+  expect tab.texts(css("table .standing"))[0] == "Ready"
+  _ = sign_in("Ada")
+  tab.click("Remove the sample team")
+  expect tab.texts(css(".agent b")) == ["Ada"]
 }

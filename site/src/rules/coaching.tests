@@ -2,11 +2,17 @@ import ./building { build }
 import ./drafts { BatchDraft, LimitDraft, RuleDraft }
 import ./readiness { standing }
 import ./samples
-import ./trainees { Habit, trainee }
+import ./trainees { Habit, practice }
 
 const noon = Moment.from_ms(1_800_000_000_000)
 
 fn kettles() -> Syllabus { Syllabus(build(samples.kettles())) }
+
+fn trainee(name: Str, habit: Habit, plan: Syllabus, calls: Int, now: Moment) -> Agent {
+  var agent = Agent(name)
+  practice(edit agent, habit, plan, calls, now)
+  agent
+}
 
 fn worst_topic(agent: Agent, plan: Syllabus) -> Text? {
   blind_spots(topic_scores(agent, plan)).first().map(score => score.topic.name(plan.recall))

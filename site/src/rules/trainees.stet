@@ -17,6 +17,14 @@ pub type Habit =
   | stops_short
   | asks_at_every_smudge
 
+pub const sample_team: List<(Text, Habit)> = [
+  ("Priya Sample", :careful),
+  ("Marcus Sample", :skips_exceptions),
+  ("Elena Sample", :skips_segment(1)),
+  ("Kofi Sample", :asks_at_every_smudge),
+  ("Joan Sample", :stops_short),
+]
+
 fn Habit.answer(self, recall: Recall, reading: Reading) -> Verdict {
   var as_read = copy recall
   match self {
@@ -39,26 +47,11 @@ fn drop_last_values(edit rule: Rule) {
   }
 }
 
-// An agent who has just finished taking this many calls.
-pub fn trainee(name: Str, habit: Habit, plan: Syllabus, calls: Int, now: Moment) -> Agent {
-  var agent = Agent(name)
+// Has the agent take this many calls, the last of them just now.
+pub fn practice(edit agent: Agent, habit: Habit, plan: Syllabus, calls: Int, now: Moment) {
   for calls_left in reverse 0..calls {
-    call = next_call(agent, plan) else break
-    agent.record(
-      call.answered(plan, habit.answer(plan.recall, call.reading), now - time_per_call * calls_left)
-    )
+    call = next_call(agent, plan) else return
+    given = habit.answer(plan.recall, call.reading)
+    agent.record(call.answered(plan, given, now - time_per_call * calls_left))
   }
-
-  agent
-}
-
-pub fn sample_team(plan: Syllabus, now: Moment) -> List<Agent> {
-  calls = min(plan.checks.size + 15, 100)
-  [
-    trainee("Priya Sample", :careful, plan, calls, now),
-    trainee("Marcus Sample", :skips_exceptions, plan, calls, now),
-    trainee("Elena Sample", :skips_segment(1), plan, calls, now),
-    trainee("Kofi Sample", :asks_at_every_smudge, plan, calls, now),
-    trainee("Joan Sample", :stops_short, plan, calls, now),
-  ]
 }

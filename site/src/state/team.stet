@@ -3,9 +3,12 @@ import storage
 import unicode
 import widgets/toasts
 import ../rules/agents { Agent, Attempt }
-import ../rules/trainees { sample_team }
+import ../rules/trainees { practice, sample_team }
 import ./clock
 import ./current
+
+// More than this would hold up the page on a long notice.
+const max_sample_calls = 100
 
 // Each agent is kept under their name's key, so retyping a name in another case can't start a clean
 // record.
@@ -25,18 +28,38 @@ pub live seated: Agent? = @members.first_where(agent => unicode.name_key(agent.n
 pub live has_progress =
   @members.any(agent => agent.attempts.any(attempt => attempt.edition == current.plan.edition))
 
+pub live has_samples = @members.any(agent => sample_team.any(((name, _)) => name == agent.name))
+
 // If the name is already known, that agent keeps their record.
-fn add(newcomer: Agent) {
-  key = unicode.name_key(newcomer.name)
-  if not @records.change(key, agent => agent.is_on_team = true) { @records.set(key, newcomer) }
+fn join(name: Str) {
+  key = unicode.name_key(name)
+  if not @records.change(key, agent => agent.is_on_team = true) {
+    @records.set(key, Agent(unicode.trim(name)))
+  }
+}
+
+// The record is kept, so that leaving and joining again can't lift a hold.
+fn leave(name: Str) {
+  @records.change(unicode.name_key(name), agent => agent.is_on_team = false)
 }
 
 pub fn add_samples() {
-  for agent in sample_team(current.plan, clock.now) { add(agent) }
+  calls = min(current.plan.checks.size + 15, max_sample_calls)
+  for (name, habit) in sample_team {
+    join(name)
+    @records.change(
+      unicode.name_key(name),
+      agent => practice(edit agent, habit, current.plan, calls, clock.now),
+    )
+  }
+}
+
+pub fn remove_samples() {
+  for (name, _) in sample_team { leave(name) }
 }
 
 pub fn take_seat(name: Str) {
-  add(Agent(unicode.trim(name)))
+  join(name)
   @seat.set(unicode.name_key(name))
 }
 
@@ -46,13 +69,9 @@ pub fn record(name: Str, attempt: Attempt) {
   @records.change(unicode.name_key(name), agent => agent.record(attempt))
 }
 
-// The record is kept, so that leaving and joining again can't lift a hold.
 pub action remove(name: Text) {
   overlap if running
 
-  key = unicode.name_key(name)
-  @records.change(key, agent => agent.is_on_team = false)
-  if await toasts.show_with_button("{name} is off the team.", "Undo") {
-    @records.change(key, agent => agent.is_on_team = true)
-  }
+  leave(name)
+  if await toasts.show_with_button("{name} is off the team.", "Undo") { join(name) }
 }
