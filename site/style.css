@@ -42,8 +42,6 @@ body { background: var(--desk); }
 }
 
 .panel {
-  --background: var(--paper);
-
   display: grid;
   grid-template-columns: minmax(0, 1fr);
   align-content: start;
@@ -55,6 +53,8 @@ body { background: var(--desk); }
   box-shadow: var(--lift);
 }
 
+.panel tr:not(:hover) { --row-background: var(--paper); }
+.panel thead th { background: var(--paper); }
 .panel > * { margin-block: 0; }
 
 .beside-notice { display: grid; grid-template-columns: minmax(0, 1fr); align-items: start; gap: 1.5rem; }

@@ -18,6 +18,9 @@ pub view Welcome() {
       "The drill learns what you overlook, and keeps calling about it until you're ready for the phones."
     </p>
     <SignIn/>
+    <small class="muted">
+      "Running the hotline? "<a href="?screen=recall">"Set up your own recall"</a>"."
+    </small>
   </section>
 }
 

@@ -23,3 +23,9 @@ test "an agent is remembered, however their name is typed" {
   tab.click("Carry on as Zoë")
   expect tab.texts(css("h1")) == ["Zoë"]
 }
+
+test "a supervisor is shown the way to the editor" {
+  tab = open_tab("/")
+  tab.click("Set up your own recall")
+  expect tab.is_visible("Set up the recall")
+}
