@@ -51,3 +51,19 @@ test "a second tab can't have another go at the same call" {
   wait(1s)
   expect second.name_of(css("#call")) == "Call 2"
 }
+
+test "the next agent doesn't inherit the last one's call" {
+  tab = sign_in("Ada")
+  tab.click("Covered")
+  tab.click("Switch agent")
+  tab.type("Your name", "Ben")
+  tab.click("Start taking calls")
+  expect tab.is_enabled("Covered") and tab.count(css(".debrief, .fit")) == 0
+}
+
+test "a caller doesn't say what their label hides" {
+  tab = sign_in("Ada")
+  _ = play_until(tab, "Ask for more")
+  is_torn = tab.count(css(".torn")) == 1
+  expect tab.has_text(css("blockquote em"), if is_torn { "then a gap" } else { "something" })
+}

@@ -42,3 +42,15 @@ test "an agent who asks about every smudge is given practice on smudges" {
   expect tab.texts(css(".focus")) == ["Extra practice: Smudges"]
   expect tab.texts(css(".standing")) == ["In training"]
 }
+
+test "an agent who has made up for three slips is told that they still need a steady run" {
+  tab = sign_in("Ada")
+  answer_rightly(tab, 40)
+  for _ in 0..3 {
+    tab.click(if right_answer(tab) == "Covered" { "Ask for more" } else { "Covered" })
+    next_call(tab)
+  }
+
+  while tab.count(css(".pip-passed")) < 30 { answer_rightly(tab, 1) }
+  expect shown(tab) == "In training: Needs 18 of the last 20 calls right, and has 17."
+}

@@ -64,3 +64,10 @@ test "the sample team can take a new recall's drill, and leaves without the real
   tab.click("Remove the sample team")
   expect tab.texts(css(".agent b")) == ["Ada"]
 }
+
+test "a square counts the right answers on its topic" {
+  tab = sign_in("Ada")
+  answer_rightly(tab, 1)
+  tab.click("Team")
+  expect tab.texts(css(".heat")).sorted() == ["1/1", "–", "–", "–", "–", "–"]
+}
