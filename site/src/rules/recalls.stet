@@ -10,7 +10,12 @@ pub data Recall {
   batches: List<Batch>,
 }
 
-pub fn Recall.covers(self, code: Code) -> Bool { is_recalled(@batches, code) }
+pub fn Recall.covers(self, code: Code) -> Bool {
+  // The claims about verdicts rest on this function, so it's tied to the proved rule.
+  claim result == is_recalled(@batches, code)
+
+  is_recalled(@batches, code)
+}
 
 pub fn Recall.print(self, code: Code) -> Text {
   List.filled_by(code.size, at => @segments[at].print(code[at])).join(@separator)

@@ -14,6 +14,8 @@ pub type Code = List<Int>
 
 pub fn with_value(code: Code, segment: Size, value: Int) -> Code {
   require segment < code.size
+  claim result.size == code.size and result[segment] == value
+  claim every at in 0..code.size { at == segment or result[at] == code[at] }
 
   var changed = code
   changed[segment] = value
