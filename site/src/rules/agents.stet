@@ -17,7 +17,10 @@ pub type Agent {
   pub name: Text,
   pub is_on_team: Bool = true,
   pub readonly attempts: List<Attempt> = [],
+  // Whether a note has ever been saved beside this record. See notes.stet.
+  pub expects_note: Bool = false,
 }
+  claim every method { (old @attempts).is_prefix_of(@attempts) }
 
 pub Agent is Json
 
