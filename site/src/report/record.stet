@@ -4,6 +4,7 @@ import icons { Icon }
 import widgets/dialog
 import widgets/relative_time { RelativeTime }
 import ../rules/agents { Agent }
+import ../rules/notes { is_lost_clearing }
 import ../rules/readiness { Progress, progress }
 import ../rules/syllabus { Syllabus }
 import ../state/clock
@@ -44,12 +45,16 @@ view Mistakes(agent: Agent, edition: Str) {
   <ul class="mistakes">
     for at, attempt in @latest key at {
       <li class.cleared={attempt.cleared_a_recall()}>
-        <code>{attempt.code}</code>
-        <small class="muted">
-          if attempt.edition != edition { "On another notice, " }
-          <RelativeTime at={attempt.at} is_past={true}/>
-        </small>
-        <span>"Said “{attempt.given.label}”. It was “{attempt.expected.label}”."</span>
+        if is_lost_clearing(attempt) {
+          <span>"An answer may have been lost, which counts as clearing a recalled product."</span>
+        } else {
+          <code>{attempt.code}</code>
+          <small class="muted">
+            if attempt.edition != edition { "On another notice, " }
+            <RelativeTime at={attempt.at} is_past={true}/>
+          </small>
+          <span>"Said “{attempt.given.label}”. It was “{attempt.expected.label}”."</span>
+        }
       </li>
     }
   </ul>

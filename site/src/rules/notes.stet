@@ -38,6 +38,8 @@ fn lost_clearing(now: Moment) -> Attempt {
   Attempt { at: now, edition: "", check_id: "", code: "", expected: :covered, given: :not_covered }
 }
 
+pub fn is_lost_clearing(attempt: Attempt) -> Bool { attempt == lost_clearing(attempt.at) }
+
 // Puts back any clearing that a saved record lacks.
 pub fn restored(saved: Agent, note: Note?, now: Moment) -> Agent {
   spec is_whole = match note {

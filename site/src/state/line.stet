@@ -29,6 +29,8 @@ pub live is_ringing = take_next_call.running
 pub live can_answer = @call is not none and @attempt is none and not @is_ringing
 
 pub fn answer(given: Verdict) {
+  claim after Call.answered returned marked { team.record(attempt: marked) called }
+
   if not @can_answer { return }
   (some(agent), some(asked)) = copy (team.seated, @call) else return
   clock.catch_up()

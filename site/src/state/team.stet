@@ -3,9 +3,11 @@ import storage
 import unicode
 import widgets/toasts
 import ../rules/agents { Agent, Attempt }
+import ../rules/notes { Note, restored }
 import ../rules/trainees { practice, sample_team }
 import ./clock
 import ./current
+import ./saved_notes
 
 // More than this would hold up the page on a long notice.
 const max_sample_calls = 100
@@ -19,7 +21,8 @@ live seat = storage.slot<Text>("seat", "", area: :session)
 
 pub live is_loading = @records.is_loading
 
-pub live members = @records.all.values()
+pub live members = @records.all
+  .map((key, agent) => restored(agent, saved_notes.all.get(key), clock.now))
   .filter(agent => agent.is_on_team)
   .sorted_by(agent => unicode.name_key(agent.name))
 
@@ -30,27 +33,29 @@ pub live has_progress =
 
 pub live has_samples = @members.any(agent => sample_team.any(((name, _)) => name == agent.name))
 
-// If the name is already known, that agent keeps their record.
-fn join(name: Str) {
-  key = unicode.name_key(name)
-  if not @records.change(key, agent => agent.is_on_team = true) {
-    @records.set(key, Agent(unicode.trim(name)))
-  }
+// Every change to a record goes through here, so that none is saved ahead of its note, or without
+// the clearings that the note already has.
+fn change(name: Str, make_change: fn(edit Agent)) {
+  clock.catch_up()
+  (key, now) = (unicode.name_key(name), clock.now)
+  var agent =
+    restored(@records.all.get(key) else Agent(unicode.trim(name)), saved_notes.read(key), now)
+  make_change(edit agent)
+  if saved_notes.save(key, Note.about(agent, now)) { agent.expects_note = true }
+  @records.set(key, agent)
 }
 
+// If the name is already known, that agent keeps their record.
+fn join(name: Str) { change(name, agent => agent.is_on_team = true) }
+
 // The record is kept, so that leaving and joining again can't lift a hold.
-fn leave(name: Str) {
-  @records.change(unicode.name_key(name), agent => agent.is_on_team = false)
-}
+fn leave(name: Str) { change(name, agent => agent.is_on_team = false) }
 
 pub fn add_samples() {
   calls = min(current.plan.checks.size + 15, max_sample_calls)
   for (name, habit) in sample_team {
     join(name)
-    @records.change(
-      unicode.name_key(name),
-      agent => practice(edit agent, habit, current.plan, calls, clock.now),
-    )
+    change(name, agent => practice(edit agent, habit, current.plan, calls, clock.now))
   }
 }
 
@@ -65,9 +70,7 @@ pub fn take_seat(name: Str) {
 
 pub fn leave_seat() { @seat.set("") }
 
-pub fn record(name: Str, attempt: Attempt) {
-  @records.change(unicode.name_key(name), agent => agent.record(attempt))
-}
+pub fn record(name: Str, attempt: Attempt) { change(name, agent => agent.record(attempt)) }
 
 pub action remove(name: Text) {
   overlap if running

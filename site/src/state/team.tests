@@ -1,0 +1,80 @@
+import test_tabs { BrowserTab, css, open_tab, wait }
+import ../steps { answer_rightly, code_on_label, next_call, play_until, sign_in }
+
+with test_tabs
+
+// Ada is ready, and has a recalled product on the line.
+fn about_to_slip() -> BrowserTab {
+  tab = sign_in("Ada")
+  answer_rightly(tab, 40)
+  _ = play_until(tab, "Covered")
+  expect status(tab) == "Ready"
+  tab
+}
+
+fn status(tab: BrowserTab) -> Text { tab.texts(css(".standing")).join(", ") }
+
+fn open_report() -> BrowserTab { open_tab("/?screen=team") }
+
+test "a clearing that can't be saved holds the agent in every tab, in the CSV, and after a reload" {
+  (tab, watching) = (about_to_slip(), open_report())
+  tab.set_storage_full(true)
+  tab.click("Not covered")
+  expect [tab, watching, open_report()].map(status) == ["On hold", "On hold", "On hold"]
+  tab.reload()
+  expect status(tab) == "On hold"
+  watching.click("Download CSV")
+  expect watching.downloads()[0].text().lines()[1].starts_with("Ada,On hold,")
+  watching.click("Ada")
+  expect watching.texts(css(".mistakes li"))
+    == ["An answer may have been lost, which counts as clearing a recalled product."]
+}
+
+test "the hold for a lost answer runs from when saving works again, and then lifts" {
+  set_time_limit(120s)
+  tab = about_to_slip()
+  tab.set_storage_full(true)
+  tab.click("Not covered")
+  wait(2h)
+  tab.set_storage_full(false)
+  tab.reload()
+  answer_rightly(tab, 20)
+  wait(59m)
+  expect status(open_report()) == "On hold"
+  wait(1m)
+  expect status(open_report()) == "Ready"
+}
+
+test "a right answer that can't be saved brings no hold" {
+  tab = about_to_slip()
+  tab.set_storage_full(true)
+  tab.click("Covered")
+  tab.reload()
+  expect [tab, open_report()].map(status) == ["Ready", "Ready"]
+}
+
+test "a tab that saves its older copy of a record doesn't lift a hold" {
+  (stale, tab) = (about_to_slip(), sign_in("Ada"))
+  stale.set_storage_full(true)
+  stale.click("Covered")
+  stale.set_storage_full(false)
+  code = code_on_label(tab)
+  tab.click("Not covered")
+
+  // Saving Ben also saves this tab's copy of Ada, in which she answered rightly.
+  stale.click("Switch agent")
+  stale.type("Your name", "Ben")
+  stale.click("Start taking calls")
+  report = open_report()
+  expect status(tab) == "On hold" and status(report) == "Not started, On hold"
+  report.click("Ada")
+  expect report.texts(css(".cleared code")) == [code]
+}
+
+test "a damaged note holds the agent, even if they leave the team and come back" {
+  tab = about_to_slip()
+  tab.store(:local, "note/ada", `{"clearings":[{"at":`)
+  expect status(tab) == "On hold"
+  for step in ["Team", "Ada", "Take off the team", "Undo"] { tab.click(step) }
+  expect status(open_report()) == "On hold"
+}
