@@ -21,6 +21,12 @@ pub view Drill() {
 view Desk(agent: Agent) {
   <div class="stack">
     <Headset agent={agent} plan={current.plan}/>
+    if not team.can_record {
+      <div class="alert danger" role="alert">
+        <p>"Calls are paused, since this browser can't save your answers. Its storage may be full or turned off."</p>
+        <button class="small" on.click={team.save_again()}>"Try saving again"</button>
+      </div>
+    }
     if line.call is some(on_line) {
       <CallCard recall={current.plan.recall} call={on_line}/>
       if line.attempt is some(attempt) {

@@ -26,7 +26,7 @@ pub live call: Call? = if @answered is some(last) { last.call } else { @waiting 
 pub live attempt: Attempt? = @answered?.attempt
 pub live answered_reading: Reading? = @answered?.call.reading
 pub live is_ringing = take_next_call.running
-pub live can_answer = @call is not none and @attempt is none and not @is_ringing
+pub live can_answer = @call is not none and @attempt is none and not @is_ringing and team.can_record
 
 pub fn answer(given: Verdict) {
   claim after Call.answered returned marked { team.record(attempt: marked) called }

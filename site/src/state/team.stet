@@ -28,20 +28,39 @@ pub live members = @records.all
 
 pub live seated: Agent? = @members.first_where(agent => unicode.name_key(agent.name) == @seat.value)
 
+// Whether a clearing by the seated agent would outlast this tab. It would if there's a note to
+// remove, and a saved record that would miss it.
+pub live can_record = @seated?.expects_note == true
+  and saved_notes.all.has(@seat.value)
+  and not @records.has_failed
+  and not @records.is_unavailable
+
 pub live has_progress =
   @members.any(agent => agent.attempts.any(attempt => attempt.edition == current.plan.edition))
 
 pub live has_samples = @members.any(agent => sample_team.any(((name, _)) => name == agent.name))
 
-// Every change to a record goes through here, so that none is saved ahead of its note, or without
-// the clearings that the note already has.
+// A tab can open with an agent already seated, whose note is gone or who has never had one.
+task save_on_opening {
+  run while not @is_loading
+
+  if not @can_record { save_again() }
+}
+
+// Every change to a record goes through here, so that none is saved ahead of its note.
 fn change(name: Str, make_change: fn(edit Agent)) {
   clock.catch_up()
   (key, now) = (unicode.name_key(name), clock.now)
-  var agent =
-    restored(@records.all.get(key) else Agent(unicode.trim(name)), saved_notes.read(key), now)
+  var agent = @records.all.get(key) else Agent(unicode.trim(name))
   make_change(edit agent)
-  if saved_notes.save(key, Note.about(agent, now)) { agent.expects_note = true }
+
+  // While the note can't be saved, its absence keeps the hold, and the record needs no stand-in.
+  whole = restored(agent, saved_notes.read(key), now)
+  if saved_notes.save(key, Note.about(whole, now)) {
+    agent = whole
+    agent.expects_note = true
+  }
+
   @records.set(key, agent)
 }
 
@@ -71,6 +90,11 @@ pub fn take_seat(name: Str) {
 pub fn leave_seat() { @seat.set("") }
 
 pub fn record(name: Str, attempt: Attempt) { change(name, agent => agent.record(attempt)) }
+
+pub fn save_again() {
+  name = copy @seated?.name else return
+  change(name, _ => {})
+}
 
 pub action remove(name: Text) {
   overlap if running

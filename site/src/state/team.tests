@@ -78,3 +78,51 @@ test "a damaged note holds the agent, even if they leave the team and come back"
   for step in ["Team", "Ada", "Take off the team", "Undo"] { tab.click(step) }
   expect status(open_report()) == "On hold"
 }
+
+test "calls are paused after a save fails, until it's tried again and works" {
+  tab = sign_in("Ada")
+  calls = play_until(tab, "Covered")
+  tab.set_storage_full(true)
+  (given, mistakes) = each(("Covered", 0), ("Not covered", 2))
+  tab.click(given)
+  next_call(tab)
+  tab.click("Try saving again")
+  tab.press("2")
+  expect tab.is_disabled("Not covered") and tab.count(css(".debrief")) == 0
+  tab.set_storage_full(false)
+  tab.click("Try saving again")
+  expect tab.is_enabled("Not covered") and not tab.is_visible("Try saving again")
+  report = open_report()
+  report.click("Download CSV")
+  expect report.downloads()[0].text().lines()[1].ends_with(",30,{calls + 1},")
+
+  // A clearing is listed, and so is the loss of its note, however many tries the save took.
+  report.click("Ada")
+  expect report.count(css(".mistakes li")) == mistakes
+}
+
+test "an agent who signs in while nothing can be saved can't answer" {
+  tab = open_tab("/")
+  tab.set_storage_full(true)
+  tab.type("Your name", "Ada")
+  tab.click("Start taking calls")
+  expect tab.is_disabled("Not covered") and tab.has_text(css(".alert"), "Calls are paused")
+}
+
+test "a record from before there were notes stays ready, and gets one before its next call" {
+  tab = about_to_slip()
+  record = (tab.stored_file("agents/ada") else panic("Ada isn't saved")).text()
+  expect record.contains(`,"expects_note":true`)
+  tab.store_file("agents/ada", record.replace(`,"expects_note":true`, "").bytes)
+  tab.store(:local, "note/ada", none)
+  tab.set_storage_full(true)
+  tab.reload()
+  expect status(tab) == "Ready" and tab.is_disabled("Not covered")
+
+  tab.set_storage_full(false)
+  tab.reload()
+  expect status(tab) == "Ready"
+  tab.set_storage_full(true)
+  tab.click("Not covered")
+  expect status(open_report()) == "On hold"
+}
