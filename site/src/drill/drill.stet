@@ -23,7 +23,9 @@ view Desk(agent: Agent) {
     <Headset agent={agent} plan={current.plan}/>
     if not team.can_record {
       <div class="alert danger" role="alert">
-        <p>"Calls are paused, since this browser can't save your answers. Its storage may be full or turned off."</p>
+        <p>
+          "Calls are paused, since this browser can't save your answers. Its storage may be full or turned off."
+        </p>
         <button class="small" on.click={team.save_again()}>"Try saving again"</button>
       </div>
     }

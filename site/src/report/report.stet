@@ -32,6 +32,11 @@ pub view Report() {
       <button on.click={download()}><Icon name={icons.download}/>"Download CSV"</button>
     }
   </header>
+  if not team.unreadable.is_empty() {
+    <p class="alert danger" role="alert">
+      "Some records couldn't be read: {team.unreadable.join(", ")}. Those agents aren't ready, and start again when they next sign in."
+    </p>
+  }
   if @rows.is_empty() {
     <div class="panel nobody">
       <Icon name={icons.headset}/>

@@ -20,6 +20,7 @@ live records = storage.records<Agent>("agents")
 live seat = storage.slot<Text>("seat", "", area: :session)
 
 pub live is_loading = @records.is_loading
+pub live unreadable = @records.unreadable
 
 pub live members = @records.all
   .map((key, agent) => restored(agent, saved_notes.all.get(key), clock.now))
@@ -51,7 +52,7 @@ task save_on_opening {
 fn change(name: Str, make_change: fn(edit Agent)) {
   clock.catch_up()
   (key, now) = (unicode.name_key(name), clock.now)
-  var agent = @records.all.get(key) else Agent(unicode.trim(name))
+  var agent = @records.all.get(key) else first_record(name)
   make_change(edit agent)
 
   // While the note can't be saved, its absence keeps the hold, and the record needs no stand-in.
@@ -62,6 +63,13 @@ fn change(name: Str, make_change: fn(edit Agent)) {
   }
 
   @records.set(key, agent)
+}
+
+// If this takes the place of a record that can't be read, only a note can show that it had no hold.
+fn first_record(name: Str) -> Agent {
+  var agent = Agent(unicode.trim(name))
+  agent.expects_note = @records.is_unavailable or @unreadable.has(unicode.name_key(name))
+  agent
 }
 
 // If the name is already known, that agent keeps their record.

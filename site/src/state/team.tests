@@ -1,5 +1,6 @@
+import random
 import test_tabs { BrowserTab, css, open_tab, wait }
-import ../steps { answer_rightly, code_on_label, next_call, play_until, sign_in }
+import ../steps { answer_rightly, code_on_label, next_call, play_until, right_answer, sign_in }
 
 with test_tabs
 
@@ -125,4 +126,61 @@ test "a record from before there were notes stays ready, and gets one before its
   tab.set_storage_full(true)
   tab.click("Not covered")
   expect status(open_report()) == "On hold"
+}
+
+test "a record that can't be read is reported, and starting it again doesn't lift a hold" {
+  (given, is_note_lost, expected) = each(
+    ("Not covered", false, "On hold"),
+    ("Not covered", true, "On hold"),
+    ("Covered", false, "Not started"),
+    ("Covered", true, "On hold"),
+  )
+  tab = sign_in("Ada")
+  _ = play_until(tab, "Covered")
+  tab.click(given)
+  tab.store_file("agents/ada", `{"name":"Ada","attempts":[{"at":`.bytes)
+  if is_note_lost { tab.store(:local, "note/ada", none) }
+
+  report = open_report()
+  expect status(report) == "" and report.has_text(css(".alert"), "couldn't be read: ada.")
+  expect [sign_in("Ada"), report].map(status) == [expected, expected]
+  expect report.count(css(".alert")) == 0
+}
+
+type Step = answer | clear | fill_storage | free_storage | reload | save_again | damage_record
+
+// A session takes seconds, so the seeds are few. Try more of them after a change to saving.
+test "whatever two tabs and their storage do, an agent who has cleared a recall stays on hold" {
+  set_time_limit(120s)
+  var rng = random.new(each(1, 2, 3, 4, 5, 6))
+  tabs = [sign_in("Ada"), sign_in("Ada")]
+  var has_cleared = false, is_full = false
+  for _ in 0..20 {
+    (tab, step) = (tabs[rng.below(2)], Step.all[rng.below(Step.all.size)])
+    if tab.is_visible("Your name") {
+      tab.type("Your name", "Ada")
+      tab.click("Start taking calls")
+    }
+
+    if tab.is_visible("Next call") { next_call(tab) }
+    match step {
+      :answer => if tab.is_enabled("Covered") { tab.click(right_answer(tab)) }
+      :clear => if tab.is_enabled("Not covered") {
+        has_cleared = has_cleared or right_answer(tab) != "Not covered"
+        tab.click("Not covered")
+      }
+      :fill_storage | :free_storage => is_full = step == :fill_storage
+      :reload => tab.reload()
+      :save_again => if tab.is_visible("Try saving again") { tab.click("Try saving again") }
+      :damage_record => {
+        tab.set_storage_full(false)  // The test's own write needs room too.
+        tab.store_file("agents/ada", "[".bytes)
+      }
+    }
+
+    tab.set_storage_full(is_full)
+    for shown in tabs.map(status) { expect shown == "" or (shown == "On hold") == has_cleared }
+  }
+
+  expect (status(sign_in("Ada")) == "On hold") == has_cleared
 }
