@@ -88,6 +88,8 @@ fn urgency(state: Progress, percent_missed: Int, check_count: Size) -> F64 {
 
 pub fn Call.answered(self, plan: Syllabus, given: Verdict, at: Moment) -> Attempt {
   claim result.at == at and result.given == given
+  claim result.edition == plan.edition and result.check_id == @check_id
+  claim result.expected == decide(plan.recall, @reading)
   claim if plan.recall.covers(@reading.code) and given == :not_covered { result.cleared_a_recall() }
 
   Attempt {

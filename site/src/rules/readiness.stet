@@ -33,9 +33,17 @@ spec fn latest_was_right(attempts: [Attempt], check: Check) -> Bool {
     and latest.given == latest.expected
 }
 
+// The check has been answered, and each miss on it was followed by two right answers in a row.
+spec fn is_passed(attempts: [Attempt], check: Check) -> Bool {
+  tries = attempts.filter(attempt => attempt.check_id == check.id)
+  tries.size > 0
+    and every at in 0..tries.size { tries[at].given == tries[at].expected or at < tries.size - 2 }
+}
+
 // One right answer passes a check, but it takes two in a row to make up for a miss.
 pub fn progress(attempts: [Attempt], check: Check) -> Progress {
   claim if result == :passed { latest_was_right(attempts, check) }
+  claim (result == :passed) == is_passed(attempts, check)
 
   tries = attempts.filter(attempt => attempt.check_id == check.id)
   latest = tries.last() else return :untried
@@ -68,6 +76,15 @@ fn hold_on(attempts: [Attempt], now: Moment) -> Hold? {
   if hold.calls_left > 0 or hold.time_left > 0s { hold } else { none }
 }
 
+// The README's words, with its own numbers, and without the functions that work out a standing.
+pub spec fn is_ready(agent: Agent, plan: Syllabus, now: Moment) -> Bool {
+  answers = agent.attempts.filter(attempt => attempt.edition == plan.edition)
+  last_twenty = answers[max(0, answers.size - 20)..]
+  not recently_cleared_a_recall(agent.attempts, now)
+    and last_twenty.count(attempt => attempt.given == attempt.expected) >= 18
+    and every check in plan.checks { is_passed(answers, check) }
+}
+
 pub fn standing(agent: Agent, plan: Syllabus, now: Moment) -> Standing {
   spec answers = agent.attempts.filter(attempt => attempt.edition == plan.edition)
 
@@ -78,6 +95,11 @@ pub fn standing(agent: Agent, plan: Syllabus, now: Moment) -> Standing {
   claim if result.status == :ready {
     every check in plan.checks { latest_was_right(answers, check) }
   }
+
+  claim (result.status == :ready) == is_ready(agent, plan, now)
+  claim (result.status == :not_started)
+    == (answers.is_empty() and not recently_cleared_a_recall(agent.attempts, now))
+  claim result.checks_passed == plan.checks.count(check => is_passed(answers, check))
 
   attempts = agent.attempts_on(plan.edition)
   checks_passed = plan.checks.count(check => progress(attempts, check) == :passed)

@@ -3,7 +3,7 @@ import csv
 import fields
 import ./agents { Agent }
 import ./coaching { blind_spots, topic_scores }
-import ./readiness { Status, recently_cleared_a_recall, standing }
+import ./readiness { Status, is_ready, recently_cleared_a_recall, standing }
 import ./syllabus { Syllabus }
 
 pub data Row { name: Text, status: Status, checks_passed: Int, calls: Int, overlooks: Text }
@@ -12,6 +12,9 @@ pub Row is fields.Fields
 pub fn Row.of(agent: Agent, plan: Syllabus, now: Moment) -> Row {
   claim result.name == agent.name
   claim if recently_cleared_a_recall(agent.attempts, now) { result.status == :on_hold }
+  claim (result.status == :ready) == is_ready(agent, plan, now)
+  claim result.status == standing(agent, plan, now).status
+  claim result.checks_passed == standing(agent, plan, now).checks_passed
 
   judged = standing(agent, plan, now)
   spots = blind_spots(topic_scores(agent, plan))
