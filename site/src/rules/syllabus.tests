@@ -1,7 +1,9 @@
+import ./batches { Batch, Limit, Rule }
 import ./building { build }
 import ./drafts { Draft }
 import ./readings
 import ./samples
+import ./spans { Span }
 
 fn edition_after(change: fn(edit Draft)) -> Text {
   var draft = samples.kettles()
@@ -37,4 +39,100 @@ test "the edition changes with what's covered, and not with the wording" {
   expect edition_after(draft => draft.segments[2].style = :day_month_year) != first
   expect edition_after(draft => draft.batches[0].rule.limits[2].to = "2026-04-18") != first
   expect edition_after(draft => draft.batches[0].exceptions.clear()) != first
+}
+
+test "no other wording changes the edition, and nor does the order of the picks" {
+  for edition in [
+    edition_after(draft => draft.hazard = "It leaks."),
+    edition_after(draft => draft.separator = :slash),
+    edition_after(draft => draft.segments[1].choices = "ld London\nLZ\nGZ Graz"),
+    edition_after(draft => draft.batches[0].rule.limits[0].picked.reverse()),
+    edition_after(draft => draft.batches[0].rule.limits.reverse()),
+  ] {
+    expect edition == edition_after(_ => {})
+  }
+}
+
+test "every field that describes the codes or the batches gives an edition of its own" {
+  editions = [
+    edition_after(_ => {}),
+
+    // What was picked.
+    edition_after(draft => draft.batches[0].rule.limits[0].picked[0] = "K28"),
+    edition_after(draft => draft.batches[0].rule.limits[0].picked[1] = "K28"),
+    edition_after(draft => draft.batches[0].rule.limits[0].picked.push("K70")),
+    edition_after(draft => draft.batches[1].rule.limits[1].picked.truncate(1)),
+
+    // Each end of a range, in a batch and in an exception.
+    edition_after(draft => draft.batches[0].rule.limits[2].from = "2026-03-08"),
+    edition_after(draft => draft.batches[1].rule.limits[2].from = "2026-06-02"),
+    edition_after(draft => draft.batches[1].rule.limits[2].to = "2026-06-23"),
+    edition_after(draft => draft.batches[0].exceptions[0].limits[0].from = "4"),
+    edition_after(draft => draft.batches[0].exceptions[0].limits[0].to = "5"),
+
+    // The list of codes, even those that no batch picks.
+    edition_after(draft => draft.segments[0].choices = "K20\nK26\nK28\nK29"),
+    edition_after(draft => draft.segments[0].choices = "K20\nK26\nK28"),
+    edition_after(draft => draft.segments[1].choices = "LD\nLZ\nGZ\nGD"),
+
+    // What was made, and how it's printed.
+    edition_after(draft => draft.segments[2].from = "2026-01-04"),
+    edition_after(draft => draft.segments[2].to = "2026-10-31"),
+    edition_after(draft => draft.segments[2].style = :day_month_year),
+    edition_after(draft => draft.segments[2].style = :month_day_year),
+    edition_after(draft => draft.segments[2].style = :day_of_year),
+    edition_after(draft => draft.segments[3].from = "0"),
+    edition_after(draft => draft.segments[3].to = "7"),
+    edition_after(draft => draft.segments[3].from = "01"),
+
+    // How the parts are put together.
+    edition_after(draft => draft.segments.swap(0, 1)),
+    edition_after(draft => draft.remove_segment(2)),
+    edition_after(draft => draft.batches.truncate(1)),
+    edition_after(draft => draft.batches[1].rule.limits.truncate(2)),
+    edition_after(draft => draft.batches[1].exceptions = copy draft.batches[0].exceptions),
+  ]
+
+  for at, edition in editions { expect editions.find(edition) == at }
+}
+
+test "among all the small notices, no two have the same edition" {
+  digit = Segment { name: "Digit", kind: :number(1, Span { first: 0, last: 2 }) }
+  spans = [Span.only(0), Span.only(1), Span { first: 0, last: 1 }]
+  var rules = List<Rule>()
+  for span in spans {
+    on_first = Limit { segment: 0, spans: [span] }
+    rules.push(Rule { limits: [on_first] })
+    rules.push(Rule { limits: [Limit { segment: 1, spans: [span] }] })
+    for other in spans {
+      rules.push(Rule { limits: [on_first, Limit { segment: 1, spans: [other] }] })
+    }
+  }
+
+  var notices = List<List<Batch>>()
+  for rule in rules {
+    notices.push([Batch { rule }])
+    for second in rules {
+      notices.push([Batch { rule }, Batch { rule: second }])
+      notices.push([Batch { rule, exceptions: [second] }])
+      for third in rules {
+        notices.push([Batch { rule, exceptions: [second, third] }])
+        notices.push([Batch { rule, exceptions: [second] }, Batch { rule: third }])
+        notices.push([Batch { rule }, Batch { rule: second, exceptions: [third] }])
+      }
+    }
+  }
+
+  editions = notices.map(listed => edition_of(Recall {
+    product: "",
+    segments: [digit, digit],
+    batches: listed,
+  }))
+
+  expect Set.of(editions).size == notices.size
+}
+
+// Saved answers carry the edition, so a new way of working it out would have everyone start over.
+test "the kettles keep the edition that saved records have" {
+  expect Syllabus(build(samples.kettles())).edition == "1fc743e2dbd586a0"
 }
