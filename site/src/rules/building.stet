@@ -4,8 +4,9 @@ import time { Date }
 import ./batches { Batch, Clause, Limit, Rule }
 import ./dates
 import ./drafts { BatchDraft, Draft, LimitDraft, RuleDraft, SegmentDraft }
+import ./padding { typed_fits }
 import ./recalls { Recall }
-import ./segments { Choice, Kind, Segment }
+import ./segments { Choice, Kind, Segment, is_printable }
 import ./spans { Span }
 
 // Any number with this many digits fits in an Int.
@@ -48,7 +49,7 @@ fn build_segments(draft: Draft, edit messages: List<Text>) -> List<Segment> {
       messages.push("Two segments are named {name}.")
     }
 
-    built.push(Segment { name, kind: build_kind(entry) }) catch problem {
+    built.push(Segment(name, build_kind(entry))) catch problem {
       messages.push("{name}: {problem.message}.")
     }
   }
@@ -57,7 +58,10 @@ fn build_segments(draft: Draft, edit messages: List<Text>) -> List<Segment> {
 }
 
 fn build_kind(entry: SegmentDraft) -> Kind {
+  claim if succeeds { is_printable(result) }
+
   (from, to) = (entry.from.trim(), entry.to.trim())
+  proof typed_fits(to, max(from.size, to.size))
   match entry.kind {
     :list => :listed(read_choices(entry.choices))
     :number => :number(max(from.size, to.size), read_span(from, to, read_number))
@@ -74,6 +78,8 @@ pub fn split_choices(lines: Str) -> List<Choice> {
 }
 
 fn read_choices(lines: Str) -> List<Choice> {
+  claim if succeeds { is_printable(:listed(result)) }
+
   choices = split_choices(lines)
   first = choices.first() else fail Problem { message: "list at least one code" }
   for choice in choices {

@@ -48,7 +48,7 @@ fn Block.rule(self) -> Rule {
 }
 
 fn grid(blocks: [(Block, Block?)]) -> Recall {
-  digit = Segment { name: "Digit", kind: :number(1, Span { first: 0, last: 5 }) }
+  digit = Segment("Digit", :number(1, Span { first: 0, last: 5 }))
   listed = blocks.first_items(4).map(((block, hole)) => Batch {
     rule: block.rule(),
     exceptions: if hole is some(spared) { [spared.rule()] } else { [] },

@@ -27,9 +27,9 @@ pub fn toasters() -> Recall {
   Recall {
     product: "toaster",
     segments: [
-      Segment { name: "Model", kind: :listed(models) },
-      Segment { name: "Date", kind: :date(:day_month_year, days("2026-01-01", "2026-06-30")) },
-      Segment { name: "Lot", kind: :number(2, Span { first: 1, last: 60 }) },
+      Segment("Model", :listed(models)),
+      Segment("Date", :date(:day_month_year, days("2026-01-01", "2026-06-30"))),
+      Segment("Lot", :number(2, Span { first: 1, last: 60 })),
     ],
     batches: [batch],
   }

@@ -40,6 +40,14 @@ pub proof fn digits_print_back(text: [u8]) {
   if text.size > 1 { digits_print_back(text[..text.size - 1]) }
 }
 
+pub proof fn typed_fits(text: [u8], width: Int) {
+  require text.size <= width
+  claim if is_digits(text) { fits(value_of_digits(text, 10), width) }
+  decreases text.size
+
+  if text.size > 1 { typed_fits(text[..text.size - 1], width - 1) }
+}
+
 pub proof fn padding_joins(left: Int, left_width: Int, right: Int, right_width: Int) {
   require fits(left, left_width) and left <= Int.max_value()
   require fits(right, right_width) and right <= Int.max_value()

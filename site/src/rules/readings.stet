@@ -1,6 +1,6 @@
 // What a caller reads out, which may be less than the whole code.
 import ./recalls { Recall }
-import ./segments { Code, Segment, alphabet }
+import ./segments { Code, Segment, alphabet, on_label }
 
 // One character can't be read, or a whole segment is gone.
 pub type Gap = smudged(segment: Size, position: Size) | missing(segment: Size)
@@ -18,6 +18,14 @@ pub fn Gap.segment(self) -> Size {
 
 // One segment's characters, with a question mark for each that can't be read.
 pub fn Reading.part(self, recall: Recall, segment: Size) -> Text {
+  // The agent is shown all that the verdict goes by, and nothing that the gap hides.
+  spec label = on_label(recall.segments[segment], @code[segment])
+  claim result.size == label.size
+  claim every index in 0..result.size {
+    is_hidden = @gap == :missing(segment) or @gap == :smudged(segment, index)
+    result[index] == if is_hidden { '?' } else { label[index] }
+  }
+
   printed = recall.segments[segment].print(@code[segment])
   match @gap {
     some(:smudged(at, position)) if at == segment =>

@@ -2,7 +2,7 @@ pub fn day(text: Str) -> Int { (Date.parse(text) else panic("not a date")).day_n
 
 fn made(style: DateStyle) -> Segment {
   days = Span { first: day("2023-11-20"), last: day("2025-02-10") }
-  Segment { name: "Made", kind: :date(style, days) }
+  Segment("Made", :date(style, days))
 }
 
 test "each style stamps a leap day in its own way" {
@@ -31,7 +31,7 @@ test "a stamp has to name a real day on which the product was made" {
 }
 
 test "a number keeps its leading zeros, and stays in its range" {
-  lot = Segment { name: "Lot", kind: :number(3, Span { first: 5, last: 120 }) }
+  lot = Segment("Lot", :number(3, Span { first: 5, last: 120 }))
   expect lot.print(7) == "007" and lot.width() == 3
   expect lot.read("005") == 5 and lot.read("120") == 120
   expect lot.read(each("7", "004", "121", "0007", "")) is none
@@ -40,7 +40,13 @@ test "a number keeps its leading zeros, and stays in its range" {
 
 test "a choice is read by its code, and means its label" {
   choices: List<Choice> = [Choice { code: "LD", label: "Leeds" }, Choice { code: "LZ", label: "" }]
-  plant = Segment { name: "Plant", kind: :listed(choices) }
+  plant = Segment("Plant", :listed(choices))
   expect plant.read("LZ") == 1 and plant.read("LX") is none
   expect plant.meaning(0) == "Leeds" and plant.meaning(1) == "LZ"
+}
+
+test "a smudge can hide any letter or digit" {
+  codes = "ZYXWVUTSRQPONMLKJIHGFEDCBA9876543210".bytes.map(byte => "K{Char(byte)}7")
+  model = Segment("Model", :listed(codes.map(code => Choice { code, label: "" })))
+  expect Set.of(alphabet.filter_map(character => model.read_with(0, 1, character))).size == 36
 }

@@ -97,7 +97,7 @@ test "every field that describes the codes or the batches gives an edition of it
 }
 
 test "among all the small notices, no two have the same edition" {
-  digit = Segment { name: "Digit", kind: :number(1, Span { first: 0, last: 2 }) }
+  digit = Segment("Digit", :number(1, Span { first: 0, last: 2 }))
   spans = [Span.only(0), Span.only(1), Span { first: 0, last: 1 }]
   var rules = List<Rule>()
   for span in spans {

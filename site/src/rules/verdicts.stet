@@ -2,7 +2,7 @@
 import json { Json }
 import ./readings { Gap, Reading }
 import ./recalls { Recall }
-import ./segments { Code, alphabet, with_value }
+import ./segments { Code, alphabet, are_alike_but_for, on_label, was_made, with_value }
 import ./stretches { is_same_across, is_same_with }
 
 pub table Verdict | label: Str {
@@ -29,6 +29,18 @@ pub fn decide(recall: Recall, reading: Reading) -> Verdict {
   claim if reading.gap is some(:smudged(segment, position)) {
     (result != :ask_for_more) == every character in alphabet {
       if recall.segments[segment].read_with(code[segment], position, character) is some(value) {
+        recall.covers(with_value(code, segment, value)) == is_recalled
+      }
+    }
+  }
+
+  // The same from the caller's side, with no alphabet and no reading. They're given an answer just
+  // when it's true of every product whose label would look like theirs.
+  claim if reading.gap is some(:smudged(segment, position)) {
+    part = recall.segments[segment]
+    (result != :ask_for_more) == every value: Int {
+      if was_made(part, value)
+          and are_alike_but_for(position, on_label(part, value), on_label(part, code[segment])) {
         recall.covers(with_value(code, segment, value)) == is_recalled
       }
     }
