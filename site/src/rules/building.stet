@@ -20,6 +20,7 @@ pub fn build(draft: Draft) -> Recall fails Problems {
   if draft.product.is_blank() { messages.push("Name the product.") }
   if draft.segments.is_empty() { messages.push("Add a segment to the code.") }
   if draft.batches.is_empty() { messages.push("Add a batch.") }
+  if not draft.fits_the_form() { messages.push("This draft is damaged. Discard it.") }
 
   // A batch can't be checked against segments that are wrong themselves.
   parts = build_segments(draft, edit messages)

@@ -74,3 +74,25 @@ test "an empty draft lists all that it lacks" {
   expect problems_after(draft => draft = Draft { product: "", segments: [], batches: [] })
     == ["Name the product.", "Add a segment to the code.", "Add a batch."]
 }
+
+test "a limit that the form couldn't show is refused too" {
+  lines = LimitDraft { segment_id: 4, from: "1", to: "2" }
+  for problems in [
+    problems_after(draft => draft.batches[0].rule.limits.push(LimitDraft {
+      ..lines,
+      segment_id: 9,
+    })),
+    problems_after(draft => draft.batches[0].exceptions[0].limits.push(copy lines)),
+    problems_after(draft => draft.batches[0].rule.limits[2].picked.push("LD")),
+    problems_after(draft => draft.batches[0].rule.limits[1] = LimitDraft {
+      ..lines,
+      segment_id: 2,
+    }),
+    problems_after(draft => draft.segments.push(SegmentDraft {
+      ..draft.segments[3],
+      name: "Shift",
+    })),
+  ] {
+    expect problems == ["This draft is damaged. Discard it."]
+  }
+}

@@ -90,3 +90,62 @@ pub fn Draft.remove_segment(edit self, id: Int) {
     for edit exception in batch.exceptions { exception.clear_limit(id) }
   }
 }
+
+pub spec fn has_distinct_ids(draft: Draft) -> Bool {
+  every at, segment in draft.segments {
+    every earlier in 0..at { draft.segments[earlier].id != segment.id }
+  }
+}
+
+// Each limit is on a segment that's there, is the only one on it, and has nothing but what that
+// kind of segment uses.
+pub spec fn is_unambiguous(draft: Draft, rule: RuleDraft) -> Bool {
+  every at, limit in rule.limits {
+    (every earlier in 0..at { rule.limits[earlier].segment_id != limit.segment_id })
+      and any segment in draft.segments {
+        segment.id == limit.segment_id
+          and if segment.kind == :list {
+            limit.from == "" and limit.to == ""
+          } else {
+            limit.picked.size == 0
+          }
+      }
+  }
+}
+
+// The form only makes drafts like this, but a file or the browser's storage can hold others.
+pub fn Draft.fits_the_form(self) -> Bool {
+  claim result
+    == (has_distinct_ids(self) and every batch in @batches {
+      is_unambiguous(self, batch.rule)
+        and every exception in batch.exceptions { is_unambiguous(self, exception) }
+    })
+
+  are_distinct(@segments.map(segment => segment.id))
+    and @rules().all(rule => can_show_rule(self, rule))
+}
+
+fn can_show_rule(draft: Draft, rule: RuleDraft) -> Bool {
+  proved require has_distinct_ids(draft)
+  claim result == is_unambiguous(draft, rule)
+
+  are_distinct(rule.limits.map(limit => limit.segment_id))
+    and rule.limits.all(limit => can_show_limit(draft, limit))
+}
+
+fn can_show_limit(draft: Draft, limit: LimitDraft) -> Bool {
+  segment = draft.segments.first_where(other => other.id == limit.segment_id) else return false
+  if segment.kind == :list {
+    limit.from.is_empty() and limit.to.is_empty()
+  } else {
+    limit.picked.is_empty()
+  }
+}
+
+fn are_distinct(ids: [Int]) -> Bool {
+  claim result == every at in 0..ids.size {
+    every earlier in 0..at { ids[earlier] != ids[at] }
+  }
+
+  Set.of(ids).size == ids.size
+}
