@@ -3,11 +3,12 @@
 import time { Date }
 import ./batches { Batch, Clause, Limit, Rule }
 import ./dates
-import ./drafts { BatchDraft, Draft, LimitDraft, RuleDraft, SegmentDraft }
+import ./drafts { BatchDraft, Draft, LimitDraft, RuleDraft, SegmentDraft, is_unambiguous }
 import ./padding { typed_fits }
 import ./recalls { Recall }
-import ./segments { Choice, Kind, Segment, is_printable }
+import ./segments { Choice, Code, Kind, Segment, is_printable }
 import ./spans { Span }
+import ./intent { allows, fits_batch, fits_rule, has_ends, is_within }
 
 // Any number with this many digits fits in an Int.
 const max_digits = 18
@@ -15,7 +16,37 @@ const max_digits = 18
 pub data Problems { messages: List<Text> }
 data Problem { message: Text }
 
+spec fn is_as_entered(kind: Kind, entry: SegmentDraft) -> Bool {
+  match kind {
+    :listed(choices) => entry.kind == :list and choices == split_choices(entry.choices)
+    :number(digits, made) => entry.kind == :number
+      and has_ends(made, false, entry.from, entry.to)
+      and digits == max(entry.from.trim().size, entry.to.trim().size)
+    :date(style, made) =>
+      entry.kind == :date and has_ends(made, true, entry.from, entry.to) and style == entry.style
+  }
+}
+
 pub fn build(draft: Draft) -> Recall fails Problems {
+  // The segments are the ones that were entered, in their order.
+  claim if succeeds {
+    result.segments.size == draft.segments.size
+      and every at, entry in draft.segments { is_as_entered(result.segments[at].kind, entry) }
+  }
+
+  // A code is covered just when it fits a batch as that was typed, with both ends of each range.
+  claim if succeeds {
+    every code: Code {
+      if code.size == draft.segments.size {
+        result.covers(code)
+          == any batch in draft.batches { fits_batch(draft, result.segments, batch, code) }
+      }
+    }
+  }
+
+  // So that the claim above leaves out no limit, each has to name just one segment.
+  claim if succeeds { draft.fits_the_form() }
+
   var messages = List<Text>()
   if draft.product.is_blank() { messages.push("Name the product.") }
   if draft.segments.is_empty() { messages.push("Add a segment to the code.") }
@@ -38,6 +69,11 @@ pub fn build(draft: Draft) -> Recall fails Problems {
 }
 
 fn build_segments(draft: Draft, edit messages: List<Text>) -> List<Segment> {
+  claim messages.size >= old messages.size and result.size <= draft.segments.size
+  claim if result.size == draft.segments.size {
+    every at, entry in draft.segments { is_as_entered(result[at].kind, entry) }
+  }
+
   var built = List<Segment>()
   for at, entry in draft.segments {
     name = entry.name.trim()
@@ -59,7 +95,7 @@ fn build_segments(draft: Draft, edit messages: List<Text>) -> List<Segment> {
 }
 
 fn build_kind(entry: SegmentDraft) -> Kind {
-  claim if succeeds { is_printable(result) }
+  claim if succeeds { is_printable(result) and is_as_entered(result, entry) }
 
   (from, to) = (entry.from.trim(), entry.to.trim())
   proof typed_fits(to, max(from.size, to.size))
@@ -117,7 +153,29 @@ fn read_span(from: Str, to: Str, read_end: fn(Str) -> Int fails Problem) -> Span
   Span { first, last }
 }
 
+spec fn is_rule_for(draft: Draft, parts: [Segment], entry: RuleDraft, rule: Rule) -> Bool {
+  every code: Code {
+    if code.size == parts.size == draft.segments.size {
+      rule.matches(code) == fits_rule(draft, parts, entry, code)
+    }
+  }
+}
+
+spec fn is_batch_for(draft: Draft, parts: [Segment], entry: BatchDraft, batch: Batch) -> Bool {
+  is_rule_for(draft, parts, entry.rule, batch.rule)
+    and batch.exceptions.size == entry.exceptions.size
+    and every at, exception in entry.exceptions {
+      is_rule_for(draft, parts, exception, batch.exceptions[at])
+    }
+}
+
 fn build_batches(draft: Draft, parts: [Segment], edit messages: List<Text>) -> List<Batch> {
+  proved require parts.size == draft.segments.size
+  claim messages.size >= old messages.size and result.size == draft.batches.size
+  claim if messages.is_empty() and draft.fits_the_form() {
+    every at, entry in draft.batches { is_batch_for(draft, parts, entry, result[at]) }
+  }
+
   var built = List<Batch>()
   for at, entry in draft.batches {
     var batch = Batch {
@@ -142,6 +200,12 @@ fn build_rule(
   clause: Clause,
   edit messages: List<Text>,
 ) -> Rule {
+  proved require parts.size == draft.segments.size
+  claim messages.size >= old messages.size
+  claim if messages.is_empty() and is_unambiguous(draft, rule) {
+    is_rule_for(draft, parts, rule, result)
+  }
+
   name = clause.name()
   if rule.limits.all(limit => limit.is_blank()) {
     messages.push("{name}: limit at least one segment.")
@@ -149,6 +213,16 @@ fn build_rule(
 
   var limits = List<Limit>()
   for at, segment in parts {
+    invariant if messages.is_empty() and is_unambiguous(draft, rule) {
+      every code: Code {
+        if code.size == parts.size {
+          limits.all(limit => limit.admits(code)) == every done in 0..at {
+            allows(rule, draft.segments[done].id, parts[done], code[done])
+          }
+        }
+      }
+    }
+
     entry = rule.limit_on(draft.segments[at].id)
     if entry.is_blank() { continue }
     limits.push(Limit { segment: at, spans: read_limit(segment, entry) }) catch problem {
@@ -160,6 +234,12 @@ fn build_rule(
 }
 
 fn read_limit(segment: Segment, entry: LimitDraft) -> List<Span> {
+  claim if succeeds {
+    every value: Int {
+      (any found in result { found.has(value) }) == is_within(entry, segment, value)
+    }
+  }
+
   span = match segment.kind {
     :listed(_) => return read_picks(segment, entry.picked)
     :number(_, _) => read_span(entry.from.trim(), entry.to.trim(), read_number)

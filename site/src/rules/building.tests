@@ -1,3 +1,4 @@
+import ./dates { DateStyle }
 import ./readings
 import ./samples
 import ./verdicts { Verdict, decide }
@@ -95,4 +96,52 @@ test "a limit that the form couldn't show is refused too" {
   ] {
     expect problems == ["This draft is damaged. Discard it."]
   }
+}
+
+// The claims take a list's choices from split_choices, so only this says what they are.
+test "a list has a code on each line that isn't blank, and then its meaning" {
+  expect split_choices("ld Leeds\r\n\n \t\n  LZ\t Linz an der Donau \ng7") == [
+    Choice { code: "LD", label: "Leeds" },
+    Choice { code: "LZ", label: "Linz an der Donau" },
+    Choice { code: "G7", label: "" },
+  ]
+}
+
+type DayOfCentury = Int where 0 <= it < 36_525
+type Serial = Int where 0 <= it < 1_000_000_000_000_000_000
+
+// The claims would also hold if every draft were refused.
+test "any ranges within what was made are accepted, and cover just what's between their ends" (
+  days: (DayOfCentury, DayOfCentury),
+  serials: (Serial, Serial),
+  style: DateStyle,
+) {
+  new_century = Date { year: 2000, month: 1, day: 1 }.day_number()
+  (first_day, last_day) = (new_century + min(days.0, days.1), new_century + max(days.0, days.1))
+  (lowest, highest) = (min(serials.0, serials.1), max(serials.0, serials.1))
+  (from, to) = ("{Date.from_day_number(first_day)}", "{Date.from_day_number(last_day)}")
+  limits: List<LimitDraft> = [
+    LimitDraft { segment_id: 0, from: " {lowest}", to: "{highest} " },
+    LimitDraft { segment_id: 1, from, to },
+  ]
+
+  recall = build(Draft {
+    product: "Ladder",
+    segments: [
+      SegmentDraft {
+        id: 1,
+        kind: :date,
+        name: "Date",
+        style,
+        from: "2000-01-01",
+        to: "2099-12-31",
+      },
+      SegmentDraft { id: 0, kind: :number, name: "Serial", from: "0", to: "9".repeat(18) },
+    ],
+    batches: [BatchDraft { rule: RuleDraft { limits } }],
+  })
+
+  expect recall.covers([first_day, lowest]) and recall.covers([last_day, highest])
+  expect not recall.covers([first_day - 1, lowest]) and not recall.covers([last_day + 1, highest])
+  expect not recall.covers([first_day, lowest - 1]) and not recall.covers([last_day, highest + 1])
 }
