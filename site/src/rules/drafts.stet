@@ -60,6 +60,17 @@ pub fn RuleDraft.limit_on(self, segment_id: Int) -> LimitDraft {
 
 // The limits are kept in one order, so that undoing an edit by hand gives back an equal draft.
 pub fn RuleDraft.set_limit(edit self, limit: LimitDraft) {
+  // This is now the only limit on its segment, and those on other segments stay.
+  claim @limit_on(limit.segment_id) == limit
+  claim every other: LimitDraft {
+    @limits.has(other)
+      == if other.segment_id == limit.segment_id {
+        other == limit and not limit.is_blank()
+      } else {
+        (old @limits).has(other)
+      }
+  }
+
   @clear_limit(limit.segment_id)
   if not limit.is_blank() { @limits.push(limit) }
   @limits.sort_by(other => other.segment_id)
