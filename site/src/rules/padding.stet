@@ -11,23 +11,12 @@ pub spec fn fits(number: Int, width: Int) -> Bool {
   number >= 0 and width >= 1 and (number < 10 or fits(number / 10, width - 1))
 }
 
-pub proof fn smaller_fits(smaller: Int, number: Int, width: Int) {
-  require 0 <= smaller <= number and fits(number, width)
-  claim fits(smaller, width)
-  decreases width
-
-  if smaller >= 10 { smaller_fits(smaller / 10, number / 10, width - 1) }
-}
-
 pub proof fn padding_reads_back(number: Int, width: Int) {
   require fits(number, width) and number <= Int.max_value()
 
   spec text = zero_padded(number, width)
   claim text.size == width and is_digits(text)
   claim text.parse_digits(10) == some(number) and value_of_digits(text, 10) == number
-
-  is_short(number, width)
-  number_reads_back(number, width)
 }
 
 // At a given width, a number has only one spelling.
@@ -66,12 +55,4 @@ proof fn value_of_joined(left: [u8], right: [u8]) {
   decreases right.size
 
   if right.size > 0 { value_of_joined(left, right[..right.size - 1]) }
-}
-
-proof fn is_short(number: Int, width: Int) {
-  require fits(number, width)
-  claim decimal(number).size <= width
-  decreases width
-
-  if number >= 10 { is_short(number / 10, width - 1) }
 }

@@ -3,7 +3,7 @@
 // even where a date is stamped with its day first.
 import time { Date }
 import ./dates { DateStyle, stamp_of }
-import ./padding { digits_print_back, fits, is_digits, padding_reads_back, smaller_fits }
+import ./padding { digits_print_back, fits, is_digits, padding_reads_back }
 import ./spans { Span }
 
 part lemmas/segments

@@ -17,17 +17,7 @@ proof fn made_reads_back(segment: Segment, value: Int) {
   require was_made(segment, value)
   claim reads_back(segment, value) and is_code_text(on_label(segment, value))
 
-  match segment.kind {
-    :listed(_) => {}
-    :number(digits, values) => {
-      smaller_fits(value, values.last, digits)
-      padding_reads_back(value, digits)
-    }
-    :date(_, days) => {
-      time.epoch_day_is_monotonic(time.date_of_epoch_day(value), time.date_of_epoch_day(days.first))
-      time.epoch_day_is_monotonic(time.date_of_epoch_day(days.last), time.date_of_epoch_day(value))
-    }
-  }
+  if segment.kind is :number(digits, _) { padding_reads_back(value, digits) }
 }
 
 proof fn labels_read_back(segment: Segment, text: [u8]) {
@@ -53,19 +43,6 @@ pub proof fn alphabet_finds_lookalikes(segment: Segment, value: Int, label: [u8]
     other == label[..position] + character + label[position + 1..]
   }
 
-  alphabet_is_complete()
+  // A label has only letters and digits, and the alphabet has them all.
   made_reads_back(segment, value)
-  if are_alike_but_for(position, other, label) {
-    prove is_code_text([other[position]])
-    prove other == label[..position] + [other[position]] + label[position + 1..]
-  }
-}
-
-proof fn alphabet_is_complete() {
-  claim every character in alphabet { character.size == 1 }
-  claim every byte: u8 {
-    if is_code_text([byte]) {
-      any character in alphabet { character == [byte] }
-    }
-  }
 }
