@@ -2,6 +2,7 @@
 // another kind of storage than the records, and one that says at once whether a write worked.
 import json
 import storage
+import tab
 import ../rules/notes { Note }
 
 const prefix = "note/"
@@ -10,6 +11,13 @@ const prefix = "note/"
 pub var all = read_all()
 
 live other_tabs = storage.watch(prefix, on.outside_change: read_again())
+
+// A tab that the browser has frozen hears nothing.
+task catch_up {
+  run while tab.visible
+
+  read_again()
+}
 
 // Returns false if the note couldn't be saved. It then removes the old one, which would vouch for a
 // record that lacks the latest clearing.

@@ -184,3 +184,12 @@ test "whatever two tabs and their storage do, an agent who has cleared a recall 
 
   expect (status(sign_in("Ada")) == "On hold") == has_cleared
 }
+
+test "a report that was asleep when a note was removed catches up when it's shown" {
+  _ = sign_in("Ada")
+  report = open_report()
+  report.hide()
+  report.store(:local, "note/ada", none, is_heard: false)
+  report.show()
+  expect status(report) == "On hold"
+}
