@@ -25,31 +25,61 @@ The brief leaves these open, and this is what was decided.
 - *Clearing* is saying "not covered" when that's wrong, even if the right answer was to ask for more. In the drill, such a caller's product always is recalled.
 - It's *recent* until both an hour and 20 more calls have gone by. Reloading, changing the notice, or leaving the team and coming back doesn't lift that hold.
 - To be *ready*, an agent also needs 18 of their last 20 calls right, and has to pass every check. There's one for each side of each edge, and for gaps that matter and gaps that don't. One right answer passes a check, or two in a row after a miss.
-- Changing the codes or the batches makes everyone qualify again. Rewording doesn't.
+- Changing the codes or the batches makes everyone qualify again. Rewording doesn't, and going back to an earlier notice brings back the answers to it.
 - An agent *overlooks* a topic if they missed at least two of their last ten calls on it.
+
+## When saving fails
+
+Each agent's recent clearings are also kept in a small *note*, apart from their record. If the note can't be brought up to date, it's removed, which works even when storage is full.
+
+- A clearing that the record has lost is put back from the note.
+- A note that's gone or damaged counts as a clearing. Nobody knows when that was, so its hour runs from when the agent's record is next saved.
+- Calls are paused once a save fails, until "Try saving again" works. So the drill needs a browser that allows storage.
+- Team names any record that can't be read. That agent starts again at their next sign-in, and keeps any hold.
 
 ## What's proved
 
 The rules are in site/src/rules, which has no state or views. These hold for every call that returns.
 
-- A code is recalled just when it's within all of some batch's limits, ends included, and isn't within one of that batch's exceptions (batches.stet). Turning what the supervisor types into those limits is only tested.
+**Rule 1**
+
+- If a recall is accepted, a code is covered just when it fits a batch as the supervisor typed it, and none of that batch's exceptions. That takes in both typed ends of each range, and the picked codes, each on the segment that it was entered for. No limit is dropped (building.stet, intent.stet and batches.stet).
+- Each segment has the range of what was made, the width and the date style that were entered. Setting one limit leaves the rule's others alone (drafts.stet).
+- *Only tested:* that a sound recall is accepted, splitting a list's lines into codes, removing a segment, and that each field of the form fills its own part of the draft.
+
+**Rule 2**
+
 - The right answer is never "not covered" for a recalled product, or "covered" for a safe one, whatever a gap hides. A whole code is always decided (verdicts.stet).
-- A smudged code is decided just when all the allowed characters agree, and a torn one just when all the segment's values do (verdicts.stet). Printing and reading a segment, which is what says that a character is allowed, is only tested.
-- Answering "not covered" about a recalled product is marked as clearing it (coaching.stet). An agent whose record has a recent one is on hold, and not ready, in their standing and in their row of the report (readiness.stet and roster.stet). Saving the record, drawing the row and writing the CSV are only tested.
-- Nobody is ready unless their latest answer to every check of this notice was right (readiness.stet). Finding the checks, and telling that a notice has changed, are only tested.
+- A smudged code is decided just when all the allowed characters agree. That's also just when all the products that were made, and whose labels would look the same, agree. A torn one is decided just when all the segment's values do.
+- A segment is printed as its listed code, its number with leading zeros, or its date's pattern. Some characters are read as a value just when that value was made and is printed so (segments.stet and dates.stet).
+- The text of each segment on a label hides just what the gap does (readings.stet).
+- *Only tested:* drawing the label, the caller's words, the debrief, and splitting up a code that's typed into "Try a code".
+
+**Rule 3, and who is ready**
+
+- Answering "not covered" about a recalled product is marked as clearing it (coaching.stet). An agent whose record has a recent one is on hold, and not ready, in their standing and in their row of the report (readiness.stet and roster.stet).
+- In both, an agent is ready just when they aren't on hold, got 18 of their last 20 calls on this notice right, and have passed every check, with two right in a row after any miss.
+- A note is made with every recent clearing. A record that's read with it has them all, and is on hold if it had lost one, or if the note that it expects is gone. Any other record is left alone (notes.stet).
+- Each answer is handed on to be recorded, and the page tries to remove a note that it couldn't save (line.stet and saved_notes.stet, in site/src/state). These two rest on Stet's experimental model of a page.
+- *Only tested:* the rest of saving and loading, including that every record is read with its note, and pausing the calls. So are finding the checks, telling that a notice has changed, drawing the row and writing the CSV.
 
 ## What's only tested
 
-Everything else, including that a careful agent does become ready.
+Everything else, including that the drill's calls do bring a careful agent to be ready.
 
 - The edges and their twin codes are compared with a full search, on generated batches that overlap.
+- A notice is known by a 64-bit fingerprint, so no proof could say that two always differ. The tests change each kind of field in turn, and compare some 10,000 small notices.
 - Made-up agents with one habit each take the drill, which has to name that habit.
 - The page tests answer calls from their own copy of the sample notice, and read back the debrief, the report and the editor. Some use several tabs at once.
+- Others fill the storage, damage a record or a note, and let a tab save an older copy. That's in a simulated browser, and no test has a browser refuse storage altogether.
+
+Two things are checked at run time. A saved recall is built again as it's loaded, and a note has to hold nothing but clearings.
 
 ## Limits
 
 - Records stay in one browser. A recall can go to another computer as a file, and the report as a CSV, but records can't be merged.
-- There are no passwords, and holds go by the device's clock. Anyone can edit the recall, or sign in under another name.
+- There are no passwords, and holds go by the device's clock. Anyone can edit the recall, sign in under another name, or clear the site's data.
+- Only a clearing is sure to outlast a failed save. Any other answer is lost if its tab closes before saving works again.
 - A call has at most one gap. A list's codes all have the same length, and dates are from 2000 to 2099. For a year and a week, use two number segments.
 - The search for an edge tries up to 500 kinds of code, so on a very tangled notice it could miss one that other batches almost wholly hide.
 
