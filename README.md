@@ -34,7 +34,7 @@ Each agent's recent clearings are also kept in a small *note*, apart from their 
 
 - A clearing that the record has lost is put back from the note.
 - A note that's gone or damaged counts as a clearing. Nobody knows when that was, so its hour runs from when the agent's record is next saved.
-- Calls are paused once a save fails, until "Try saving again" works. So the drill needs a browser that allows storage.
+- Calls are paused once a save fails, and the agent is offered "Try saving again". So the drill needs a browser that allows storage.
 - Team names any record that can't be read. That agent starts again at their next sign-in, and keeps any hold.
 
 ## What's proved
@@ -60,7 +60,7 @@ The rules are in site/src/rules, which has no state or views. These hold for eve
 - Answering "not covered" about a recalled product is marked as clearing it (coaching.stet). An agent whose record has a recent one is on hold, and not ready, in their standing and in their row of the report (readiness.stet and roster.stet).
 - In both, an agent is ready just when they aren't on hold, got 18 of their last 20 calls on this notice right, and have passed every check, with two right in a row after any miss.
 - A note is made with every recent clearing. A record that's read with it has them all, and is on hold if it had lost one, or if the note that it expects is gone. Any other record is left alone (notes.stet).
-- Each answer is handed on to be recorded, and the page tries to remove a note that it couldn't save (line.stet and saved_notes.stet, in site/src/state). These two rest on Stet's experimental model of a page.
+- Each answer that gets marked is handed on to be recorded, and the page tries to remove a note that it couldn't save (line.stet and saved_notes.stet, in site/src/state). These two rest on Stet's experimental model of a page.
 - *Only tested:* the rest of saving and loading, including that every record is read with its note, and pausing the calls. So are finding the checks, telling that a notice has changed, drawing the row and writing the CSV.
 
 ## What's only tested
