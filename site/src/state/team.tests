@@ -72,6 +72,41 @@ test "a tab that saves its older copy of a record doesn't lift a hold" {
   expect report.texts(css(".cleared code")) == [code]
 }
 
+test "a tab that couldn't save doesn't erase the mistakes that another has saved since" {
+  stale = about_to_slip()
+  stale.set_storage_full(true)
+  stale.click("Covered")
+  stale.set_storage_full(false)
+  tab = sign_in("Ada")
+  for _ in 0..3 {
+    tab.click(if right_answer(tab) == "Covered" { "Ask for more" } else { "Covered" })
+    next_call(tab)
+  }
+
+  if stale.is_visible("Try saving again") { stale.click("Try saving again") }
+  report = open_report()
+  expect [stale, tab, report].map(status) == ["In training", "In training", "In training"]
+  report.click("Ada")
+  expect report.count(css(".mistakes li")) == 3
+}
+
+test "a tab whose first save of an agent failed doesn't lift the hold for a lost answer" {
+  stale = open_tab("/")
+  stale.set_storage_full(true)
+  stale.type("Your name", "Ada")
+  stale.click("Start taking calls")
+  stale.set_storage_full(false)
+  tab = sign_in("Ada")
+  _ = play_until(tab, "Covered")
+  tab.set_storage_full(true)
+  tab.click("Not covered")
+  tab.close()
+
+  stale.set_storage_full(false)
+  stale.click("Try saving again")
+  expect status(open_report()) == "On hold"
+}
+
 test "a damaged note holds the agent, even if they leave the team and come back" {
   tab = about_to_slip()
   tab.store(:local, "note/ada", `{"clearings":[{"at":`)
