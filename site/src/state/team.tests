@@ -1,3 +1,4 @@
+import json
 import random
 import test_tabs { BrowserTab, css, open_tab, wait }
 import ../steps { answer_rightly, code_on_label, next_call, play_until, right_answer, sign_in }
@@ -227,4 +228,46 @@ test "a report that was asleep when a note was removed catches up when it's show
   report.store(:local, "note/ada", none, is_heard: false)
   report.show()
   expect status(report) == "On hold"
+}
+
+type Move = answer | save_again | switch_agent | reload
+
+fn saved_record(tab: BrowserTab, name: Str) -> Agent {
+  stored = tab.stored_file("agents/{unicode.name_key(name)}") else return Agent(name)
+  json.decode<Agent>(stored.text()) catch _ { panic("the record is damaged") }
+}
+
+test "whichever saves fail in two tabs, a saved record only ever gains" {
+  set_time_limit(120s)
+  var rng = random.new(each(1, 2, 3, 4))
+  names = ["Ada", "A/B"]
+  tabs = [sign_in("Ada"), sign_in("Ada")]
+  var known = names.map(name => Agent(name))
+  for _ in 0..20 {
+    tab = tabs[rng.below(2)]
+    if tab.is_visible("Next call") { next_call(tab) }
+    tab.set_storage_full(rng.below(3) == 0)
+    match Move.all[rng.weighted([4.0, 2.0, 1.0, 1.0]) else panic("no weights")] {
+      :answer => tab.press("{rng.between(1, 3)}")
+      :save_again => if tab.is_visible("Try saving again") { tab.click("Try saving again") }
+      :switch_agent => if tab.is_visible("Switch agent") { tab.click("Switch agent") }
+      :reload => tab.reload()
+    }
+
+    if tab.is_visible("Your name") {
+      tab.type("Your name", names[rng.below(2)])
+      tab.click("Start taking calls")
+    }
+
+    tab.set_storage_full(false)
+    wait(1s)
+    for edit before in known {
+      after = saved_record(tab, before.name)
+      expect after.attempts.filter(attempt => before.attempts.has(attempt)) == before.attempts
+      expect after.expects_note or not before.expects_note
+      before = after
+    }
+  }
+
+  expect known.any(agent => not agent.attempts.is_empty())
 }
