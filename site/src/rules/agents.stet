@@ -40,6 +40,26 @@ pub fn Agent.record(edit self, take attempt: Attempt) {
   @attempts.push(attempt)
 }
 
+// Joins a saved record to a copy that couldn't be saved. The copy's own answers go in by their
+// times, so that an older one can't make up for a later miss, or count toward lifting a hold.
+pub fn merged(saved: Agent, unsaved: Agent) -> Agent {
+  claim every attempt: Attempt {
+    result.attempts.has(attempt) == (saved.attempts.has(attempt) or unsaved.attempts.has(attempt))
+  }
+
+  claim result.expects_note == (saved.expects_note or unsaved.expects_note)
+  claim result.name == saved.name and result.is_on_team == saved.is_on_team
+
+  var attempts = saved.attempts
+  for attempt in unsaved.attempts {
+    if attempts.has(attempt) { continue }
+    before = attempts.find_last_where(other => other.at <= attempt.at)
+    attempts.insert(if before is some(at) { at + 1 } else { 0 }, attempt)
+  }
+
+  Agent { ..saved, attempts, expects_note: saved.expects_note or unsaved.expects_note }
+}
+
 pub fn Agent.attempts_on(self, edition: Str) -> List<Attempt> {
   @attempts.filter(attempt => attempt.edition == edition)
 }

@@ -1,8 +1,10 @@
 // The agents and their records, which are saved in the browser.
+import json
 import storage
+import tab
 import unicode
 import widgets/toasts
-import ../rules/agents { Agent, Attempt }
+import ../rules/agents { Agent, Attempt, merged }
 import ../rules/notes { Note, restored }
 import ../rules/trainees { practice, sample_team }
 import ./clock
@@ -15,6 +17,11 @@ const max_sample_calls = 100
 // Each agent is kept under their name's key, so retyping a name in another case can't start a clean
 // record.
 live records = storage.records<Agent>("agents")
+
+// The records that this tab has changed since all of them were last on disk.
+var changed_keys = Set<Text>()
+
+live other_tabs = storage.watch("agents/", on.outside_change: take_in_saves())
 
 // Each tab has its own agent, so that two people can share a computer.
 live seat = storage.slot<Text>("seat", "", area: :session)
@@ -48,6 +55,32 @@ task save_on_opening {
   if not @can_record { save_again() }
 }
 
+// A tab that the browser has frozen hears nothing.
+task catch_up {
+  run while tab.visible
+
+  take_in_saves()
+}
+
+// `records` keeps a copy that it couldn't save, and writes it with the next save of any record. So
+// that copy has to gain whatever other tabs save in the meantime.
+action take_in_saves() {
+  queue if running
+
+  if @records.is_saved { return }
+  for key in @changed_keys.keys() {
+    saved = await read_from_disk(key) else continue
+    if @records.all.get(key) is some(unsaved) and merged(saved, unsaved) != unsaved {
+      change(saved.name, agent => agent = merged(saved, agent))
+    }
+  }
+}
+
+fn read_from_disk(key: Str) -> Agent? {
+  :found(file) = await Storage.get_file("agents/{key}") else return none
+  json.try_decode<Agent>(try await Files.read_text(file))
+}
+
 // Every change to a record goes through here, so that none is saved ahead of its note.
 fn change(name: Str, make_change: fn(edit Agent)) {
   clock.catch_up()
@@ -62,6 +95,8 @@ fn change(name: Str, make_change: fn(edit Agent)) {
     agent.expects_note = true
   }
 
+  if @records.is_saved { @changed_keys.clear() }
+  @changed_keys.add(key)
   @records.set(key, agent)
 }
 

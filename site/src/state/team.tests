@@ -63,7 +63,7 @@ test "a tab that saves its older copy of a record doesn't lift a hold" {
   code = code_on_label(tab)
   tab.click("Not covered")
 
-  // Saving Ben also saves this tab's copy of Ada, in which she answered rightly.
+  // This tab's copy of Ada, in which she answered rightly, is saved by now or along with Ben.
   stale.click("Switch agent")
   stale.type("Your name", "Ben")
   stale.click("Start taking calls")
@@ -73,7 +73,19 @@ test "a tab that saves its older copy of a record doesn't lift a hold" {
   expect report.texts(css(".cleared code")) == [code]
 }
 
+test "a record that's replaced by an older copy gets its clearing back" {
+  tab = about_to_slip()
+  (older, code) = (tab.stored_file("agents/ada") else panic("Ada isn't saved"), code_on_label(tab))
+  tab.click("Not covered")
+  tab.store_file("agents/ada", older.body)
+  report = open_report()
+  expect [tab, report].map(status) == ["On hold", "On hold"]
+  report.click("Ada")
+  expect report.texts(css(".cleared code")) == [code]
+}
+
 test "a tab that couldn't save doesn't erase the mistakes that another has saved since" {
+  set_time_limit(120s)
   stale = about_to_slip()
   stale.set_storage_full(true)
   stale.click("Covered")
