@@ -5,11 +5,21 @@ import functools, http.server, json, os, shutil, subprocess, sys, tempfile, thre
 # While `refuses` is set, every use of IndexedDB fails, as it does when the connection is lost.
 REFUSING = """
   refuses = true
+  written = []
+  const put = IDBObjectStore.prototype.put
+  IDBObjectStore.prototype.put = function (...args) {
+    written.push(JSON.stringify(args))
+    return put.apply(this, args)
+  }
   const transaction = IDBDatabase.prototype.transaction
   IDBDatabase.prototype.transaction = function (...args) {
     if (refuses) throw new DOMException('The connection was lost.', 'UnknownError')
     return transaction.apply(this, args)
   }"""
+
+BLOCKING = """
+  for (const name of ['localStorage', 'sessionStorage', 'indexedDB'])
+    Object.defineProperty(window, name, { get() { throw new DOMException('', 'SecurityError') } })"""
 
 
 class QuietHandler(http.server.SimpleHTTPRequestHandler):
@@ -83,6 +93,29 @@ def a_refused_read_loses_no_record():
     later.expect("Call 2 ")
 
 
+def no_button_saves_a_record_until_they_have_been_read():
+    for screen in ["drill", "team", "recall"]:
+        tab = Tab(screen, REFUSING)
+        tab.run("refuses = false; document.querySelector('input')?.focus()")
+        call("Input.insertText", tab.session, text="Ben")
+        for button in range(tab.run("document.querySelectorAll('main button').length")):
+            tab.run(f"document.querySelectorAll('main button')[{button}]?.click()")
+        time.sleep(1)
+        written = tab.run("written.filter(it => it.includes('agents/')).length")
+        assert written == 0, f"the {screen} screen saved a record"
+
+    # The same spy does see a record that's saved after a good read.
+    tab = Tab("drill", REFUSING + "; refuses = false")
+    tab.sign_in("Ben")
+    tab.wait_until("written.some(it => it.includes('agents/'))")
+
+
+def a_browser_that_allows_no_storage_is_told_so():
+    for screen in ["drill", "team"]:
+        Tab(screen, BLOCKING).expect("won't let the page read the agents' records")
+    Tab("recall", BLOCKING).expect("Set up the recall")
+
+
 chromium = os.environ.get("CHROME_PATH") or shutil.which("chromium") or shutil.which("google-chrome")
 if not chromium:
     with open(os.environ["SKIP_FILE"], "w") as reason:
@@ -102,7 +135,9 @@ with tempfile.TemporaryDirectory(ignore_cleanup_errors=True) as profile:
         stdout=subprocess.PIPE,
     )
     try:
+        no_button_saves_a_record_until_they_have_been_read()
         a_refused_read_loses_no_record()
+        a_browser_that_allows_no_storage_is_told_so()
     finally:
         browser.terminate()
         browser.wait()
