@@ -48,6 +48,9 @@ view Page() {
       }
       match @screen {
         _ if team.is_loading => <span class="spinner" role="status" aria-label="Loading"></span>
+        :drill | :team if team.is_unavailable => <p class="alert danger" role="alert">
+          "This browser won't let the page read the agents' records. Check that it allows this site to store data, and reload."
+        </p>
         :drill => <Drill/>
         :team => <Report/>
         :recall => <Editor/>

@@ -27,6 +27,7 @@ live other_tabs = storage.watch("agents/", on.outside_change: take_in_saves())
 live seat = storage.slot<Text>("seat", "", area: :session)
 
 pub live is_loading = @records.is_loading
+pub live is_unavailable = @records.is_unavailable
 pub live unreadable = @records.unreadable
 
 pub live members = @records.all
@@ -41,10 +42,11 @@ pub live seated: Agent? = @members.first_where(agent => unicode.name_key(agent.n
 pub live can_record = @seated?.expects_note == true
   and saved_notes.all.has(@seat.value)
   and not @records.has_failed
-  and not @records.is_unavailable
+  and not @is_unavailable
 
-pub live has_progress =
-  @members.any(agent => agent.attempts.any(attempt => attempt.edition == current.plan.edition))
+// Records that couldn't be read may have some.
+pub live has_progress = @is_unavailable
+  or @members.any(agent => agent.attempts.any(attempt => attempt.edition == current.plan.edition))
 
 pub live has_samples = @members.any(agent => sample_team.any(((name, _)) => name == agent.name))
 
@@ -83,6 +85,9 @@ fn read_from_disk(key: Str) -> Agent? {
 
 // Every change to a record goes through here, so that none is saved ahead of its note.
 fn change(name: Str, make_change: fn(edit Agent)) {
+  // The record on disk may have answers that this tab hasn't seen.
+  if @is_unavailable { return }
+
   clock.catch_up()
   (key, now) = (unicode.name_key(name), clock.now)
   var agent = @records.all.get(key) else first_record(name)
@@ -103,7 +108,7 @@ fn change(name: Str, make_change: fn(edit Agent)) {
 // If this takes the place of a record that can't be read, only a note can show that it had no hold.
 fn first_record(name: Str) -> Agent {
   var agent = Agent(unicode.trim(name))
-  agent.expects_note = @records.is_unavailable or @unreadable.has(unicode.name_key(name))
+  agent.expects_note = @unreadable.has(unicode.name_key(name))
   agent
 }
 
