@@ -97,3 +97,12 @@ test "a recall that the browser can't store isn't called saved" {
   tab.click("Save recall")
   expect tab.is_visible("Saved. The drill has 30 checks.")
 }
+
+test "a recall that the browser can't store isn't the one that's reported on" {
+  tab = open_tab("/?screen=recall")
+  tab.type("Product", "Teapot")
+  tab.set_storage_full(true)
+  tab.click("Save recall")
+  tab.click("Team")
+  expect tab.texts(css("hgroup p")) == ["Brightwell electric kettle"]
+}
