@@ -106,3 +106,20 @@ test "a recall that the browser can't store isn't the one that's reported on" {
   tab.click("Team")
   expect tab.texts(css("hgroup p")) == ["Brightwell electric kettle"]
 }
+
+test "whichever saves fail, every tab has the last recall that was stored, and no typing is lost" {
+  (tab, other) = (open_tab("/?screen=recall"), open_tab("/"))
+  var stored = "Brightwell electric kettle"
+  for product in ["Teapot", "Urn"] {
+    is_full = each(true, false)
+    tab.type("Product", product)
+    tab.set_storage_full(is_full)
+    tab.click("Save recall")
+    if not is_full { stored = product }
+    tab.click("Drill")
+    for shown in [tab, other] { expect shown.texts(css(".notice h2")) == [stored] }
+    tab.click("Recall")
+    expect tab.value("Product") == product and tab.is_enabled("Save recall") == is_full
+    tab.set_storage_full(false)
+  }
+}
