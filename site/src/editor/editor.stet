@@ -23,7 +23,7 @@ pub view Editor() {
   var draft = @unsaved.value else current.draft
   var last_saved = current.draft
   live outcome = outcome_of(@draft)
-  live is_changed = @draft != current.draft or current.has_save_failed
+  live is_changed = @draft != current.draft
 
   task keep_work {
     restart on @draft, @is_changed

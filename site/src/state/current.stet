@@ -11,10 +11,13 @@ import ../rules/syllabus { Syllabus }
 // A crash mustn't put the team back on an older notice, and this area outlasts one.
 live saved = storage.slot("recall", samples.kettles(), from_text: read_sound, area: :unsent)
 
+// A slot keeps a value that it couldn't save, and stops hearing other tabs. So saves go through a
+// slot of their own, and `saved` only ever has what's stored.
+live outgoing = storage.slot("recall", samples.kettles(), from_text: read_sound, area: :unsent)
+
 pub live draft = @saved.value
 pub live plan = plan_for(@draft)
 pub live is_unreadable = @saved.is_unreadable
-pub live has_save_failed = @saved.has_failed
 
 fn read_sound(text: Str) -> Draft? {
   found = try sharing.read(text)
@@ -36,8 +39,8 @@ pub fn save(sound_draft: Draft, has_progress: Bool) {
 
   if has_progress and next.edition != @plan.edition and not await agrees_to_start_over() { return }
 
-  @saved.set(sound_draft)
-  if not @saved.has_failed {
+  @outgoing.set(sound_draft)
+  if not @outgoing.has_failed {
     toasts.show("Saved. The drill has {next.checks.size} checks.", kind: :success)
   }
 }
