@@ -123,3 +123,14 @@ test "whichever saves fail, every tab has the last recall that was stored, and n
     tab.set_storage_full(false)
   }
 }
+
+test "saving over a recall that another tab has changed asks first" {
+  (first, second) = (open_tab("/?screen=recall"), open_tab("/?screen=recall"))
+  second.type("Product", "Urn")
+  first.type("Batch A: Date to", "2026-05-20")
+  first.click("Save recall")
+  second.click("Save recall")
+  expect first.value("Batch A: Date to") == "2026-05-20"
+  second.click("Save mine instead")
+  expect first.value("Batch A: Date to") == "2026-04-17" and first.value("Product") == "Urn"
+}
