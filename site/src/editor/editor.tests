@@ -1,3 +1,4 @@
+import random
 import test_tabs { css, open_tab }
 import ../steps { answer_rightly, code_on_label, play_until, sign_in }
 
@@ -133,4 +134,33 @@ test "saving over a recall that another tab has changed asks first" {
   expect first.value("Batch A: Date to") == "2026-05-20"
   second.click("Save mine instead")
   expect first.value("Batch A: Date to") == "2026-04-17" and first.value("Product") == "Urn"
+}
+
+type Move = retype | save | reload | look_away
+
+// Each tab types in its own field, so a save should never change the other one unasked.
+test "whatever two editors do, a save asks just when it would undo the other's" {
+  set_time_limit(120s)
+  var rng = random.new(each(1, 2, 3))
+  tabs = [open_tab("/?screen=recall"), open_tab("/?screen=recall")]
+  (agent, fields) = (open_tab("/"), ["Product", "What's wrong with it"])
+  notice = css(".notice header h2, .notice header h2 + p")
+  for turn in 0..20 {
+    mine = rng.below(2)
+    (tab, theirs, before) = (tabs[mine], 1 - mine, agent.texts(notice))
+    match Move.all[rng.weighted([2.0, 2.0, 1.0, 1.0]) else panic("no weights")] {
+      :retype => tab.type(fields[mine], "{turn}")
+      :reload => tab.reload()
+      :look_away => for link in ["Team", "Recall"] { tab.click(link) }
+      :save => if tab.is_enabled("Save recall") {
+        would_undo = tab.value(fields[theirs]) != before[theirs]
+        tab.click("Save recall")
+        expect tab.is_visible("Save mine instead") == would_undo
+        if would_undo { tab.click("Cancel") }
+        expect (agent.texts(notice)[mine] == tab.value(fields[mine])) != would_undo
+      }
+    }
+
+    expect agent.texts(notice)[theirs] == before[theirs]
+  }
 }
