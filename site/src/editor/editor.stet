@@ -14,6 +14,7 @@ type Outcome = sound(Recall) | flawed(List<Text>)
 
 // This keeps the supervisor's work through a reload, or a visit to another screen.
 live unsaved = storage.slot<Draft?>("unsaved", none, area: :session)
+live unsaved_from = storage.slot<Draft?>("unsaved_from", none, area: :session)
 
 fn outcome_of(draft: Draft) -> Outcome {
   :sound(build(draft) catch problems { return :flawed(problems.messages) })
@@ -21,13 +22,15 @@ fn outcome_of(draft: Draft) -> Outcome {
 
 pub view Editor() {
   var draft = @unsaved.value else current.draft
-  var last_saved = current.draft
+  var begun_from = @unsaved_from.value else current.draft
   live outcome = outcome_of(@draft)
   live is_changed = @draft != current.draft
 
   task keep_work {
     restart on @draft, @is_changed
 
+    if not @is_changed { @begun_from = current.draft }
+    @unsaved_from.set(if @is_changed { @begun_from } else { none })
     @unsaved.set(if @is_changed { @draft } else { none })
   }
 
@@ -35,14 +38,15 @@ pub view Editor() {
   task follow_saves {
     restart on current.draft
 
-    if @draft == @last_saved { @draft = current.draft }
-    @last_saved = current.draft
+    if @draft == @begun_from { @draft = current.draft }
   }
 
   action save() {
     skip if running
 
-    if @outcome is :sound(_) { await current.save(copy @draft, team.has_progress) }
+    if @outcome is :sound(_) {
+      await current.save(copy @draft, copy @begun_from, team.has_progress)
+    }
   }
 
   <header>

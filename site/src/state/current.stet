@@ -29,8 +29,8 @@ fn plan_for(sound_draft: Draft) -> Syllabus {
   Syllabus(build(sound_draft) catch _ { panic("a draft is checked before it's saved or loaded") })
 }
 
-// Asks first if that would undo anyone's progress.
-pub fn save(sound_draft: Draft, has_progress: Bool) {
+// Asks first if that would undo anyone's progress, or a save since the draft was begun.
+pub fn save(sound_draft: Draft, begun_from: Draft, has_progress: Bool) {
   next = plan_for(sound_draft)
   if next.checks.is_empty() {
     toasts.show("Every code gets the same verdict, so there's nothing to drill.", kind: :error)
@@ -38,6 +38,7 @@ pub fn save(sound_draft: Draft, has_progress: Bool) {
   }
 
   if has_progress and next.edition != @plan.edition and not await agrees_to_start_over() { return }
+  if @draft != begun_from and not await agrees_to_replace() { return }
 
   @outgoing.set(sound_draft)
   if not @outgoing.has_failed {
@@ -50,5 +51,14 @@ fn agrees_to_start_over() -> Bool {
     "Have everyone qualify again?",
     detail: "The codes or the batches have changed, so earlier answers no longer count. Holds stay in place.",
     accept: "Save and start over",
+  )
+}
+
+fn agrees_to_replace() -> Bool {
+  await dialog.confirm(
+    "Undo the changes from another tab?",
+    detail: "The recall was saved there after you began, and yours doesn't have those changes.",
+    accept: "Save mine instead",
+    is_destructive: true,
   )
 }
