@@ -50,3 +50,22 @@ test "a recall of everything has no edges, and isn't saved" {
   expect tab.is_visible("Every code gets the same verdict, so there's nothing to drill.")
   expect tab.is_visible("Not saved yet")
 }
+
+test "a code that's typed but not picked is a limit all the same" {
+  tab = open_tab("/?screen=recall")
+  tab.type("Product", "Teapot")
+  tab.type("Exception A1: Model", each("K26", "k26", "K26, k26"))
+  if each(true, false) { tab.press("enter") } else { tab.focus("Product") }
+  tab.click("Save recall")
+  tab.visit("/")
+  expect tab.texts(css(".exception dd")) == ["K26 Glass", "5 to 6"]
+}
+
+test "a search that's left in a field isn't taken for a blank" {
+  tab = open_tab("/?screen=recall")
+  tab.type("Product", "Teapot")
+  tab.type("Exception A1: Model", "glass")
+  tab.focus("Product")
+  expect tab.texts(css(".problems li")) == ["Exception A1, Model: GLASS isn't in the list."]
+  expect tab.is_disabled("Save recall")
+}
