@@ -92,13 +92,20 @@ view Picker(segment: SegmentDraft, limit: LimitDraft, label: Str, on.change: Lim
     ),
   )
 
+  fn choose(chosen: [Option]) {
+    codes = Set.of(chosen.map(option => option.value.upper_ascii()))
+    on.change(LimitDraft { ..limit, picked: codes.keys() })
+  }
+
+  // Text that's left in the field looks like a limit, so it becomes one, which `build` then checks.
   <MultiSelect
     aria-label={label}
+    allows_custom={true}
     placeholder={if limit.picked.is_empty() { "Any" } else { "" }}
     chosen={limit.picked.map(code => @options.get(code) else Option { value: code, label: code })}
     options={@options.values().filter(option => text_search.contains(option.label, @search))}
     on.search={@search = value}
-    on.change={on.change(LimitDraft { ..limit, picked: value.map(option => option.value) })}
+    on.change={choose(value)}
   />
 }
 
