@@ -1,5 +1,5 @@
 import random
-import test_tabs { css, open_tab }
+import test_tabs { BrowserTab, css, open_tab }
 import ../steps { answer_rightly, code_on_label, play_until, sign_in }
 
 with test_tabs
@@ -163,4 +163,35 @@ test "whatever two editors do, a save asks just when it would undo the other's" 
 
     expect agent.texts(notice)[theirs] == before[theirs]
   }
+}
+
+test "the browser asks before a tab with unsaved work is closed, on any screen" {
+  tab = open_tab("/?screen=recall")
+  tab.type("Product", "Teapot")
+  tab.click(each("Recall", "Team"))
+  expect tab.browser_messages().is_empty()
+  tab.reload()
+  expect tab.browser_messages() == ["Leave site?"]
+  tab.click("Recall")
+  tab.click("Save recall")
+  tab.reload()
+  expect tab.browser_messages() == ["Leave site?"]
+}
+
+// Segment 5 and Batch C have been typed in, but neither has a limit of its own.
+fn half_done() -> BrowserTab {
+  tab = open_tab("/?screen=recall")
+  for step in ["Add a list", "Add a batch", "Add an exception to Batch C"] { tab.click(step) }
+  tab.type("Segment 5: codes", "R Red\nB Blue")
+  tab.type("Exception C1: Line from", "2")
+  tab
+}
+
+test "a slip of the mouse doesn't drop what was typed" {
+  tab = half_done()
+  tab.click(each("Remove Segment 5", "Remove Batch C", "Discard"))
+  expect tab.count(css("dialog")) == 1
+  tab.click("Cancel")
+  expect tab.value("Segment 5: codes") == "R Red\nB Blue"
+  expect tab.value("Exception C1: Line from") == "2"
 }
