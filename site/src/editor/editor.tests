@@ -195,3 +195,29 @@ test "a slip of the mouse doesn't drop what was typed" {
   expect tab.value("Segment 5: codes") == "R Red\nB Blue"
   expect tab.value("Exception C1: Line from") == "2"
 }
+
+// These two read `screen()`, which has a button as [label] and a field as <label: "value">.
+fn between(screen: Str, open: u8, close: u8) -> List<Text> {
+  screen.split(open).list()[1..].map(rest => rest.cut(close).0)
+}
+
+fn filled_fields(tab: BrowserTab) -> List<Text> {
+  between(tab.screen(), '<', '>').filter(field => not field.ends_with(`""`))
+}
+
+test "no button of the editor drops anything that was typed without asking" {
+  set_time_limit(120s)
+  tab = half_done()
+  typed = filled_fields(tab)
+  buttons = between(tab.screen().cut_text("Set up the recall").1 else "", '[', ']')
+  expect buttons.has("Discard") and typed.has(`Exception C1: Line from: "2"`)
+
+  // A code's own × takes out just that code, and Open is the browser's file chooser.
+  for button in buttons.filter(label => not label.ends_with("×") and label != "Open") {
+    if button.ends_with(", disabled") { continue }
+    tab.click(button)
+    tab.press("escape")
+    left = filled_fields(tab)
+    expect typed.all(field => left.has(field))
+  }
+}
