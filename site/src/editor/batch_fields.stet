@@ -30,7 +30,13 @@ view OneBatch(edit batch: BatchDraft, at: Size, segments: [SegmentDraft], on.rem
   live name = Clause { batch: at }.name()
 
   <div class="batch-fields">
-    <RuleFields rule={edit @batch.rule} name={@name} segments={segments} on.remove={on.remove()}/>
+    <RuleFields
+      rule={edit @batch.rule}
+      name={@name}
+      segments={segments}
+      exceptions={@batch.exceptions}
+      on.remove={on.remove()}
+    />
     for exception in 0..@batch.exceptions.size {
       <div class="exception-fields" key={@batch.exceptions.size}>
         <RuleFields
@@ -47,13 +53,19 @@ view OneBatch(edit batch: BatchDraft, at: Size, segments: [SegmentDraft], on.rem
   </div>
 }
 
-view RuleFields(edit rule: RuleDraft, name: Str, segments: [SegmentDraft], on.remove) {
+view RuleFields(
+  edit rule: RuleDraft,
+  name: Str,
+  segments: [SegmentDraft],
+  exceptions: [RuleDraft] = [],
+  on.remove,
+) {
   // Without the question, a double click would also remove the batch that moves up into this place.
   action remove() {
     skip if running
 
-    if @rule.limits.is_empty()
-        or await dialog.confirm("Remove {name}?", accept: "Remove", is_destructive: true) {
+    is_blank = @rule.limits.is_empty() and exceptions.all(exception => exception.limits.is_empty())
+    if is_blank or await dialog.confirm("Remove {name}?", accept: "Remove", is_destructive: true) {
       await on.remove()
     }
   }

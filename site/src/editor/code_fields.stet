@@ -9,7 +9,9 @@ pub view CodeFields(edit draft: Draft) {
   action remove(segment: SegmentDraft) {
     skip if running
 
-    if @draft.has_limit_on(segment.id) and not await agrees_to_remove(segment) { return }
+    has_limits = @draft.has_limit_on(segment.id)
+    is_untouched = segment == SegmentDraft { id: segment.id, kind: segment.kind } and not has_limits
+    if not is_untouched and not await agrees_to_remove(segment, has_limits) { return }
     @draft.remove_segment(segment.id)
   }
 
@@ -30,10 +32,14 @@ pub view CodeFields(edit draft: Draft) {
   if @draft.segments.size > 1 { <Arrangement draft={edit @draft}/> }
 }
 
-fn agrees_to_remove(segment: SegmentDraft) -> Bool {
+fn agrees_to_remove(segment: SegmentDraft, has_limits: Bool) -> Bool {
   await dialog.confirm(
     "Remove {segment.title()}?",
-    detail: "The batches' limits on it go too, which changes what's covered.",
+    detail: if has_limits {
+      "The batches' limits on it go too, which changes what's covered."
+    } else {
+      "No batch has a limit on it."
+    },
     accept: "Remove",
     is_destructive: true,
   )

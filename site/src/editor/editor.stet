@@ -1,5 +1,7 @@
 // The supervisor's screen, where a recall is described. Agents see nothing of it until it's saved.
+import router
 import storage
+import widgets/dialog
 import ../rules/building { build }
 import ../rules/drafts { Draft }
 import ../rules/recalls { Recall }
@@ -15,6 +17,15 @@ type Outcome = sound(Recall) | flawed(List<Text>)
 // This keeps the supervisor's work through a reload, or a visit to another screen.
 live unsaved = storage.slot<Draft?>("unsaved", none, area: :session)
 live unsaved_from = storage.slot<Draft?>("unsaved_from", none, area: :session)
+
+// That work goes when the tab is closed, so the browser asks first.
+live leaving = router.hold_before_leaving(@unsaved.value is not none, "Leave without saving?")
+
+task allow_other_screens {
+  run while @leaving.is_held
+
+  @leaving.go_on()
+}
 
 fn outcome_of(draft: Draft) -> Outcome {
   :sound(build(draft) catch problems { return :flawed(problems.messages) })
@@ -49,6 +60,15 @@ pub view Editor() {
     }
   }
 
+  action discard() {
+    skip if running
+
+    question = "Discard your unsaved changes?"
+    if await dialog.confirm(question, accept: "Discard them", is_destructive: true) {
+      @draft = current.draft
+    }
+  }
+
   <header>
     <hgroup>
       <h1>"Set up the recall"</h1>
@@ -76,12 +96,7 @@ pub view Editor() {
       </section>
       <div class="row save-bar" class.changed={@is_changed}>
         <span role="status">{summary(@outcome, @is_changed)}</span>
-        <button
-          type="button"
-          class="ghost end"
-          disabled={not @is_changed}
-          on.click={@draft = current.draft}
-        >
+        <button type="button" class="ghost end" disabled={not @is_changed} on.click={discard()}>
           "Discard"
         </button>
         <button class="primary" disabled={not @is_changed or @outcome is :flawed(_)}>

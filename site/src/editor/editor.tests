@@ -13,6 +13,7 @@ test "unsaved work outlasts a reload, stays out of the drill, and can be discard
   tab.click("Recall")
   expect tab.texts(css(".notice h2")) == ["Teapot"] and tab.is_visible("Not saved yet")
   tab.click("Discard")
+  tab.click("Discard them")
   expect tab.value("Product") == "Brightwell electric kettle" and tab.is_disabled("Save recall")
 }
 
@@ -178,10 +179,21 @@ test "the browser asks before a tab with unsaved work is closed, on any screen" 
   expect tab.browser_messages() == ["Leave site?"]
 }
 
+test "unsaved work doesn't get in the way of Back" {
+  tab = open_tab("/?screen=team")
+  tab.click("Recall")
+  tab.type("Product", "Teapot")
+  tab.back()
+  expect tab.is_visible("Nobody is on the team yet")
+  tab.forward()
+  expect tab.value("Product") == "Teapot" and tab.browser_messages().is_empty()
+}
+
 // Segment 5 and Batch C have been typed in, but neither has a limit of its own.
 fn half_done() -> BrowserTab {
   tab = open_tab("/?screen=recall")
   for step in ["Add a list", "Add a batch", "Add an exception to Batch C"] { tab.click(step) }
+  tab.type("Segment 5 (list)", "Color")
   tab.type("Segment 5: codes", "R Red\nB Blue")
   tab.type("Exception C1: Line from", "2")
   tab
