@@ -136,3 +136,29 @@ test "among all the small notices, no two have the same edition" {
 test "the kettles keep the edition that saved records have" {
   expect Syllabus(build(samples.kettles())).edition == "1fc743e2dbd586a0"
 }
+
+// A code of one segment, and one batch.
+fn simple_recall(segment: Segment, spans: List<Span>) -> Recall {
+  batch = Batch { rule: Rule { limits: [Limit { segment: 0, spans }] } }
+  Recall { product: "", segments: [segment], batches: [batch] }
+}
+
+fn lots(made: Span, recalled: Span) -> Recall {
+  simple_recall(Segment("Lot", :number(3, made)), [recalled])
+}
+
+fn smudge_verdicts(recall: Recall) -> List<Verdict> {
+  checks = Syllabus(recall).checks.filter(check => check.topic == :smudges)
+  Verdict.all.filter(verdict => checks.any(check => check.verdict == verdict))
+}
+
+test "harmless smudges are drilled, even if every smudge on an edge's own codes matters" {
+  recall = lots(Span { first: 1, last: 850 }, Span { first: 145, last: 465 })
+  expect smudge_verdicts(recall) == Verdict.all
+}
+
+// Only 100 can fit ?00, but both 050 and 150 fit ?50.
+test "smudges that matter are drilled, even if none on an edge's own codes does" {
+  recall = lots(Span { first: 1, last: 199 }, Span { first: 100, last: 199 })
+  expect smudge_verdicts(recall) == Verdict.all
+}
