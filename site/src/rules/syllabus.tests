@@ -162,3 +162,38 @@ test "smudges that matter are drilled, even if none on an edge's own codes does"
   recall = lots(Span { first: 1, last: 199 }, Span { first: 100, last: 199 })
   expect smudge_verdicts(recall) == Verdict.all
 }
+
+// Tries every smudge on every product.
+fn possible_smudge_verdicts(recall: Recall) -> List<Verdict> {
+  var found = Set<Verdict>()
+  made = recall.segments[0].values()
+  for value in made.first..=made.last {
+    for position in 0..recall.segments[0].width() {
+      found.add(decide(recall, Reading { code: [value], gap: :smudged(0, position) }))
+    }
+  }
+
+  Verdict.all.filter(verdict => found.has(verdict))
+}
+
+type Lot = Int where 0 <= it < 300
+
+test "on any range of lots, each verdict that a smudge can get is drilled" (
+  ends: (Lot, Lot, Lot, Lot),
+) {
+  set_time_limit(120s)
+  sorted = [ends.0, ends.1, ends.2, ends.3].sorted()
+  made = Span { first: sorted[0], last: sorted[3] }
+  recall = lots(made, Span { first: sorted[1], last: sorted[2] })
+  if sorted[0] == sorted[1] and sorted[2] == sorted[3] { return }  // There's nothing to drill.
+  expect smudge_verdicts(recall) == possible_smudge_verdicts(recall)
+}
+
+test "whichever model on a long list has a lookalike, its smudges are drilled" {
+  codes = List.filled_by(20, at => "{Char('A' + u8(at))}".repeat(3))
+  lookalike = "{codes[each(0..20)][..2]}Z"
+  models = (codes + [lookalike]).map(code => segments.Choice { code, label: "" })
+  picked = List.filled_by(20, at => Span.only(at))
+  recall = simple_recall(Segment("Model", :listed(models)), picked)
+  expect smudge_verdicts(recall) == possible_smudge_verdicts(recall)
+}
