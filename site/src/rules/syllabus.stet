@@ -5,18 +5,22 @@ import ./batches { Clause, clauses }
 import ./edges { Edge, find_edges }
 import ./readings { Gap, Reading }
 import ./recalls { Recall }
-import ./segments { Code, Segment }
+import ./segments { Code, Segment, with_value }
 import ./verdicts { Verdict, decide }
 
 // How many codes are tried with gaps in them, for each check on unclear calls.
 const codes_to_damage = 16
+
+// How many values from an edge a smudge is looked for. For a date, that's over a year.
+const smudge_reach = 400
 
 const sides = [Verdict.covered, :not_covered]
 
 // What an agent may overlook.
 pub type Topic = segment(Size) | exception(Clause) | smudges | missing_segments
 
-// Every code comes from an edge. A whole one has a twin, which is the code across that edge.
+// Every code comes from an edge, or near one. A whole one has a twin, which is the code across that
+// edge.
 pub data Question { reading: Reading, edge_topic: Topic, twin: Code? = none }
 
 // One side of an edge, or one kind of gap. Every one of its questions has this verdict.
@@ -105,14 +109,15 @@ fn questions_on(edge: Edge, verdict: Verdict) -> List<Question> {
 
 // Recalled products with a gap in just the segment that would show it.
 fn deciding_gap(recall: Recall, found: [Edge], damage: Damage, at: Size, edit rng: Rng) -> Check {
-  recalled = found.filter(edge => edge.segment == at).flat_map(edge => questions_on(edge, :covered))
+  edges = found.filter(edge => edge.segment == at)
+  recalled = edges.flat_map(edge => questions_on(edge, :covered))
   damaged = rng.sample(recalled, codes_to_damage).flat_map(whole => damage.apply(recall, whole, at))
   Check {
     id: "{damage.name}/{at}",
     topic: damage.topic,
     title: "{damage.label}: {recall.segments[at].name}",
     verdict: :ask_for_more,
-    questions: damaged.filter(question => decide(recall, question.reading) == :ask_for_more),
+    questions: damage.questions(recall, edges, damaged, :ask_for_more),
   }
 }
 
@@ -134,8 +139,52 @@ fn harmless_gap(
     topic: damage.topic,
     title: "{damage.label}, but it doesn't matter",
     verdict,
-    questions: damaged.filter(question => decide(recall, question.reading) == verdict),
+    questions: damage.questions(recall, found, damaged, verdict),
   }
+}
+
+// Those of the `damaged` calls that get this verdict. What a smudge could hide depends on the very
+// characters around it, so if the edges' own codes give none, other codes may.
+fn Damage.questions(
+  self,
+  recall: Recall,
+  edges: [Edge],
+  damaged: [Question],
+  verdict: Verdict,
+) -> List<Question> {
+  fitting = damaged.filter(question => decide(recall, question.reading) == verdict)
+  if fitting.is_empty() and self == :smudged {
+    smudges_near(recall, edges, verdict)
+  } else {
+    fitting
+  }
+}
+
+// As at the edges, a caller who has to be asked for more has a recalled product.
+fn smudges_near(recall: Recall, edges: [Edge], verdict: Verdict) -> List<Question> {
+  var found = List<Question>()
+  for edge in edges {
+    for code in codes_near(recall, edge) {
+      if recall.covers(code) == (verdict == :not_covered) { continue }
+      whole = Question { reading: Reading { code }, edge_topic: topic_of(edge) }
+      smudged = Damage.smudged.apply(recall, whole, edge.segment)
+      found.append(smudged.filter(question => decide(recall, question.reading) == verdict))
+      if found.size >= codes_to_damage { return found }
+    }
+  }
+
+  found
+}
+
+// One of an edge's codes, with each value that's within reach in the edge's segment, nearest first.
+fn codes_near(recall: Recall, edge: Edge) -> List<Code> {
+  (code, at) = (edge.twins[0].covered, edge.segment)
+  made = recall.segments[at].values()
+  List
+    .filled_by(2 * smudge_reach + 1, step => code[at] - smudge_reach + step)
+    .filter(value => made.has(value))
+    .sorted_by(value => (value - code[at]).abs())
+    .map(value => with_value(code, at, value))
 }
 
 // Every way in which this could happen to one segment of a whole code.

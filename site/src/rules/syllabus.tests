@@ -149,6 +149,13 @@ fn lots(made: Span, recalled: Span) -> Recall {
 
 fn smudge_verdicts(recall: Recall) -> List<Verdict> {
   checks = Syllabus(recall).checks.filter(check => check.topic == :smudges)
+  for check in checks {
+    for question in check.questions {
+      expect decide(recall, question.reading) == check.verdict
+      expect recall.covers(question.reading.code) == (check.verdict != :not_covered)
+    }
+  }
+
   Verdict.all.filter(verdict => checks.any(check => check.verdict == verdict))
 }
 
