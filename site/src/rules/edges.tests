@@ -84,3 +84,26 @@ test "every step that tips a verdict is some edge's" (blocks: List<(Block, Block
     }
   }
 }
+
+// Batches B and C carry on from lot 201 for every model and plant, but for one pair of them.
+test "an edge is found if it shows for just one of 900 kinds of code" {
+  codes = List.filled_by(30, at => segments.Choice { code: at.zero_pad(2), label: "" })
+  (exposed, listed) = (each(0, 7, 29), Segment("Listed", :listed(codes)))
+  others = List.filled_by(30, at => Span.only(at)).filter(span => span.first != exposed)
+  later_lots = Limit { segment: 2, spans: [Span { first: 201, last: 300 }] }
+  recall = Recall {
+    product: "",
+    segments: [listed, listed, Segment("Lot", :number(3, Span { first: 1, last: 999 }))],
+    batches: [
+      Batch {
+        rule: Rule { limits: [Limit { segment: 2, spans: [Span { first: 100, last: 200 }] }] },
+      },
+      Batch { rule: Rule { limits: [Limit { segment: 0, spans: others }, later_lots] } },
+      Batch { rule: Rule { limits: [Limit { segment: 1, spans: others }, later_lots] } },
+    ],
+  }
+
+  edge = edges_of(recall).first_where(edge => edge.title(recall) == "Batch A: Lot, end of range")
+  expect edge?.twins
+    == [Twins { covered: [exposed, exposed, 200], not_covered: [exposed, exposed, 201] }]
+}
