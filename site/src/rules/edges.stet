@@ -10,8 +10,8 @@ import ./stretches { stretches }
 // This is enough that an agent doesn't learn the codes by heart.
 const twins_per_edge = 16
 
-// The search tries every kind of code that a batch holds, unless there are more kinds than this.
-const max_cells = 500
+// The twins of an edge are drawn from this many kinds of code.
+const sample_size = 500
 
 pub type Side = list | first | last
 
@@ -23,13 +23,13 @@ type Cell = List<Span>
 
 // An end of a range isn't an edge if nothing was made beyond it, or if another batch takes over
 // there.
-pub fn find_edges(recall: Recall, edit rng: Rng) -> List<Edge> {
+pub fn find_edges(recall: Recall, edit rng: Rng, max_cells: Size = sample_size) -> List<Edge> {
   var found = List<Edge>()
   for clause in clauses(recall.batches) {
     for limit in clause.rule(recall.batches).limits {
       for side in sides_of(recall.segments[limit.segment]) {
         var edge = Edge { clause, segment: limit.segment, side }
-        edge.twins = find_twins(recall, edge, limit, edit rng)
+        edge.twins = find_twins(recall, edge, limit, max_cells, edit rng)
         if not edge.twins.is_empty() { found.push(edge) }
       }
     }
@@ -52,7 +52,13 @@ fn sides_of(segment: Segment) -> List<Side> {
   if segment.is_listed() { [:list] } else { [:first, :last] }
 }
 
-fn find_twins(recall: Recall, edge: Edge, limit: Limit, edit rng: Rng) -> List<Twins> {
+fn find_twins(
+  recall: Recall,
+  edge: Edge,
+  limit: Limit,
+  max_cells: Size,
+  edit rng: Rng,
+) -> List<Twins> {
   (inside, outside) = values_beside(limit, edge.side, recall.segments[edge.segment].values())
   (covered, not_covered) = if edge.clause.exception is none {
     (inside, outside)
@@ -60,7 +66,7 @@ fn find_twins(recall: Recall, edge: Edge, limit: Limit, edit rng: Rng) -> List<T
     (outside, inside)
   }
 
-  cells = cells_along(recall, edge, edit rng)
+  cells = cells_along(recall, edge, max_cells, edit rng)
   if cells.is_empty() { return [] }
 
   var found = List<Twins>()
@@ -119,7 +125,7 @@ fn differences(segment: Segment, one: Int, other: Int) -> Int {
 }
 
 // The cells that are within the edge's batch and clause in every other segment, in a random order.
-fn cells_along(recall: Recall, edge: Edge, edit rng: Rng) -> List<Cell> {
+fn cells_along(recall: Recall, edge: Edge, max_cells: Size, edit rng: Rng) -> List<Cell> {
   limits = recall.batches[edge.clause.batch].rule.limits + edge.clause.rule(recall.batches).limits
   var cells: List<Cell> = [[]]
   for at, segment in recall.segments {

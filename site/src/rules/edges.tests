@@ -107,3 +107,37 @@ test "an edge is found if it shows for just one of 900 kinds of code" {
   expect edge?.twins
     == [Twins { covered: [exposed, exposed, 200], not_covered: [exposed, exposed, 201] }]
 }
+
+data Shape { picked: List<Digit>, across: (Digit, Digit)?, down: (Digit, Digit)? }
+
+fn Shape.rule(self) -> Rule {
+  var limits = List<Limit>()
+  picks = Set.of(@picked).keys().map(value => Span.only(value))
+  if not picks.is_empty() { limits.push(Limit { segment: 0, spans: picks }) }
+  for at, range in [@across, @down] {
+    (one, other) = range else continue
+    span = Span { first: min(one, other), last: max(one, other) }
+    limits.push(Limit { segment: at + 1, spans: [span] })
+  }
+
+  Rule { limits }
+}
+
+// These codes come in at most 36 kinds along an edge, so the usual sample has them all.
+test "the same edges are found, however few kinds of code are sampled" (
+  shapes: List<(Shape, List<Shape>)>,
+) {
+  set_time_limit(120s)
+  digit = Segment("Digit", :number(1, Span { first: 0, last: 5 }))
+  models = List.filled_by(6, at => segments.Choice { code: "{at}", label: "" })
+  listed = shapes.first_items(5).map(((shape, holes)) => Batch {
+    rule: shape.rule(),
+    exceptions: holes.first_items(2).map(hole => hole.rule()),
+  })
+
+  parts = [Segment("Model", :listed(models)), digit, digit]
+  recall = Recall { product: "", segments: parts, batches: listed }
+  var rng = random.new(1)
+  expect find_edges(recall, edit rng, max_cells: 1).map(edge => Edge { ..edge, twins: [] })
+    == edges_of(recall).map(edge => Edge { ..edge, twins: [] })
+}
