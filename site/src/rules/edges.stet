@@ -1,8 +1,9 @@
 // An edge is a place in the notice where a small change to a code tips the verdict. This file finds
 // the edges, and nearly identical codes on either side of each.
 import random { Rng }
-import ./batches { Clause, Limit, clauses }
+import ./batches { Batch, Clause, Limit, Rule, clauses }
 import ./recalls { Recall }
+import ./regions { Cell, Region, uncovered_cell, within }
 import ./segments { Code, Segment, with_value }
 import ./spans { Span }
 import ./stretches { stretches }
@@ -17,9 +18,6 @@ pub type Side = list | first | last
 
 pub data Twins { covered: Code, not_covered: Code }
 pub data Edge { clause: Clause, segment: Size, side: Side, twins: List<Twins> = [] }
-
-// A stretch of values for each segment. The notice treats all the codes in one cell alike.
-type Cell = List<Span>
 
 // An end of a range isn't an edge if nothing was made beyond it, or if another batch takes over
 // there.
@@ -66,7 +64,24 @@ fn find_twins(
     (outside, inside)
   }
 
-  cells = cells_along(recall, edge, max_cells, edit rng)
+  region = region_along(recall, edge)
+  cells = sample_cells(region, max_cells, edit rng)
+  found = twins_in(recall, edge, cells, covered, not_covered, edit rng)
+  if not found.is_empty() { return found }
+
+  // Other batches may hide the edge in every cell that was sampled, and still leave it somewhere.
+  cell = exposed_cell(recall, edge, region, covered, not_covered) else return []
+  twins_in(recall, edge, [cell], covered, not_covered, edit rng)
+}
+
+fn twins_in(
+  recall: Recall,
+  edge: Edge,
+  cells: [Cell],
+  covered: [Int],
+  not_covered: [Int],
+  edit rng: Rng,
+) -> List<Twins> {
   if cells.is_empty() { return [] }
 
   var found = List<Twins>()
@@ -124,22 +139,58 @@ fn differences(segment: Segment, one: Int, other: Int) -> Int {
   List.filled_by(left.size, at => left[at] != right[at]).count(differs => differs)
 }
 
-// The cells that are within the edge's batch and clause in every other segment, in a random order.
-fn cells_along(recall: Recall, edge: Edge, max_cells: Size, edit rng: Rng) -> List<Cell> {
+// The cells that are within the edge's batch and clause in every other segment.
+fn region_along(recall: Recall, edge: Edge) -> Region {
   limits = recall.batches[edge.clause.batch].rule.limits + edge.clause.rule(recall.batches).limits
-  var cells: List<Cell> = [[]]
-  for at, segment in recall.segments {
-    options: List<Span> = if at == edge.segment {
-      [segment.values()]
-    } else {
-      stretches(recall.batches, at, segment.values())
-        .filter(span => limits.all(limit => limit.segment != at or limit.has(span.first)))
-    }
+  everything = List.filled_by(
+    recall.segments.size,
+    at => stretches(recall.batches, at, recall.segments[at].values()),
+  )
+  var region = within(everything, limits)
+  region[edge.segment] = [recall.segments[edge.segment].values()]
+  region
+}
 
+// They're in a random order.
+fn sample_cells(region: Region, max_cells: Size, edit rng: Rng) -> List<Cell> {
+  var cells: List<Cell> = [[]]
+  for options in region {
     cells = cells.flat_map(cell => options.map(span => cell + [span]))
     rng.shuffle(edit cells)
     cells.truncate(max_cells)
   }
 
   cells
+}
+
+// A cell in which `twins_of` will find twins, or none if the region has no such cell.
+fn exposed_cell(
+  recall: Recall,
+  edge: Edge,
+  region: Region,
+  covered: [Int],
+  not_covered: [Int],
+) -> Cell? {
+  (batch, at) = (recall.batches[edge.clause.batch], edge.segment)
+  var across = region
+  across[at] = not_covered.map(Span.only)
+  if edge.clause.exception is not none { across = within(across, batch.rule.limits) }
+
+  var hiding = copy recall.batches
+  for value in covered.filter(value => allows(batch.rule, at, value)) {
+    // Where an exception would spare the covered twin, the cell is as useless as if it were hidden.
+    spared = batch.exceptions.filter(rule => allows(rule, at, value)).map(rule => Batch {
+      rule: Rule { limits: rule.limits.filter(limit => limit.segment != at) },
+    })
+
+    hiding.truncate(recall.batches.size)
+    hiding.append(spared)
+    if uncovered_cell(hiding, across) is some(cell) { return cell }
+  }
+
+  none
+}
+
+fn allows(rule: Rule, segment: Size, value: Int) -> Bool {
+  rule.limits.all(limit => limit.segment != segment or limit.has(value))
 }
