@@ -71,3 +71,13 @@ test "a square counts the right answers on its topic" {
   tab.click("Team")
   expect tab.texts(css(".heat")).sorted() == ["1/1", "–", "–", "–", "–", "–"]
 }
+
+test "changing the separator doesn't change what anyone overlooks" {
+  tab = open_tab("/?screen=team")
+  tab.click("Add a sample team")
+  tab.click("Recall")
+  tab.type("Between them", "A slash")
+  tab.click("Save recall")
+  tab.click("Team")
+  expect tab.texts(css(".overlooks")) == ["", "Plant", "Smudges", "Exception A1", "Date"]
+}
