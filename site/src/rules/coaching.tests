@@ -1,5 +1,5 @@
 import ./building { build }
-import ./drafts { BatchDraft, LimitDraft, RuleDraft }
+import ./drafts { BatchDraft, LimitDraft, RuleDraft, Separator }
 import ./readiness { standing }
 import ./samples
 import ./trainees { Habit, practice }
@@ -70,4 +70,21 @@ test "on a long notice too, a careful agent needs few more calls than there are 
   plan = Syllabus(build(draft))
   agent = trainee("Ada", :careful, plan, plan.checks.size + 8, noon)
   expect plan.checks.size > 120 and standing(agent, plan, noon).status == :ready
+}
+
+test "no rewording changes an agent's scores or their next call" {
+  var draft = samples.kettles()
+  (draft.product, draft.hazard) = ("Urn", "It leaks.")
+  draft.separator = Separator.all[each(0..Separator.all.size)]
+  draft.segments[1].choices = "ld London\nLZ\nGZ Graz"
+  for edit segment in draft.segments { segment.name += " code" }
+  (plan, reworded) = (kettles(), Syllabus(build(draft)))
+  for (name, habit) in trainees.sample_team {
+    var agent = Agent(name)
+    for _ in 0..8 {
+      practice(edit agent, habit, plan, 5, noon)
+      expect topic_scores(agent, reworded) == topic_scores(agent, plan)
+      expect next_call(agent, reworded) == next_call(agent, plan)
+    }
+  }
 }
