@@ -3,7 +3,7 @@ import fnv
 import random
 import ./agents { Agent, Attempt, Tally }
 import ./readiness { Progress, progress }
-import ./readings { Reading }
+import ./readings { Reading, without_separators }
 import ./segments { Code }
 import ./syllabus { Check, Syllabus, Topic }
 import ./verdicts { Verdict, decide }
@@ -26,10 +26,12 @@ pub fn topic_scores(agent: Agent, plan: Syllabus) -> List<TopicScore> {
 
 fn tally_topics(attempts: [Attempt], plan: Syllabus, blamed: [Topic]) -> List<TopicScore> {
   check_topics = Map.of(plan.checks, check => (check.id, check.topic))
-  by_topic = attempts.group_by(attempt => match plan.topic_under_gap.get(attempt.code) {
-    some(topic) if blamed.has(topic) => some(topic)
-    else => check_topics.get(attempt.check_id)
-  })
+  by_topic = attempts.group_by(
+    attempt => match plan.topic_under_gap.get(without_separators(attempt.code)) {
+      some(topic) if blamed.has(topic) => some(topic)
+      else => check_topics.get(attempt.check_id)
+    }
+  )
 
   plan.topics().map(topic => {
     on_topic = by_topic.get(topic) else []
@@ -51,8 +53,10 @@ pub fn TopicScore.percent_missed(self) -> Int {
 pub fn next_call(agent: Agent, plan: Syllabus) -> Call? {
   var rng = random.stream(fnv.hash_64("{plan.edition} {agent.name}"), agent.attempts.size)
   check = plan.checks[try rng.weighted(weights(agent, plan))]
-  heard = Set.of(agent.attempts.map(attempt => attempt.code))
-  fresh = check.questions.filter(question => not heard.has(question.reading.text(plan.recall)))
+  heard = Set.of(agent.attempts.map(attempt => without_separators(attempt.code)))
+  fresh = check.questions.filter(
+    question => not heard.has(without_separators(question.reading.text(plan.recall)))
+  )
   question = try rng.choice(if fresh.is_empty() { check.questions } else { fresh })
   Call {
     number: agent.attempts.size + 1,

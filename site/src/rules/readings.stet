@@ -39,11 +39,15 @@ pub fn Reading.text(self, recall: Recall) -> Text {
   List.filled_by(@code.size, at => @part(recall, at)).join(recall.separator)
 }
 
+// Codes are compared like this, since a notice's separator can change without a new edition.
+pub fn without_separators(code: Str) -> Text {
+  code.replace(" ", "").replace("-", "").replace("/", "").replace(".", "")
+}
+
 // Reads a code that someone has typed, in either case and with any separators. A gap is filled with
 // the first value that fits.
 pub fn parse(recall: Recall, typed: Str) -> Reading {
-  var rest = typed.upper_ascii()
-  for separator in [" ", "-", "/", "."] { rest = rest.replace(separator, "") }
+  rest = without_separators(typed.upper_ascii())
   width = recall.segments.sum(segment => segment.width())
   if not rest.bytes.all(byte => byte is 'A'..='Z' | '0'..='9' | '?') {
     fail Unreadable { reason: "A code has only letters and digits." }

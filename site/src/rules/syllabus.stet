@@ -3,7 +3,7 @@ import fnv
 import random { Rng }
 import ./batches { Clause, clauses }
 import ./edges { Edge, find_edges }
-import ./readings { Gap, Reading }
+import ./readings { Gap, Reading, without_separators }
 import ./recalls { Recall }
 import ./segments { Code, Segment, with_value }
 import ./verdicts { Verdict, decide }
@@ -36,7 +36,7 @@ pub data Syllabus {
   recall: Recall,
   edition: Text,
   checks: List<Check>,
-  // For each code with a gap, as it's read out, the topic of the edge that it came from.
+  // For each code with a gap, without its separators, the topic of the edge that it came from.
   topic_under_gap: Map<Text, Topic>,
 }
 
@@ -203,7 +203,7 @@ fn Damage.apply(self, recall: Recall, whole: Question, at: Size) -> List<Questio
 fn topics_under_gaps(recall: Recall, checks: [Check]) -> Map<Text, Topic> {
   unclear =
     checks.flat_map(check => check.questions.filter(question => question.reading.gap is not none))
-  Map.of(unclear, question => (question.reading.text(recall), question.edge_topic))
+  Map.of(unclear, question => (without_separators(question.reading.text(recall)), question.edge_topic))
 }
 
 // A fingerprint of all that can affect a verdict. It leaves out names and labels, so that mending a
