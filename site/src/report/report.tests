@@ -81,3 +81,10 @@ test "changing the separator doesn't change what anyone overlooks" {
   tab.click("Team")
   expect tab.texts(css(".overlooks")) == ["", "Plant", "Smudges", "Exception A1", "Date"]
 }
+
+test "the CSV tells a spreadsheet that it's UTF-8" {
+  tab = sign_in("Zoë")
+  tab.click("Team")
+  tab.click("Download CSV")
+  expect tab.downloads()[0].body.starts_with("\u{feff}Agent,Status,")
+}
