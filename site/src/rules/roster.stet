@@ -41,5 +41,6 @@ pub fn to_csv(rows: [Row], plan: Syllabus) -> Text {
     ])
   }
 
-  out.take_text()
+  // Without the byte-order mark, Excel garbles a name that isn't all ASCII.
+  "\u{feff}{out.take_text()}"
 }
