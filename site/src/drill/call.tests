@@ -67,3 +67,16 @@ test "a caller doesn't say what their label hides" {
   is_torn = tab.count(css(".torn")) == 1
   expect tab.has_text(css("blockquote em"), if is_torn { "then a gap" } else { "something" })
 }
+
+test "however an agent brings up a call, it can't be answered until it has rung" {
+  tab = sign_in("Ada")
+  way_in = each("Next call", "Carry on as Ada", "Start taking calls")
+  tab.click(if way_in == "Next call" { "Covered" } else { "Switch agent" })
+  if way_in == "Start taking calls" { tab.type("Your name", "Ben") }
+  tab.click(way_in)
+  wait(400ms)
+  tab.press("2")
+  expect tab.is_disabled("Not covered") and tab.count(css(".debrief")) == 0
+  wait(200ms)
+  expect tab.is_enabled("Not covered") and tab.is_focused(css("#call"))
+}
