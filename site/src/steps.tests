@@ -5,9 +5,15 @@ import time { Date }
 
 pub fn sign_in(name: Str) -> BrowserTab {
   tab = open_tab("/")
+  start_as(tab, name)
+  tab
+}
+
+// This waits for the first call to ring.
+pub fn start_as(tab: BrowserTab, name: Str) {
   tab.type("Your name", name)
   tab.click("Start taking calls")
-  tab
+  wait(1s)
 }
 
 pub fn code_on_label(tab: BrowserTab) -> Text { tab.texts(css(".product-label code"))[0] }

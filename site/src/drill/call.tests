@@ -1,5 +1,5 @@
 import test_tabs { css, open_tab, wait }
-import ../steps { answer_rightly, code_on_label, next_call, play_until, sign_in }
+import ../steps { answer_rightly, code_on_label, next_call, play_until, sign_in, start_as }
 
 with test_tabs
 
@@ -56,8 +56,7 @@ test "the next agent doesn't inherit the last one's call" {
   tab = sign_in("Ada")
   tab.click("Covered")
   tab.click("Switch agent")
-  tab.type("Your name", "Ben")
-  tab.click("Start taking calls")
+  start_as(tab, "Ben")
   expect tab.is_enabled("Covered") and tab.count(css(".debrief, .fit")) == 0
 }
 

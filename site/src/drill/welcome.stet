@@ -3,6 +3,7 @@ import avatar { Avatar }
 import icons { Icon }
 import unicode
 import ../state/current
+import ../state/line
 import ../state/team
 import ./twins { TwinCodes }
 
@@ -24,10 +25,15 @@ pub view Welcome() {
   </section>
 }
 
+fn start_as(name: Str) {
+  team.take_seat(name)
+  line.take_next_call()
+}
+
 view SignIn() {
   var name = ""
 
-  <form on.submit={team.take_seat(@name)}>
+  <form on.submit={start_as(@name)}>
     <label>"Your name" <input maxlength="40" autocomplete="off" value={edit @name}/></label>
     <button class="primary" disabled={unicode.trim(@name).is_empty()}>
       <Icon name={icons.headset}/>"Start taking calls"
@@ -37,7 +43,7 @@ view SignIn() {
     <div class="row returning">
       <span class="muted">"Or carry on as"</span>
       for agent in team.members key agent.name {
-        <button aria-label="Carry on as {agent.name}" on.click={team.take_seat(agent.name)}>
+        <button aria-label="Carry on as {agent.name}" on.click={start_as(agent.name)}>
           <Avatar name={agent.name}/>{agent.name}
         </button>
       }

@@ -203,7 +203,10 @@ fn Damage.apply(self, recall: Recall, whole: Question, at: Size) -> List<Questio
 fn topics_under_gaps(recall: Recall, checks: [Check]) -> Map<Text, Topic> {
   unclear =
     checks.flat_map(check => check.questions.filter(question => question.reading.gap is not none))
-  Map.of(unclear, question => (without_separators(question.reading.text(recall)), question.edge_topic))
+  Map.of(
+    unclear,
+    question => (without_separators(question.reading.text(recall)), question.edge_topic),
+  )
 }
 
 // A fingerprint of all that can affect a verdict. It leaves out names and labels, so that mending a

@@ -1,7 +1,9 @@
 import json
 import random
 import test_tabs { BrowserTab, css, open_tab, wait }
-import ../steps { answer_rightly, code_on_label, next_call, play_until, right_answer, sign_in }
+import ../steps {
+  answer_rightly, code_on_label, next_call, play_until, right_answer, sign_in, start_as,
+}
 
 with test_tabs
 
@@ -65,8 +67,7 @@ test "a tab that saves its older copy of a record doesn't lift a hold" {
 
   // This tab's copy of Ada, in which she answered rightly, is saved by now or along with Ben.
   stale.click("Switch agent")
-  stale.type("Your name", "Ben")
-  stale.click("Start taking calls")
+  start_as(stale, "Ben")
   report = open_report()
   expect status(tab) == "On hold" and status(report) == "Not started, On hold"
   report.click("Ada")
@@ -106,8 +107,7 @@ test "a tab that couldn't save doesn't erase the mistakes that another has saved
 test "a tab whose first save of an agent failed doesn't lift the hold for a lost answer" {
   stale = open_tab("/")
   stale.set_storage_full(true)
-  stale.type("Your name", "Ada")
-  stale.click("Start taking calls")
+  start_as(stale, "Ada")
   stale.set_storage_full(false)
   tab = sign_in("Ada")
   _ = play_until(tab, "Covered")
@@ -153,8 +153,7 @@ test "calls are paused after a save fails, until it's tried again and works" {
 test "an agent who signs in while nothing can be saved can't answer" {
   tab = open_tab("/")
   tab.set_storage_full(true)
-  tab.type("Your name", "Ada")
-  tab.click("Start taking calls")
+  start_as(tab, "Ada")
   expect tab.is_disabled("Not covered") and tab.has_text(css(".alert"), "Calls are paused")
 }
 
@@ -205,10 +204,7 @@ test "whatever two tabs and their storage do, an agent who has cleared a recall 
   var has_cleared = false, is_full = false
   for _ in 0..20 {
     (tab, step) = (tabs[rng.below(2)], Step.all[rng.below(Step.all.size)])
-    if tab.is_visible("Your name") {
-      tab.type("Your name", "Ada")
-      tab.click("Start taking calls")
-    }
+    if tab.is_visible("Your name") { start_as(tab, "Ada") }
 
     if tab.is_visible("Next call") { next_call(tab) }
     match step {
@@ -266,10 +262,7 @@ test "whichever saves fail in two tabs, a saved record only ever gains" {
       :reload => tab.reload()
     }
 
-    if tab.is_visible("Your name") {
-      tab.type("Your name", names[rng.below(2)])
-      tab.click("Start taking calls")
-    }
+    if tab.is_visible("Your name") { start_as(tab, names[rng.below(2)]) }
 
     tab.set_storage_full(false)
     wait(1s)
