@@ -57,9 +57,9 @@ task save_on_opening {
   if not @can_record { save_again() }
 }
 
-// A tab that the browser has frozen hears nothing.
+// A tab that the browser has frozen hears nothing, and one whose read was refused changes nothing.
 task catch_up {
-  run while tab.visible
+  run while tab.visible and not @is_unavailable
 
   take_in_saves()
 }
