@@ -29,6 +29,7 @@ pub live is_ringing = take_next_call.running
 pub live can_answer = @call is not none and @attempt is none and not @is_ringing and team.can_record
 
 pub fn answer(given: Verdict) {
+  claim before Call.answered(given: marked_as) { marked_as == given }
   claim after Call.answered returned marked { team.record(attempt: marked) called }
 
   if not @can_answer { return }
