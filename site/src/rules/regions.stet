@@ -36,7 +36,7 @@ pub fn uncovered_cell(batches: [Batch], region: Region) -> Cell? {
   }
 
   for exception in batch.exceptions {
-    if uncovered_cell(batches, within(rest, exception.limits)) is some(found) { return found }
+    if uncovered_cell(batches, within(copy rest, exception.limits)) is some(found) { return found }
   }
 
   none
