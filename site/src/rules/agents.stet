@@ -48,7 +48,7 @@ pub fn merged(saved: Agent, unsaved: Agent) -> Agent {
   }
 
   claim result.expects_note == (saved.expects_note or unsaved.expects_note)
-  claim result.name == saved.name and result.is_on_team == saved.is_on_team
+  claim result.name == unsaved.name and result.is_on_team == unsaved.is_on_team
 
   var attempts = saved.attempts
   for attempt in unsaved.attempts {
@@ -57,7 +57,7 @@ pub fn merged(saved: Agent, unsaved: Agent) -> Agent {
     attempts.insert(if before is some(at) { at + 1 } else { 0 }, attempt)
   }
 
-  Agent { ..saved, attempts, expects_note: saved.expects_note or unsaved.expects_note }
+  Agent { ..unsaved, attempts, expects_note: saved.expects_note or unsaved.expects_note }
 }
 
 pub fn Agent.attempts_on(self, edition: Str) -> List<Attempt> {

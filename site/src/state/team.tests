@@ -157,6 +157,18 @@ test "an agent who signs in while nothing can be saved can't answer" {
   expect tab.is_disabled("Not covered") and tab.has_text(css(".alert"), "Calls are paused")
 }
 
+test "rejoining the team while nothing can be saved isn't undone by looking at another tab" {
+  tab = sign_in("Ada")
+  for step in ["Team", "Ada", "Take off the team", "Drill"] { tab.click(step) }
+  tab.set_storage_full(true)
+  start_as(tab, "Ada")
+  tab.hide()
+  tab.show()
+  tab.set_storage_full(false)
+  tab.click("Try saving again")
+  expect status(open_report()) == "Not started"
+}
+
 test "a record from before there were notes stays ready, and gets one before its next call" {
   tab = about_to_slip()
   record = (tab.stored_file("agents/ada") else panic("Ada isn't saved")).text()
