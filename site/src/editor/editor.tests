@@ -109,6 +109,18 @@ test "a recall that the browser can't store isn't the one that's reported on" {
   expect tab.texts(css("hgroup p")) == ["Brightwell electric kettle"]
 }
 
+test "a recall that couldn't be stored, and was then discarded, isn't stored later" {
+  tab = open_tab("/?screen=recall")
+  tab.type("Product", "Teapot")
+  tab.set_storage_full(true)
+  for step in ["Save recall", "Discard", "Discard them"] { tab.click(step) }
+  tab.set_storage_full(false)
+  tab.hide()
+  tab.show()
+  tab.visit("/")
+  expect tab.texts(css(".notice h2")) == ["Brightwell electric kettle"]
+}
+
 test "whichever saves fail, every tab has the last recall that was stored, and no typing is lost" {
   (tab, other) = (open_tab("/?screen=recall"), open_tab("/"))
   var stored = "Brightwell electric kettle"
