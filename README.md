@@ -9,9 +9,18 @@ A drill for recall hotline agents. Made-up callers read out codes from the very 
 It's written in Stet, whose pages are experimental. It has no server, and has only been tried in Chromium. These commands need Node 22.15 or later.
 
     stet run --watch    # serves it at http://127.0.0.1:8080
-    stet test           # a few tests need Chromium
+    stet test --scripts # a few tests need Chromium, and the script needs Python too
     stet prove
     stet release        # writes the site to site/dist
+
+## Questions for the owner
+
+The brief doesn't settle these, and each can have the wrong person reported as ready. Please decide them before a release.
+
+1. **Should a range's end be drilled when nothing was made beyond it?** Today it isn't, since no code lies across it. So if lots 100 to 199 are recalled and 199 is the last, an agent who thinks that a range stops short of its end can be ready. A one-sided check would catch them, and agents who are ready now would have it to pass.
+2. **Should names that look alike be one agent?** Today only case, the typing of accents and outer spaces are ignored. An agent who is on hold as "Ada King" can qualify with two spaces in the name, and Team shows two rows that look the same. Joining such names would stop that slip, but only a list of agents that the supervisor keeps would stop a new name.
+3. **Should any mistake that can't be saved bring a hold?** Today only a clearing does. After another mistake, an agent who reloads despite the browser's warning is ready again. The alternative holds them for an hour over a false alarm.
+4. **Should Team report at all when the saved recall can't be read?** Today it warns, and reports on the sample. The CSV has no warning and names no recall, so someone who passed the sample is Ready in it.
 
 ## The rules
 
@@ -26,6 +35,7 @@ The brief leaves these open, and this is what was decided.
 - It's *recent* until both an hour and 20 more calls have gone by. Reloading, changing the notice, or leaving the team and coming back doesn't lift that hold.
 - To be *ready*, an agent also needs 18 of their last 20 calls right, and has to pass every check. There's one for each side of each edge, and for gaps that matter and gaps that don't. One right answer passes a check, or two in a row after a miss.
 - Changing the codes or the batches makes everyone qualify again. Rewording doesn't, and going back to an earlier notice brings back the answers to it.
+- The editor asks before it drops unsaved work, or saves over a recall that another tab has changed. Text that's left in a list's field counts as a code, and has to be on the list.
 - An agent *overlooks* a topic if they missed at least two of their last ten calls on it.
 
 ## When saving fails
@@ -35,6 +45,9 @@ Each agent's recent clearings are also kept in a small *note*, apart from their 
 - A clearing that the record has lost is put back from the note.
 - A note that's gone or damaged counts as a clearing. Nobody knows when that was, so its hour runs from when the agent's record is next saved.
 - Calls are paused once a save fails, and the agent is offered "Try saving again". So the drill needs a browser that allows storage.
+- A record that couldn't be saved takes in whatever other tabs save meanwhile, so saving it later keeps their answers.
+- If the browser refuses to read the records, Drill and Team say so, and no record is changed.
+- A recall that couldn't be saved stays in the form, and the team keeps the old one.
 - Team names any record that can't be read. That agent starts again at their next sign-in, and keeps any hold.
 
 ## What's proved
@@ -60,18 +73,19 @@ The rules are in site/src/rules, which has no state or views. These hold for eve
 - Answering "not covered" about a recalled product is marked as clearing it (coaching.stet). An agent whose record has a recent one is on hold, and not ready, in their standing and in their row of the report (readiness.stet and roster.stet).
 - In both, an agent is ready just when they aren't on hold, got 18 of their last 20 calls on this notice right, and have passed every check, with two right in a row after any miss.
 - A note is made with every recent clearing. A record that's read with it has them all, and is on hold if it had lost one, or if the note that it expects is gone. Any other record is left alone (notes.stet).
-- Each answer that gets marked is handed on to be recorded, and the page tries to remove a note that it couldn't save (line.stet and saved_notes.stet, in site/src/state). These two rest on Stet's experimental model of a page.
-- *Only tested:* the rest of saving and loading, including that every record is read with its note, and pausing the calls. So are finding the checks, telling that a notice has changed, drawing the row and writing the CSV.
+- Merging an unsaved record with a saved one keeps just the answers of both, and expects a note if either did (agents.stet).
+- The answer that gets marked is the one that was given, and it's handed on to be recorded, and the page tries to remove a note that it couldn't save (line.stet and saved_notes.stet, in site/src/state). These two rest on Stet's experimental model of a page.
+- *Only tested:* the rest of saving and loading, including that every record is read with its note, when records are merged and their answers' order, whose record an answer goes to, and pausing the calls. So are finding the checks (ready says nothing of a check that wasn't found), telling that a notice has changed, drawing the row and writing the CSV.
 
 ## What's only tested
 
 Everything else, including that the drill's calls do bring a careful agent to be ready.
 
-- The edges and their twin codes are compared with a full search, on generated batches that overlap.
+- The edges and their twin codes are compared with a full search, on generated batches that overlap. So are the kinds of smudge that get drilled, on codes of one segment.
 - A notice is known by a 64-bit fingerprint, so no proof could say that two always differ. The tests change each kind of field in turn, and compare some 10,000 small notices.
 - Made-up agents with one habit each take the drill, which has to name that habit.
 - The page tests answer calls from their own copy of the sample notice, and read back the debrief, the report and the editor. Some use several tabs at once.
-- Others fill the storage, damage a record or a note, and let a tab save an older copy. That's in a simulated browser, and no test has a browser refuse storage altogether.
+- Others fill the storage, damage a record or a note, and let a tab save an older copy. That's in a simulated browser. test/refused_storage.py has Chromium refuse a read, and all storage.
 
 Two things are checked at run time. A saved recall is built again as it's loaded, and a note has to hold nothing but clearings.
 
@@ -79,9 +93,11 @@ Two things are checked at run time. A saved recall is built again as it's loaded
 
 - Records stay in one browser. A recall can go to another computer as a file, and the report as a CSV, but records can't be merged.
 - There are no passwords, and holds go by the device's clock. Anyone can edit the recall, sign in under another name, or clear the site's data.
-- Only a clearing is sure to outlast a failed save. Any other answer is lost if its tab closes before saving works again.
+- Only a clearing is sure to outlast a failed save. Any other answer is lost if its tab closes before saving works again, or if two tabs save one agent at the same moment.
+- A browser that's killed can lose its last minute of notes. An agent who first signed in during that minute is then put on hold.
 - A call has at most one gap. A list's codes all have the same length, and dates are from 2000 to 2099. For a year and a week, use two number segments.
-- The search for an edge tries up to 500 kinds of code, so on a very tangled notice it could miss one that other batches almost wholly hide.
+- Calls with a gap come from a sample of the edges' codes, and smudges also from within 400 values of an edge. A kind of gap that none of those gives has no check.
+- "Try a code" ignores where its separators are typed.
 
 ## Stet's parts
 
