@@ -1,3 +1,4 @@
+import time
 import ./agents { Agent }
 import ./batches { Batch, Limit, Rule }
 import ./building { build }
@@ -100,4 +101,113 @@ test "an agent who was ready on the kettles has just the end of Exception A1 to 
   }
 
   expect standing(agent, plan, noon).status == :ready
+}
+
+// The rest is a slow model, from the words of the rule, which tries every code that was made.
+const new_year = time.Date { year: 2026, month: 1, day: 1 }.day_number()
+
+type Model = Int where 0 <= it <= 2
+type Step = Int where 0 <= it <= 3
+data Terms { models: List<Model>, lots: (Step, Step)?, days: (Step, Step)? }
+
+fn Terms.rule(self) -> Rule {
+  var limits = List<Limit>()
+  picks = Set.of(@models).keys().map(model => Span.only(model))
+  if not picks.is_empty() { limits.push(Limit { segment: 0, spans: picks }) }
+  for (segment, range, origin) in [(1, @lots, 0), (2, @days, new_year)] {
+    (one, other) = range else continue
+    span = Span { first: origin + min(one, other), last: origin + max(one, other) }
+    limits.push(Limit { segment, spans: [span] })
+  }
+
+  Rule { limits }
+}
+
+fn small_recall(listed: [(Terms, List<Terms>)]) -> Recall {
+  Recall {
+    product: "",
+    segments: [
+      Segment("Model", :listed(["A", "B", "C"].map(code => segments.Choice { code, label: "" }))),
+      Segment("Lot", :number(1, Span { first: 0, last: 3 })),
+      Segment("Date", :date(:day_of_year, Span { first: new_year, last: new_year + 3 })),
+    ],
+    batches: listed.first_items(4).map(((terms, exceptions)) => Batch {
+      rule: terms.rule(),
+      exceptions: exceptions.first_items(2).map(exception => exception.rule()),
+    }),
+  }
+}
+
+// The notice as it's read by someone who leaves out one end of one range.
+fn misreadings(recall: Recall) -> List<Recall> {
+  var found = List<Recall>()
+  for at, batch in recall.batches {
+    for place, rule in batch.rules() {
+      for line, limit in rule.limits {
+        if recall.segments[limit.segment].is_listed() { continue }
+        Span { first, last } = limit.spans[0]
+        for (from, to) in [(first + 1, last), (first, last - 1)] {
+          var misread = recall
+          edit changed = misread.batches[at]
+          edit shortened = if place == 0 { changed.rule } else { changed.exceptions[place - 1] }
+          shortened.limits[line].spans = if from > to {
+            []
+          } else {
+            [Span { first: from, last: to }]
+          }
+
+          found.push(misread)
+        }
+      }
+    }
+  }
+
+  found
+}
+
+// For each end that matters, the whole codes that would get the other verdict without it.
+fn codes_at_stake(recall: Recall) -> List<List<Reading>> {
+  made = List.filled_by(48, at => Reading { code: [at / 16, at / 4 % 4, new_year + at % 4] })
+  misreadings(recall)
+    .map(misread => made.filter(whole => misread.covers(whole.code) != recall.covers(whole.code)))
+    .filter(codes => not codes.is_empty())
+}
+
+fn asks_only(check: Check, codes: [Reading]) -> Bool {
+  not check.questions.is_empty() and check.questions.all(question => codes.has(question.reading))
+}
+
+test "each end that matters has a check of just its codes, and is given no second" (
+  listed: List<(Terms, List<Terms>)>,
+) {
+  set_time_limit(120s)
+  plan = Syllabus(small_recall(listed))
+  var unchecked = codes_at_stake(plan.recall)
+  for check in plan.checks {
+    expect check.questions.all(question => decide(plan.recall, question.reading) == check.verdict)
+    is_for_an_end = check.questions.any(asked => asked.twin is none and asked.reading.gap is none)
+    if is_for_an_end { expect unchecked.any(codes => asks_only(check, codes)) }
+    unchecked.retain(codes => not asks_only(check, codes))
+  }
+
+  expect unchecked == []
+  expect Set.of(plan.checks.map(check => check.id)).size == plan.checks.size
+}
+
+test "whoever leaves out an end that matters isn't ready, however lucky their calls" (
+  listed: List<(Terms, List<Terms>)>,
+) {
+  set_time_limit(120s)
+  plan = Syllabus(small_recall(listed))
+  for codes in codes_at_stake(plan.recall) {
+    // They get each check's kindest question, if it has one that they can answer.
+    var agent = Agent("Ada")
+    for check in plan.checks + plan.checks + plan.checks {
+      kindest = check.questions.first_where(asked => not codes.has(asked.reading)) else continue
+      call = coaching.Call { number: 1, check_id: check.id, reading: kindest.reading, twin: none }
+      agent.record(call.answered(plan, check.verdict, noon))
+    }
+
+    expect standing(agent, plan, noon).status != :ready
+  }
 }
