@@ -17,23 +17,23 @@ It's written in Stet, whose pages are experimental. It has no server, and has on
 
 The brief doesn't settle these, and each can have the wrong person reported as ready. Please decide them before a release.
 
-1. **Should a range's end be drilled when nothing was made beyond it?** Today it isn't, since no code lies across it. So if lots 100 to 199 are recalled and 199 is the last, an agent who thinks that a range stops short of its end can be ready. A one-sided check would catch them, and agents who are ready now would have it to pass.
-2. **Should names that look alike be one agent?** Today only case, the typing of accents and outer spaces are ignored. An agent who is on hold as "Ada King" can qualify with two spaces in the name, and Team shows two rows that look the same. Joining such names would stop that slip, but only a list of agents that the supervisor keeps would stop a new name.
-3. **Should any mistake that can't be saved bring a hold?** Today only a clearing does. After another mistake, an agent who reloads despite the browser's warning is ready again. The alternative holds them for an hour over a false alarm.
-4. **Should Team report at all when the saved recall can't be read?** Today it warns, and reports on the sample. The CSV has no warning and names no recall, so someone who passed the sample is Ready in it.
+1. **Should names that look alike be one agent?** Today only case, the typing of accents and outer spaces are ignored. An agent who is on hold as "Ada King" can qualify with two spaces in the name, and Team shows two rows that look the same. Joining such names would stop that slip, but only a list of agents that the supervisor keeps would stop a new name.
+2. **Should any mistake that can't be saved bring a hold?** Today only a clearing does. After another mistake, an agent who reloads despite the browser's warning is ready again. The alternative holds them for an hour over a false alarm.
+3. **Should Team report at all when the saved recall can't be read?** Today it warns, and reports on the sample. The CSV has no warning and names no recall, so someone who passed the sample is Ready in it.
 
 ## The rules
 
 1. **Both ends of a listed range are covered.** An exception's range includes its ends too, and only takes codes out of its own batch.
 2. **A smudged code is decidable only if every allowed character in that spot gives the same verdict.** The same goes for the values of a missing segment.
 3. **An agent who recently cleared a recalled product is never reported as ready.**
+4. **Nobody is ready without having answered rightly on every end of a range that matters.** An end *matters* if a code that was made lies on it, and would get the other verdict if the range left that value out. That goes for numbers and dates, in batches and exceptions. Each such end has a check that asks only such codes, whole, and gets no second if another check does that already. A miss counts toward its segment or exception.
 
 The brief leaves these open, and this is what was decided.
 
 - A character is *allowed* if it gives its segment a value that was really made: a listed code, a number in range, or a real day of production. The notice lists those.
 - *Clearing* is saying "not covered" when that's wrong, even if the right answer was to ask for more. In the drill, such a caller's product always is recalled.
 - It's *recent* until both an hour and 20 more calls have gone by. Reloading, changing the notice, or leaving the team and coming back doesn't lift that hold.
-- To be *ready*, an agent also needs 18 of their last 20 calls right, and has to pass every check. There's one for each side of each edge, and for gaps that matter and gaps that don't. One right answer passes a check, or two in a row after a miss.
+- To be *ready*, an agent also needs 18 of their last 20 calls right, and has to pass every check. There's one for each side of each edge, for the ends in rule 4, and for gaps that matter and gaps that don't. One right answer passes a check, or two in a row after a miss.
 - Changing the codes or the batches makes everyone qualify again. Rewording doesn't, and going back to an earlier notice brings back the answers to it.
 - The editor asks before it drops unsaved work, or saves over a recall that another tab has changed. Text that's left in a list's field counts as a code, and has to be on the list.
 - An agent *overlooks* a topic if they missed at least two of their last ten calls on it.
@@ -82,6 +82,7 @@ The rules are in site/src/rules, which has no state or views. These hold for eve
 Everything else, including that the drill's calls do bring a careful agent to be ready.
 
 - The edges and their twin codes are compared with a full search, on generated batches that overlap. So are the kinds of smudge that get drilled, on codes of one segment.
+- Rule 4 is compared with a model that leaves out each end in turn and tries every code, on generated batches and exceptions.
 - A notice is known by a 64-bit fingerprint, so no proof could say that two always differ. The tests change each kind of field in turn, and compare some 10,000 small notices.
 - Made-up agents with one habit each take the drill, which has to name that habit.
 - The page tests answer calls from their own copy of the sample notice, and read back the debrief, the report and the editor. Some use several tabs at once.

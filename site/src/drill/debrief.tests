@@ -14,6 +14,10 @@ test "after each call, the debrief shows its twin or what its gap could hide" {
     if code.has('?') {
       shown = Set.of(tab.texts(css(".possibilities strong"))).keys()
       expect if answer == "Ask for more" { shown.size == 2 } else { shown == [answer] }
+    } else if ["K20-LD", "K26-LD"].has(code[..6]) and code.ends_with("-6") {
+      // No line comes after the last of Exception A1, so there's no twin.
+      expect tab.count(css(".twins")) == 0
+      expect tab.texts(css(".reason")) == ["It fits Batch A, but Exception A1 takes it out."]
     } else {
       verdicts = tab.texts(css(".twins strong"))
       expect tab.texts(css(".twins code"))[0] == code

@@ -139,7 +139,7 @@ view WhatReadyMeans() {
     <div>
       <h3>"Every check is passed"</h3>
       <p>
-        "This notice has {current.plan.checks.size}: both sides of each edge, and each kind of gap. A miss takes two right answers in a row to make up."
+        "This notice has {current.plan.checks.size}: both sides of each edge, each end of a range that matters, and each kind of gap. A miss takes two right answers in a row to make up."
       </p>
     </div>
     <div>

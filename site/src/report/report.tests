@@ -16,15 +16,15 @@ test "the report and its CSV have each agent's status and checks" {
   expect tab.texts(css(".totals dd")) == ["1", "1", "1", "1"]
   expect tab.texts(css(".agent b")) == ["Zoe", "Ben", "=Cy", "Ada"]
   expect tab.texts(css("table .standing")) == ["Ready", "In training", "Not started", "On hold"]
-  expect tab.texts(css(".checks")) == ["30 of 30", "2 of 30", "0 of 30", "{right} of 30"]
+  expect tab.texts(css(".checks")) == ["31 of 31", "2 of 31", "0 of 31", "{right} of 31"]
   expect tab.count(css(".heat.slip")) == 1 and tab.count(css(".heat.habit")) == 0
 
   tab.click("Download CSV")
   expect tab.downloads()[0].text().lines()[1..] == [
-    "Zoe,Ready,30,30,40,",
-    "Ben,In training,2,30,2,",
-    `"'=Cy","Not started","0","30","0",""`,  // A spreadsheet mustn't take a name for a formula.
-    "Ada,On hold,{right},30,{right + 1},",
+    "Zoe,Ready,31,31,40,",
+    "Ben,In training,2,31,2,",
+    `"'=Cy","Not started","0","31","0",""`,  // A spreadsheet mustn't take a name for a formula.
+    "Ada,On hold,{right},31,{right + 1},",
   ]
 }
 

@@ -49,7 +49,7 @@ pub fn TopicScore.percent_missed(self) -> Int {
 }
 
 // The call follows from the agent's record alone, so reloading the page can't get rid of a hard
-// one. There's none if the recall has no edges.
+// one. There's none if the recall has nothing to drill.
 pub fn next_call(agent: Agent, plan: Syllabus) -> Call? {
   var rng = random.stream(fnv.hash_64("{plan.edition} {agent.name}"), agent.attempts.size)
   check = plan.checks[try rng.weighted(weights(agent, plan))]

@@ -140,7 +140,7 @@ fn differences(segment: Segment, one: Int, other: Int) -> Int {
 }
 
 // The cells that are within the edge's batch and clause in every other segment.
-fn region_along(recall: Recall, edge: Edge) -> Region {
+pub fn region_along(recall: Recall, edge: Edge) -> Region {
   limits = recall.batches[edge.clause.batch].rule.limits + edge.clause.rule(recall.batches).limits
   everything = List.filled_by(
     recall.segments.size,

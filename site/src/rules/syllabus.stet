@@ -3,6 +3,7 @@ import fnv
 import random { Rng }
 import ./batches { Clause, clauses }
 import ./edges { Edge, find_edges }
+import ./ends { End, all_ends }
 import ./readings { Gap, Reading, without_separators }
 import ./recalls { Recall }
 import ./segments { Code, Segment, with_value }
@@ -19,11 +20,11 @@ const sides = [Verdict.covered, :not_covered]
 // What an agent may overlook.
 pub type Topic = segment(Size) | exception(Clause) | smudges | missing_segments
 
-// Every code comes from an edge, or near one. A whole one has a twin, which is the code across that
-// edge.
+// A whole code has a twin, which is the code across its edge, or else it's on the end of a range. A
+// code with a gap comes from an edge, or near one.
 pub data Question { reading: Reading, edge_topic: Topic, twin: Code? = none }
 
-// One side of an edge, or one kind of gap. Every one of its questions has this verdict.
+// One side of an edge, one end of a range, or one kind of gap. All its questions have this verdict.
 pub data Check {
   key id: Text,
   topic: Topic,
@@ -61,12 +62,25 @@ pub fn Syllabus.new(take recall: Recall) -> Syllabus {
   }
 
   checks.retain(check => not check.questions.is_empty())
+
+  // These come last and change no other check, since saved answers count toward those.
+  for end in all_ends(recall) {
+    if checks.any(check => check.asks_only_about(recall, end)) { continue }
+    check = end_check(recall, end, edit rng)
+    if not check.questions.is_empty() { checks.push(check) }
+  }
+
   Syllabus {
     edition: edition_of(recall),
     topic_under_gap: topics_under_gaps(recall, checks),
     recall,
     checks,
   }
+}
+
+// If not, every code gets the same verdict, though a range may still have ends that matter.
+pub fn Syllabus.has_both_verdicts(self) -> Bool {
+  sides.all(verdict => @checks.any(check => check.verdict == verdict))
 }
 
 pub fn Syllabus.topics(self) -> List<Topic> {
@@ -105,6 +119,23 @@ fn questions_on(edge: Edge, verdict: Verdict) -> List<Question> {
     twin: if verdict == :covered { twins.not_covered } else { twins.covered },
     edge_topic: topic_of(edge),
   })
+}
+
+// One right answer passes a check, so a single question on any other code could let a habit by.
+fn Check.asks_only_about(self, recall: Recall, end: End) -> Bool {
+  @questions.all(asked => asked.reading.gap is none and end.is_hinge_of(recall, asked.reading.code))
+}
+
+fn end_check(recall: Recall, end: End, edit rng: Rng) -> Check {
+  topic = topic_of(end.edge())
+  Check {
+    id: "{end.clause.name()}/{end.segment}/{end.side.name}/end",
+    topic,
+    title: end.edge().title(recall),
+    verdict: if end.clause.exception is none { :covered } else { :not_covered },
+    questions: end.find_codes(recall, edit rng)
+      .map(code => Question { reading: Reading { code }, edge_topic: topic }),
+  }
 }
 
 // Recalled products with a gap in just the segment that would show it.

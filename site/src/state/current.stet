@@ -32,7 +32,7 @@ fn plan_for(sound_draft: Draft) -> Syllabus {
 // Asks first if that would undo anyone's progress, or a save since the draft was begun.
 pub fn save(sound_draft: Draft, begun_from: Draft, has_progress: Bool) {
   next = plan_for(sound_draft)
-  if next.checks.is_empty() {
+  if not next.has_both_verdicts() {
     toasts.show("Every code gets the same verdict, so there's nothing to drill.", kind: :error)
     return
   }
