@@ -3,7 +3,7 @@
 A drill for recall hotline agents. Made-up callers read out codes from the very edges of a notice, some with a smudged character or a torn label. The page learns what each agent overlooks, and reports who is ready for the phones.
 
 - **Recall** is where a supervisor describes the code's segments (lists, numbers and dates), enters the batches and their exceptions, and tries real codes against them. The page opens with a sample.
-- **Drill** is where an agent answers Covered, Not covered or Ask for more, with the keys 1, 2 and 3. After each call they see the nearly identical code across the edge, or all that the gap could have hidden.
+- **Drill** is where an agent answers Covered, Not covered or Ask for more, with the keys 1, 2 and 3. After each call they see the nearly identical code across the edge, the range whose end it was, or all that the gap could have hidden.
 - **Team** shows who is ready, and which segment or exception the others miss. "Add a sample team" fills it with five made-up agents, four of whom have a bad habit for the drill to find.
 
 It's written in Stet, whose pages are experimental. It has no server, and has only been tried in Chromium. These commands need Node 22.15 or later.
@@ -26,7 +26,7 @@ The brief doesn't settle these, and each can have the wrong person reported as r
 1. **Both ends of a listed range are covered.** An exception's range includes its ends too, and only takes codes out of its own batch.
 2. **A smudged code is decidable only if every allowed character in that spot gives the same verdict.** The same goes for the values of a missing segment.
 3. **An agent who recently cleared a recalled product is never reported as ready.**
-4. **Nobody is ready without having answered rightly on every end of a range that matters.** An end *matters* if a code that was made lies on it, and would get the other verdict if the range left that value out. That goes for numbers and dates, in batches and exceptions. Each such end has a check that asks only such codes, whole, and gets no second if another check does that already. A miss counts toward its segment or exception.
+4. **Nobody is ready without having answered rightly on every end of a range that matters.** An end *matters* if a code that was made lies on it, and would get the other verdict if the range left that value out. That goes for numbers and dates, in batches and exceptions. Each such end has a check that asks only such codes, whole, and gets no second if another check does that already. A miss counts toward its segment or exception, and the debrief names the range.
 
 The brief leaves these open, and this is what was decided.
 

@@ -1,10 +1,13 @@
 // The reason for a verdict, with all that a gap could be hiding.
-import ../rules/explaining { explain, possibilities }
+import ../rules/ends { End }
+import ../rules/explaining { explain, explain_end, possibilities }
 import ../rules/readings { Reading }
 import ../rules/recalls { Recall }
 
-pub view Reasons(recall: Recall, reading: Reading) {
-  <p class="reason">{explain(recall, reading)}</p>
+pub view Reasons(recall: Recall, reading: Reading, end: End? = none) {
+  <p class="reason">
+    if end is some(asked) { {explain_end(recall, asked)} } else { {explain(recall, reading)} }
+  </p>
   if reading.gap is some(gap) {
     <ul class="possibilities" aria-label="What it could be">
       for at, option in possibilities(recall, reading.code, gap) key at {

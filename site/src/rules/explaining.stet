@@ -1,5 +1,6 @@
 // Why a call has the verdict that it has.
 import ./batches { Clause, Limit }
+import ./ends { End }
 import ./readings { Gap, Reading }
 import ./recalls { Recall }
 import ./segments { Code, alphabet, with_value }
@@ -66,6 +67,19 @@ pub fn explain(recall: Recall, reading: Reading) -> Text {
   }
 
   explain_not_covered(recall, reading.code)
+}
+
+// For a code that hinges on this end. It may lie on the ends of other ranges too.
+pub fn explain_end(recall: Recall, end: End) -> Text {
+  (segment, name) = (recall.segments[end.segment], end.clause.name())
+  verdict = if end.clause.exception is none {
+    "It fits every line of {name}."
+  } else {
+    "It fits {Clause { batch: end.clause.batch }.name()}, but {name} takes it out."
+  }
+
+  range = "{segment.meaning(end.range.first)} to {segment.meaning(end.range.last)}"
+  "{verdict} {name}'s {segment.name} range is {range}, and both ends are included."
 }
 
 fn explain_gap(recall: Recall, reading: Reading, gap: Gap) -> Text {

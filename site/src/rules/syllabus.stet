@@ -22,7 +22,7 @@ pub type Topic = segment(Size) | exception(Clause) | smudges | missing_segments
 
 // A whole code has a twin, which is the code across its edge, or else it's on the end of a range. A
 // code with a gap comes from an edge, or near one.
-pub data Question { reading: Reading, edge_topic: Topic, twin: Code? = none }
+pub data Question { reading: Reading, edge_topic: Topic, twin: Code? = none, end: End? = none }
 
 // One side of an edge, one end of a range, or one kind of gap. All its questions have this verdict.
 pub data Check {
@@ -134,7 +134,7 @@ fn end_check(recall: Recall, end: End, edit rng: Rng) -> Check {
     title: end.edge().title(recall),
     verdict: if end.clause.exception is none { :covered } else { :not_covered },
     questions: end.find_codes(recall, edit rng)
-      .map(code => Question { reading: Reading { code }, edge_topic: topic }),
+      .map(code => Question { reading: Reading { code }, edge_topic: topic, end }),
   }
 }
 
