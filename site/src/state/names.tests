@@ -1,5 +1,6 @@
 // Names that differ only in their spacing are one agent, whenever their records were saved.
 import json
+import random
 import test_tabs { BrowserTab, css, open_tab, wait }
 import unicode
 import ../rules/agents { Agent }
@@ -94,4 +95,123 @@ test "records that were saved under two spacings are one agent, with the answers
   tab.click("Carry on as Ada King")
   tab.reload()
   expect status(tab) == "On hold" and reported() == ["Ada King: On hold, 48"]
+}
+
+const blanks: List<Text> = [
+  " ", "\t", "\u{85}", "\u{a0}", "\u{1680}", "\u{2003}", "\u{2009}", "\u{2028}", "\u{202f}",
+  "\u{2800}", "\u{3000}",
+]
+
+const unseen: List<Text> = [
+  "\u{1}", "\u{7f}", "\u{ad}", "\u{34f}", "\u{180e}", "\u{200b}", "\u{200d}", "\u{200e}",
+  "\u{202e}", "\u{2060}", "\u{3164}", "\u{fe0f}", "\u{feff}", "\u{fff9}", "\u{e0041}",
+]
+
+// "Zoë King", with a few of those wherever they wouldn't show.
+fn respaced(edit rng: random.Rng) -> Text {
+  var name = ""
+  for piece in ["", "Zoe", "\u{308}", " ", "Ki", "ng", ""] {
+    if piece == " " { name += blanks[rng.below(blanks.size)] } else { name += piece }
+    fitting = if piece.is_blank() { blanks + unseen } else { unseen }
+    if rng.below(2) == 0 { name += fitting[rng.below(fitting.size)] }
+  }
+
+  name
+}
+
+test "however a name is spaced, now or in a saved record, it's the agent who is on hold" {
+  set_time_limit(120s)
+  var rng = random.new(each(1, 2, 3))
+  tab = opened_on([careless(respaced(edit rng), 10m), careful(respaced(edit rng), 4, 5m)])
+  for _ in 0..8 {
+    start_as(tab, respaced(edit rng))
+    expect status(tab) == "On hold"
+    tab.click("Switch agent")
+  }
+
+  expect reported() == ["Zoe\u{308} King: On hold, 7"]
+}
+
+// Where a hold can be, other than plainly in a record.
+type Trouble = off_the_team | stale_record | lost_note | damaged_record | both_damaged | only_a_note
+
+test "wherever the hold of either spacing is kept, it's the joined agent's, and outlasts a save" {
+  set_time_limit(120s)
+  (held, ready) =
+    each(("Ada King", "Ada  King"), ("Ada  King", "Ada King"), ("Ada\tKing", "Ada  King"))
+  tab = opened_on([careless(held, 10m), careful(ready, 45, 5m)])
+  (record, note) = ("agents/{unicode.name_key(held)}", "note/{unicode.name_key(held)}")
+  trouble = Trouble.all[each(0..Trouble.all.size)]
+  match trouble {
+    :off_the_team => {
+      var agent = careless(held, 10m)
+      agent.is_on_team = false
+      save_as_before(tab, agent)
+    }
+    :stale_record | :lost_note => {
+      var agent = careful(held, 2, 11m)
+      agent.expects_note = true
+      tab.store_file(record, json.encode(agent).bytes)
+    }
+    :damaged_record | :both_damaged => tab.store_file(record, "[".bytes)
+    :only_a_note => tab.store_file(record, none)
+  }
+
+  if trouble is :lost_note | :both_damaged { tab.store(:local, note, none) }
+  report = open_tab("/?screen=team")
+  expect status(report) == "On hold"
+  start_as(tab, ready)
+  for shown in [tab, report] { shown.reload() }
+  expect [tab, report].map(status) == ["On hold", "On hold"] and report.count(css(".alert")) == 0
+}
+
+test "calls under another spacing haven't worked off a hold, which lifts after those it had left" {
+  set_time_limit(120s)
+  (held, ready) = each(("Ada King", "Ada  King"), ("Ada  King", "Ada King"))
+  var agent = careless(held, 5h)
+  practice(edit agent, :careful, kettles, 12, Clock.now() - 4h)
+  tab = opened_on([agent, careful(ready, 45, 2h)])
+  expect reported() == ["Ada King: On hold, 60"]
+  start_as(tab, ready)
+  expect tab.has_text(css(".next-step"), "The hold lifts after 8 more calls.")
+  answer_rightly(tab, 7)
+  tab.reload()
+  expect status(tab) == "On hold"
+  answer_rightly(tab, 1)
+  expect reported() == ["Ada King: Ready, 68"]
+}
+
+type Move = sign_in | answer | save_again | reload | look_away | leave_team
+
+test "whichever saves fail as two tabs join an agent's records, the hold and the answers stay" {
+  set_time_limit(120s)
+  var rng = random.new(each(1, 2, 3, 4, 5, 6))
+  var names: List<Text> = ["Ada King", "Ada  King", "Ada\u{a0}King"]
+  rng.shuffle(edit names)
+  earlier = [careless(names[0], 5h), careful(names[1], 45, 2h), careful(names[2], 2, 1h)]
+  tabs = [opened_on(earlier), open_tab("/")]
+  for turn in 0..10 {
+    tab = tabs[rng.below(2)]
+    tab.set_storage_full(turn == 0 or rng.below(2) == 0)
+    if tab.is_visible("Your name") { start_as(tab, names[rng.below(3)]) }
+    match Move.all[rng.below(Move.all.size)] {
+      :sign_in => tab.click("Switch agent")
+      :answer => if tab.is_enabled("Covered") { answer_rightly(tab, 1) }
+      :save_again => if tab.is_visible("Try saving again") { tab.click("Try saving again") }
+      :reload => tab.reload()
+      :look_away => {
+        tab.hide()
+        tab.show()
+      }
+      :leave_team => for step in ["Team", "Ada King", "Take off the team", "Undo", "Drill"] {
+        tab.click(step)
+      }
+    }
+
+    tab.set_storage_full(false)
+    wait(1s)
+    for shown in tabs.map(status) { expect shown == "" or shown == "On hold" }
+    [row] = reported() else panic("Team doesn't have just one row")
+    expect row.strip_prefix("Ada King: On hold, ")?.to_int() is some(calls) and calls >= 50
+  }
 }
