@@ -1,5 +1,6 @@
 // An agent's record.
 import json { Json }
+import ./readiness { hold_calls, recently_cleared_a_recall }
 import ./verdicts { Verdict }
 
 // One answered call. `code` is what the caller read out, and `edition` is the notice's at the time.
@@ -58,6 +59,53 @@ pub fn merged(saved: Agent, unsaved: Agent) -> Agent {
   }
 
   Agent { ..unsaved, attempts, expects_note: saved.expects_note or unsaved.expects_note }
+}
+
+// Makes one record of two that an agent built up apart, under two spacings of their name. The
+// answers go in by their times, and each record's keep their order.
+pub fn joined(one: Agent, other: Agent) -> Agent {
+  claim every attempt: Attempt {
+    result.attempts.has(attempt) == (one.attempts.has(attempt) or other.attempts.has(attempt))
+  }
+
+  claim every now: Moment {
+    if recently_cleared_a_recall(one.attempts, now)
+        or recently_cleared_a_recall(other.attempts, now) {
+      recently_cleared_a_recall(result.attempts, now)
+    }
+  }
+
+  claim result.is_on_team == (one.is_on_team or other.is_on_team)
+  claim result.name == one.name and result.expects_note == one.expects_note
+
+  var attempts = copy one.attempts, place = 0
+  for attempt in other.attempts {
+    if one.attempts.has(attempt) { continue }
+    while place < attempts.size and attempts[place].at <= attempt.at { place += 1 }
+    attempts.insert(place, attempt)
+    place += 1
+  }
+
+  both = Agent { ..one, attempts, is_on_team: one.is_on_team or other.is_on_team }
+  with_hold_of(with_hold_of(both, one), other)
+}
+
+// Calls under another name did nothing to work off a hold. So the latest clearing in `part` is
+// moved past them, until it has no more calls after it in `whole` than it has there.
+pub fn with_hold_of(whole: Agent, part: Agent) -> Agent {
+  proved require every attempt in part.attempts { whole.attempts.has(attempt) }
+
+  at = part.attempts.find_last_where(attempt => attempt.cleared_a_recall()) else return whole
+  calls_since = part.attempts.size - 1 - at
+  if calls_since >= hold_calls
+      or whole.attempts.last_items(calls_since + 1).any(attempt => attempt.cleared_a_recall()) {
+    return whole
+  }
+
+  var attempts = whole.attempts
+  clearing = attempts.remove(attempts.find(part.attempts[at]) else panic("it's in the whole"))
+  attempts.insert(attempts.size - calls_since, clearing)
+  Agent { ..whole, attempts }
 }
 
 pub fn Agent.attempts_on(self, edition: Str) -> List<Attempt> {

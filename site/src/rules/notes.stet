@@ -3,7 +3,7 @@
 // from their record. A note that can't be brought up to date is removed, which takes no room, and
 // its absence then counts as a clearing.
 import json { Json }
-import ./agents { Agent, Attempt }
+import ./agents { Agent, Attempt, joined }
 import ./readiness { hold_calls, hold_time, recently_cleared_a_recall }
 
 pub data Note { clearings: List<Attempt> } where clearings.all(noted => noted.cleared_a_recall())
@@ -56,7 +56,7 @@ pub fn restored(saved: Agent, note: Note?, now: Moment) -> Agent {
   claim saved.attempts.is_prefix_of(result.attempts)
   claim result.name == saved.name and result.is_on_team == saved.is_on_team
 
-  var agent = saved
+  var agent = copy saved
   match note {
     some(found) => for noted in found.clearings {
       if not agent.attempts.has(noted) { agent.record(noted) }
@@ -64,6 +64,45 @@ pub fn restored(saved: Agent, note: Note?, now: Moment) -> Agent {
     none => if agent.expects_note { agent.record(lost_clearing(now)) }
   }
 
+  agent
+}
+
+// A record that was saved under another spacing of an agent's name, and the note beside it.
+pub data Namesake { record: Agent, note: Note? }
+
+// Joins those to the agent's own record, with any clearing that they lack. The result still has to
+// be read with the agent's own note.
+pub fn gathered(own: Agent, others: [Namesake], now: Moment) -> Agent {
+  spec is_held = recently_cleared_a_recall(result.attempts, now)
+  claim if recently_cleared_a_recall(own.attempts, now) { is_held }
+  claim every attempt in own.attempts { result.attempts.has(attempt) }
+  claim every other in others {
+    (every attempt in other.record.attempts { result.attempts.has(attempt) })
+      and if recently_cleared_a_recall(other.record.attempts, now) { is_held }
+  }
+
+  claim every other in others {
+    match other.note {
+      some(found) => every noted in found.clearings { result.attempts.has(noted) }
+      none => if other.record.expects_note { is_held }
+    }
+  }
+
+  claim result.is_on_team == (own.is_on_team or others.any(other => other.record.is_on_team))
+  claim result.name == own.name and result.expects_note == own.expects_note
+  claim if others.is_empty() { result == own }
+
+  var agent = own
+  for other in others { agent = joined(agent, other.record) }
+
+  // A note stays after its record has been joined, so it's read with the whole, which lacks
+  // nothing.
+  for other in others {
+    agent.expects_note = other.record.expects_note
+    agent = restored(agent, other.note, now)
+  }
+
+  agent.expects_note = own.expects_note
   agent
 }
 

@@ -27,3 +27,12 @@ test "a record from before there were notes is taken as it is" {
   agent = json.decode<Agent>(`{"name":"Ada","is_on_team":true,"attempts":[]}`)
   expect restored(agent, none, noon) == Agent("Ada")
 }
+
+test "a note that's left from another spacing doesn't bring back a hold that has been worked off" {
+  note = Note { clearings: [about_a_recall(:not_covered, noon)] }
+  left_over = [Namesake { record: Agent("Ada"), note }]
+  var agent = gathered(Agent("Ada"), left_over, noon)
+  expect agent.attempts == note.clearings
+  for _ in 0..20 { agent.record(about_a_recall(:covered, noon)) }
+  expect gathered(agent, left_over, noon + 1h) == agent
+}
