@@ -17,9 +17,8 @@ It's written in Stet, whose pages are experimental. It has no server, and has on
 
 The brief doesn't settle these, and each can have the wrong person reported as ready. Please decide them before a release.
 
-1. **Should names that look alike be one agent?** Today only case, the typing of accents and outer spaces are ignored. An agent who is on hold as "Ada King" can qualify with two spaces in the name, and Team shows two rows that look the same. Joining such names would stop that slip, but only a list of agents that the supervisor keeps would stop a new name.
-2. **Should any mistake that can't be saved bring a hold?** Today only a clearing does. After another mistake, an agent who reloads despite the browser's warning is ready again. The alternative holds them for an hour over a false alarm.
-3. **Should Team report at all when the saved recall can't be read?** Today it warns, and reports on the sample. The CSV has no warning and names no recall, so someone who passed the sample is Ready in it.
+1. **Should any mistake that can't be saved bring a hold?** Today only a clearing does. After another mistake, an agent who reloads despite the browser's warning is ready again. The alternative holds them for an hour over a false alarm.
+2. **Should Team report at all when the saved recall can't be read?** Today it warns, and reports on the sample. The CSV has no warning and names no recall, so someone who passed the sample is Ready in it.
 
 ## The rules
 
@@ -27,6 +26,7 @@ The brief doesn't settle these, and each can have the wrong person reported as r
 2. **A smudged code is decidable only if every allowed character in that spot gives the same verdict.** The same goes for the values of a missing segment.
 3. **An agent who recently cleared a recalled product is never reported as ready.**
 4. **Nobody is ready without having answered rightly on every end of a range that matters.** An end *matters* if a code that was made lies on it, and would get the other verdict if the range left that value out. That goes for numbers and dates, in batches and exceptions. Each such end has a check that asks only such codes, whole, and gets no second if another check does that already. A miss counts toward its segment or exception, and the debrief names the range.
+5. **No spacing of a name, now or in a record saved earlier, gets an agent out of a hold.** Any run of white space counts as one space, and characters that print nothing are ignored, as are case and how an accent was typed. A name with nothing else in it is refused. Records that were saved under names which now match are one agent, with the answers and the holds of them all, who is on the team if any of them was.
 
 The brief leaves these open, and this is what was decided.
 
@@ -35,6 +35,8 @@ The brief leaves these open, and this is what was decided.
 - It's *recent* until both an hour and 20 more calls have gone by. Reloading, changing the notice, or leaving the team and coming back doesn't lift that hold.
 - To be *ready*, an agent also needs 18 of their last 20 calls right, and has to pass every check. There's one for each side of each edge, for the ends in rule 4, and for gaps that matter and gaps that don't. One right answer passes a check, or two in a row after a miss.
 - Changing the codes or the batches makes everyone qualify again. Rewording doesn't, and going back to an earlier notice brings back the answers to it.
+- When records are joined, calls that were taken under one name don't work off the other's hold. It keeps the calls and the time that it had left.
+- Names are shown with single spaces, and without what prints nothing. An old record whose name had nothing else stays on Team until it's taken off, but nobody can sign in to it.
 - The editor asks before it drops unsaved work, or saves over a recall that another tab has changed. Text that's left in a list's field counts as a code, and has to be on the list.
 - An agent *overlooks* a topic if they missed at least two of their last ten calls on it.
 
@@ -48,7 +50,7 @@ Each agent's recent clearings are also kept in a small *note*, apart from their 
 - A record that couldn't be saved takes in whatever other tabs save meanwhile, so saving it later keeps their answers.
 - If the browser refuses to read the records, Drill and Team say so, and no record is changed.
 - A recall that couldn't be saved stays in the form, and the team keeps the old one.
-- Team names any record that can't be read. That agent starts again at their next sign-in, and keeps any hold.
+- Team names any record that can't be read. That agent starts again at their next sign-in, from any answers that were saved under another spacing, and keeps any hold.
 
 ## What's proved
 
@@ -95,6 +97,7 @@ Two things are checked at run time. A saved recall is built again as it's loaded
 - Records stay in one browser. A recall can go to another computer as a file, and the report as a CSV, but records can't be merged.
 - There are no passwords, and holds go by the device's clock. Anyone can edit the recall, sign in under another name, or clear the site's data.
 - Only a clearing is sure to outlast a failed save. Any other answer is lost if its tab closes before saving works again, or if two tabs save one agent at the same moment.
+- Any other difference in a name, even a look-alike letter from another alphabet, makes another agent. There's no list of agents.
 - A browser that's killed can lose its last minute of notes. An agent who first signed in during that minute is then put on hold.
 - A call has at most one gap. A list's codes all have the same length, and dates are from 2000 to 2099. For a year and a week, use two number segments.
 - Calls with a gap come from a sample of the edges' codes, and smudges also from within 400 values of an edge. A kind of gap that none of those gives has no check.

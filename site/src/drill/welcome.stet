@@ -1,7 +1,7 @@
 // The first screen, where an agent says who they are.
 import avatar { Avatar }
 import icons { Icon }
-import unicode
+import ../rules/names { tidy }
 import ../state/current
 import ../state/line
 import ../state/team
@@ -33,18 +33,21 @@ fn start_as(name: Str) {
 view SignIn() {
   var name = ""
 
+  // An old record may have a name that prints nothing, and nobody can sign in under that.
+  live returning = team.members.map(agent => agent.name).filter(known => not known.is_empty())
+
   <form on.submit={start_as(@name)}>
     <label>"Your name" <input maxlength="40" autocomplete="off" value={edit @name}/></label>
-    <button class="primary" disabled={unicode.trim(@name).is_empty()}>
+    <button class="primary" disabled={tidy(@name).is_empty()}>
       <Icon name={icons.headset}/>"Start taking calls"
     </button>
   </form>
-  if not team.members.is_empty() {
+  if not @returning.is_empty() {
     <div class="row returning">
       <span class="muted">"Or carry on as"</span>
-      for agent in team.members key agent.name {
-        <button aria-label="Carry on as {agent.name}" on.click={start_as(agent.name)}>
-          <Avatar name={agent.name}/>{agent.name}
+      for known in @returning {
+        <button aria-label="Carry on as {known}" on.click={start_as(known)}>
+          <Avatar name={known}/>{known}
         </button>
       }
     </div>

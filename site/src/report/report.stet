@@ -34,7 +34,7 @@ pub view Report() {
   </header>
   if not team.unreadable.is_empty() {
     <p class="alert danger" role="alert">
-      "Some records couldn't be read: {team.unreadable.join(", ")}. Those agents aren't ready, and start again when they next sign in."
+      "Some records couldn't be read: {team.unreadable.join(", ")}. Their answers no longer count, so those agents may have to start again when they next sign in."
     </p>
   }
   if @rows.is_empty() {

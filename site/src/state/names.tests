@@ -19,14 +19,19 @@ const kettles = Syllabus(build(samples.kettles()) catch _ { panic("the sample is
 fn status(tab: BrowserTab) -> Text { tab.texts(css(".standing")).join(", ") }
 
 // The name, status and calls in each row of the CSV.
+fn rows_in(report: BrowserTab) -> List<Text> {
+  report.click("Download CSV")
+  csv = report.downloads().last()?.text() else panic("nothing was downloaded")
+  rows = csv.lines()[1..].map(row => row.split(',').list())
+  expect status(report) == rows.map(cells => cells[1]).join(", ")
+  rows.map(cells => "{cells[0]}: {cells[1]}, {cells[4]}")
+}
+
 fn reported() -> List<Text> {
-  tab = open_tab("/?screen=team")
-  tab.click("Download CSV")
-  rows = tab.downloads()[0].text().lines()[1..].map(row => row.split(',').list())
-  expect status(tab) == rows.map(cells => cells[1]).join(", ")
-  listed = rows.map(cells => "{cells[0]}: {cells[1]}, {cells[4]}")
-  tab.close()
-  listed
+  report = open_tab("/?screen=team")
+  rows = rows_in(report)
+  report.close()
+  rows
 }
 
 fn careful(name: Str, calls: Int, ago: Duration) -> Agent {
@@ -62,7 +67,6 @@ fn save_as_before(tab: BrowserTab, take agent: Agent) {
 fn opened_on(earlier: [Agent]) -> BrowserTab {
   tab = open_tab("/")
   for agent in earlier { save_as_before(tab, agent) }
-  tab.reload()
   tab
 }
 
@@ -161,7 +165,7 @@ test "wherever the hold of either spacing is kept, it's the joined agent's, and 
   report = open_tab("/?screen=team")
   expect status(report) == "On hold"
   start_as(tab, ready)
-  for shown in [tab, report] { shown.reload() }
+  report.reload()
   expect [tab, report].map(status) == ["On hold", "On hold"] and report.count(css(".alert")) == 0
 }
 
@@ -189,7 +193,7 @@ test "whichever saves fail as two tabs join an agent's records, the hold and the
   var names: List<Text> = ["Ada King", "Ada  King", "Ada\u{a0}King"]
   rng.shuffle(edit names)
   earlier = [careless(names[0], 5h), careful(names[1], 45, 2h), careful(names[2], 2, 1h)]
-  tabs = [opened_on(earlier), open_tab("/")]
+  (tabs, report) = ([opened_on(earlier), open_tab("/")], open_tab("/?screen=team"))
   for turn in 0..10 {
     tab = tabs[rng.below(2)]
     tab.set_storage_full(turn == 0 or rng.below(2) == 0)
@@ -211,7 +215,55 @@ test "whichever saves fail as two tabs join an agent's records, the hold and the
     tab.set_storage_full(false)
     wait(1s)
     for shown in tabs.map(status) { expect shown == "" or shown == "On hold" }
-    [row] = reported() else panic("Team doesn't have just one row")
+    [row] = rows_in(report) else panic("Team doesn't have just one row")
     expect row.strip_prefix("Ada King: On hold, ")?.to_int() is some(calls) and calls >= 50
   }
+}
+
+test "a join that couldn't be saved keeps its hold when the tab looks at the disk again" {
+  (held, ready) = each(("Ada King", "Ada  King"), ("Ada  King", "Ada King"))
+  tab = opened_on([careless(held, 5h), careful(ready, 45, 2h)])
+  tab.set_storage_full(true)
+  start_as(tab, "Ada King")
+  tab.hide()
+  tab.show()
+  tab.set_storage_full(false)
+  tab.click("Try saving again")
+  expect tab.has_text(css(".next-step"), "20 more calls")
+  expect reported() == ["Ada King: On hold, 48"]
+}
+
+test "joining brings no hold, even if it can't be saved, and an agent who is seated stays so" {
+  tab = opened_on([careful("Ada  King", 45, 2h), careful("Ada\u{a0}King", 2, 1h)])
+  tab.store(:session, "seat", `"ada  king"`)
+  is_full = each(true, false)
+  tab.set_storage_full(is_full)
+  for _ in 0..2 {
+    tab.reload()
+    expect status(tab) == "Ready" and tab.is_enabled("Covered") != is_full
+    expect reported() == ["Ada King: Ready, 47"]
+  }
+
+  expect (tab.stored_file("agents/ada  king") is none) != is_full
+}
+
+test "a joined agent is on the team if any spacing was, and leaves it as one" {
+  var earlier = [careful("Ada King", 1, 2h), careful("Ada  King", 2, 1h)]
+  earlier[each(0, 1)].is_on_team = false
+  tab = opened_on(earlier)
+  expect reported() == ["Ada King: In training, 3"]
+  for step in ["Team", "Ada King", "Take off the team"] { tab.click(step) }
+  tab.reload()
+  expect tab.is_visible("Nobody is on the team yet")
+}
+
+test "an old record whose name prints nothing seats nobody, and can be taken off the team" {
+  tab = opened_on([careful("\u{200b}", 2, 1h)])
+  expect tab.is_visible("Your name") and tab.count(css(".returning")) == 0
+  expect reported() == [": In training, 2"]
+  tab.click("Team")
+  tab.click(css("a.agent"))
+  tab.click("Take off the team")
+  tab.reload()
+  expect tab.is_visible("Nobody is on the team yet")
 }

@@ -2,10 +2,10 @@
 import json
 import storage
 import tab
-import unicode
 import widgets/toasts
-import ../rules/agents { Agent, Attempt, merged }
-import ../rules/notes { Note, restored }
+import ../rules/agents { Agent, Attempt, merged, with_hold_of }
+import ../rules/names { key_of, tidy }
+import ../rules/notes { Namesake, Note, gathered, restored }
 import ../rules/trainees { practice, sample_team }
 import ./clock
 import ./current
@@ -14,9 +14,22 @@ import ./saved_notes
 // More than this would hold up the page on a long notice.
 const max_sample_calls = 100
 
-// Each agent is kept under their name's key, so retyping a name in another case can't start a clean
-// record.
+// Each agent is kept under their name's key, so retyping a name in another case or spacing can't
+// start a clean record.
 live records = storage.records<Agent>("agents")
+
+// The name of each agent who has a record that can be read, by its key.
+live known_names =
+  Map.of(@records.all.map((_, agent) => tidy(agent.name)), name => (key_of(name), name))
+
+// Keys used to have a name's own spacing. These are the ones that still have a record or a note, by
+// the key that they'd have now. They're read with the agent's own, and joined to it at its next
+// save.
+live old_keys = Set.of(@records.all.keys() + @unreadable + saved_notes.all.keys())
+  .keys()
+  .filter(stored => present_key(stored) != stored)
+  .sorted()
+  .group_by(stored => present_key(stored))
 
 // The records that this tab has changed since all of them were last on disk.
 var changed_keys = Set<Text>()
@@ -25,22 +38,25 @@ live other_tabs = storage.watch("agents/", on.outside_change: take_in_saves())
 
 // Each tab has its own agent, so that two people can share a computer.
 live seat = storage.slot<Text>("seat", "", area: :session)
+live seat_key = key_of(@seat.value)
 
 pub live is_loading = @records.is_loading
 pub live is_unavailable = @records.is_unavailable
 pub live unreadable = @records.unreadable
 
-pub live members = @records.all
-  .map((key, agent) => restored(agent, saved_notes.all.get(key), clock.now))
+pub live members = @known_names
+  .map((key, name) => restored(record_of(name), saved_notes.all.get(key), clock.now))
   .filter(agent => agent.is_on_team)
-  .sorted_by(agent => unicode.name_key(agent.name))
+  .sorted_by(agent => key_of(agent.name))
 
-pub live seated: Agent? = @members.first_where(agent => unicode.name_key(agent.name) == @seat.value)
+// An old record may have a name that prints nothing, which mustn't pass for an empty seat's.
+pub live seated: Agent? =
+  @members.first_where(agent => not @seat_key.is_empty() and key_of(agent.name) == @seat_key)
 
 // Whether a clearing by the seated agent would outlast this tab. It would if there's a note to
 // remove, and a saved record that would miss it.
 pub live can_record = @seated?.expects_note == true
-  and saved_notes.all.has(@seat.value)
+  and saved_notes.all.has(@seat_key)
   and not @records.has_failed
   and not @is_unavailable
 
@@ -71,11 +87,23 @@ action take_in_saves() {
 
   if @records.is_saved { return }
   for key in @changed_keys.keys() {
+    is_apart = await is_apart_on_disk(key)
     saved = await read_from_disk(key) else continue
-    if @records.all.get(key) is some(unsaved) and merged(saved, unsaved) != unsaved {
-      change(saved.name, agent => agent = merged(saved, agent))
+    if @records.all.get(key) is some(unsaved) and taken_in(saved, unsaved, is_apart) != unsaved {
+      change(saved.name, agent => agent = taken_in(saved, agent, is_apart))
     }
   }
+}
+
+// If only the unsaved copy has been joined to its namesakes, it's the one that has their holds.
+fn taken_in(saved: Agent, unsaved: Agent, is_apart: Bool) -> Agent {
+  both = merged(saved, unsaved)
+  if is_apart { with_hold_of(both, unsaved) } else { both }
+}
+
+fn is_apart_on_disk(key: Str) -> Bool {
+  files = await Storage.files("agents/") else return true
+  files.any(((path, _)) => path != "agents/{key}" and key_of(path["agents/".size..]) == key)
 }
 
 fn read_from_disk(key: Str) -> Agent? {
@@ -89,8 +117,8 @@ fn change(name: Str, make_change: fn(edit Agent)) {
   if @is_unavailable { return }
 
   clock.catch_up()
-  (key, now) = (unicode.name_key(name), clock.now)
-  var agent = @records.all.get(key) else first_record(name)
+  (key, now) = (key_of(name), clock.now)
+  var agent = record_of(@known_names.get(key) else tidy(name))
   make_change(edit agent)
 
   // While the note can't be saved, its absence keeps the hold, and the record needs no stand-in.
@@ -103,12 +131,33 @@ fn change(name: Str, make_change: fn(edit Agent)) {
   if @records.is_saved { @changed_keys.clear() }
   @changed_keys.add(key)
   @records.set(key, agent)
+
+  // These go in the same write, or not at all. Their notes stay, in case it fails.
+  for old_key in copy @old_keys.get(key) else [] {
+    if @records.all.has(old_key) or @unreadable.has(old_key) { @records.remove(old_key) }
+  }
 }
 
-// If this takes the place of a record that can't be read, only a note can show that it had no hold.
-fn first_record(name: Str) -> Agent {
-  var agent = Agent(unicode.trim(name))
-  agent.expects_note = @unreadable.has(unicode.name_key(name))
+fn present_key(stored: Str) -> Text { key_of(@records.all.get(stored)?.name else stored) }
+
+// All that's saved under any spacing of a name, but for the note under its own key.
+fn record_of(name: Str) -> Agent {
+  key = key_of(name)
+  others = (@old_keys.get(key) else []).map(old_key => Namesake {
+    record: record_under(old_key, name),
+    note: saved_notes.all.get(old_key),
+  })
+
+  gathered(record_under(key, name), others, clock.now)
+}
+
+// If a new record takes the place of one that can't be read, only a note can show that it had no
+// hold.
+fn record_under(key: Str, name: Str) -> Agent {
+  if @records.all.get(key) is some(saved) { return saved }
+  var agent = Agent(name)
+  agent.is_on_team = false
+  agent.expects_note = @unreadable.has(key)
   agent
 }
 
@@ -132,7 +181,7 @@ pub fn remove_samples() {
 
 pub fn take_seat(name: Str) {
   join(name)
-  @seat.set(unicode.name_key(name))
+  @seat.set(key_of(name))
 }
 
 pub fn leave_seat() { @seat.set("") }

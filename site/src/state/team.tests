@@ -1,6 +1,7 @@
 import json
 import random
 import test_tabs { BrowserTab, css, open_tab, wait }
+import unicode
 import ../steps {
   answer_rightly, code_on_label, next_call, play_until, right_answer, sign_in, start_as,
 }
