@@ -76,8 +76,9 @@ The rules are in site/src/rules, which has no state or views. These hold for eve
 - In both, an agent is ready just when they aren't on hold, got 18 of their last 20 calls on this notice right, and have passed every check, with two right in a row after any miss.
 - A note is made with every recent clearing. A record that's read with it has them all, and is on hold if it had lost one, or if the note that it expects is gone. Any other record is left alone (notes.stet).
 - Merging an unsaved record with a saved one keeps just the answers of both, and expects a note if either did (agents.stet).
+- Joining records from two spacings of a name keeps just the answers of both, and is on the team just when either was. If either is on hold, so is the joined one. It gains the clearings in the other's note, and is on hold if that note is gone (agents.stet and notes.stet).
 - The answer that gets marked is the one that was given, and it's handed on to be recorded, and the page tries to remove a note that it couldn't save (line.stet and saved_notes.stet, in site/src/state). These two rest on Stet's experimental model of a page.
-- *Only tested:* the rest of saving and loading, including that every record is read with its note, when records are merged and their answers' order, whose record an answer goes to, and pausing the calls. So are finding the checks (ready says nothing of a check that wasn't found), telling that a notice has changed, drawing the row and writing the CSV.
+- *Only tested:* the rest of saving and loading, including that every record is read with its note, which names match, when records are merged or joined and their answers' order, how long a joined hold has left, whose record an answer goes to, and pausing the calls. So are finding the checks (ready says nothing of a check that wasn't found), telling that a notice has changed, drawing the row and writing the CSV.
 
 ## What's only tested
 

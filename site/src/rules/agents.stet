@@ -79,7 +79,11 @@ pub fn joined(one: Agent, other: Agent) -> Agent {
   claim result.name == one.name and result.expects_note == one.expects_note
 
   var attempts = copy one.attempts, place = 0
-  for attempt in other.attempts {
+  for at, attempt in other.attempts {
+    invariant every known: Attempt {
+      attempts.has(known) == (one.attempts.has(known) or other.attempts[..at].has(known))
+    }
+
     if one.attempts.has(attempt) { continue }
     while place < attempts.size and attempts[place].at <= attempt.at { place += 1 }
     attempts.insert(place, attempt)
@@ -94,6 +98,13 @@ pub fn joined(one: Agent, other: Agent) -> Agent {
 // moved past them, until it has no more calls after it in `whole` than it has there.
 pub fn with_hold_of(whole: Agent, part: Agent) -> Agent {
   proved require every attempt in part.attempts { whole.attempts.has(attempt) }
+  claim every attempt: Attempt { result.attempts.has(attempt) == whole.attempts.has(attempt) }
+  claim every now: Moment {
+    if recently_cleared_a_recall(whole.attempts, now)
+        or recently_cleared_a_recall(part.attempts, now) {
+      recently_cleared_a_recall(result.attempts, now)
+    }
+  }
 
   at = part.attempts.find_last_where(attempt => attempt.cleared_a_recall()) else return whole
   calls_since = part.attempts.size - 1 - at
