@@ -36,3 +36,42 @@ test "a damaged recall stops the drill and the report until another is saved" {
   expect report.texts(css(".agent b")) == ["Ann", "Bo"] and status(report) == "Not started, On hold"
   expect ann.is_enabled("Covered") and ann.texts(css(".notice h2")) == ["Meadowlark oat bar"]
 }
+
+const damaged: List<Text> = [
+  "",
+  "null",
+  "[]",
+  `{"product":"Ladder","segments":[],"batches":[]}`,
+  sharing.write(samples.kettles()).replace(`"hazard"`, `"hazzard"`),
+  sharing.write(samples.kettles()).replace("K70 Travel", "K7 Travel"),
+]
+
+test "however a recall is damaged, no tab has the sample in its place, until that's saved" {
+  set_time_limit(120s)
+  (editor, drill) = (open_tab("/?screen=recall"), sign_in("Ada"))
+  answer_rightly(drill, 1)
+  for step in ["Start from", "The oat bar sample", "Save recall", "Save and start over"] {
+    editor.click(step)
+  }
+
+  (report, asleep) = (open_tab("/?screen=team&agent=Ada"), open_tab("/?screen=team"))
+  record = drill.stored_file("agents/ada")?.text()
+  asleep.hide()
+  asleep.store(:unsent, "recall", damaged[each(0..damaged.size)], is_heard: false)
+  asleep.show()
+  for tab in [editor, drill, report] { tab.reload() }
+  tabs = [drill, report, asleep, open_tab("/")]
+  for key in ["1", "2", "3"] { drill.press(key) }
+  expect tabs.all(shows_only_the_message) and drill.stored_file("agents/ada")?.text() == record
+  expect editor.value("Product") == "Brightwell electric kettle"
+  expect editor.has_text(css(".alert"), "couldn't be read") and editor.is_visible("Not saved yet")
+
+  editor.set_storage_full(true)
+  editor.click("Save recall")
+  expect tabs.all(shows_only_the_message)
+  editor.set_storage_full(false)
+  editor.click("Save recall")
+  expect tabs.all(tab => tab.has_text(css("main"), "Brightwell electric kettle"))
+  expect [drill, asleep].map(status) == ["In training", "In training"]
+  expect editor.count(css("main .alert")) == 0 and editor.is_disabled("Save recall")
+}
