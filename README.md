@@ -13,13 +13,6 @@ It's written in Stet, whose pages are experimental. It has no server, and has on
     stet prove
     stet release        # writes the site to site/dist
 
-## Questions for the owner
-
-The brief doesn't settle these, and each can have the wrong person reported as ready. Please decide them before a release.
-
-1. **Should any mistake that can't be saved bring a hold?** Today only a clearing does. After another mistake, an agent who reloads despite the browser's warning is ready again. The alternative holds them for an hour over a false alarm.
-2. **Should Team report at all when the saved recall can't be read?** Today it warns, and reports on the sample. The CSV has no warning and names no recall, so someone who passed the sample is Ready in it.
-
 ## The rules
 
 1. **Both ends of a listed range are covered.** An exception's range includes its ends too, and only takes codes out of its own batch.
@@ -27,6 +20,7 @@ The brief doesn't settle these, and each can have the wrong person reported as r
 3. **An agent who recently cleared a recalled product is never reported as ready.**
 4. **Nobody is ready without having answered rightly on every end of a range that matters.** An end *matters* if a code that was made lies on it, and would get the other verdict if the range left that value out. That goes for numbers and dates, in batches and exceptions. Each such end has a check that asks only such codes, whole, and gets no second if another check does that already. A miss counts toward its segment or exception, and the debrief names the range.
 5. **No spacing of a name, now or in a record saved earlier, gets an agent out of a hold.** Any run of white space counts as one space, and characters that print nothing are ignored, as are case and how an accent was typed. A name with nothing else in it is refused. Records that were saved under names which now match are one agent, with the answers and the holds of them all, who is on the team if any of them was.
+6. **Nobody is drilled or reported on the sample in place of a recall that can't be read.** Drill and Team then show only a message, with a link to Recall, and the keys answer nothing. Recall opens on the sample, with a warning. Saving any sound recall there, even the untouched sample, brings them back in every tab. Records and holds are kept throughout. A browser that has never saved a recall opens on the sample.
 
 The brief leaves these open, and this is what was decided.
 
@@ -37,7 +31,7 @@ The brief leaves these open, and this is what was decided.
 - Changing the codes or the batches makes everyone qualify again. Rewording doesn't, and going back to an earlier notice brings back the answers to it.
 - When records are joined, calls that were taken under one name don't work off the other's hold. It keeps the calls and the time that it had left.
 - Names are shown with single spaces, and without what prints nothing. An old record whose name had nothing else stays on Team until it's taken off, but nobody can sign in to it.
-- The editor asks before it drops unsaved work, or saves over a recall that another tab has changed. Text that's left in a list's field counts as a code, and has to be on the list.
+- The editor asks before it drops unsaved work, or saves over a recall that another tab has changed. A recall that can't be read is replaced with no question, and work that was begun before the damage stays in the form. Text that's left in a list's field counts as a code, and has to be on the list.
 - An agent *overlooks* a topic if they missed at least two of their last ten calls on it.
 
 ## When saving fails
@@ -46,6 +40,7 @@ Each agent's recent clearings are also kept in a small *note*, apart from their 
 
 - A clearing that the record has lost is put back from the note.
 - A note that's gone or damaged counts as a clearing. Nobody knows when that was, so its hour runs from when the agent's record is next saved.
+- A mistake that isn't a clearing brings no hold, even if it can't be saved.
 - Calls are paused once a save fails, and the agent is offered "Try saving again". So the drill needs a browser that allows storage.
 - A record that couldn't be saved takes in whatever other tabs save meanwhile, so saving it later keeps their answers.
 - If the browser refuses to read the records, Drill and Team say so, and no record is changed.
@@ -89,7 +84,7 @@ Everything else, including that the drill's calls do bring a careful agent to be
 - A notice is known by a 64-bit fingerprint, so no proof could say that two always differ. The tests change each kind of field in turn, and compare some 10,000 small notices.
 - Made-up agents with one habit each take the drill, which has to name that habit.
 - The page tests answer calls from their own copy of the sample notice, and read back the debrief, the report and the editor. Some use several tabs at once.
-- Others fill the storage, damage a record or a note, and let a tab save an older copy. That's in a simulated browser. test/refused_storage.py has Chromium refuse a read, and all storage.
+- Others fill the storage, damage the recall, a record or a note, join records that were saved under several spacings, and let a tab save an older copy. That's in a simulated browser. test/refused_storage.py has Chromium refuse a read, and all storage.
 
 Two things are checked at run time. A saved recall is built again as it's loaded, and a note has to hold nothing but clearings.
 

@@ -41,19 +41,18 @@ view Page() {
       </nav>
     </header>
     <main class="flow">
-      if current.is_unreadable {
-        <p class="alert danger" role="alert">
-          "The saved recall couldn't be read, so this is the sample."
-        </p>
-      }
-      match @screen {
+      match (@screen, current.plan) {
         _ if team.is_loading => <span class="spinner" role="status" aria-label="Loading"></span>
-        :drill | :team if team.is_unavailable => <p class="alert danger" role="alert">
+        (:recall, _) => <Editor/>
+        (_, none) => <p class="alert danger" role="alert">
+          "The saved recall can't be read, so there are no calls and no report. "
+          <a href="?screen=recall">"Open Recall"</a>" and save one to bring them back."
+        </p>
+        _ if team.is_unavailable => <p class="alert danger" role="alert">
           "This browser won't let the page read the agents' records. Check that it allows this site to store data, and reload."
         </p>
-        :drill => <Drill/>
-        :team => <Report/>
-        :recall => <Editor/>
+        (:drill, some(plan)) => <Drill plan={plan}/>
+        (:team, some(plan)) => <Report plan={plan}/>
       }
     </main>
     <dialog.ConfirmDialog/>

@@ -1,7 +1,7 @@
 // The drill: an agent takes calls, with the notice beside them.
 import ../notice/notice { Notice }
 import ../rules/agents { Agent }
-import ../state/current
+import ../rules/syllabus { Syllabus }
 import ../state/line
 import ../state/team
 import ./call { CallCard }
@@ -9,18 +9,18 @@ import ./debrief { Debrief }
 import ./headset { Headset }
 import ./welcome { Welcome }
 
-pub view Drill() {
+pub view Drill(plan: Syllabus) {
   <div class="beside-notice">
-    if team.seated is some(agent) { <Desk agent={agent}/> } else { <Welcome/> }
+    if team.seated is some(agent) { <Desk agent={agent} plan={plan}/> } else { <Welcome plan={plan}/> }
     <div class="notice-pane">
-      <Notice recall={current.plan.recall} reading={line.answered_reading}/>
+      <Notice recall={plan.recall} reading={line.answered_reading}/>
     </div>
   </div>
 }
 
-view Desk(agent: Agent) {
+view Desk(agent: Agent, plan: Syllabus) {
   <div class="stack">
-    <Headset agent={agent} plan={current.plan}/>
+    <Headset agent={agent} plan={plan}/>
     if not team.can_record {
       <div class="alert danger" role="alert">
         <p>
@@ -30,9 +30,9 @@ view Desk(agent: Agent) {
       </div>
     }
     if line.call is some(on_line) {
-      <CallCard recall={current.plan.recall} call={on_line}/>
+      <CallCard recall={plan.recall} call={on_line}/>
       if line.attempt is some(attempt) {
-        <Debrief recall={current.plan.recall} call={on_line} attempt={attempt}/>
+        <Debrief recall={plan.recall} call={on_line} attempt={attempt}/>
       }
     }
   </div>

@@ -2,17 +2,17 @@
 import avatar { Avatar }
 import icons { Icon }
 import ../rules/names { tidy }
-import ../state/current
+import ../rules/syllabus { Syllabus }
 import ../state/line
 import ../state/team
 import ./twins { TwinCodes }
 
-pub view Welcome() {
+pub view Welcome(plan: Syllabus) {
   <section class="panel welcome">
     <p class="kicker">"A drill for recall hotlines"</p>
     <h1>"They look alike. Only one is recalled."</h1>
-    if current.plan.checks.first() is some(check) and check.questions[0].twin is some(twin) {
-      <TwinCodes recall={current.plan.recall} code={check.questions[0].reading.code} twin={twin}/>
+    if plan.checks.first() is some(check) and check.questions[0].twin is some(twin) {
+      <TwinCodes recall={plan.recall} code={check.questions[0].reading.code} twin={twin}/>
     }
     <p class="pitch">
       "Made-up callers will read you codes from the very edges of this notice. Some labels are smudged, and some are torn. "

@@ -36,6 +36,7 @@ pub view Editor() {
   var begun_from = @unsaved_from.value else current.draft
   live outcome = outcome_of(@draft)
   live is_changed = @draft != current.draft
+  live needs_saving = @is_changed or current.is_unreadable
 
   task keep_work {
     restart on @draft, @is_changed
@@ -69,6 +70,11 @@ pub view Editor() {
     }
   }
 
+  if current.is_unreadable {
+    <p class="alert danger" role="alert">
+      "The saved recall couldn't be read, so the form goes back to the sample. Drill and Team are stopped until a recall is saved."
+    </p>
+  }
   <header>
     <hgroup>
       <h1>"Set up the recall"</h1>
@@ -94,12 +100,12 @@ pub view Editor() {
         </p>
         <BatchFields draft={edit @draft}/>
       </section>
-      <div class="row save-bar" class.changed={@is_changed}>
-        <span role="status">{summary(@outcome, @is_changed)}</span>
+      <div class="row save-bar" class.changed={@needs_saving}>
+        <span role="status">{summary(@outcome, @needs_saving)}</span>
         <button type="button" class="ghost end" disabled={not @is_changed} on.click={discard()}>
           "Discard"
         </button>
-        <button class="primary" disabled={not @is_changed or @outcome is :flawed(_)}>
+        <button class="primary" disabled={not @needs_saving or @outcome is :flawed(_)}>
           "Save recall"
         </button>
       </div>
@@ -108,10 +114,10 @@ pub view Editor() {
   </div>
 }
 
-fn summary(outcome: Outcome, is_changed: Bool) -> Text {
+fn summary(outcome: Outcome, needs_saving: Bool) -> Text {
   match outcome {
     :flawed(problems) => "{problems.size.with_noun("thing", "things")} to finish"
-    :sound(_) if is_changed => "Not saved yet"
+    :sound(_) if needs_saving => "Not saved yet"
     :sound(_) => "The team is drilling this recall"
   }
 }

@@ -51,8 +51,8 @@ test "a file that isn't a recall changes nothing" {
   expect tab.is_visible("That file isn't a recall from this page.") and tab.is_disabled("Discard")
 }
 
-test "if the saved recall is damaged, the page says that it's showing the sample" {
-  tab = open_tab("/")
+test "if the saved recall is damaged, the editor says that it's showing the sample" {
+  tab = open_tab("/?screen=recall")
   expect tab.count(css(".alert")) == 0
   tab.store(:unsent, "recall", `{"product":"Ladder","segments":[],"batches":[]}`)
   tab.reload()

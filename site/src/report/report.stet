@@ -8,23 +8,23 @@ import ../rules/agents { Tally }
 import ../rules/coaching { calls_per_topic, topic_scores }
 import ../rules/readiness { Status }
 import ../rules/roster { Row }
+import ../rules/syllabus { Syllabus }
 import ../state/clock
-import ../state/current
 import ../state/team
 import ./record { AgentRecord }
 import ./standing { StatusBadge }
 
-pub view Report() {
+pub view Report(plan: Syllabus) {
   live rows = team.members
-    .map(agent => Row.of(agent, current.plan, clock.now))
+    .map(agent => Row.of(agent, plan, clock.now))
     .sorted_by(row => Int(row.status))
 
   fn download() {
-    Files.download(File([roster.to_csv(@rows, current.plan)], "readiness.csv"))
+    Files.download(File([roster.to_csv(@rows, plan)], "readiness.csv"))
   }
 
   <header>
-    <hgroup><h1>"Who's ready for the phones"</h1><p>{current.plan.recall.product}</p></hgroup>
+    <hgroup><h1>"Who's ready for the phones"</h1><p>{plan.recall.product}</p></hgroup>
     if team.has_samples {
       <button class="ghost" on.click={team.remove_samples()}>"Remove the sample team"</button>
     }
@@ -44,7 +44,7 @@ pub view Report() {
       <p>
         "Agents appear here once they start the drill. To see how it looks, let five made-up agents take it."
       </p>
-      <button class="primary" on.click={team.add_samples()}>"Add a sample team"</button>
+      <button class="primary" on.click={team.add_samples(plan)}>"Add a sample team"</button>
     </div>
   } else {
     <dl class="totals">
@@ -55,13 +55,13 @@ pub view Report() {
         </div>
       }
     </dl>
-    <TeamTable rows={@rows}/>
+    <TeamTable rows={@rows} plan={plan}/>
   }
-  <WhatReadyMeans/>
+  <WhatReadyMeans plan={plan}/>
   if team.members.first_where(agent => agent.name == router.query("agent")) is some(agent) {
     <AgentRecord
       agent={agent}
-      plan={current.plan}
+      plan={plan}
       on.close={close_record()}
       on.remove={
         team.remove(agent.name)
@@ -73,11 +73,11 @@ pub view Report() {
 
 fn close_record() { router.return_to("?screen=team") }
 
-view TeamTable(rows: List<Row>) {
-  live topic_columns = List.filled_by(current.plan.topics().size, at => {
+view TeamTable(rows: List<Row>, plan: Syllabus) {
+  live topic_columns = List.filled_by(plan.topics().size, at => {
     data_table.column(
       "topic-{at}",
-      current.plan.topics()[at].name(current.plan.recall),
+      plan.topics()[at].name(plan.recall),
       cell_class: "wide-only",
       has_data: false,
     )
@@ -90,7 +90,7 @@ view TeamTable(rows: List<Row>) {
     data_table.column("overlooks", "Overlooks", cell_class: "wrap"),
   ] + @topic_columns
   live table = data_table.table(rows, row => row.name, @columns, default_sort: "status")
-  live scores = Map.of(team.members, agent => (agent.name, topic_scores(agent, current.plan)))
+  live scores = Map.of(team.members, agent => (agent.name, topic_scores(agent, plan)))
 
   <div class="panel">
     <data_table.Table table={@table} label="Agents">
@@ -108,7 +108,7 @@ view TeamTable(rows: List<Row>) {
             </a>
             "status" => <StatusBadge status={row.status}/>
             "checks_passed" => <span class="checks">
-              "{row.checks_passed} of {current.plan.checks.size}"
+              "{row.checks_passed} of {plan.checks.size}"
             </span>
             else => <span class="overlooks">{row.overlooks}</span>
           }
@@ -133,13 +133,13 @@ view Heat(tally: Tally) {
   </span>
 }
 
-view WhatReadyMeans() {
+view WhatReadyMeans(plan: Syllabus) {
   <h2 class="kicker meaning-title">"An agent is ready when"</h2>
   <div class="columns meaning">
     <div>
       <h3>"Every check is passed"</h3>
       <p>
-        "This notice has {current.plan.checks.size}: both sides of each edge, each end of a range that matters, and each kind of gap. A miss takes two right answers in a row to make up."
+        "This notice has {plan.checks.size}: both sides of each edge, each end of a range that matters, and each kind of gap. A miss takes two right answers in a row to make up."
       </p>
     </div>
     <div>

@@ -1,4 +1,3 @@
-import json
 import test_tabs { BrowserTab, css, open_tab }
 import ../steps { answer_rightly, play_until, sign_in }
 
@@ -74,4 +73,36 @@ test "however a recall is damaged, no tab has the sample in its place, until tha
   expect tabs.all(tab => tab.has_text(css("main"), "Brightwell electric kettle"))
   expect [drill, asleep].map(status) == ["In training", "In training"]
   expect editor.count(css("main .alert")) == 0 and editor.is_disabled("Save recall")
+}
+
+test "work that was begun before the damage is kept, and saved with no question about another tab" {
+  tab = open_tab("/?screen=recall")
+  tab.type("Product", "Teapot")
+  tab.click("Save recall")
+  tab.type("Product", "Urn")
+  tab.store(:unsent, "recall", "[")
+  tab.click("Save recall")
+  tab.click("Drill")
+  expect tab.texts(css(".notice h2")) == ["Urn"]
+}
+
+test "a tab can save the same recall again, each time that it's damaged" {
+  tab = open_tab("/?screen=recall")
+  for cut_short in [`{"product":"Lad`, `{"product":"Tea`] {
+    tab.store(:unsent, "recall", cut_short)
+    tab.click("Save recall")
+    expect open_tab("/").is_visible("Your name")
+    expect tab.stored(:unsent, "recall.replaced") == cut_short
+  }
+}
+
+test "a tab that was open before the damage has the sample too, and can put the old recall back" {
+  tab = open_tab("/?screen=recall")
+  tab.type("Product", "Teapot")
+  tab.click("Save recall")
+  tab.store(:unsent, "recall", "[")
+  expect tab.value("Product") == "Brightwell electric kettle"
+  tab.type("Product", "Teapot")
+  tab.click("Save recall")
+  expect open_tab("/").texts(css(".notice h2")) == ["Teapot"]
 }

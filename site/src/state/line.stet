@@ -16,11 +16,11 @@ var last_answered: Answered? = none
 // An answered call stays on the line until the agent moves on, or the agent or the notice changes.
 live answered: Answered? = match @last_answered {
   some(last)
-    if team.seated?.name == last.agent_name and last.attempt.edition == current.plan.edition => last
+    if team.seated?.name == last.agent_name and last.attempt.edition == current.plan?.edition => last
   else => none
 }
 
-live waiting: Call? = if team.seated is some(agent) { next_call(agent, current.plan) } else { none }
+live waiting: Call? = if team.seated is some(agent) and current.plan is some(plan) { next_call(agent, plan) } else { none }
 
 pub live call: Call? = if @answered is some(last) { last.call } else { @waiting }
 pub live attempt: Attempt? = @answered?.attempt
@@ -34,8 +34,9 @@ pub fn answer(given: Verdict) {
 
   if not @can_answer { return }
   (some(agent), some(asked)) = copy (team.seated, @call) else return
+  plan = current.plan else return
   clock.catch_up()
-  made = asked.answered(current.plan, given, clock.now)
+  made = asked.answered(plan, given, clock.now)
   team.record(agent.name, made)
   @last_answered = Answered { agent_name: agent.name, call: asked, attempt: made }
 }

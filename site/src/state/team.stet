@@ -6,6 +6,7 @@ import widgets/toasts
 import ../rules/agents { Agent, Attempt, merged, with_hold_of }
 import ../rules/names { key_of, tidy }
 import ../rules/notes { Namesake, Note, gathered, restored }
+import ../rules/syllabus { Syllabus }
 import ../rules/trainees { practice, sample_team }
 import ./clock
 import ./current
@@ -62,7 +63,7 @@ pub live can_record = @seated?.expects_note == true
 
 // Records that couldn't be read may have some.
 pub live has_progress = @is_unavailable
-  or @members.any(agent => agent.attempts.any(attempt => attempt.edition == current.plan.edition))
+  or @members.any(agent => agent.attempts.any(attempt => attempt.edition == current.plan?.edition))
 
 pub live has_samples = @members.any(agent => sample_team.any(((name, _)) => name == agent.name))
 
@@ -167,11 +168,11 @@ fn join(name: Str) { change(name, agent => agent.is_on_team = true) }
 // The record is kept, so that leaving and joining again can't lift a hold.
 fn leave(name: Str) { change(name, agent => agent.is_on_team = false) }
 
-pub fn add_samples() {
-  calls = min(current.plan.checks.size + 15, max_sample_calls)
+pub fn add_samples(plan: Syllabus) {
+  calls = min(plan.checks.size + 15, max_sample_calls)
   for (name, habit) in sample_team {
     join(name)
-    change(name, agent => practice(edit agent, habit, current.plan, calls, clock.now))
+    change(name, agent => practice(edit agent, habit, plan, calls, clock.now))
   }
 }
 
