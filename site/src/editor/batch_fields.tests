@@ -1,4 +1,7 @@
 import test_tabs { BrowserTab, css, open_tab }
+import ../rules/samples
+import ../rules/sharing
+import ../rules/drafts { Draft }
 
 with test_tabs
 
@@ -68,4 +71,23 @@ test "a search that's left in a field isn't taken for a blank" {
   tab.focus("Product")
   expect tab.texts(css(".problems li")) == ["Exception A1, Model: GLASS isn't in the list."]
   expect tab.is_disabled("Save recall")
+}
+
+fn open_file(draft: Draft) -> BrowserTab {
+  tab = open_tab("/?screen=recall")
+  tab.add_file("recall.json", "application/json", sharing.write(draft).bytes)
+  tab.type(css("input[type=file]"), "recall.json")
+  tab
+}
+
+test "a code that a file picks twice is shown once, and one click takes it out" {
+  var draft = samples.kettles()
+  draft.batches.truncate(1)
+  draft.batches[0].rule.limits[1].picked = ["LD", "LD", "LZ"]
+  tab = open_file(draft)
+  expect terms(tab)[3..6] == ["LD Leeds", "LZ Linz", "9 Mar 2026 to 17 Apr 2026"]
+  expect tab.count("Remove: LD Leeds") == 1 and tab.count("Remove: LZ Linz") == 1
+  tab.click("Remove: LD Leeds")
+  expect terms(tab)[3..5] == ["LZ Linz", "9 Mar 2026 to 17 Apr 2026"]
+  expect tab.count("Remove: LD Leeds") == 0 and tab.count("Remove: LZ Linz") == 1
 }
