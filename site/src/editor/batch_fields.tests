@@ -1,7 +1,8 @@
+import random
 import test_tabs { BrowserTab, css, open_tab }
 import ../rules/samples
 import ../rules/sharing
-import ../rules/drafts { Draft }
+import ../rules/drafts { BatchDraft, Draft, LimitDraft, RuleDraft }
 
 with test_tabs
 
@@ -90,4 +91,28 @@ test "a code that a file picks twice is shown once, and one click takes it out" 
   tab.click("Remove: LD Leeds")
   expect terms(tab)[3..5] == ["LZ Linz", "9 Mar 2026 to 17 Apr 2026"]
   expect tab.count("Remove: LD Leeds") == 0 and tab.count("Remove: LZ Linz") == 1
+}
+
+test "however often a saved recall picks its codes, the form and the notice have each once" {
+  set_time_limit(120s)
+  var rng = random.new(each(1, 2, 3, 4)), draft = samples.kettles(), wanted = List<Text>()
+  models: List<Text> = ["K20 Classic", "K26 Glass", "K28 Glass Pro", "K70 Travel"]
+  var rules = List<RuleDraft>()
+  for _ in 0..2 {
+    picks = List.filled_by(rng.between(2, 7), _ => models[rng.below(4)])
+    picked = picks.map(model => Text(model[..3]))
+    rules.push(RuleDraft { limits: [LimitDraft { segment_id: 1, picked }] })
+    wanted.append(models.filter(model => picks.has(model)))
+  }
+
+  draft.batches = [BatchDraft { rule: rules[0], exceptions: [rules[1]] }]
+  tab = open_tab("/?screen=recall")
+  tab.store(:unsent, "recall", sharing.write(draft))
+  for model in models {
+    expect tab.count("Remove: {model}") == wanted.count(one => one == model)
+  }
+
+  expect tab.texts(css(".batch dd > span")) == wanted
+  tab.click("Drill")
+  expect tab.texts(css(".batch dd > span")) == wanted
 }

@@ -137,6 +137,11 @@ test "the kettles keep the edition that saved records have" {
   expect Syllabus(build(samples.kettles())).edition == "1fc743e2dbd586a0"
 }
 
+test "so does a recall that was saved with a code picked twice" {
+  expect edition_after(draft => draft.batches[0].rule.limits[1].picked = ["LD", "LD", "LZ"])
+    == "d9a6cc356094d080"
+}
+
 // A code of one segment, and one batch.
 fn simple_recall(segment: Segment, spans: List<Span>) -> Recall {
   batch = Batch { rule: Rule { limits: [Limit { segment: 0, spans }] } }
