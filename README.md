@@ -31,7 +31,7 @@ The brief leaves these open, and this is what was decided.
 - Changing the codes or the batches makes everyone qualify again. Rewording doesn't, and going back to an earlier notice brings back the answers to it.
 - When records are joined, calls that were taken under one name don't work off the other's hold. It keeps the calls and the time that it had left.
 - Names are shown with single spaces, and without what prints nothing. An old record whose name had nothing else stays on Team until it's taken off, but nobody can sign in to it.
-- The editor asks before it drops unsaved work, or saves over a recall that another tab has changed. A recall that can't be read is replaced with no question, and work that was begun before the damage stays in the form. Text that's left in a list's field counts as a code, and has to be on the list.
+- The editor asks before it drops unsaved work, or saves over a recall that another tab has changed. A recall that can't be read is replaced with no question, and work that was begun before the damage stays in the form. Text that's left in a list's field counts as a code, and has to be on the list. A code that a file picks twice is shown once.
 - An agent *overlooks* a topic if they missed at least two of their last ten calls on it.
 
 ## When saving fails

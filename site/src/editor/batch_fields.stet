@@ -96,6 +96,7 @@ view RuleFields(
 
 view Picker(segment: SegmentDraft, limit: LimitDraft, label: Str, on.change: LimitDraft) {
   var search = ""
+  live picked = Set.of(limit.picked).keys()  // A file may have a code twice.
   live options = Map.of(
     split_choices(segment.choices),
     choice => (
@@ -114,7 +115,7 @@ view Picker(segment: SegmentDraft, limit: LimitDraft, label: Str, on.change: Lim
     aria-label={label}
     allows_custom={true}
     placeholder={if limit.picked.is_empty() { "Any" } else { "" }}
-    chosen={limit.picked.map(code => @options.get(code) else Option { value: code, label: code })}
+    chosen={@picked.map(code => @options.get(code) else Option { value: code, label: code })}
     options={@options.values().filter(option => text_search.contains(option.label, @search))}
     on.search={@search = value}
     on.change={choose(value)}

@@ -90,8 +90,9 @@ view FitMark(found: Fit) {
   </span>
 }
 
+// A file may pick a code twice. That's part of its edition, so the repeat is only left out here.
 view Values(segment: Segment, spans: [Span]) {
-  for span in spans key span.first {
+  for span in Set.of(spans).keys() key span.first {
     if segment.kind is :listed(choices) {
       for value in span.first..=span.last {
         <span><code>{choices[value].code}</code>" {choices[value].label}"</span>
