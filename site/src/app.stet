@@ -44,10 +44,12 @@ view Page() {
       match (@screen, current.plan) {
         _ if team.is_loading => <span class="spinner" role="status" aria-label="Loading"></span>
         (:recall, _) => <Editor/>
-        (_, none) => <p class="alert danger" role="alert">
-          "The saved recall can't be read, so there are no calls and no report. "
-          <a href="?screen=recall">"Open Recall"</a>" and save one to bring them back."
-        </p>
+        (_, none) => <div class="alert danger" role="alert">
+          <p>
+            "The saved recall can't be read, so there are no calls and no report. "
+            <a href="?screen=recall">"Open Recall"</a>" and save one to bring them back."
+          </p>
+        </div>
         _ if team.is_unavailable => <p class="alert danger" role="alert">
           "This browser won't let the page read the agents' records. Check that it allows this site to store data, and reload."
         </p>
