@@ -22,7 +22,7 @@ It's written in Stet, whose pages are experimental. It has no server, and has on
 5. **No spacing of a name, now or in a record saved earlier, gets an agent out of a hold.** Any run of white space counts as one space, and characters that print nothing are ignored, as are case and how an accent was typed. A name with nothing else in it is refused. Records that were saved under names which now match are one agent, with the answers and the holds of them all, who is on the team if any of them was.
 6. **Nobody is drilled or reported on the sample in place of a recall that can't be read.** Drill and Team then show only a message, with a link to Recall, and the keys answer nothing. Recall opens on the sample, with a warning. Saving any sound recall there, even the untouched sample, brings them back in every tab. Records and holds are kept throughout. A browser that has never saved a recall opens on the sample.
 
-The brief leaves these open, and this is what was decided.
+The brief leaves these open, and this is what was decided. No question is open.
 
 - A character is *allowed* if it gives its segment a value that was really made: a listed code, a number in range, or a real day of production. The notice lists those.
 - *Clearing* is saying "not covered" when that's wrong, even if the right answer was to ask for more. In the drill, such a caller's product always is recalled.
@@ -71,7 +71,7 @@ The rules are in site/src/rules, which has no state or views. These hold for eve
 - In both, an agent is ready just when they aren't on hold, got 18 of their last 20 calls on this notice right, and have passed every check, with two right in a row after any miss.
 - A note is made with every recent clearing. A record that's read with it has them all, and is on hold if it had lost one, or if the note that it expects is gone. Any other record is left alone (notes.stet).
 - Merging an unsaved record with a saved one keeps just the answers of both, and expects a note if either did (agents.stet).
-- Joining records from two spacings of a name keeps just the answers of both, and is on the team just when either was. If either is on hold, so is the joined one. It gains the clearings in the other's note, and is on hold if that note is gone (agents.stet and notes.stet).
+- Joining records from two spacings of a name keeps just the answers of both, and is on the team just when either was. If either is on hold, so is the joined one. It gains the clearings in the other's note, and is on hold if the other expects a note that's gone (agents.stet and notes.stet).
 - The answer that gets marked is the one that was given, and it's handed on to be recorded, and the page tries to remove a note that it couldn't save (line.stet and saved_notes.stet, in site/src/state). These two rest on Stet's experimental model of a page.
 - *Only tested:* the rest of saving and loading, including that every record is read with its note, which names match, when records are merged or joined and their answers' order, how long a joined hold has left, whose record an answer goes to, and pausing the calls. So are finding the checks (ready says nothing of a check that wasn't found), telling that a notice has changed, drawing the row and writing the CSV.
 
@@ -82,6 +82,7 @@ Everything else, including that the drill's calls do bring a careful agent to be
 - The edges and their twin codes are compared with a full search, on generated batches that overlap. So are the kinds of smudge that get drilled, on codes of one segment.
 - Rule 4 is compared with a model that leaves out each end in turn and tries every code, on generated batches and exceptions.
 - A notice is known by a 64-bit fingerprint, so no proof could say that two always differ. The tests change each kind of field in turn, and compare some 10,000 small notices.
+- Rule 6 is tried with six kinds of damage, in several tabs. The type of the drill's plan also keeps Drill and Team from being drawn without one.
 - Made-up agents with one habit each take the drill, which has to name that habit.
 - The page tests answer calls from their own copy of the sample notice, and read back the debrief, the report and the editor. Some use several tabs at once.
 - Others fill the storage, damage the recall, a record or a note, join records that were saved under several spacings, and let a tab save an older copy. That's in a simulated browser. test/refused_storage.py has Chromium refuse a read, and all storage.
