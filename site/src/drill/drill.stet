@@ -11,7 +11,11 @@ import ./welcome { Welcome }
 
 pub view Drill(plan: Syllabus) {
   <div class="beside-notice">
-    if team.seated is some(agent) { <Desk agent={agent} plan={plan}/> } else { <Welcome plan={plan}/> }
+    if team.seated is some(agent) {
+      <Desk agent={agent} plan={plan}/>
+    } else {
+      <Welcome plan={plan}/>
+    }
     <div class="notice-pane">
       <Notice recall={plan.recall} reading={line.answered_reading}/>
     </div>

@@ -15,9 +15,8 @@ import ./record { AgentRecord }
 import ./standing { StatusBadge }
 
 pub view Report(plan: Syllabus) {
-  live rows = team.members
-    .map(agent => Row.of(agent, plan, clock.now))
-    .sorted_by(row => Int(row.status))
+  live rows =
+    team.members.map(agent => Row.of(agent, plan, clock.now)).sorted_by(row => Int(row.status))
 
   fn download() {
     Files.download(File([roster.to_csv(@rows, plan)], "readiness.csv"))

@@ -16,11 +16,16 @@ var last_answered: Answered? = none
 // An answered call stays on the line until the agent moves on, or the agent or the notice changes.
 live answered: Answered? = match @last_answered {
   some(last)
-    if team.seated?.name == last.agent_name and last.attempt.edition == current.plan?.edition => last
+    if team.seated?.name == last.agent_name and last.attempt.edition == current.plan?.edition =>
+      last
   else => none
 }
 
-live waiting: Call? = if team.seated is some(agent) and current.plan is some(plan) { next_call(agent, plan) } else { none }
+live waiting: Call? = if team.seated is some(agent) and current.plan is some(plan) {
+  next_call(agent, plan)
+} else {
+  none
+}
 
 pub live call: Call? = if @answered is some(last) { last.call } else { @waiting }
 pub live attempt: Attempt? = @answered?.attempt
