@@ -2,6 +2,14 @@
 // page's rules, so they can tell whether the page marks a call correctly.
 import test_tabs { BrowserTab, css, open_tab, wait }
 import time { Date }
+import ./rules/drafts { Draft }
+import ./rules/sharing
+
+pub fn open_with_saved(draft: Draft, address: Str) -> BrowserTab {
+  tab = open_tab(address)
+  tab.store(:unsent, "recall", sharing.write(draft))
+  tab
+}
 
 pub fn sign_in(name: Str) -> BrowserTab {
   tab = open_tab("/")

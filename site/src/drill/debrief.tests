@@ -1,5 +1,9 @@
 import test_tabs { css, open_tab }
-import ../steps { code_on_label, next_call, right_answer, sign_in, start_as }
+import ../rules/building { build }
+import ../rules/fixtures { heaters }
+import ../rules/readings
+import ../rules/verdicts { decide }
+import ../steps { code_on_label, next_call, open_with_saved, right_answer, sign_in, start_as }
 
 with test_tabs
 
@@ -56,4 +60,36 @@ test "an agent who clears the last lot that was made is told that its range incl
     "You cleared a recalled product.",
     "It fits every line of Batch A. Batch A's Lot range is 100 to 199, and both ends are included.",
   ]
+}
+
+test "until an agent is ready on the heaters, each closest batch is the one with the twin's model" {
+  set_time_limit(120s)
+  (tab, recall) = (open_with_saved(heaters(), "/"), build(heaters()))
+  start_as(tab, "Ada")
+  var debriefs = List<Text>()
+  while tab.texts(css(".standing")) != ["Ready"] {
+    tab.click(decide(recall, readings.parse(recall, code_on_label(tab))).label)
+    reason = tab.texts(css(".reason"))[0]
+    if reason.contains("closest") {
+      [code, twin] = tab.texts(css(".twins code")) else panic("no twin is shown")
+      letter = match twin[..3] {
+        "H10" => "A"
+        "H20" => "B"
+        else => "C"
+      }
+
+      line = if code[..3] == twin[..3] { "Date " } else { "Model {code[..3]}." }
+      expect reason.starts_with("It's closest to Batch {letter}, which doesn't include {line}")
+      debriefs.push("{code} {twin} {reason}")
+    }
+
+    next_call(tab)
+  }
+
+  expect debriefs.has(
+    "H20-260331 H20-260401 It's closest to Batch B, which doesn't include Date 31 Mar 2026."
+  )
+
+  // Only the twin tells this batch from Batch A, whose dates take in all of its own.
+  expect debriefs.any(shown => shown.contains("Batch C, which doesn't include Model"))
 }

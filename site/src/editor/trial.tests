@@ -1,4 +1,6 @@
-import test_tabs { css, open_tab }
+import test_tabs { BrowserTab, css, open_tab }
+import ../rules/fixtures { heaters, ladders }
+import ../steps { open_with_saved }
 
 with test_tabs
 
@@ -14,4 +16,43 @@ test "a code is judged against the recall as it's being edited" {
   tab.type("Batch A: Date to", "")
   tab.type("Batch A: Date to", "2026-04-28")
   expect tab.texts(css("output")) == ["Covered"]
+}
+
+fn reason_for(tab: BrowserTab, code: Str) -> Text {
+  tab.type("Try a code", code)
+  tab.texts(css(".reason")).join(" ")
+}
+
+test "a heater is closest to the batch of its own model, or else to one with its date" {
+  tab = open_with_saved(heaters(), "/?screen=recall")
+  for (code, reason) in [
+    ("H20-260331", "It's closest to Batch B, which doesn't include Date 31 Mar 2026."),
+    ("H30-260816", "It's closest to Batch C, which doesn't include Date 16 Aug 2026."),
+    // This is only a day past Batch A, but two lines of that batch don't fit.
+    ("H20-261001", "It's closest to Batch B, which doesn't include Date 1 Oct 2026."),
+    ("H40-260713", "It's closest to Batch A, which doesn't include Model H40."),
+  ] {
+    expect reason_for(tab, code) == reason
+  }
+}
+
+test "a lot is closest to the nearest range, or to the earlier of two that are as near" {
+  tab = open_with_saved(ladders(), "/?screen=recall")
+  for (letter, lots) in [
+    ("A", "099 200 299"),
+    ("B", "300 399 451 575"),
+    ("C", "576 699 721"),
+  ] {
+    for lot in lots.words() {
+      expect reason_for(tab, lot)
+        == "It's closest to Batch {letter}, which doesn't include Lot {lot}."
+    }
+  }
+}
+
+test "a kettle that isn't covered is told the line or the exception that spares it" {
+  tab = open_tab("/?screen=recall")
+  expect reason_for(tab, "K20-LD-260418-1")
+    == "It's closest to Batch A, which doesn't include Date 18 Apr 2026."
+  expect reason_for(tab, "K20-LD-260320-5") == "It fits Batch A, but Exception A1 takes it out."
 }

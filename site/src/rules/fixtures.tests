@@ -1,6 +1,7 @@
-// A recall that's small enough to work out by hand.
+// Recalls that are small enough to work out by hand.
 import time { Date }
 import ./batches { Batch, Limit, Rule }
+import ./drafts { BatchDraft, Draft, LimitDraft, RuleDraft, SegmentDraft }
 import ./recalls { Recall }
 import ./segments { Choice, Segment }
 import ./spans { Span }
@@ -33,4 +34,33 @@ pub fn toasters() -> Recall {
     ],
     batches: [batch],
   }
+}
+
+// Codes look like H20-260401. Each batch has one model, with dates of its own.
+pub fn heaters() -> Draft {
+  model = SegmentDraft { id: 1, kind: :list, name: "Model", choices: "H10\nH20\nH30\nH40" }
+  made = SegmentDraft { id: 2, kind: :date, name: "Date", from: "2026-01-01", to: "2026-12-31" }
+  batches = [
+    ("H10", "2026-02-01", "2026-09-30"),
+    ("H20", "2026-04-01", "2026-06-30"),
+    ("H30", "2026-05-10", "2026-08-15"),
+  ].map(((picked, from, to)) => batch_of([
+    LimitDraft { segment_id: model.id, picked: [picked] },
+    LimitDraft { segment_id: made.id, from, to },
+  ]))
+
+  Draft { product: "Heater", segments: [model, made], batches }
+}
+
+// A code is just its lot.
+pub fn ladders() -> Draft {
+  lot = SegmentDraft { id: 1, kind: :number, name: "Lot", from: "001", to: "999" }
+  batches = [("100", "199"), ("400", "450"), ("700", "720")]
+    .map(((from, to)) => batch_of([LimitDraft { segment_id: lot.id, from, to }]))
+
+  Draft { product: "Ladder", segments: [lot], batches }
+}
+
+pub fn batch_of(take limits: List<LimitDraft>) -> BatchDraft {
+  BatchDraft { rule: RuleDraft { limits } }
 }
