@@ -3,10 +3,15 @@ import ../rules/ends { End }
 import ../rules/explaining { explain, explain_end, possibilities }
 import ../rules/readings { Reading }
 import ../rules/recalls { Recall }
+import ../rules/segments { Code }
 
-pub view Reasons(recall: Recall, reading: Reading, end: End? = none) {
+pub view Reasons(recall: Recall, reading: Reading, twin: Code? = none, end: End? = none) {
   <p class="reason">
-    if end is some(asked) { {explain_end(recall, asked)} } else { {explain(recall, reading)} }
+    if end is some(asked) {
+      {explain_end(recall, asked)}
+    } else {
+      {explain(recall, reading, twin: twin)}
+    }
   </p>
   if reading.gap is some(gap) {
     <ul class="possibilities" aria-label="What it could be">

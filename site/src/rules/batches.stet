@@ -17,6 +17,12 @@ pub fn Limit.admits(self, code: Code) -> Bool { code.get(@segment) is some(value
 
 pub fn Rule.matches(self, code: Code) -> Bool { @limits.all(limit => limit.admits(code)) }
 
+pub spec fn has_one_line_per_segment(rule: Rule) -> Bool {
+  every at, limit in rule.limits {
+    every earlier in 0..at { rule.limits[earlier].segment != limit.segment }
+  }
+}
+
 pub fn Batch.covers(self, code: Code) -> Bool {
   @rule.matches(code) and not @exceptions.any(exception => exception.matches(code))
 }

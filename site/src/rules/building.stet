@@ -1,7 +1,7 @@
 // Turns a draft into a Recall, or says what's wrong with it. Nothing is guessed or skipped, since a
 // limit that was quietly dropped would change which products are recalled.
 import time { Date }
-import ./batches { Batch, Clause, Limit, Rule }
+import ./batches { Batch, Clause, Limit, Rule, has_one_line_per_segment }
 import ./dates
 import ./drafts { BatchDraft, Draft, LimitDraft, RuleDraft, SegmentDraft, is_unambiguous }
 import ./padding { typed_fits }
@@ -46,6 +46,11 @@ pub fn build(draft: Draft) -> Recall fails Problems {
 
   // So that the claim above leaves out no limit, each has to name just one segment.
   claim if succeeds { draft.fits_the_form() }
+
+  // So a code that's one segment from a covered one misses that one's batch by just one line.
+  claim if succeeds {
+    every batch in result.batches { has_one_line_per_segment(batch.rule) }
+  }
 
   var messages = List<Text>()
   if draft.product.is_blank() { messages.push("Name the product.") }
@@ -172,6 +177,7 @@ spec fn is_batch_for(draft: Draft, parts: [Segment], entry: BatchDraft, batch: B
 fn build_batches(draft: Draft, parts: [Segment], edit messages: List<Text>) -> List<Batch> {
   proved require parts.size == draft.segments.size
   claim messages.size >= old messages.size and result.size == draft.batches.size
+  claim every batch in result { has_one_line_per_segment(batch.rule) }
   claim if messages.is_empty() and draft.fits_the_form() {
     every at, entry in draft.batches { is_batch_for(draft, parts, entry, result[at]) }
   }
@@ -202,6 +208,7 @@ fn build_rule(
 ) -> Rule {
   proved require parts.size == draft.segments.size
   claim messages.size >= old messages.size
+  claim has_one_line_per_segment(result)
   claim if messages.is_empty() and is_unambiguous(draft, rule) {
     is_rule_for(draft, parts, rule, result)
   }

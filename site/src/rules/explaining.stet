@@ -1,5 +1,6 @@
 // Why a call has the verdict that it has.
 import ./batches { Clause, Limit }
+import ./closest { closest_miss }
 import ./ends { End }
 import ./readings { Gap, Reading }
 import ./recalls { Recall }
@@ -60,13 +61,14 @@ pub fn possibilities(recall: Recall, code: Code, gap: Gap) -> List<Possibility> 
   })
 }
 
-pub fn explain(recall: Recall, reading: Reading) -> Text {
+// `twin` is the code that a debrief shows beside this one.
+pub fn explain(recall: Recall, reading: Reading, twin: Code? = none) -> Text {
   if reading.gap is some(gap) { return explain_gap(recall, reading, gap) }
   if recall.batches.find_where(batch => batch.covers(reading.code)) is some(at) {
     return explain_covered(recall, reading.code, at)
   }
 
-  explain_not_covered(recall, reading.code)
+  explain_not_covered(recall, reading.code, twin)
 }
 
 // For a code that hinges on this end. It may lie on the ends of other ranges too.
@@ -112,17 +114,17 @@ fn explain_covered(recall: Recall, code: Code, batch: Size) -> Text {
   words
 }
 
-fn explain_not_covered(recall: Recall, code: Code) -> Text {
-  misfits = recall.batches.map(batch => batch.rule.limits.filter(limit => not limit.admits(code)))
-  batch = misfits.find_min_by(limits => limits.size) else return "No batch is recalled."
-  name = Clause { batch }.name()
-  if misfits[batch].first() is some(limit) {
-    return "It's closest to {name}, which doesn't include {named_value(recall, code, limit)}."
+fn explain_not_covered(recall: Recall, code: Code, twin: Code?) -> Text {
+  if closest_miss(recall, code, twin) is some(miss) {
+    name = Clause { batch: miss.batch }.name()
+    return "It's closest to {name}, which doesn't include {named_value(recall, code, miss.line)}."
   }
 
+  batch =
+    recall.batches.find_where(batch => batch.rule.matches(code)) else return "No batch is recalled."
   exception = recall.batches[batch].exceptions.find_where(rule => rule.matches(code))
     else panic("only an exception spares a code that fits a batch")
-  "It fits {name}, but {Clause { batch, exception }.name()} takes it out."
+  "It fits {Clause { batch }.name()}, but {Clause { batch, exception }.name()} takes it out."
 }
 
 // Such as "Plant LZ", or "Date 9 Mar 2026".

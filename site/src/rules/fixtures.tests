@@ -55,8 +55,9 @@ pub fn heaters() -> Draft {
 // A code is just its lot.
 pub fn ladders() -> Draft {
   lot = SegmentDraft { id: 1, kind: :number, name: "Lot", from: "001", to: "999" }
-  batches = [("100", "199"), ("400", "450"), ("700", "720")]
-    .map(((from, to)) => batch_of([LimitDraft { segment_id: lot.id, from, to }]))
+  batches = [("100", "199"), ("400", "450"), ("700", "720")].map(((from, to)) => batch_of([
+    LimitDraft { segment_id: lot.id, from, to },
+  ]))
 
   Draft { product: "Ladder", segments: [lot], batches }
 }
