@@ -33,10 +33,36 @@ pub fn closest_miss(recall: Recall, code: Code, twin: Code?) -> Miss? {
     }
   }
 
-  at = try recall.batches.find_min_by(batch => misfits(batch, code).size)
+  // Of the batches that rank alike, this takes the earliest.
+  at = try recall.batches.find_min_by(batch => rank(recall, batch, code, twin))
+  proof if twin is some(shown) { twins_batch_misses_by_one(batches, code, shown) }
   Miss { batch: at, line: try misfits(recall.batches[at], code).first() }
+}
+
+// The least is the closest, and each part breaks a tie in those before it.
+fn rank(recall: Recall, batch: Batch, code: Code, twin: Code?) -> (Size, Bool, Size, i128) {
+  lines = misfits(batch, code)
+  ranges = lines.filter(line => not recall.segments[line.segment].is_listed())
+  leaves_out_twin = twin is some(shown) and not batch.covers(shown)
+
+  // Ten segments of 18 digits can add up to more than an Int holds.
+  distance = ranges.sum(line => i128(line.spans[0].distance_to(code[line.segment])))
+  (lines.size, leaves_out_twin, lines.size - ranges.size, distance)
 }
 
 fn misfits(batch: Batch, code: Code) -> List<Limit> {
   batch.rule.limits.filter(limit => not limit.admits(code))
+}
+
+// No batch can miss by fewer lines, so one that covers the twin is always in the tie.
+proof fn twins_batch_misses_by_one(batches: [Batch], code: Code, twin: Code) {
+  claim every segment in 0..code.size {
+    every batch in batches {
+      if differ_only_in(segment, code, twin)
+          and has_one_line_per_segment(batch.rule)
+          and batch.covers(twin) {
+        misfits(batch, code).size <= 1
+      }
+    }
+  }
 }
