@@ -21,6 +21,11 @@ It's written in Stet, whose pages are experimental. It has no server, and has on
 4. **Nobody is ready without having answered rightly on every end of a range that matters.** An end *matters* if a code that was made lies on it, and would get the other verdict if the range left that value out. That goes for numbers and dates, in batches and exceptions. Each such end has a check that asks only such codes, whole, and gets no second if another check does that already. A miss counts toward its segment or exception, and the debrief names the range.
 5. **No spacing of a name, now or in a record saved earlier, gets an agent out of a hold.** Any run of white space counts as one space, and characters that print nothing are ignored, as are case and how an accent was typed. A name with nothing else in it is refused. Records that were saved under names which now match are one agent, with the answers and the holds of them all, who is on the team if any of them was.
 6. **Nobody is drilled or reported on the sample in place of a recall that can't be read.** Drill and Team then show only a message, with a link to Recall, and the keys answer nothing. Recall opens on the sample, with a warning. Saving any sound recall there, even the untouched sample, brings them back in every tab. Records and holds are kept throughout. A browser that has never saved a recall opens on the sample.
+7. **When a debrief names a closest batch and shows a twin, that batch covers the twin, and the segment that it names is the one in which the two codes differ. No reason names a line that the code fits as one that it doesn't.** For a whole code that fits no batch, the *closest* batch is the one with the fewest lines that don't fit, and the reason names the first of those lines. A code that fits a batch, and that an exception takes out, is told that instead. A tie is broken by these, in turn:
+   1. In a debrief that shows a twin, a batch that covers the twin. "Try a code" has no twin, so it may name another batch for the same code.
+   2. The fewest lines of listed codes that don't fit.
+   3. The least distance outside the batch's ranges, in numbers or days, added up.
+   4. The earlier batch.
 
 The brief leaves these open, and this is what was decided. No question is open.
 
@@ -75,6 +80,12 @@ The rules are in site/src/rules, which has no state or views. These hold for eve
 - The answer that gets marked is the one that was given, and it's handed on to be recorded, and the page tries to remove a note that it couldn't save (line.stet and saved_notes.stet, in site/src/state). These two rest on Stet's experimental model of a page.
 - *Only tested:* the rest of saving and loading, including that every record is read with its note, which names match, when records are merged or joined and their answers' order, how long a joined hold has left, whose record an answer goes to, and pausing the calls. So are finding the checks (ready says nothing of a check that wasn't found), telling that a notice has changed, drawing the row and writing the CSV.
 
+**Rule 7**
+
+- A closest batch is found just when there are batches and the code fits none. The line that's chosen is one of that batch's, and the code doesn't fit it (closest.stet).
+- Given a covered twin that differs in one segment, the closest batch covers it, and the line is on that segment. That needs a batch to have at most one line for each segment, which every accepted recall does (closest.stet and building.stet).
+- *Only tested:* the rest of the order in which batches are ranked, that the line is the first that doesn't fit, that the drill's twins are such twins and the debrief hands on the one that it shows, and putting the batch and the line into words.
+
 ## What's only tested
 
 Everything else, including that the drill's calls do bring a careful agent to be ready.
@@ -83,6 +94,7 @@ Everything else, including that the drill's calls do bring a careful agent to be
 - Rule 4 is compared with a model that leaves out each end in turn and tries every code, on generated batches and exceptions.
 - A notice is known by a 64-bit fingerprint, so no proof could say that two always differ. The tests change each kind of field in turn, and compare some 10,000 small notices.
 - Rule 6 is tried with six kinds of damage, in several tabs. The type of the drill's plan also keeps Drill and Team from being drawn without one.
+- Rule 7 is compared with a slow model, on every code of generated notices and every twin that their drills could show.
 - Made-up agents with one habit each take the drill, which has to name that habit.
 - The page tests answer calls from their own copy of the sample notice, and read back the debrief, the report and the editor. Some use several tabs at once.
 - Others fill the storage, damage the recall, a record or a note, join records that were saved under several spacings, and let a tab save an older copy. That's in a simulated browser. test/refused_storage.py has Chromium refuse a read, and all storage.
