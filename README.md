@@ -26,6 +26,10 @@ It's written in Stet, whose pages are experimental. It has no server, and has on
    2. The fewest lines of listed codes that don't fit.
    3. The least distance outside the batch's ranges, in numbers or days, added up.
    4. The earlier batch.
+8. **An agent's answers and standing are the same in whatever order files of results are added, and however often.** An answer counts once, by whatever route it came. Answers go by their times, but each desk's keep their order, even if its clock was put back. If answers from two desks have the same time, a wrong one is the later.
+9. **One desk's file, added in an empty browser with the same recall, gives its agents the standing that they have at that desk, with the same hold.** Results are all of an agent's answers, on every notice, and any hold, whatever its cause.
+10. **Adding results never loses an answer, and rule 3 holds for a clearing in any file that was added.** A hold's hour runs from the clearing. Later calls at any desk count toward its 20, and earlier ones never do. Answers on another notice count only toward that notice, but their holds count.
+11. **A file takes nobody off the team, and never changes the recall.** Anyone who is on the team in the file joins it here, unless they were taken off here and the file has no new answer of theirs. A file that isn't results, or can't be read in full, is refused whole. Nothing is handed in or added while the recall or the records can't be read.
 
 The brief leaves these open, and this is what was decided. No question is open.
 
@@ -35,6 +39,9 @@ The brief leaves these open, and this is what was decided. No question is open.
 - To be *ready*, an agent also needs 18 of their last 20 calls right, and has to pass every check. There's one for each side of each edge, for the ends in rule 4, and for gaps that matter and gaps that don't. One right answer passes a check, or two in a row after a miss.
 - Changing the codes or the batches makes everyone qualify again. Rewording doesn't, and going back to an earlier notice brings back the answers to it.
 - When records are joined, calls that were taken under one name don't work off the other's hold. It keeps the calls and the time that it had left.
+- When clocks disagree, a hold is kept the longer. A call at another desk counts toward it only if its time is later than the clearing's, and than any that the clearing's desk had reached before its clock was put back.
+- A new answer comes after all that its desk already has, even if some of those came from a desk whose clock is ahead. Otherwise calls that were taken before a clearing could work it off.
+- Someone who only came in a file, in which they were off the team, wasn't *taken off here*. So their own file puts them on the team.
 - Names are shown with single spaces, and without what prints nothing. An old record whose name had nothing else stays on Team until it's taken off, but nobody can sign in to it.
 - The editor asks before it drops unsaved work, or saves over a recall that another tab has changed. A recall that can't be read is replaced with no question, and work that was begun before the damage stays in the form. Text that's left in a list's field counts as a code, and has to be on the list. A code that a file picks twice is shown once.
 - An agent *overlooks* a topic if they missed at least two of their last ten calls on it.
