@@ -1,6 +1,7 @@
 // An agent's record.
 import json { Json }
 import ./readiness { hold_calls, recently_cleared_a_recall }
+import ./stamps { Stamp, all_stamped, desk_named_for, in_order, place_of, stamped }
 import ./verdicts { Verdict }
 
 // One answered call. `code` is what the caller read out, and `edition` is the notice's at the time.
@@ -11,6 +12,7 @@ pub data Attempt is Json {
   code: Text,
   expected: Verdict,
   given: Verdict,
+  stamp: Stamp? = none,
 }
 
 // Other files can add an attempt, but can't change or remove one.
@@ -20,6 +22,8 @@ pub type Agent {
   pub readonly attempts: List<Attempt> = [],
   // Whether a note has ever been saved beside this record. See notes.stet.
   pub expects_note: Bool = false,
+  // What the answers that are given in this browser are stamped with. See stamps.stet.
+  pub desk: Text = "",
 }
   claim every method { (old @attempts).is_prefix_of(@attempts) }
 
@@ -33,12 +37,29 @@ pub fn Attempt.is_right(self) -> Bool { @given == @expected }
 // recalled.
 pub fn Attempt.cleared_a_recall(self) -> Bool { @given == :not_covered and not @is_right() }
 
+pub fn Attempt.desk(self) -> Text { @stamp?.desk else "" }
+
 pub fn Agent.new(name: Str) -> Agent { Agent { name } }
 
 pub fn Agent.record(edit self, take attempt: Attempt) {
   claim @attempts == old @attempts + [old attempt]
 
   @attempts.push(attempt)
+}
+
+// Records an answer that has just been given here, after all the others in a settled record.
+pub fn Agent.answer(edit self, attempt: Attempt) {
+  @record(stamped(attempt, @desk, if @attempts.last() is some(last) { place_of(last) } else { [] }))
+}
+
+// A record as it's judged and saved, with every answer stamped and in its place.
+pub fn settled(agent: Agent) -> Agent {
+  desk = match agent.attempts.first_where(attempt => attempt.stamp is none) {
+    some(first) if agent.desk.is_empty() => desk_named_for(first)
+    else => agent.desk
+  }
+
+  Agent { ..agent, desk, attempts: in_order(all_stamped(agent.attempts, desk)) }
 }
 
 // Joins a saved record to a copy that couldn't be saved. The copy's own answers go in by their

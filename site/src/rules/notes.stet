@@ -5,6 +5,7 @@
 import json { Json }
 import ./agents { Agent, Attempt, joined }
 import ./readiness { hold_calls, hold_time, recently_cleared_a_recall }
+import ./stamps { unstamped }
 
 pub data Note { clearings: List<Attempt> } where clearings.all(noted => noted.cleared_a_recall())
 pub Note is Json { is_saved = true }
@@ -32,13 +33,18 @@ pub fn Note.includes(self, other: Note) -> Bool {
   other.clearings.all(clearing => @clearings.has(clearing))
 }
 
+// The note as it was written before answers had stamps.
+pub fn Note.without_stamps(self) -> Note { Note { clearings: @clearings.map(unstamped) } }
+
 // Stands for a clearing that was lost along with its note. Nobody knows when that was, so it's
 // taken to be now.
 fn lost_clearing(now: Moment) -> Attempt {
   Attempt { at: now, edition: "", check_id: "", code: "", expected: :covered, given: :not_covered }
 }
 
-pub fn is_lost_clearing(attempt: Attempt) -> Bool { attempt == lost_clearing(attempt.at) }
+pub fn is_lost_clearing(attempt: Attempt) -> Bool {
+  unstamped(attempt) == lost_clearing(attempt.at)
+}
 
 // Puts back any clearing that a saved record lacks.
 pub fn restored(saved: Agent, note: Note?, now: Moment) -> Agent {

@@ -267,3 +267,16 @@ test "an old record whose name prints nothing seats nobody, and can be taken off
   tab.reload()
   expect tab.is_visible("Nobody is on the team yet")
 }
+
+test "an old record's hold stays as it was when its answers are stamped, even if storage is full" {
+  var agent = careless("Ada", 50m)
+  practice(edit agent, :careful, kettles, 12, Clock.now() - 3h)
+  tab = opened_on([agent])
+  tab.set_storage_full(each(true, false))
+  for _ in 0..2 {
+    if tab.is_visible("Your name") { start_as(tab, "Ada") }
+    expect tab.has_text(css(".next-step"), "after 8 more calls and 10 minutes.")
+    expect reported() == ["Ada: On hold, 15"]
+    tab.reload()
+  }
+}

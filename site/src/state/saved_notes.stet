@@ -26,6 +26,7 @@ pub fn save(key: Str, note: Note) -> Bool {
 
   is_saved = (read(key) is some(kept) and kept.includes(note))
     or Storage.set(:local, "{prefix}{key}", json.encode(note))
+    or (read(key) is some(older) and older.includes(note.without_stamps()))
   if not is_saved { remove(key) }
   if read(key) is some(kept) { @all[key] = kept } else { _ = @all.swap_remove(key) }
   is_saved

@@ -1,9 +1,10 @@
 // The agents and their records, which are saved in the browser.
 import json
+import page
 import storage
 import tab
 import widgets/toasts
-import ../rules/agents { Agent, Attempt, merged, with_hold_of }
+import ../rules/agents { Agent, Attempt, merged, settled }
 import ../rules/names { key_of, tidy }
 import ../rules/notes { Namesake, Note, gathered, restored }
 import ../rules/syllabus { Syllabus }
@@ -46,7 +47,7 @@ pub live is_unavailable = @records.is_unavailable
 pub live unreadable = @records.unreadable
 
 pub live members = @known_names
-  .map((key, name) => restored(record_of(name), saved_notes.all.get(key), clock.now))
+  .map((key, name) => settled(restored(record_of(name), saved_notes.all.get(key), clock.now)))
   .filter(agent => agent.is_on_team)
   .sorted_by(agent => key_of(agent.name))
 
@@ -88,23 +89,11 @@ action take_in_saves() {
 
   if @records.is_saved { return }
   for key in @changed_keys.keys() {
-    is_apart = await is_apart_on_disk(key)
     saved = await read_from_disk(key) else continue
-    if @records.all.get(key) is some(unsaved) and taken_in(saved, unsaved, is_apart) != unsaved {
-      change(saved.name, agent => agent = taken_in(saved, agent, is_apart))
+    if @records.all.get(key) is some(unsaved) and settled(merged(saved, unsaved)) != unsaved {
+      change(saved.name, agent => agent = merged(saved, agent))
     }
   }
-}
-
-// If only the unsaved copy has been joined to its namesakes, it's the one that has their holds.
-fn taken_in(saved: Agent, unsaved: Agent, is_apart: Bool) -> Agent {
-  both = merged(saved, unsaved)
-  if is_apart { with_hold_of(both, unsaved) } else { both }
-}
-
-fn is_apart_on_disk(key: Str) -> Bool {
-  files = await Storage.files("agents/") else return true
-  files.any(((path, _)) => path != "agents/{key}" and key_of(path["agents/".size..]) == key)
 }
 
 fn read_from_disk(key: Str) -> Agent? {
@@ -119,11 +108,13 @@ fn change(name: Str, make_change: fn(edit Agent)) {
 
   clock.catch_up()
   (key, now) = (key_of(name), clock.now)
-  var agent = record_of(@known_names.get(key) else tidy(name))
+  var agent = settled(record_of(@known_names.get(key) else tidy(name)))
+  if agent.desk.is_empty() { agent.desk = page.uuid() }
   make_change(edit agent)
+  agent = settled(agent)
 
   // While the note can't be saved, its absence keeps the hold, and the record needs no stand-in.
-  whole = restored(agent, saved_notes.read(key), now)
+  whole = settled(restored(agent, saved_notes.read(key), now))
   if saved_notes.save(key, Note.about(whole, now)) {
     agent = whole
     agent.expects_note = true
@@ -187,7 +178,7 @@ pub fn take_seat(name: Str) {
 
 pub fn leave_seat() { @seat.set("") }
 
-pub fn record(name: Str, attempt: Attempt) { change(name, agent => agent.record(attempt)) }
+pub fn record(name: Str, attempt: Attempt) { change(name, agent => agent.answer(attempt)) }
 
 pub fn save_again() {
   name = copy @seated?.name else return
