@@ -1,6 +1,6 @@
 // An agent's record.
 import json { Json }
-import ./readiness { hold_calls, recently_cleared_a_recall }
+import ./readiness { hold_calls, most_calls_owed, recently_cleared_a_recall }
 import ./stamps { Stamp, all_stamped, desk_named_for, in_order, place_of, stamped }
 import ./verdicts { Verdict }
 
@@ -117,7 +117,7 @@ pub fn joined(one: Agent, other: Agent) -> Agent {
 
 // Calls under another name did nothing to work off a hold. So the latest clearing in `part` is
 // moved past them, until it has no more calls after it in `whole` than it has there.
-pub fn with_hold_of(whole: Agent, part: Agent) -> Agent {
+fn with_hold_of(whole: Agent, part: Agent) -> Agent {
   proved require every attempt in part.attempts { whole.attempts.has(attempt) }
   claim every attempt: Attempt { result.attempts.has(attempt) == whole.attempts.has(attempt) }
   claim every now: Moment {
@@ -128,7 +128,7 @@ pub fn with_hold_of(whole: Agent, part: Agent) -> Agent {
   }
 
   at = part.attempts.find_last_where(attempt => attempt.cleared_a_recall()) else return whole
-  calls_since = part.attempts.size - 1 - at
+  calls_since = hold_calls - most_calls_owed(part.attempts)
   if calls_since >= hold_calls
       or whole.attempts.last_items(calls_since + 1).any(attempt => attempt.cleared_a_recall()) {
     return whole

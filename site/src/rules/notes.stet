@@ -4,7 +4,7 @@
 // its absence then counts as a clearing.
 import json { Json }
 import ./agents { Agent, Attempt, joined }
-import ./readiness { hold_calls, hold_time, recently_cleared_a_recall }
+import ./readiness { calls_after, calls_owed, hold_time, recently_cleared_a_recall }
 import ./stamps { unstamped }
 
 pub data Note { clearings: List<Attempt> } where clearings.all(noted => noted.cleared_a_recall())
@@ -14,7 +14,7 @@ pub fn Note.about(agent: Agent, now: Moment) -> Note {
   claim every noted in result.clearings { agent.attempts.has(noted) }
   claim every at in 0..agent.attempts.size {
     attempt = agent.attempts[at]
-    calls_since = agent.attempts.size - 1 - at
+    calls_since = calls_after(agent.attempts, at)
     if attempt.cleared_a_recall() and (calls_since < 20 or now - attempt.at < 1h) {
       result.clearings.has(attempt)
     }
@@ -22,8 +22,10 @@ pub fn Note.about(agent: Agent, now: Moment) -> Note {
 
   var clearings = List<Attempt>()
   for at, attempt in agent.attempts {
-    is_recent = agent.attempts.size - at <= hold_calls or now - attempt.at < hold_time
-    if attempt.cleared_a_recall() and is_recent { clearings.push(attempt) }
+    if not attempt.cleared_a_recall() { continue }
+    if calls_owed(agent.attempts, at) > 0 or now - attempt.at < hold_time {
+      clearings.push(attempt)
+    }
   }
 
   Note { clearings }

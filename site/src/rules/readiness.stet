@@ -51,13 +51,41 @@ pub fn progress(attempts: [Attempt], check: Check) -> Progress {
   if tries.size == 1 or tries[tries.size - 2].is_right() { :passed } else { :mending }
 }
 
+// A desk whose clock was put back can have calls that are placed after a clearing at another desk,
+// though their times are earlier. Those don't count.
+pub spec fn calls_after(attempts: [Attempt], at: Int) -> Int {
+  attempts[at + 1..].count(call => call.desk() == attempts[at].desk() or call.at > attempts[at].at)
+}
+
+// How many more calls a clearing at this position would need.
+pub fn calls_owed(attempts: [Attempt], at: Size) -> Int {
+  require at < attempts.size
+  claim result == max(0, 20 - calls_after(attempts, at))
+
+  var owed = hold_calls
+  for call in attempts[at + 1..] {
+    if owed == 0 { break }
+    if call.desk() == attempts[at].desk() or call.at > attempts[at].at { owed -= 1 }
+  }
+
+  owed
+}
+
+pub fn most_calls_owed(attempts: [Attempt]) -> Int {
+  var most = 0
+  for at, attempt in attempts {
+    if attempt.cleared_a_recall() { most = max(most, calls_owed(attempts, at)) }
+  }
+
+  most
+}
+
 pub spec fn recently_cleared_a_recall(attempts: [Attempt], now: Moment) -> Bool {
   any at in 0..attempts.size {
     attempt = attempts[at]
-    calls_since = attempts.size - 1 - at
     attempt.given == :not_covered
       and attempt.expected != :not_covered
-      and (calls_since < 20 or now - attempt.at < 1h)
+      and (calls_after(attempts, at) < 20 or now - attempt.at < 1h)
   }
 }
 
@@ -66,10 +94,9 @@ pub spec fn recently_cleared_a_recall(attempts: [Attempt], now: Moment) -> Bool 
 fn hold_on(attempts: [Attempt], now: Moment) -> Hold? {
   claim (result is not none) == recently_cleared_a_recall(attempts, now)
 
-  var hold = Hold { calls_left: 0, time_left: 0s }
-  for at, attempt in attempts {
+  var hold = Hold { calls_left: most_calls_owed(attempts), time_left: 0s }
+  for attempt in attempts {
     if not attempt.cleared_a_recall() { continue }
-    hold.calls_left = max(hold.calls_left, hold_calls - (attempts.size - 1 - at))
     hold.time_left = max(hold.time_left, hold_time - (now - attempt.at))
   }
 

@@ -1,4 +1,5 @@
 import ./fixtures { toasters }
+import ./stamps
 import ./verdicts { Verdict }
 
 const morning = Moment.from_ms(1_800_000_000_000)
@@ -96,4 +97,44 @@ test "a new notice takes away readiness, but not a hold" {
   expect standing(agent, revised, morning).status == :not_started
   answer(edit agent, plan, check_for(plan, :covered), :not_covered)
   expect standing(agent, revised, morning).status == :on_hold
+}
+
+// Calls at one desk about a recalled product, at these minutes past the morning's start.
+fn at_desk(desk: Str, calls: [(Verdict, Int)]) -> List<Attempt> {
+  var agent = Agent("Ada")
+  agent.desk = desk
+  for (given, minute) in calls {
+    at = morning + 1m * minute
+    agent.answer(Attempt { at, edition: "", check_id: "", code: "", expected: :covered, given })
+  }
+
+  agent.attempts
+}
+
+fn calls_left(here: [(Verdict, Int)], there: [(Verdict, Int)]) -> Int {
+  both = stamps.in_order(at_desk("here", here) + at_desk("there", there))
+  hold_on(both, morning + 999h)?.calls_left else 0
+}
+
+fn rightly(minutes: [Int]) -> List<(Verdict, Int)> {
+  minutes.map(minute => (Verdict.covered, minute))
+}
+
+test "another desk's calls count toward a hold only if they're later than the clearing" {
+  clearing = [(Verdict.not_covered, 60)]
+  expect calls_left(clearing, rightly([59, 60, 61, 62])) == 18
+
+  // That desk's clock was put back, to before the clearing.
+  expect calls_left(clearing, rightly([70] + List.filled(30, 10))) == 19
+
+  // So was this desk's, but its calls are known to have followed.
+  expect calls_left(clearing + rightly([10, 11, 12]), rightly([30])) == 17
+  expect calls_left(rightly([90]) + clearing, rightly([70, 91])) == 19
+}
+
+test "calls at a desk whose clock is stopped don't work off another desk's clearing at that time" {
+  clearing = [(Verdict.not_covered, 0)]
+  worked_off = clearing + rightly(List.filled(20, 0))
+  expect calls_left(worked_off, []) == 0
+  expect calls_left(worked_off, clearing) == 20 and calls_left(clearing, worked_off) == 20
 }
