@@ -7,6 +7,7 @@ import ../rules/coaching { blind_spots, topic_scores }
 import ../rules/readiness
 import ../rules/syllabus { Syllabus }
 import ../state/clock
+import ../state/handover
 import ../state/team
 
 pub view Headset(agent: Agent, plan: Syllabus) {
@@ -17,7 +18,12 @@ pub view Headset(agent: Agent, plan: Syllabus) {
       <Avatar name={agent.name}/>
       <h1>{agent.name}</h1>
       <StatusBadge status={@judged.status}/>
-      <button class="ghost small end" on.click={team.leave_seat()}>"Switch agent"</button>
+      <div class="row end">
+        <button class="ghost small" on.click={handover.hand_in(agent.name)}>
+          <Icon name={icons.download}/>"Hand in my results"
+        </button>
+        <button class="ghost small" on.click={team.leave_seat()}>"Switch agent"</button>
+      </div>
     </div>
     <CheckMeter agent={agent} plan={plan}/>
     <div class="row notes">

@@ -10,6 +10,7 @@ import ../rules/readiness { Status }
 import ../rules/roster { Row }
 import ../rules/syllabus { Syllabus }
 import ../state/clock
+import ../state/handover
 import ../state/team
 import ./record { AgentRecord }
 import ./standing { StatusBadge }
@@ -26,6 +27,9 @@ pub view Report(plan: Syllabus) {
     <hgroup><h1>"Who's ready for the phones"</h1><p>{plan.recall.product}</p></hgroup>
     if team.has_samples {
       <button class="ghost" on.click={team.remove_samples()}>"Remove the sample team"</button>
+    }
+    if team.has_results {
+      <button on.click={handover.download_all()}><Icon name={icons.download}/>"Download results"</button>
     }
     if not @rows.is_empty() {
       <button on.click={download()}><Icon name={icons.download}/>"Download CSV"</button>

@@ -7,6 +7,7 @@ import widgets/toasts
 import ../rules/agents { Agent, Attempt, merged, settled }
 import ../rules/names { key_of, tidy }
 import ../rules/notes { Namesake, Note, gathered, restored }
+import ../rules/results { Results }
 import ../rules/syllabus { Syllabus }
 import ../rules/trainees { practice, sample_team }
 import ./clock
@@ -24,11 +25,12 @@ live records = storage.records<Agent>("agents")
 live known_names =
   Map.of(@records.all.map((_, agent) => tidy(agent.name)), name => (key_of(name), name))
 
+live stored_keys = Set.of(@records.all.keys() + @unreadable + saved_notes.all.keys()).keys()
+
 // Keys used to have a name's own spacing. These are the ones that still have a record or a note, by
 // the key that they'd have now. They're read with the agent's own, and joined to it at its next
 // save.
-live old_keys = Set.of(@records.all.keys() + @unreadable + saved_notes.all.keys())
-  .keys()
+live old_keys = @stored_keys
   .filter(stored => present_key(stored) != stored)
   .sorted()
   .group_by(stored => present_key(stored))
@@ -47,7 +49,7 @@ pub live is_unavailable = @records.is_unavailable
 pub live unreadable = @records.unreadable
 
 pub live members = @known_names
-  .map((key, name) => settled(restored(record_of(name), saved_notes.all.get(key), clock.now)))
+  .map((_, name) => judged_record(name))
   .filter(agent => agent.is_on_team)
   .sorted_by(agent => key_of(agent.name))
 
@@ -65,6 +67,8 @@ pub live can_record = @seated?.expects_note == true
 // Records that couldn't be read may have some.
 pub live has_progress = @is_unavailable
   or @members.any(agent => agent.attempts.any(attempt => attempt.edition == current.plan?.edition))
+
+pub live has_results = not @stored_keys.is_empty()
 
 pub live has_samples = @members.any(agent => sample_team.any(((name, _)) => name == agent.name))
 
@@ -132,6 +136,10 @@ fn change(name: Str, make_change: fn(edit Agent)) {
 
 fn present_key(stored: Str) -> Text { key_of(@records.all.get(stored)?.name else stored) }
 
+fn judged_record(name: Str) -> Agent {
+  settled(restored(record_of(name), saved_notes.all.get(key_of(name)), clock.now))
+}
+
 // All that's saved under any spacing of a name, but for the note under its own key.
 fn record_of(name: Str) -> Agent {
   key = key_of(name)
@@ -190,4 +198,18 @@ pub action remove(name: Text) {
 
   leave(name)
   if await toasts.show_with_button("{name} is off the team.", "Undo") { join(name) }
+}
+
+// The record is saved first, so that a lost note's hour runs from one time here and in every file.
+pub fn results_of(name: Str) -> Results {
+  clock.catch_up()
+  key = key_of(name)
+  if @known_names.has(key) and @records.all.get(key) != judged_record(name) { change(name, _ => {}) }
+  Results.of(judged_record(name))
+}
+
+// Someone whose record is lost or damaged may still have a hold. Only their key is left to name them.
+pub fn all_results() -> List<Results> {
+  keys = Set.of(@stored_keys.map(stored => present_key(stored))).keys().sorted()
+  keys.map(key => results_of(copy @known_names.get(key) else key))
 }
