@@ -19,6 +19,8 @@ pub data Attempt is Json {
 pub type Agent {
   pub name: Text,
   pub is_on_team: Bool = true,
+  // False for someone who has only come in files, in which they were off the team.
+  pub has_joined_here: Bool = true,
   pub readonly attempts: List<Attempt> = [],
   // Whether a note has ever been saved beside this record. See notes.stet.
   pub expects_note: Bool = false,
@@ -41,6 +43,10 @@ pub fn Attempt.desk(self) -> Text { @stamp?.desk else "" }
 
 pub fn Agent.new(name: Str) -> Agent { Agent { name } }
 
+pub fn Agent.join(edit self) { (@is_on_team, @has_joined_here) = (true, true) }
+
+pub fn Agent.was_taken_off(self) -> Bool { @has_joined_here and not @is_on_team }
+
 pub fn Agent.record(edit self, take attempt: Attempt) {
   claim @attempts == old @attempts + [old attempt]
 
@@ -60,6 +66,10 @@ pub fn settled(agent: Agent) -> Agent {
   }
 
   Agent { ..agent, desk, attempts: in_order(all_stamped(agent.attempts, desk)) }
+}
+
+pub fn with_answers(agent: Agent, more: [Attempt]) -> Agent {
+  Agent { ..agent, attempts: in_order(agent.attempts + more) }
 }
 
 // Joins a saved record to a copy that couldn't be saved. The copy's own answers go in by their
@@ -111,7 +121,13 @@ pub fn joined(one: Agent, other: Agent) -> Agent {
     place += 1
   }
 
-  both = Agent { ..one, attempts, is_on_team: one.is_on_team or other.is_on_team }
+  both = Agent {
+    ..one,
+    attempts,
+    is_on_team: one.is_on_team or other.is_on_team,
+    has_joined_here: one.has_joined_here or other.has_joined_here,
+  }
+
   with_hold_of(with_hold_of(both, one), other)
 }
 

@@ -1,6 +1,7 @@
 // Agents' results as a file, to take from one desk to another.
 import json { Json }
-import ./agents { Agent, Attempt }
+import ./agents { Agent, Attempt, with_answers }
+import ./notes { is_lost_clearing }
 
 // A hold is among the answers, even one that only a note had, or that stands for a lost note.
 pub data Results { name: Text, is_on_team: Bool, attempts: List<Attempt> }
@@ -26,4 +27,26 @@ pub fn write(everyone: [Results]) -> Text {
 pub fn read(text: Str) -> List<Results>? {
   file = json.decode_strict<ResultsFile>(text) catch _ { return none }
   file.agents
+}
+
+// What stands for a lost note brings a hold, but isn't an answer.
+fn Results.answers(self) -> List<Attempt> {
+  @attempts.filter(attempt => not is_lost_clearing(attempt))
+}
+
+pub fn Results.count_new(self, here: Agent) -> Int {
+  known = Set.of(here.attempts)
+  Set.of(@answers().filter(attempt => not known.has(attempt))).size
+}
+
+pub fn Results.are_all_on_other_notices(self, edition: Str) -> Bool {
+  answers = @answers()
+  not answers.is_empty() and answers.all(attempt => attempt.edition != edition)
+}
+
+// Adds an agent's results to their settled record in this browser.
+pub fn added(here: Agent, handed: Results) -> Agent {
+  var agent = with_answers(here, handed.attempts)
+  if handed.is_on_team and (not here.was_taken_off() or handed.count_new(here) > 0) { agent.join() }
+  agent
 }
