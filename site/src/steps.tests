@@ -40,13 +40,13 @@ fn lookalikes(seen: Str, all: [Text]) -> List<Text> {
   )
 }
 
-fn is_recalled_kettle(model: Str, plant: Str, day: Str, line: Str) -> Bool {
+fn is_recalled_kettle(model: Str, plant: Str, day: Str, line: Str, batch_a_ends: Str) -> Bool {
   if model == "K28" { return plant != "LD" and "260601" <= day <= "260624" }
-  model != "K70" and plant == "LD" and "260309" <= day <= "260417" and line < "5"
+  model != "K70" and plant == "LD" and "260309" <= day <= batch_a_ends and line < "5"
 }
 
 // The label of the right button for the call that's showing.
-pub fn right_answer(tab: BrowserTab) -> Text {
+pub fn right_answer(tab: BrowserTab, batch_a_ends: Str = "260417") -> Text {
   code = code_on_label(tab)
   parts = code.split('-').list()
   var found = Set<Bool>()
@@ -54,7 +54,7 @@ pub fn right_answer(tab: BrowserTab) -> Text {
     for plant in lookalikes(parts[1], ["LD", "LZ", "GZ"]) {
       for day in lookalikes(parts[2], kettle_days) {
         for line in lookalikes(parts[3], ["1", "2", "3", "4", "5", "6"]) {
-          found.add(is_recalled_kettle(model, plant, day, line))
+          found.add(is_recalled_kettle(model, plant, day, line, batch_a_ends))
         }
       }
     }

@@ -3,6 +3,7 @@ import avatar { Avatar }
 import browser
 import icons { Icon }
 import router
+import uploads { FileButton }
 import extra/data_table
 import ../rules/agents { Tally }
 import ../rules/coaching { calls_per_topic, topic_scores }
@@ -12,6 +13,7 @@ import ../rules/syllabus { Syllabus }
 import ../state/clock
 import ../state/handover
 import ../state/team
+import ./receipts { Receipts }
 import ./record { AgentRecord }
 import ./standing { StatusBadge }
 
@@ -28,6 +30,9 @@ pub view Report(plan: Syllabus) {
     if team.has_samples {
       <button class="ghost" on.click={team.remove_samples()}>"Remove the sample team"</button>
     }
+    <FileButton accept=".json" on.files={handover.add_files(value)}>
+      <Icon name={icons.folder_open}/>"Add results"
+    </FileButton>
     if team.has_results {
       <button on.click={handover.download_all()}><Icon name={icons.download}/>"Download results"</button>
     }
@@ -40,12 +45,13 @@ pub view Report(plan: Syllabus) {
       "Some records couldn't be read: {team.unreadable.join(", ")}. Their answers no longer count, so those agents may have to start again when they next sign in."
     </p>
   }
+  <Receipts/>
   if @rows.is_empty() {
     <div class="panel nobody">
       <Icon name={icons.headset}/>
       <h2>"Nobody is on the team yet"</h2>
       <p>
-        "Agents appear here once they start the drill. To see how it looks, let five made-up agents take it."
+        "Agents appear here once they start the drill, or once you add their results from other desks. To see how it looks, let five made-up agents take it."
       </p>
       <button class="primary" on.click={team.add_samples(plan)}>"Add a sample team"</button>
     </div>

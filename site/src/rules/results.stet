@@ -1,6 +1,7 @@
 // Agents' results as a file, to take from one desk to another.
 import json { Json }
 import ./agents { Agent, Attempt, with_answers }
+import ./names { tidy }
 import ./notes { is_lost_clearing }
 
 // A hold is among the answers, even one that only a note had, or that stands for a lost note.
@@ -34,14 +35,9 @@ fn Results.answers(self) -> List<Attempt> {
   @attempts.filter(attempt => not is_lost_clearing(attempt))
 }
 
-pub fn Results.count_new(self, here: Agent) -> Int {
+fn Results.count_new(self, here: Agent) -> Int {
   known = Set.of(here.attempts)
   Set.of(@answers().filter(attempt => not known.has(attempt))).size
-}
-
-pub fn Results.are_all_on_other_notices(self, edition: Str) -> Bool {
-  answers = @answers()
-  not answers.is_empty() and answers.all(attempt => attempt.edition != edition)
 }
 
 // Adds an agent's results to their settled record in this browser.
@@ -49,4 +45,18 @@ pub fn added(here: Agent, handed: Results) -> Agent {
   var agent = with_answers(here, handed.attempts)
   if handed.is_on_team and (not here.was_taken_off() or handed.count_new(here) > 0) { agent.join() }
   agent
+}
+
+// What adding them does, as the supervisor is told it.
+pub data Gain { name: Text, new_answers: Int, is_change: Bool, is_all_on_other_notices: Bool }
+
+pub fn Gain.of(here: Agent, handed: Results, edition: Str) -> Gain {
+  answers = handed.answers()
+  Gain {
+    name: tidy(here.name),
+    new_answers: handed.count_new(here),
+    is_change: added(here, handed) != here,
+    is_all_on_other_notices: not answers.is_empty()
+      and answers.all(attempt => attempt.edition != edition),
+  }
 }

@@ -1,8 +1,15 @@
-// Results leaving this browser as files.
+// Results leaving this browser as files, and arriving from other desks.
 import browser
-import ../rules/results { Results }
+import ../rules/results { Gain, Results }
 import ./clock
+import ./current
 import ./team
+
+pub type Outcome = added(List<Gain>) | not_results | nothing_to_add_to
+pub data Receipt { file_name: Text, outcome: Outcome }
+
+// What became of each file, with the latest lot first.
+pub var receipts = List<Receipt>()
 
 pub fn hand_in(name: Str) { download(name, [team.results_of(name)]) }
 
@@ -12,3 +19,32 @@ fn download(whose: Str, everyone: [Results]) {
   when = clock.local_text(Clock.now()).replace(" ", "-").replace(":", "")
   Files.download(File([results.write(everyone)], "results-{whose}-{when}.json"))
 }
+
+// All the files are read before any is added, so that the report is worked out and saved just once.
+pub action add_files(files: List<File>) {
+  queue if running
+
+  var contents = List<List<Results>?>()
+  for file in files {
+    contents.push(results.read(await Files.read_text(file) else ""))
+  }
+
+  var latest = List<Receipt>()
+  for at, file in files {
+    latest.push(Receipt { file_name: Files.name(file), outcome: add(contents[at]) })
+  }
+
+  @receipts = latest + @receipts
+}
+
+fn add(contents: List<Results>?) -> Outcome {
+  everyone = contents else return :not_results
+
+  // Either may have been lost while the files were chosen or read.
+  edition = copy current.plan?.edition else return :nothing_to_add_to
+  if team.is_unavailable { return :nothing_to_add_to }
+
+  :added(everyone.map(handed => team.add(handed, edition)))
+}
+
+pub fn dismiss() { @receipts.clear() }

@@ -7,7 +7,7 @@ import widgets/toasts
 import ../rules/agents { Agent, Attempt, merged, settled }
 import ../rules/names { key_of, tidy }
 import ../rules/notes { Namesake, Note, gathered, restored }
-import ../rules/results { Results }
+import ../rules/results { Gain, Results, added }
 import ../rules/syllabus { Syllabus }
 import ../rules/trainees { practice, sample_team }
 import ./clock
@@ -156,13 +156,13 @@ fn record_of(name: Str) -> Agent {
 fn record_under(key: Str, name: Str) -> Agent {
   if @records.all.get(key) is some(saved) { return saved }
   var agent = Agent(name)
-  agent.is_on_team = false
+  (agent.is_on_team, agent.has_joined_here) = (false, false)
   agent.expects_note = @unreadable.has(key)
   agent
 }
 
 // If the name is already known, that agent keeps their record.
-fn join(name: Str) { change(name, agent => agent.is_on_team = true) }
+fn join(name: Str) { change(name, agent => agent.join()) }
 
 // The record is kept, so that leaving and joining again can't lift a hold.
 fn leave(name: Str) { change(name, agent => agent.is_on_team = false) }
@@ -212,4 +212,14 @@ pub fn results_of(name: Str) -> Results {
 pub fn all_results() -> List<Results> {
   keys = Set.of(@stored_keys.map(stored => present_key(stored))).keys().sorted()
   keys.map(key => results_of(copy @known_names.get(key) else key))
+}
+
+pub fn add(handed: Results, edition: Str) -> Gain {
+  clock.catch_up()
+  here = judged_record(handed.name)
+  if not @records.is_saved or @records.all.get(key_of(handed.name)) != added(here, handed) {
+    change(handed.name, agent => agent = added(agent, handed))
+  }
+
+  Gain.of(here, handed, edition)
 }
