@@ -2,6 +2,7 @@
 import locale
 import ../rules/results { Gain }
 import ../state/handover { Receipt }
+import ../state/team
 
 pub view Receipts() {
   <div role="status">
@@ -23,7 +24,11 @@ view FileReceipt(receipt: Receipt) {
   <li>
     <span class="file muted">{receipt.file_name}</span>
     match receipt.outcome {
-      :added(gains) => <span class="outcome">{summary(gains)}</span>
+      :added(_, _) if not receipt.is_on_disk and not team.has_failed => <span class="outcome">"Saving…"</span>
+      :added(gains, true) if receipt.is_on_disk => <span class="outcome">{summary(gains)}</span>
+      :added(gains, _) => <span class="outcome trouble">
+        "{whose(gains)}: these results couldn't be saved. This browser's storage may be full. Make room, and add the file again before you rely on the report."
+      </span>
       :not_results => <span class="outcome trouble">
         "Refused: it isn't a file of results, or it can't be read in full."
       </span>
@@ -34,8 +39,11 @@ view FileReceipt(receipt: Receipt) {
   </li>
 }
 
+fn whose(gains: [Gain]) -> Text {
+  if gains.is_empty() { "Nobody" } else { locale.list(gains.map(gain => gain.name)) }
+}
+
 fn summary(gains: [Gain]) -> Text {
-  whose = if gains.is_empty() { "Nobody" } else { locale.list(gains.map(gain => gain.name)) }
   new_answers = gains.sum(gain => gain.new_answers)
   news = if new_answers > 0 {
     new_answers.with_noun("new answer", "new answers")
@@ -45,7 +53,7 @@ fn summary(gains: [Gain]) -> Text {
     "nothing was new"
   }
 
-  var text = "{whose}: {news}."
+  var text = "{whose(gains)}: {news}."
   for gain in gains {
     if gain.is_all_on_other_notices {
       text += " {gain.name}'s answers were all on another notice, and count only toward that."

@@ -5,11 +5,18 @@ import ./clock
 import ./current
 import ./team
 
-pub type Outcome = added(List<Gain>) | not_results | nothing_to_add_to
-pub data Receipt { file_name: Text, outcome: Outcome }
+pub type Outcome = added(gains: List<Gain>, has_notes: Bool) | not_results | nothing_to_add_to
+pub data Receipt { file_name: Text, outcome: Outcome, is_on_disk: Bool = false }
 
 // What became of each file, with the latest lot first.
 pub var receipts = List<Receipt>()
+
+// A save that failed is tried again with the next one, so this may come much later.
+task confirm_saves {
+  run while team.is_saved and @receipts.any(receipt => not receipt.is_on_disk)
+
+  for edit receipt in @receipts { receipt.is_on_disk = true }
+}
 
 pub fn hand_in(name: Str) { download(name, [team.results_of(name)]) }
 
@@ -44,7 +51,8 @@ fn add(contents: List<Results>?) -> Outcome {
   edition = copy current.plan?.edition else return :nothing_to_add_to
   if team.is_unavailable { return :nothing_to_add_to }
 
-  :added(everyone.map(handed => team.add(handed, edition)))
+  gains = everyone.map(handed => team.add(handed, edition))
+  :added(gains, has_notes: everyone.all(handed => team.has_note(handed.name)))
 }
 
 pub fn dismiss() { @receipts.clear() }

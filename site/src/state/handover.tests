@@ -1,6 +1,13 @@
+import json
+import random
 import test_tabs { BrowserTab, TestFile, css, open_blank_tab, open_tab, wait }
+import unicode
+import ../rules/agents { Agent }
+import ../rules/building { build }
 import ../rules/samples
 import ../rules/sharing
+import ../rules/syllabus { Syllabus }
+import ../rules/trainees { practice }
 import ../steps { answer_rightly, next_call, play_until, right_answer, sign_in, start_as }
 
 with test_tabs
@@ -249,4 +256,148 @@ test "a file that isn't results, or is cut short, is refused by name and changes
   expect supervisor.is_visible("Nobody is on the team yet")
   expect supervisor.is_visible("Brightwell electric kettle")
   expect add_results(supervisor, cys) == "Cy: 2 new answers."
+}
+
+fn status(tab: BrowserTab) -> Text { tab.texts(css(".standing")).join(", ") }
+
+const kettles = Syllabus(build(samples.kettles()) catch _ { panic("the sample is unsound") })
+
+// A ready agent's record, as it was saved before answers had stamps.
+fn store_old_record(tab: BrowserTab, name: Str, has_note: Bool) {
+  var agent = Agent(name)
+  practice(edit agent, :careful, kettles, 45, Clock.now() - 1h)
+  agent.expects_note = has_note
+  key = unicode.name_key(name)
+  if has_note { tab.store(:local, "note/{key}", `{"clearings":[]}`) }
+  tab.store_file("agents/{key}", json.encode(agent).bytes)
+  tab.reload()
+}
+
+fn clearing_by(name: Str) -> TestFile {
+  desk = at_desk("careless desk", name)
+  clear_a_recall(desk)
+  handed_in(desk)
+}
+
+test "results that can't be saved say so, and keep their hold, until adding them again works" {
+  set_time_limit(120s)
+  Office { supervisor, .. } = first_morning()
+  (careless, watching) = (clearing_by("ANN"), team_at("supervisor"))
+  supervisor.set_storage_full(true)
+  for _ in 0..2 {
+    expect add_results(supervisor, careless).starts_with("Ann: these results couldn't be saved.")
+    expect [supervisor, watching].map(status) == ["On hold, On hold", "On hold, On hold"]
+  }
+
+  // The files that were saved still say so.
+  expect supervisor.texts(css(".outcome")).last() == "Ann: 45 new answers."
+  if each(true, false) { supervisor.reload() }
+  expect status(supervisor) == "On hold, On hold"
+
+  supervisor.set_storage_full(false)
+  expect not add_results(supervisor, careless).contains("couldn't")
+  supervisor.reload()
+  calls = 45 + contents(careless)[0].2
+  expect rows(supervisor)[0] == "Ann,On hold,30,31,{calls}"
+}
+
+test "a hold that can't be saved outlasts a reload, however old the agent's record is" {
+  (name, has_note) =
+    each(("Ann Lee", true), ("Ann Lee", false), ("Ann  Lee", true), ("Ann  Lee", false))
+  (supervisor, careless) = (team_at("supervisor"), clearing_by("Ann Lee"))
+  store_old_record(supervisor, name, has_note)
+  expect status(supervisor) == "Ready"
+  supervisor.set_storage_full(true)
+  expect add_results(supervisor, careless).contains("couldn't be saved")
+  supervisor.reload()
+  expect status(supervisor) == "On hold"
+}
+
+test "right answers that can't be saved bring no hold" {
+  (supervisor, desk) = (team_at("supervisor"), at_desk("desk", "Ann Lee"))
+  answer_rightly(desk, 1)
+  store_old_record(supervisor, each("Ann Lee", "Ann  Lee"), true)
+  supervisor.set_storage_full(true)
+  expect add_results(supervisor, handed_in(desk)).contains("couldn't be saved")
+  supervisor.reload()
+  expect rows(supervisor) == ["Ann Lee,Ready,31,31,45"]
+}
+
+test "an old record's answers count once, even if they were handed in while nothing could be saved" {
+  (desk, supervisor) = (team_at("desk"), team_at("supervisor"))
+  store_old_record(desk, "Ann", true)
+  desk.set_storage_full(true)
+  first = downloaded(desk, "Download results")
+  desk.set_storage_full(false)
+  desk.reload()
+  expect add_results(desk, first) == "Ann: nothing was new."
+  expect add_results(supervisor, first) == "Ann: 45 new answers."
+  ann = at_desk("desk", "Ann")
+  answer_rightly(ann, 1)
+  expect add_results(supervisor, handed_in(ann)) == "Ann: 1 new answer."
+  expect rows(supervisor) == ["Ann,Ready,31,31,46"]
+}
+
+type Damage = older_record | lost_note | damaged_record | both_damaged | no_record
+
+test "a hold travels whatever its cause, with the calls and the time that it has at its desk" {
+  desk = at_desk("desk", "Ann")
+  _ = play_until(desk, "Covered")
+  older = desk.stored_file("agents/ann")?.body
+  desk.click("Not covered")
+  wait(10m)
+  damage = Damage.all[each(0..Damage.all.size)]
+  match damage {
+    :older_record | :lost_note => desk.store_file("agents/ann", older)
+    :damaged_record | :both_damaged => desk.store_file("agents/ann", "[".bytes)
+    :no_record => desk.store_file("agents/ann", none)
+  }
+
+  is_note_lost = damage is :lost_note | :both_damaged
+  if is_note_lost { desk.store(:local, "note/ann", none) }
+  _ = add_results(team_at("other"), downloaded(team_at("desk"), "Download results"))
+  for browser in ["desk", "other"] {
+    minutes = if is_note_lost { 60 } else { 50 }
+    expect at_desk(browser, "Ann")
+      .has_text(css(".next-step"), "20 more calls and {minutes} minutes")
+  }
+}
+
+test "a desk gets a damaged record back from its own file" {
+  desk = at_desk("desk", "Ann")
+  clear_a_recall(desk)
+  next_call(desk)
+  answer_rightly(desk, 3)
+  (file, report) = (handed_in(desk), team_at("desk"))
+  before = rows(report)
+  desk.store_file("agents/ann", "[".bytes)
+  if each(true, false) { _ = at_desk("desk", "Ann") }
+  _ = add_results(report, file)
+  expect rows(report) == before and hold_on(report, "Ann").starts_with("17 more calls")
+}
+
+test "tabs that add files and take calls in turn lose no answer, whichever saves fail" {
+  set_time_limit(120s)
+  var rng = random.new(each(1, 2, 3))
+  (drill, far) = (at_desk("desk", "Ann"), [at_desk("one", "Ann"), at_desk("another", "Ann")])
+  reports = [team_at("desk"), team_at("desk")]
+  for _ in 0..6 {
+    side = rng.below(2)
+    answer_rightly(far[side], 1)
+    reports[side].set_storage_full(rng.below(2) == 0)
+    _ = add_results(reports[side], handed_in(far[side]))
+    reports[side].set_storage_full(false)
+    answer_rightly(drill, 1)
+  }
+
+  for report in reports { _ = add_results(report, handed_in(drill)) }
+  expect rows(team_at("desk"))[0].ends_with(",31,12")
+}
+
+test "while the recall can't be read, nothing can be handed in or added" {
+  (drill, report) = (at_desk("desk", "Ann"), team_at("desk"))
+  buttons = ["Hand in my results", "Add results", "Download results"]
+  expect buttons.all(button => drill.is_visible(button) or report.is_visible(button))
+  drill.store(:unsent, "recall", "[")
+  expect not buttons.any(button => drill.is_visible(button) or report.is_visible(button))
 }

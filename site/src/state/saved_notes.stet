@@ -32,7 +32,10 @@ pub fn save(key: Str, note: Note) -> Bool {
   is_saved
 }
 
-fn remove(key: Str) { _ = Storage.set(:local, "{prefix}{key}", none) }
+pub fn remove(key: Str) {
+  _ = Storage.set(:local, "{prefix}{key}", none)
+  _ = @all.swap_remove(key)
+}
 
 // This asks the browser itself, since `all` may not have heard of another tab's write yet.
 pub fn read(key: Str) -> Note? {

@@ -46,6 +46,8 @@ live seat_key = key_of(@seat.value)
 
 pub live is_loading = @records.is_loading
 pub live is_unavailable = @records.is_unavailable
+pub live is_saved = @records.is_saved
+pub live has_failed = @records.has_failed
 pub live unreadable = @records.unreadable
 
 pub live members = @known_names
@@ -77,6 +79,14 @@ task save_on_opening {
   run while not @is_loading
 
   if not @can_record { save_again() }
+
+  // Anyone's clearing may come in a file once storage is full, and then a note has to be there to
+  // remove.
+  for name in @records.all.values()
+      .filter(agent => not agent.expects_note)
+      .map(agent => agent.name) {
+    change(name, _ => {})
+  }
 }
 
 // A tab that the browser has frozen hears nothing, and one whose read was refused changes nothing.
@@ -204,11 +214,15 @@ pub action remove(name: Text) {
 pub fn results_of(name: Str) -> Results {
   clock.catch_up()
   key = key_of(name)
-  if @known_names.has(key) and @records.all.get(key) != judged_record(name) { change(name, _ => {}) }
+  if @known_names.has(key) and @records.all.get(key) != judged_record(name) {
+    change(name, _ => {})
+  }
+
   Results.of(judged_record(name))
 }
 
-// Someone whose record is lost or damaged may still have a hold. Only their key is left to name them.
+// Someone whose record is lost or damaged may still have a hold. Only their key is left to name
+// them.
 pub fn all_results() -> List<Results> {
   keys = Set.of(@stored_keys.map(stored => present_key(stored))).keys().sorted()
   keys.map(key => results_of(copy @known_names.get(key) else key))
@@ -216,10 +230,19 @@ pub fn all_results() -> List<Results> {
 
 pub fn add(handed: Results, edition: Str) -> Gain {
   clock.catch_up()
-  here = judged_record(handed.name)
-  if not @records.is_saved or @records.all.get(key_of(handed.name)) != added(here, handed) {
+  (key, here) = (key_of(handed.name), judged_record(handed.name))
+  whole = added(here, handed)
+  if not @is_saved or @records.all.get(key) != whole {
     change(handed.name, agent => agent = added(agent, handed))
+  }
+
+  // A record that's still on disk under an old spacing would only miss the note under that.
+  has_new_clearing = not Note.about(here, clock.now).includes(Note.about(whole, clock.now))
+  if has_new_clearing and not has_note(handed.name) {
+    for old_key in copy @old_keys.get(key) else [] { saved_notes.remove(old_key) }
   }
 
   Gain.of(here, handed, edition)
 }
+
+pub fn has_note(name: Str) -> Bool { saved_notes.all.has(key_of(name)) }
