@@ -10,6 +10,13 @@
 
 .agent { display: inline-flex; align-items: center; gap: 0.5rem; color: inherit; text-decoration: none; }
 
+.last-call { font-size: 0.82rem; font-variant-numeric: tabular-nums; white-space: nowrap; }
+
+/* This leaves room for all of the sample's topics on a laptop. */
+@media (min-width: 900px) {
+  .panel :global(:is(th, td):not(.card-top)) { padding-inline: 0.35rem; }
+}
+
 .heat {
   display: inline-block;
   min-width: 3.6rem;

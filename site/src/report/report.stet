@@ -22,7 +22,8 @@ pub view Report(plan: Syllabus) {
     team.members.map(agent => Row.of(agent, plan, clock.now)).sorted_by(row => Int(row.status))
 
   fn download() {
-    Files.download(File([roster.to_csv(@rows, plan)], "readiness.csv"))
+    clock.catch_up()
+    Files.download(File([roster.to_csv(@rows, plan, clock.now, clock.local_text)], "readiness.csv"))
   }
 
   <header>
@@ -34,7 +35,9 @@ pub view Report(plan: Syllabus) {
       <Icon name={icons.folder_open}/>"Add results"
     </FileButton>
     if team.has_results {
-      <button on.click={handover.download_all()}><Icon name={icons.download}/>"Download results"</button>
+      <button on.click={handover.download_all()}>
+        <Icon name={icons.download}/>"Download results"
+      </button>
     }
     if not @rows.is_empty() {
       <button on.click={download()}><Icon name={icons.download}/>"Download CSV"</button>
@@ -51,7 +54,7 @@ pub view Report(plan: Syllabus) {
       <Icon name={icons.headset}/>
       <h2>"Nobody is on the team yet"</h2>
       <p>
-        "Agents appear here once they start the drill, or once you add their results from other desks. To see how it looks, let five made-up agents take it."
+        "Agents appear here once they start the drill, or once you add their results from other desks. To see how it looks, let five made-up agents take the drill."
       </p>
       <button class="primary" on.click={team.add_samples(plan)}>"Add a sample team"</button>
     </div>
@@ -96,6 +99,7 @@ view TeamTable(rows: List<Row>, plan: Syllabus) {
     data_table.column("name", "Agent"),
     data_table.column("status", "Status", cell_class: "card-top"),
     data_table.column("checks_passed", "Checks"),
+    data_table.column("last_call", "Last call"),
     data_table.column("overlooks", "Overlooks", cell_class: "wrap"),
   ] + @topic_columns
   live table = data_table.table(rows, row => row.name, @columns, default_sort: "status")
@@ -118,6 +122,9 @@ view TeamTable(rows: List<Row>, plan: Syllabus) {
             "status" => <StatusBadge status={row.status}/>
             "checks_passed" => <span class="checks">
               "{row.checks_passed} of {plan.checks.size}"
+            </span>
+            "last_call" => <span class="last-call">
+              if row.last_call is some(at) { {clock.local_text(at)} }
             </span>
             else => <span class="overlooks">{row.overlooks}</span>
           }

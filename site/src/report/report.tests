@@ -1,5 +1,5 @@
-import test_tabs { css, open_tab }
-import ../steps { answer_rightly, play_until, sign_in }
+import test_tabs { css, open_blank_tab, open_tab, wait }
+import ../steps { answer_rightly, play_until, sign_in, start_as }
 
 with test_tabs
 
@@ -20,11 +20,13 @@ test "the report and its CSV have each agent's status and checks" {
   expect tab.count(css(".heat.slip")) == 1 and tab.count(css(".heat.habit")) == 0
 
   tab.click("Download CSV")
+  (nine, kettle) = ("2027-03-01 09:00", "Brightwell electric kettle")
   expect tab.downloads()[0].text().lines()[1..] == [
-    "Zoe,Ready,31,31,40,",
-    "Ben,In training,2,31,2,",
-    `"'=Cy","Not started","0","31","0",""`,  // A spreadsheet mustn't take a name for a formula.
-    "Ada,On hold,{right},31,{right + 1},",
+    "Zoe,Ready,31,31,40,,{nine},{kettle},{nine}",
+    "Ben,In training,2,31,2,,{nine},{kettle},{nine}",
+    // A spreadsheet mustn't take a name for a formula.
+    `"'=Cy","Not started","0","31","0","","","Brightwell electric kettle","2027-03-01 09:00"`,
+    "Ada,On hold,{right},31,{right + 1},,{nine},{kettle},{nine}",
   ]
 }
 
@@ -35,7 +37,7 @@ test "the sample team's habits show up in the right columns" {
   expect tab.texts(css(".totals dd")) == ["1", "3", "0", "1"]
   expect tab.texts(css(".overlooks")) == ["", "Plant", "Smudges", "Exception A1", "Date"]
   for (row, column, topic) in [
-    (2, 6, "Plant"), (3, 9, "Smudges"), (4, 8, "Exception A1"), (5, 7, "Date"),
+    (2, 7, "Plant"), (3, 10, "Smudges"), (4, 9, "Exception A1"), (5, 8, "Date"),
   ] {
     expect tab.texts(css("thead th"))[column - 1] == topic
     expect tab.count(css("tr[aria-rowindex='{row + 1}'] > :nth-child({column}) .habit")) == 1
@@ -87,4 +89,37 @@ test "the CSV tells a spreadsheet that it's UTF-8" {
   tab.click("Team")
   tab.click("Download CSV")
   expect tab.downloads()[0].body.starts_with("\u{feff}Agent,Status,")
+}
+
+test "Team and the CSV have the local time of each agent's last call on this notice" {
+  tab = open_blank_tab()
+  tab.set_time_zone("Pacific/Honolulu")
+  tab.visit("/")
+  start_as(tab, "Ann")
+  answer_rightly(tab, 1)
+  wait(5m)
+  answer_rightly(tab, 1)
+  tab.click("Team")
+  wait(1h)
+  expect tab.texts(css(".last-call")) == ["2027-02-28 23:05"]
+  tab.click("Download CSV")
+  expect tab.downloads()[0].text().lines() == [
+    "Agent,Status,Checks passed,Checks,Calls,Overlooks,Last call,Recall,Reported at",
+    "Ann,In training,2,31,2,,2027-02-28 23:05,Brightwell electric kettle,2027-03-01 00:05",
+  ]
+
+  for step in [
+    "Recall",
+    "Start from",
+    "The oat bar sample",
+    "Save recall",
+    "Save and start over",
+    "Team",
+    "Download CSV",
+  ] {
+    tab.click(step)
+  }
+
+  expect not tab.has_text(css("table"), "23:05")
+  expect tab.downloads()[1].text().lines()[1].ends_with(",0,,,Meadowlark oat bar,2027-03-01 00:05")
 }

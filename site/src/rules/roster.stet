@@ -6,7 +6,7 @@ import ./coaching { blind_spots, topic_scores }
 import ./readiness { Status, is_ready, recently_cleared_a_recall, standing }
 import ./syllabus { Syllabus }
 
-pub data Row { name: Text, status: Status, checks_passed: Int, calls: Int, overlooks: Text }
+pub data Row { name: Text, status: Status, checks_passed: Int, calls: Int, overlooks: Text, last_call: Moment? }
 pub Row is fields.Fields
 
 pub fn Row.of(agent: Agent, plan: Syllabus, now: Moment) -> Row {
@@ -24,12 +24,13 @@ pub fn Row.of(agent: Agent, plan: Syllabus, now: Moment) -> Row {
     checks_passed: judged.checks_passed,
     calls: agent.attempts.count(attempt => attempt.edition == plan.edition),
     overlooks: spots.map(spot => spot.topic.name(plan.recall)).join(", "),
+    last_call: agent.attempts.last_where(attempt => attempt.edition == plan.edition)?.at,
   }
 }
 
-pub fn to_csv(rows: [Row], plan: Syllabus) -> Text {
+pub fn to_csv(rows: [Row], plan: Syllabus, now: Moment, time_text: fn(Moment) -> Text) -> Text {
   var out = csv.Writer.for_people(',')
-  out.write_row(["Agent", "Status", "Checks passed", "Checks", "Calls", "Overlooks"])
+  out.write_row(["Agent", "Status", "Checks passed", "Checks", "Calls", "Overlooks", "Last call", "Recall", "Reported at"])
   for row in rows {
     out.write_row([
       row.name,
@@ -38,6 +39,9 @@ pub fn to_csv(rows: [Row], plan: Syllabus) -> Text {
       "{plan.checks.size}",
       "{row.calls}",
       row.overlooks,
+      if row.last_call is some(at) { time_text(at) } else { "" },
+      plan.recall.product,
+      time_text(now),
     ])
   }
 
