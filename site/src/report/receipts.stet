@@ -24,7 +24,9 @@ view FileReceipt(receipt: Receipt) {
   <li>
     <span class="file muted">{receipt.file_name}</span>
     match receipt.outcome {
-      :added(_, _) if not receipt.is_on_disk and not team.has_failed => <span class="outcome">"Saving…"</span>
+      :added(_, _) if not receipt.is_on_disk and not team.has_failed => <span class="outcome">
+        "Saving…"
+      </span>
       :added(gains, true) if receipt.is_on_disk => <span class="outcome">{summary(gains)}</span>
       :added(gains, _) => <span class="outcome trouble">
         "{whose(gains)}: these results couldn't be saved. This browser's storage may be full. Make room, and add the file again before you rely on the report."

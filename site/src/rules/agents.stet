@@ -59,7 +59,7 @@ pub fn Agent.answer(edit self, attempt: Attempt) {
 }
 
 // A record as it's judged and saved, with every answer stamped and in its place.
-pub fn settled(agent: Agent) -> Agent {
+pub fn settled(take agent: Agent) -> Agent {
   desk = match agent.attempts.first_where(attempt => attempt.stamp is none) {
     some(first) if agent.desk.is_empty() => desk_named_for(first)
     else => agent.desk
@@ -68,7 +68,7 @@ pub fn settled(agent: Agent) -> Agent {
   Agent { ..agent, desk, attempts: in_order(all_stamped(agent.attempts, desk)) }
 }
 
-pub fn with_answers(agent: Agent, more: [Attempt]) -> Agent {
+pub fn with_answers(take agent: Agent, more: [Attempt]) -> Agent {
   Agent { ..agent, attempts: in_order(agent.attempts + more) }
 }
 

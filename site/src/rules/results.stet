@@ -41,9 +41,10 @@ fn Results.count_new(self, here: Agent) -> Int {
 }
 
 // Adds an agent's results to their settled record in this browser.
-pub fn added(here: Agent, handed: Results) -> Agent {
+pub fn added(take here: Agent, handed: Results) -> Agent {
+  joins = handed.is_on_team and (not here.was_taken_off() or handed.count_new(here) > 0)
   var agent = with_answers(here, handed.attempts)
-  if handed.is_on_team and (not here.was_taken_off() or handed.count_new(here) > 0) { agent.join() }
+  if joins { agent.join() }
   agent
 }
 

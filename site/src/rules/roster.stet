@@ -6,7 +6,15 @@ import ./coaching { blind_spots, topic_scores }
 import ./readiness { Status, is_ready, recently_cleared_a_recall, standing }
 import ./syllabus { Syllabus }
 
-pub data Row { name: Text, status: Status, checks_passed: Int, calls: Int, overlooks: Text, last_call: Moment? }
+pub data Row {
+  name: Text,
+  status: Status,
+  checks_passed: Int,
+  calls: Int,
+  overlooks: Text,
+  last_call: Moment?,
+}
+
 pub Row is fields.Fields
 
 pub fn Row.of(agent: Agent, plan: Syllabus, now: Moment) -> Row {
@@ -30,7 +38,10 @@ pub fn Row.of(agent: Agent, plan: Syllabus, now: Moment) -> Row {
 
 pub fn to_csv(rows: [Row], plan: Syllabus, now: Moment, time_text: fn(Moment) -> Text) -> Text {
   var out = csv.Writer.for_people(',')
-  out.write_row(["Agent", "Status", "Checks passed", "Checks", "Calls", "Overlooks", "Last call", "Recall", "Reported at"])
+  out.write_row([
+    "Agent", "Status", "Checks passed", "Checks", "Calls", "Overlooks", "Last call", "Recall",
+    "Reported at",
+  ])
   for row in rows {
     out.write_row([
       row.name,

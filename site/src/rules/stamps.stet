@@ -46,7 +46,7 @@ pub fn desk_named_for(first: Attempt) -> Text {
 
 // Stamps each answer that has no stamp, after all that come before it in the list. One that's there
 // with a stamp too is an old copy, from a note or from the disk, and is left out.
-pub fn all_stamped(attempts: [Attempt], desk: Str) -> List<Attempt> {
+pub fn all_stamped(take attempts: List<Attempt>, desk: Str) -> List<Attempt> {
   if attempts.all(attempt => attempt.stamp is not none) { return attempts }
 
   copies = Set.of(attempts.filter(attempt => attempt.stamp is not none).map(unstamped))
@@ -74,9 +74,28 @@ fn rank_of(attempt: Attempt) -> (List<Mark>, Text, Text, Text, Text, Int, Int) {
   )
 }
 
+// When an answer's place begins. That's nearly always enough to order it, and is quick to find.
+fn start_of(attempt: Attempt) -> Moment {
+  if attempt.stamp is some(stamp) and stamp.behind.first() is some(mark) {
+    mark.at
+  } else {
+    attempt.at
+  }
+}
+
+fn is_before(one: Attempt, other: Attempt) -> Bool {
+  claim result == (rank_of(one) < rank_of(other))
+
+  if start_of(one) != start_of(other) {
+    start_of(one) < start_of(other)
+  } else {
+    rank_of(one) < rank_of(other)
+  }
+}
+
 // Each of the answers once, by their places.
-pub fn in_order(attempts: [Attempt]) -> List<Attempt> {
-  var sorted = attempts.sorted_by(rank_of)
-  sorted.dedup()
-  sorted
+pub fn in_order(take attempts: List<Attempt>) -> List<Attempt> {
+  attempts.sort_with(is_before)
+  attempts.dedup()
+  attempts
 }
