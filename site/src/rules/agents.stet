@@ -1,7 +1,9 @@
 // An agent's record.
 import json { Json }
 import ./readiness { hold_calls, most_calls_owed, recently_cleared_a_recall }
-import ./stamps { Stamp, all_stamped, desk_named_for, in_order, place_of, stamped }
+import ./stamps {
+  Stamp, all_stamped, desk_named_for, in_order, goes_before, place_of, stamped, unstamped,
+}
 import ./verdicts { Verdict }
 
 // One answered call. `code` is what the caller read out, and `edition` is the notice's at the time.
@@ -39,7 +41,7 @@ pub fn Attempt.is_right(self) -> Bool { @given == @expected }
 // recalled.
 pub fn Attempt.cleared_a_recall(self) -> Bool { @given == :not_covered and not @is_right() }
 
-pub fn Attempt.desk(self) -> Text { @stamp?.desk else "" }
+pub fn Attempt.desk(self) -> Str { @stamp?.desk else "" }
 
 pub fn Agent.new(name: Str) -> Agent { Agent { name } }
 
@@ -60,6 +62,16 @@ pub fn Agent.answer(edit self, attempt: Attempt) {
 
 // A record as it's judged and saved, with every answer stamped and in its place.
 pub fn settled(take agent: Agent) -> Agent {
+  claim result.attempts.all(attempt => attempt.stamp is not none)
+  claim result.attempts.strictly_sorted(goes_before)
+  claim every attempt in old agent.attempts {
+    if attempt.stamp is none {
+      result.attempts.any(kept => unstamped(kept) == attempt)
+    } else {
+      result.attempts.has(attempt)
+    }
+  }
+
   desk = match agent.attempts.first_where(attempt => attempt.stamp is none) {
     some(first) if agent.desk.is_empty() => desk_named_for(first)
     else => agent.desk

@@ -72,6 +72,11 @@ pub fn calls_owed(attempts: [Attempt], at: Size) -> Int {
 }
 
 pub fn most_calls_owed(attempts: [Attempt]) -> Int {
+  claim 0 <= result <= 20
+  claim (result > 0) == any at in 0..attempts.size {
+    attempts[at].cleared_a_recall() and calls_after(attempts, at) < 20
+  }
+
   var most = 0
   for at, attempt in attempts {
     if attempt.cleared_a_recall() { most = max(most, calls_owed(attempts, at)) }

@@ -3,6 +3,8 @@ import json { Json }
 import ./agents { Agent, Attempt, with_answers }
 import ./names { tidy }
 import ./notes { is_lost_clearing }
+import ./readiness { calls_after, recently_cleared_a_recall }
+import ./stamps { goes_before }
 
 // A hold is among the answers, even one that only a note had, or that stands for a lost note.
 pub data Results { name: Text, is_on_team: Bool, attempts: List<Attempt> }
@@ -42,6 +44,21 @@ fn Results.count_new(self, here: Agent) -> Int {
 
 // Adds an agent's results to their settled record in this browser.
 pub fn added(take here: Agent, handed: Results) -> Agent {
+  claim every attempt: Attempt {
+    result.attempts.has(attempt)
+      == ((old here).attempts.has(attempt) or handed.attempts.has(attempt))
+  }
+
+  claim result.attempts.strictly_sorted(goes_before)
+
+  spec has_new_answer = any attempt in handed.attempts {
+    not is_lost_clearing(attempt) and not (old here).attempts.has(attempt)
+  }
+
+  claim result.is_on_team
+    == ((old here).is_on_team
+      or (handed.is_on_team and (not (old here).has_joined_here or has_new_answer)))
+
   joins = handed.is_on_team and (not here.was_taken_off() or handed.count_new(here) > 0)
   var agent = with_answers(here, handed.attempts)
   if joins { agent.join() }
@@ -61,3 +78,66 @@ pub fn Gain.of(here: Agent, handed: Results, edition: Str) -> Gain {
       and answers.all(attempt => attempt.edition != edition),
   }
 }
+
+pub proof fn files_are_added_in_any_order(here: Agent, one: Results, other: Results) {
+  claim added(added(here, one), other).attempts == added(added(here, other), one).attempts
+
+  same_members_sorted(
+    added(added(here, one), other).attempts,
+    added(added(here, other), one).attempts,
+    goes_before,
+  )
+}
+
+pub proof fn a_file_counts_once(here: Agent, handed: Results) {
+  claim added(added(here, handed), handed).attempts == added(here, handed).attempts
+
+  same_members_sorted(
+    added(added(here, handed), handed).attempts,
+    added(here, handed).attempts,
+    goes_before,
+  )
+}
+
+// A settled record is in this order.
+pub proof fn an_empty_browser_gets_the_same_answers(empty: Agent, handed: Results) {
+  require empty.attempts.is_empty() and handed.attempts.strictly_sorted(goes_before)
+  claim added(empty, handed).attempts == handed.attempts
+
+  same_members_sorted(added(empty, handed).attempts, handed.attempts, goes_before)
+}
+
+// Whether a call was taken after a clearing, as far as anyone can tell.
+spec fn is_later(call: Attempt, clearing: Attempt) -> Bool {
+  if call.desk() == clearing.desk() { goes_before(clearing, call) } else { call.at > clearing.at }
+}
+
+pub proof fn no_earlier_call_lifts_a_hold(
+  here: Agent,
+  handed: Results,
+  clearing: Attempt,
+  now: Moment,
+) {
+  require here.attempts.has(clearing) or handed.attempts.has(clearing)
+  require clearing.given == :not_covered and clearing.expected != :not_covered
+  require now - clearing.at < 1h
+    or added(here, handed).attempts.count(call => is_later(call, clearing)) < 20
+  claim recently_cleared_a_recall(added(here, handed).attempts, now)
+
+  holds_in_order(added(here, handed).attempts, clearing, now)
+}
+
+proof fn holds_in_order(all: [Attempt], clearing: Attempt, now: Moment) {
+  require all.strictly_sorted(goes_before) and all.has(clearing)
+  require clearing.given == :not_covered and clearing.expected != :not_covered
+  require now - clearing.at < 1h or all.count(call => is_later(call, clearing)) < 20
+  claim recently_cleared_a_recall(all, now)
+
+  at = all.find(clearing) else 0
+  prove all[at] == clearing
+  prove every call in all[at + 1..] { goes_before(clearing, call) }
+  prove calls_after(all, at) == all[at + 1..].count(call => is_later(call, clearing))
+  prove calls_after(all, at) <= all.count(call => is_later(call, clearing))
+}
+
+pub proof fn a_file_reads_back(everyone: List<Results>) { claim read(write(everyone)) == everyone }

@@ -14,20 +14,21 @@ Mark is Ordered
 // has the marks of answers that were given first, though their times are later.
 pub data Stamp is Json { desk: Text, behind: List<Mark>, repeats: Size }
 
-pub fn place_of(attempt: Attempt) -> List<Mark> {
-  own = Mark {
-    at: attempt.at,
-    is_wrong: not attempt.is_right(),
-    repeats: attempt.stamp?.repeats else 0,
-  }
+fn own_mark(attempt: Attempt) -> Mark {
+  Mark { at: attempt.at, is_wrong: not attempt.is_right(), repeats: attempt.stamp?.repeats else 0 }
+}
 
-  if attempt.stamp is some(stamp) { stamp.behind + [own] } else { [own] }
+pub fn place_of(attempt: Attempt) -> List<Mark> {
+  (attempt.stamp?.behind else []) + [own_mark(attempt)]
 }
 
 pub fn unstamped(attempt: Attempt) -> Attempt { Attempt { ..attempt, stamp: none } }
 
 // Places an answer by its own time, as far as that still leaves it after `latest`.
 pub fn stamped(attempt: Attempt, desk: Str, latest: [Mark]) -> Attempt {
+  claim unstamped(result) == unstamped(attempt) and result.stamp?.desk == desk
+  claim latest < place_of(result)[..]
+
   own = (attempt.at, not attempt.is_right())
   depth = latest.find_where(mark => (mark.at, mark.is_wrong) <= own) else latest.size
   repeats = match latest.get(depth) {
@@ -47,11 +48,29 @@ pub fn desk_named_for(first: Attempt) -> Text {
 // Stamps each answer that has no stamp, after all that come before it in the list. One that's there
 // with a stamp too is an old copy, from a note or from the disk, and is left out.
 pub fn all_stamped(take attempts: List<Attempt>, desk: Str) -> List<Attempt> {
+  claim result.all(attempt => attempt.stamp is not none)
+  claim every attempt in old attempts {
+    if attempt.stamp is none {
+      result.any(kept => unstamped(kept) == attempt)
+    } else {
+      result.has(attempt)
+    }
+  }
+
   if attempts.all(attempt => attempt.stamp is not none) { return attempts }
 
   copies = Set.of(attempts.filter(attempt => attempt.stamp is not none).map(unstamped))
   var found = List<Attempt>(), latest = List<Mark>()
-  for attempt in attempts {
+  for at, attempt in attempts {
+    invariant found.all(kept => kept.stamp is not none)
+    invariant every done in attempts[..at] {
+      if done.stamp is none {
+        copies.has(done) or found.any(kept => unstamped(kept) == done)
+      } else {
+        found.has(done)
+      }
+    }
+
     if copies.has(attempt) { continue }
     next = if attempt.stamp is none { stamped(attempt, desk, latest) } else { copy attempt }
     latest = max(latest, place_of(next))
@@ -61,41 +80,116 @@ pub fn all_stamped(take attempts: List<Attempt>, desk: Str) -> List<Attempt> {
   found
 }
 
+spec fn place(attempt: Attempt) -> List<Mark> {
+  (attempt.stamp?.behind else []) + [own_mark(attempt)]
+}
+
 // Two tabs may give different answers one place, so all else that an answer has breaks the tie.
-fn rank_of(attempt: Attempt) -> (List<Mark>, Text, Text, Text, Text, Int, Int) {
+fn tie_break(attempt: Attempt) -> (Str, Str, Str, Str, Int, Int, Bool) {
   (
-    place_of(attempt),
     attempt.desk(),
     attempt.edition,
     attempt.check_id,
     attempt.code,
     Int(attempt.expected),
     Int(attempt.given),
+    attempt.stamp is none,
   )
 }
 
-// When an answer's place begins. That's nearly always enough to order it, and is quick to find.
-fn start_of(attempt: Attempt) -> Moment {
-  if attempt.stamp is some(stamp) and stamp.behind.first() is some(mark) {
-    mark.at
-  } else {
-    attempt.at
+pub spec fn goes_before(one: Attempt, other: Attempt) -> Bool {
+  opaque
+  place(one) < place(other) or (place(one) == place(other) and tie_break(one) < tie_break(other))
+}
+
+proof fn is_an_order(a: Attempt, b: Attempt, c: Attempt) {
+  claim not (goes_before(a, b) and goes_before(b, a))
+  claim not goes_before(a, c) or goes_before(a, b) or goes_before(b, c)
+}
+
+proof fn has_no_ties(a: Attempt, b: Attempt) {
+  claim goes_before(a, b) or goes_before(b, a) or a == b
+
+  prove goes_before(a, b)
+    or goes_before(b, a)
+    or (place(a) == place(b) and tie_break(a) == tie_break(b))
+
+  if place(a) == place(b) {
+    prove place(a).last() == place(b).last()
+    prove place(a)[..place(a).size - 1] == (a.stamp?.behind else [])
+    prove place(b)[..place(b).size - 1] == (b.stamp?.behind else [])
   }
 }
 
-fn is_before(one: Attempt, other: Attempt) -> Bool {
-  claim result == (rank_of(one) < rank_of(other))
+fn mark_at(attempt: Attempt, depth: Size) -> Mark? {
+  claim result == place(attempt).get(depth)
 
-  if start_of(one) != start_of(other) {
-    start_of(one) < start_of(other)
-  } else {
-    rank_of(one) < rank_of(other)
+  behind = attempt.stamp?.behind.size else 0
+  if depth == behind { own_mark(attempt) } else { attempt.stamp?.behind.get(depth) }
+}
+
+// Every record is put in order whenever one changes, so this builds no lists.
+fn is_before(one: Attempt, other: Attempt) -> Bool {
+  claim result == goes_before(one, other)
+
+  for depth in 0..=(one.stamp?.behind.size else 0) {
+    invariant depth <= place(other).size and place(one)[..depth] == place(other)[..depth]
+
+    (some(mine), some(theirs)) = (mark_at(one, depth), mark_at(other, depth)) else return false
+    if mine != theirs { return mine < theirs }
   }
+
+  (one.stamp?.behind.size else 0) < (other.stamp?.behind.size else 0)
+    or tie_break(one) < tie_break(other)
 }
 
 // Each of the answers once, by their places.
 pub fn in_order(take attempts: List<Attempt>) -> List<Attempt> {
+  claim every attempt: Attempt { result.has(attempt) == (old attempts).has(attempt) }
+  claim result.strictly_sorted(goes_before)
+
+  prove every a in attempts {
+    every b in attempts {
+      every c in attempts {
+        not (goes_before(a, b) and goes_before(b, a))
+          and (not goes_before(a, c) or goes_before(a, b) or goes_before(b, c))
+      }
+    }
+  } by {
+    is_an_order(a, b, c)
+  }
+
+  prove is_strict_weak_order(attempts, is_before)
   attempts.sort_with(is_before)
+  prove attempts.sorted(is_before)
+  prove every i in 0..attempts.size {
+    every j in 0..i { not goes_before(attempts[i], attempts[j]) }
+  } by {
+    prove not is_before(attempts[i], attempts[j])
+  }
+
+  prove attempts.sorted(goes_before)
+  proof drops_the_ties(attempts)
   attempts.dedup()
   attempts
+}
+
+proof fn drops_the_ties(attempts: [Attempt]) {
+  require attempts.sorted(goes_before)
+  claim attempts.deduped().strictly_sorted(goes_before)
+  claim every kept in attempts.deduped() { attempts.has(kept) }
+
+  if attempts.size > 0 {
+    (rest, last) = (attempts[..attempts.size - 1], attempts[attempts.size - 1])
+    drops_the_ties(rest)
+    kept = rest.deduped()
+    if kept.size > 0 and last != kept[kept.size - 1] {
+      end = kept[kept.size - 1]
+      has_no_ties(end, last)
+      prove goes_before(end, last)
+      prove every a in kept { goes_before(a, last) and not goes_before(last, a) } by {
+        is_an_order(a, last, end)
+      }
+    }
+  }
 }
