@@ -3,7 +3,7 @@
 // from their record. A note that can't be brought up to date is removed, which takes no room, and
 // its absence then counts as a clearing.
 import json { Json }
-import ./agents { Agent, Attempt, joined }
+import ./agents { Agent, Attempt, joined, settled }
 import ./readiness { calls_after, calls_owed, hold_time, recently_cleared_a_recall }
 import ./stamps { unstamped }
 
@@ -73,6 +73,20 @@ pub fn restored(saved: Agent, note: Note?, now: Moment) -> Agent {
   }
 
   agent
+}
+
+// A settled record, read with its note. A clearing that's put back goes to its own place, so the
+// calls that came after it count here just as they would at any other desk.
+pub fn with_note(saved: Agent, note: Note?, now: Moment) -> Agent {
+  claim if note is none and saved.expects_note { recently_cleared_a_recall(result.attempts, now) }
+  claim if note is some(found) {
+    every noted in found.clearings {
+      result.attempts.any(kept => unstamped(kept) == unstamped(noted))
+    }
+  }
+
+  whole = restored(saved, note, now)
+  if whole.attempts.size == saved.attempts.size { whole } else { settled(whole) }
 }
 
 // A record that was saved under another spacing of an agent's name, and the note beside it.

@@ -280,3 +280,13 @@ test "an old record's hold stays as it was when its answers are stamped, even if
     tab.reload()
   }
 }
+
+test "an old record keeps its hold as it was if its note has been stamped, but it hasn't" {
+  var agent = careless("Ada", 50m)
+  practice(edit agent, :careful, kettles, 12, Clock.now() - 3h)
+  tab = opened_on([agent])
+  old_record = tab.stored_file("agents/ada")?.body
+  start_as(tab, "Ada")
+  tab.store_file("agents/ada", old_record)
+  expect tab.has_text(css(".next-step"), "after 8 more calls and 10 minutes.")
+}

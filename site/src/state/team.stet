@@ -6,7 +6,7 @@ import tab
 import widgets/toasts
 import ../rules/agents { Agent, Attempt, merged, settled }
 import ../rules/names { key_of, tidy }
-import ../rules/notes { Namesake, Note, gathered, restored }
+import ../rules/notes { Namesake, Note, gathered, with_note }
 import ../rules/results { Gain, Results, added }
 import ../rules/syllabus { Syllabus }
 import ../rules/trainees { practice, sample_team }
@@ -122,13 +122,13 @@ fn change(name: Str, make_change: fn(edit Agent)) {
 
   clock.catch_up()
   (key, now) = (key_of(name), clock.now)
-  var agent = settled(record_of(@known_names.get(key) else tidy(name)))
+  var agent = record_of(@known_names.get(key) else tidy(name))
   if agent.desk.is_empty() { agent.desk = page.uuid() }
   make_change(edit agent)
   agent = settled(agent)
 
   // While the note can't be saved, its absence keeps the hold, and the record needs no stand-in.
-  whole = settled(restored(agent, saved_notes.read(key), now))
+  whole = with_note(agent, saved_notes.read(key), now)
   if saved_notes.save(key, Note.about(whole, now)) {
     agent = whole
     agent.expects_note = true
@@ -147,7 +147,7 @@ fn change(name: Str, make_change: fn(edit Agent)) {
 fn present_key(stored: Str) -> Text { key_of(@records.all.get(stored)?.name else stored) }
 
 fn judged_record(name: Str) -> Agent {
-  settled(restored(record_of(name), saved_notes.all.get(key_of(name)), clock.now))
+  with_note(record_of(name), saved_notes.all.get(key_of(name)), clock.now)
 }
 
 // All that's saved under any spacing of a name, but for the note under its own key.
@@ -158,7 +158,7 @@ fn record_of(name: Str) -> Agent {
     note: saved_notes.all.get(old_key),
   })
 
-  gathered(record_under(key, name), others, clock.now)
+  settled(gathered(record_under(key, name), others, clock.now))
 }
 
 // If a new record takes the place of one that can't be read, only a note can show that it had no
