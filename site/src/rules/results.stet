@@ -134,10 +134,7 @@ proof fn holds_in_order(all: [Attempt], clearing: Attempt, now: Moment) {
   claim recently_cleared_a_recall(all, now)
 
   at = all.find(clearing) else 0
-  prove all[at] == clearing
-  prove every call in all[at + 1..] { goes_before(clearing, call) }
   prove calls_after(all, at) == all[at + 1..].count(call => is_later(call, clearing))
-  prove calls_after(all, at) <= all.count(call => is_later(call, clearing))
 }
 
 pub proof fn a_file_reads_back(everyone: List<Results>) { claim read(write(everyone)) == everyone }
