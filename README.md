@@ -4,14 +4,26 @@ A drill for recall hotline agents. Made-up callers read out codes from the very 
 
 - **Recall** is where a supervisor describes the code's segments (lists, numbers and dates), enters the batches and their exceptions, and tries real codes against them. The page opens with a sample.
 - **Drill** is where an agent answers Covered, Not covered or Ask for more, with the keys 1, 2 and 3. After each call they see the nearly identical code across the edge, the range whose end it was, or all that the gap could have hidden.
-- **Team** shows who is ready, and which segment or exception the others miss. "Add a sample team" fills it with five made-up agents, four of whom have a bad habit for the drill to find.
+- **Team** shows who is ready, when each agent last took a call on this notice, and which segment or exception the others miss. "Add a sample team" fills it with five made-up agents, four of whom have a bad habit for the drill to find.
 
 It's written in Stet, whose pages are experimental. It has no server, and has only been tried in Chromium. These commands need Node 22.15 or later.
 
     stet run --watch    # serves it at http://127.0.0.1:8080
-    stet test --scripts # a few tests need Chromium, and the script needs Python too
+    stet test --scripts # a few tests need Chromium, and the scripts need Python too
     stet prove
     stet release        # writes the site to site/dist
+
+## Running a team on several desks
+
+Each browser keeps its own records, and results travel between them as files.
+
+1. **Give every desk the same recall.** Press "Download" on Recall, and at each desk "Open" that file and save it. Check that the desks' clocks are right.
+2. **Have agents press "Hand in my results"** on Drill when they stop, and send you the file. For a desk that's shared, "Download results" on its Team has everyone's, even those who are off the team.
+3. **Press "Add results" on your Team,** and choose as many files as you like. The page says what each one brought, until you dismiss that or reload. The order doesn't matter, and an old file or a repeat does no harm.
+4. **Look at Last call before you trust a row.** The report knows only what has been handed in. The CSV has Last call too, with the recall's name and the time of the report, in your own time zone.
+5. **If agents change desks, add your own "Download results" at each one.** Their progress and their holds then follow them. Until then, someone who is on hold at one desk can look ready at another.
+
+If the page says that an agent's answers were on another notice, that desk's recall differs from yours. Those answers count whenever your recall is the same as that one.
 
 ## The rules
 
@@ -39,8 +51,8 @@ The brief leaves these open, and this is what was decided. No question is open.
 - To be *ready*, an agent also needs 18 of their last 20 calls right, and has to pass every check. There's one for each side of each edge, for the ends in rule 4, and for gaps that matter and gaps that don't. One right answer passes a check, or two in a row after a miss.
 - Changing the codes or the batches makes everyone qualify again. Rewording doesn't, and going back to an earlier notice brings back the answers to it.
 - When records are joined, calls that were taken under one name don't work off the other's hold. It keeps the calls and the time that it had left.
-- When clocks disagree, a hold is kept the longer. A call at another desk counts toward it only if its time is later than the clearing's, and than any that the clearing's desk had reached before its clock was put back.
-- A new answer comes after all that its desk already has, even if some of those came from a desk whose clock is ahead. Otherwise calls that were taken before a clearing could work it off.
+- When clocks disagree, a hold is kept the longer. A call at another desk counts toward it only if its time is later than the clearing's, and than any time that the agent's record at the clearing's desk already had.
+- A new answer comes after all of the agent's that its desk already has, even if some of those came from a desk whose clock is ahead. Otherwise calls that were taken before a clearing could work it off.
 - Someone who only came in a file, in which they were off the team, wasn't *taken off here*. So their own file puts them on the team.
 - Names are shown with single spaces, and without what prints nothing. An old record whose name had nothing else stays on Team until it's taken off, but nobody can sign in to it.
 - The editor asks before it drops unsaved work, or saves over a recall that another tab has changed. A recall that can't be read is replaced with no question, and work that was begun before the damage stays in the form. Text that's left in a list's field counts as a code, and has to be on the list. A code that a file picks twice is shown once.
@@ -57,7 +69,9 @@ Each agent's recent clearings are also kept in a small *note*, apart from their 
 - A record that couldn't be saved takes in whatever other tabs save meanwhile, so saving it later keeps their answers.
 - If the browser refuses to read the records, Drill and Team say so, and no record is changed.
 - A recall that couldn't be saved stays in the form, and the team keeps the old one.
-- Team names any record that can't be read. That agent starts again at their next sign-in, from any answers that were saved under another spacing, and keeps any hold.
+- Team names any record that can't be read. That agent starts again at their next sign-in, from any answers that were saved under another spacing, and keeps any hold. A file of their results brings their answers back. Until then, "Download results" has just their hold, and has them off the team.
+- Results that couldn't be saved count in that tab, which says so beside the file's name. A clearing among them is kept by the note, or by its removal, so the hold may then run from later than the clearing. Add the file again once there's room.
+- What stands for a lost note travels in files as a hold, and isn't counted as a new answer. Handing in saves the record, which starts that hour.
 
 ## What's proved
 
@@ -81,17 +95,28 @@ The rules are in site/src/rules, which has no state or views. These hold for eve
 
 - Answering "not covered" about a recalled product is marked as clearing it (coaching.stet). An agent whose record has a recent one is on hold, and not ready, in their standing and in their row of the report (readiness.stet and roster.stet).
 - In both, an agent is ready just when they aren't on hold, got 18 of their last 20 calls on this notice right, and have passed every check, with two right in a row after any miss.
-- A note is made with every recent clearing. A record that's read with it has them all, and is on hold if it had lost one, or if the note that it expects is gone. Any other record is left alone (notes.stet).
+- A note is made with every recent clearing. A record that's read with it has them all, and is on hold if the note that it expects is gone. A record that lacks nothing gains nothing (notes.stet).
 - Merging an unsaved record with a saved one keeps just the answers of both, and expects a note if either did (agents.stet).
-- Joining records from two spacings of a name keeps just the answers of both, and is on the team just when either was. If either is on hold, so is the joined one. It gains the clearings in the other's note, and is on hold if the other expects a note that's gone (agents.stet and notes.stet).
+- Joining records from two spacings of a name keeps just the answers of both, and is on the team just when either was. If either is on hold, so is the joined one, before its answers are stamped. It gains the clearings in the other's note, and is on hold if the other expects a note that's gone (agents.stet and notes.stet).
 - The answer that gets marked is the one that was given, and it's handed on to be recorded, and the page tries to remove a note that it couldn't save (line.stet and saved_notes.stet, in site/src/state). These two rest on Stet's experimental model of a page.
-- *Only tested:* the rest of saving and loading, including that every record is read with its note, which names match, when records are merged or joined and their answers' order, how long a joined hold has left, whose record an answer goes to, and pausing the calls. So are finding the checks (ready says nothing of a check that wasn't found), telling that a notice has changed, drawing the row and writing the CSV.
+- *Only tested:* the rest of saving and loading, including that every record is read with its note, which names match, when records are merged or joined and their answers' order, how long a joined hold has left, that stamping keeps it, whose record an answer goes to, and pausing the calls. So are finding the checks (ready says nothing of a check that wasn't found), telling that a notice has changed, finding the last call, drawing the row and writing the CSV.
 
 **Rule 7**
 
 - A closest batch is found just when there are batches and the code fits none. The line that's chosen is one of that batch's, and the code doesn't fit it (closest.stet).
 - Given a covered twin that differs in one segment, the closest batch covers it, and the line is on that segment. That needs a batch to have at most one line for each segment, which every accepted recall does (closest.stet and building.stet).
 - *Only tested:* the rest of the order in which batches are ranked, that the line is the first that doesn't fit, that the drill's twins are such twins and the debrief hands on the one that it shows, and putting the batch and the line into words.
+
+**Rules 8 to 11**
+
+Each answer is *stamped* with its desk and its place in the agent's order (stamps.stet). Records from before there were stamps get them as they're read.
+
+- Adding an agent's results to their record gives just the answers of both, each once. Two files give the same answers in the same order whichever is added first, and adding one again changes no answer (results.stet). A standing is worked out from those answers, the recall and the time alone.
+- A file reads back as it was written. Added to an empty record, a desk's answers for an agent come out just as they were, in the same order.
+- After adding, a clearing from either side has the agent on hold for its hour, and for as long as fewer than 20 calls are later than it. A call is later if it was placed after it at the same desk, or has a later time at another.
+- The agent is then on the team just when they were, or the file has them on it and either has a new answer or they were never on it here.
+- Stamping a record leaves a copy of each of its answers. A new stamp is after the latest one that it's given.
+- *Only tested:* that this order goes by the times and keeps each desk's and each old record's, that later calls do lift a hold, that a file has every hold and the right agents, which record a name is added to, refusing files, what the page says, and all that happens when saving fails.
 
 ## What's only tested
 
@@ -102,15 +127,21 @@ Everything else, including that the drill's calls do bring a careful agent to be
 - A notice is known by a 64-bit fingerprint, so no proof could say that two always differ. The tests change each kind of field in turn, and compare some 10,000 small notices.
 - Rule 6 is tried with six kinds of damage, in several tabs. The type of the drill's plan also keeps Drill and Team from being drawn without one.
 - Rule 7 is compared with a slow model, on every code of generated notices and every twin that their drills could show.
+- Rules 8 to 10 are tried on generated days at three desks, whose clocks stop and jump, and which pass files to each other. The hold is compared with a count of the later calls.
+- The page tests take files between separate browsers. test/many_desks.py has Chromium put a clock back, and add many files in one go, including thirty of 300 answers each.
 - Made-up agents with one habit each take the drill, which has to name that habit.
 - The page tests answer calls from their own copy of the sample notice, and read back the debrief, the report and the editor. Some use several tabs at once.
 - Others fill the storage, damage the recall, a record or a note, join records that were saved under several spacings, and let a tab save an older copy. That's in a simulated browser. test/refused_storage.py has Chromium refuse a read, and all storage.
 
-Two things are checked at run time. A saved recall is built again as it's loaded, and a note has to hold nothing but clearings.
+Three things are checked at run time. A saved recall is built again as it's loaded, a note has to hold nothing but clearings, and every answer in a file has to have a stamp.
 
 ## Limits
 
-- Records stay in one browser. A recall can go to another computer as a file, and the report as a CSV, but records can't be merged.
+- A report knows only what has been handed in. A clearing at another desk holds nobody here until its file is added.
+- Times come from each desk's clock. One that's slow shortens the hour of a clearing that's made there, and one that's fast lengthens it, and can make its calls look later than another desk's clearing.
+- Files aren't signed. Anyone can edit one, or hand in an older one, and an answer that has been added can't be taken out.
+- A record from before there were notes gets one as the page opens. If there's no room for it even then, a hold in a file that can't be saved lasts only until that tab is reloaded.
+- Reload any tab that's still open on a version of the page from before results could travel. It drops the stamps of a record that it saves, whose answers may then count twice.
 - There are no passwords, and holds go by the device's clock. Anyone can edit the recall, sign in under another name, or clear the site's data.
 - Only a clearing is sure to outlast a failed save. Any other answer is lost if its tab closes before saving works again, or if two tabs save one agent at the same moment.
 - Any other difference in a name, even a look-alike letter from another alphabet, makes another agent. There's no list of agents.
