@@ -62,7 +62,7 @@ The brief leaves these open, and this is what was decided. No question is open.
 
 Each agent's recent clearings are also kept in a small *note*, apart from their record. If the note can't be brought up to date, it's removed, which works even when storage is full.
 
-- A clearing that the record has lost is put back from the note.
+- A clearing that the record has lost is put back from the note, in its own place, so later calls still count toward its 20.
 - A note that's gone or damaged counts as a clearing. Nobody knows when that was, so its hour runs from when the agent's record is next saved.
 - A mistake that isn't a clearing brings no hold, even if it can't be saved.
 - Calls are paused once a save fails, and the agent is offered "Try saving again". So the drill needs a browser that allows storage.

@@ -85,6 +85,12 @@ pub fn with_note(saved: Agent, note: Note?, now: Moment) -> Agent {
     }
   }
 
+  claim if note is some(found) and found.clearings.all(noted => saved.attempts.has(noted)) {
+    result == saved
+  }
+
+  claim if note is none and not saved.expects_note { result == saved }
+
   whole = restored(saved, note, now)
   if whole.attempts.size == saved.attempts.size { whole } else { settled(whole) }
 }
