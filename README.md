@@ -4,7 +4,7 @@ A drill for recall hotline agents. Made-up callers read out codes from the very 
 
 - **Recall** is where a supervisor describes the code's segments (lists, numbers and dates), enters the batches and their exceptions, and tries real codes against them. The page opens with a sample.
 - **Drill** is where an agent answers Covered, Not covered or Ask for more, with the keys 1, 2 and 3. After each call they see the nearly identical code across the edge, the range whose end it was, or all that the gap could have hidden.
-- **Team** shows who is ready, when each agent last took a call on this notice, and which segment or exception the others miss. "Add a sample team" fills it with five made-up agents, four of whom have a bad habit for the drill to find.
+- **Team** shows who is ready, when each agent last took a call on this notice, and which segment or exception the others miss. An agent's sheet has "Rename", to correct their name. "Add a sample team" fills it with five made-up agents, four of whom have a bad habit for the drill to find.
 
 It's written in Stet, whose pages are experimental. It has no server, and has only been tried in Chromium. These commands need Node 22.15 or later.
 
@@ -42,6 +42,7 @@ If the page says that an agent's answers were on another notice, that desk's rec
 9. **One desk's file, added in an empty browser with the same recall, gives its agents the standing that they have at that desk, with the same hold.** Results are all of an agent's answers, on every notice, and any hold, whatever its cause.
 10. **Adding results never loses an answer, and rule 3 holds for a clearing in any file that was added.** A hold's hour runs from the clearing. Later calls at any desk count toward its 20, and earlier ones never do. Answers on another notice count only toward that notice, but their holds count.
 11. **A file takes nobody off the team, and never changes the recall.** Anyone who is on the team in the file joins it here, unless they were taken off here and the file has no new answer of theirs. A file that isn't results, or can't be read in full, is refused whole. Nothing is handed in or added while the recall or the records can't be read.
+12. **A renamed agent has the same checks, calls, last call and hold, and no two agents on Team have matching names.** Team, the CSV, Drill and later files show the new name, and a tab where the agent is signed in stays so, on the same call. The name is tidied as at sign-in, and may be as long. It's refused if it has nothing in it, or matches another agent's in this browser, on the team or off it. Changing only its case is allowed. A rename that's refused, cancelled or can't be saved changes nothing.
 
 The brief leaves these open, and this is what was decided. No question is open.
 
@@ -50,7 +51,11 @@ The brief leaves these open, and this is what was decided. No question is open.
 - It's *recent* until both an hour and 20 more calls have gone by. Reloading, changing the notice, or leaving the team and coming back doesn't lift that hold.
 - To be *ready*, an agent also needs 18 of their last 20 calls right, and has to pass every check. There's one for each side of each edge, for the ends in rule 4, and for gaps that matter and gaps that don't. One right answer passes a check, or two in a row after a miss.
 - Changing the codes or the batches makes everyone qualify again. Rewording doesn't, and going back to an earlier notice brings back the answers to it.
-- When records are joined, calls that were taken under one name don't work off the other's hold. It keeps the calls and the time that it had left.
+- When records from two spacings are joined, calls that were taken under one don't work off the other's hold. It keeps the calls and the time that it had left, here and in files, even if its clearing had been stamped or handed in before the join.
+- **A renamed agent's old name stays theirs,** since rules 3, 8 and 10 would otherwise fail. Signing in under it, or adding a file that has it, reaches the same record and the same hold. So it's refused as another agent's new name.
+- A name that was given by a rename is let go if it's replaced before it has been used, so renaming the wrong agent can be undone. It's *used* once the agent's record is saved under it, which signing in, answering, leaving the team, and downloading or adding their results all do.
+- A file has all of a renamed agent's names, and results that share any name are one agent's. If that's true of two agents here, they become one, as if their answers had come from two desks. The latest rename gives the name, wherever it was made, and the page says when a file changes one.
+- A sample agent who is renamed still goes with "Remove the sample team".
 - When clocks disagree, a hold is kept the longer. A call at another desk counts toward it only if its time is later than the clearing's, and than any time that the agent's record at the clearing's desk already had.
 - A new answer comes after all of the agent's that its desk already has, even if some of those came from a desk whose clock is ahead. Otherwise calls that were taken before a clearing could work it off.
 - Someone who only came in a file, in which they were off the team, wasn't *taken off here*. So their own file puts them on the team.
