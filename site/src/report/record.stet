@@ -4,7 +4,7 @@ import icons { Icon }
 import widgets/dialog
 import widgets/relative_time { RelativeTime }
 import ../rules/agents { Agent }
-import ../rules/notes { is_lost_clearing }
+import ../rules/notes { is_carried_hold, is_lost_clearing }
 import ../rules/readiness { Progress, progress }
 import ../rules/syllabus { Syllabus }
 import ../state/clock
@@ -37,8 +37,10 @@ pub view AgentRecord(agent: Agent, plan: Syllabus, on.close, on.remove) {
 }
 
 view Mistakes(agent: Agent, edition: Str) {
-  live latest =
-    agent.attempts.filter(attempt => not attempt.is_right()).last_items(mistakes_shown).reversed()
+  live latest = agent.attempts
+    .filter(attempt => not attempt.is_right() and not is_carried_hold(attempt))
+    .last_items(mistakes_shown)
+    .reversed()
 
   <h3 class="kicker">"Latest mistakes"</h3>
   if @latest.is_empty() { <p class="muted">"None so far."</p> }

@@ -3,6 +3,7 @@ import fnv
 import random
 import ./agents { Agent, Attempt, Tally }
 import ./ends { End }
+import ./notes { is_carried_hold }
 import ./readiness { Progress, progress }
 import ./readings { Reading, without_separators }
 import ./segments { Code }
@@ -60,7 +61,7 @@ pub fn next_call(agent: Agent, plan: Syllabus) -> Call? {
   )
   question = try rng.choice(if fresh.is_empty() { check.questions } else { fresh })
   Call {
-    number: agent.attempts.size + 1,
+    number: agent.attempts.count(attempt => not is_carried_hold(attempt)) + 1,
     check_id: check.id,
     reading: question.reading,
     twin: question.twin,

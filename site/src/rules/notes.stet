@@ -48,6 +48,14 @@ pub fn is_lost_clearing(attempt: Attempt) -> Bool {
   unstamped(attempt) == lost_clearing(attempt.at)
 }
 
+// Stands for a clearing whose hold was carried past the calls under another spacing of a name.
+pub fn carried_hold(at: Moment) -> Attempt { Attempt { ..lost_clearing(at), check_id: "joined" } }
+
+pub fn is_carried_hold(attempt: Attempt) -> Bool { unstamped(attempt) == carried_hold(attempt.at) }
+
+// These bring a hold, but aren't answers.
+pub fn is_stand_in(attempt: Attempt) -> Bool { is_lost_clearing(attempt) or is_carried_hold(attempt) }
+
 // Puts back any clearing that a saved record lacks.
 pub fn restored(saved: Agent, note: Note?, now: Moment) -> Agent {
   spec is_whole = match note {
@@ -95,7 +103,7 @@ pub fn with_note(saved: Agent, note: Note?, now: Moment) -> Agent {
   if whole.attempts.size == saved.attempts.size { whole } else { settled(whole) }
 }
 
-// A record that was saved under another spacing of an agent's name, and the note beside it.
+// A record that was saved under one spacing of an agent's name, and the note beside it.
 pub data Namesake { record: Agent, note: Note? }
 
 // Joins those to the agent's own record, with any clearing that they lack. The result still has to

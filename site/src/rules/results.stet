@@ -2,7 +2,7 @@
 import json { Json }
 import ./agents { Agent, Attempt, with_answers }
 import ./names { tidy }
-import ./notes { is_lost_clearing }
+import ./notes { is_stand_in }
 import ./readiness { calls_after, recently_cleared_a_recall }
 import ./stamps { goes_before }
 
@@ -32,10 +32,7 @@ pub fn read(text: Str) -> List<Results>? {
   file.agents
 }
 
-// What stands for a lost note brings a hold, but isn't an answer.
-fn Results.answers(self) -> List<Attempt> {
-  @attempts.filter(attempt => not is_lost_clearing(attempt))
-}
+fn Results.answers(self) -> List<Attempt> { @attempts.filter(attempt => not is_stand_in(attempt)) }
 
 fn Results.count_new(self, here: Agent) -> Int {
   known = Set.of(here.attempts)
@@ -52,7 +49,7 @@ pub fn added(take here: Agent, handed: Results) -> Agent {
   claim result.attempts.strictly_sorted(goes_before)
 
   spec has_new_answer = any attempt in handed.attempts {
-    not is_lost_clearing(attempt) and not (old here).attempts.has(attempt)
+    not is_stand_in(attempt) and not (old here).attempts.has(attempt)
   }
 
   claim result.is_on_team

@@ -290,3 +290,83 @@ test "an old record keeps its hold as it was if its note has been stamped, but i
   tab.store_file("agents/ada", old_record)
   expect tab.has_text(css(".next-step"), "after 8 more calls and 10 minutes.")
 }
+
+// Ada's old record has been stamped by her signing in, and then a tab from before spacings were
+// joined saves her right calls under two spaces.
+fn joined_after_stamping(calls_since: Int) -> BrowserTab {
+  var agent = careless("Ada Lee", 3h)
+  practice(edit agent, :careful, kettles, calls_since, Clock.now() - 2h)
+  tab = opened_on([agent])
+  start_as(tab, "Ada Lee")
+  expect status(tab) == "On hold"
+  save_as_before(tab, careful("Ada  Lee", 45, 1h))
+  tab
+}
+
+test "calls under another spacing don't work off a clearing that's been stamped" {
+  set_time_limit(120s)
+  tab = joined_after_stamping(0)
+  for _ in 0..2 {
+    tab.reload()
+    expect reported() == ["Ada Lee: On hold, 48"] and tab.name_of(css("#call")) == "Call 49"
+    expect tab.has_text(css(".next-step"), "The hold lifts after 20 more calls.")
+    tab.click("Switch agent")
+    start_as(tab, "Ada Lee")  // This saves the join.
+  }
+
+  report = open_tab("/?screen=team&agent=Ada Lee")
+  expect report.texts(css(".mistakes li > span")) == ["Said “Not covered”. It was “Covered”."]
+  answer_rightly(tab, 19)
+  expect tab.has_text(css(".next-step"), "The hold lifts after 1 more call.")
+  answer_rightly(tab, 1)
+  expect reported() == ["Ada Lee: Ready, 68"]
+}
+
+test "that hold has just the calls that it had left, even if the join can't be saved" {
+  tab = joined_after_stamping(12)
+  is_note_saved = each(true, false)
+  (record, other) = (tab.stored_file("agents/ada lee"), tab.stored_file("agents/ada  lee"))
+  tab.set_storage_full(not is_note_saved)
+  tab.click("Hand in my results")
+  tab.set_storage_full(false)
+  tab.store_file("agents/ada lee", record?.body)
+  tab.store_file("agents/ada  lee", other?.body)
+  tab.reload()
+  expect reported() == ["Ada Lee: On hold, 60"]
+
+  // A note that couldn't be saved is removed, which counts as a new clearing.
+  left = if is_note_saved { "8 more calls." } else { "20 more calls and 60 minutes." }
+  expect tab.has_text(css(".next-step"), "The hold lifts after {left}")
+}
+
+test "nor do they work off a clearing that only the agent's note still has" {
+  tab = joined_after_stamping(0)
+  tab.store_file("agents/ada lee", "[".bytes)
+  for _ in 0..2 {
+    expect reported() == ["Ada Lee: On hold, 46"]
+    expect sign_in("Ada Lee").has_text(css(".next-step"), "The hold lifts after 20 more calls.")
+  }
+}
+
+test "that hold travels, and its clearing counts once if it was handed in before the join" {
+  tab = opened_on([careless("Ada Lee", 3h)])
+  start_as(tab, "Ada Lee")
+  tab.click("Hand in my results")
+  save_as_before(tab, careful("Ada  Lee", 45, 1h))
+  wait(2s)
+  tab.click("Hand in my results")
+  supervisor = open_tab("/?screen=team", browser: "supervisor")
+  (order, news) = each(
+    ([0, 1], ["45 new answers", "3 new answers"]),
+    ([1, 0], ["nothing was new", "48 new answers"]),
+  )
+  for at in order {
+    supervisor.add_file("{at}.json", "application/json", tab.downloads()[at].body)
+    supervisor.type(css("input[type=file]"), "{at}.json")
+  }
+
+  expect supervisor.texts(css(".outcome")) == news.map(text => "Ada Lee: {text}.")
+  expect rows_in(supervisor) == ["Ada Lee: On hold, 48"]
+  supervisor.click("Ada Lee")
+  expect supervisor.has_text(css(".next-step"), "The hold lifts after 20 more calls.")
+}

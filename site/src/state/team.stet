@@ -5,8 +5,9 @@ import storage
 import tab
 import widgets/toasts
 import ../rules/agents { Agent, Attempt, merged, settled }
+import ../rules/judging { judged, whole_record }
 import ../rules/names { key_of, tidy }
-import ../rules/notes { Namesake, Note, gathered, with_note }
+import ../rules/notes { Namesake, Note, with_note }
 import ../rules/results { Gain, Results, added }
 import ../rules/syllabus { Syllabus }
 import ../rules/trainees { practice, sample_team }
@@ -122,7 +123,8 @@ fn change(name: Str, make_change: fn(edit Agent)) {
 
   clock.catch_up()
   (key, now) = (key_of(name), clock.now)
-  var agent = record_of(@known_names.get(key) else tidy(name))
+  (own, others) = saved_for(@known_names.get(key) else tidy(name))
+  var agent = whole_record(own, others, now)
   if agent.desk.is_empty() { agent.desk = page.uuid() }
   make_change(edit agent)
   agent = settled(agent)
@@ -147,18 +149,18 @@ fn change(name: Str, make_change: fn(edit Agent)) {
 fn present_key(stored: Str) -> Text { key_of(@records.all.get(stored)?.name else stored) }
 
 fn judged_record(name: Str) -> Agent {
-  with_note(record_of(name), saved_notes.all.get(key_of(name)), clock.now)
+  (own, others) = saved_for(name)
+  judged(own, others, clock.now)
 }
 
-// All that's saved under any spacing of a name, but for the note under its own key.
-fn record_of(name: Str) -> Agent {
+// What's saved under a name's own key, and under its other spacings.
+fn saved_for(name: Str) -> (Namesake, List<Namesake>) {
   key = key_of(name)
-  others = (@old_keys.get(key) else []).map(old_key => Namesake {
-    record: record_under(old_key, name),
-    note: saved_notes.all.get(old_key),
-  })
+  (saved_under(key, name), (@old_keys.get(key) else []).map(old_key => saved_under(old_key, name)))
+}
 
-  settled(gathered(record_under(key, name), others, clock.now))
+fn saved_under(key: Str, name: Str) -> Namesake {
+  Namesake { record: record_under(key, name), note: saved_notes.all.get(key) }
 }
 
 // If a new record takes the place of one that can't be read, only a note can show that it had no
