@@ -1,6 +1,6 @@
 // Steps that the page tests share. They know the kettles' notice by heart, and use none of the
 // page's rules, so they can tell whether the page marks a call correctly.
-import test_tabs { BrowserTab, css, open_tab, wait }
+import test_tabs { BrowserTab, TestFile, css, open_tab, wait }
 import time { Date }
 import ./rules/drafts { Draft }
 import ./rules/sharing
@@ -84,4 +84,58 @@ pub fn play_until(tab: BrowserTab, answer: Str) -> Int {
   }
 
   panic("no such call came")
+}
+
+pub fn downloaded(tab: BrowserTab, button: Str) -> TestFile {
+  before = tab.downloads().size
+  tab.click(button)
+  if tab.downloads().size == before { wait(2s) }  // A browser paces its downloads.
+  tab.downloads()[before]
+}
+
+pub fn at_desk(desk: Str, name: Str) -> BrowserTab {
+  tab = open_tab("/", browser: desk)
+  start_as(tab, name)
+  tab
+}
+
+pub fn team_at(desk: Str) -> BrowserTab { open_tab("/?screen=team", browser: desk) }
+
+pub fn handed_in(tab: BrowserTab) -> TestFile { downloaded(tab, "Hand in my results") }
+
+pub fn clear_a_recall(tab: BrowserTab) {
+  _ = play_until(tab, "Covered")
+  tab.click("Not covered")
+}
+
+// Returns what the page says about the file. A page test can only choose one at a time, so
+// test/many_desks.py adds several in one go.
+pub fn add_results(report: BrowserTab, file: TestFile) -> Text {
+  report.add_file(file.name, "application/json", file.body)
+  report.type(css("input[type=file]"), file.name)
+  expect report.texts(css(".file"))[0] == file.name
+  report.texts(css(".outcome"))[0]
+}
+
+// The first five cells of each row in the CSV.
+pub fn rows(report: BrowserTab) -> List<Text> {
+  lines = downloaded(report, "Download CSV").text().lines()
+  lines[1..].map(line => line.split(',').list()[..5].join(","))
+}
+
+pub fn hold_on(report: BrowserTab, name: Str) -> Text {
+  report.click(name)
+  step = report.texts(css(".next-step"))[0]
+  report.click("Close")
+  step.strip_prefix("Cleared a recalled product. The hold lifts after ") else "no hold"
+}
+
+// Returns what the page says is wrong, if anything.
+pub fn rename(report: BrowserTab, name: Str, typed: Str) -> Text {
+  for step in [name, "Rename"] { report.click(step) }
+  report.type("Name", typed)
+  report.click("Save name")
+  problem = report.texts(css("dialog .alert")).join(" ")
+  report.click("Close")
+  problem
 }

@@ -15,11 +15,11 @@ pub view Headset(agent: Agent, plan: Syllabus) {
 
   <div class="headset" class.ready={@judged.status == :ready}>
     <div class="row">
-      <Avatar name={agent.name}/>
-      <h1>{agent.name}</h1>
+      <Avatar name={agent.shown_name()}/>
+      <h1>{agent.shown_name()}</h1>
       <StatusBadge status={@judged.status}/>
       <div class="row end">
-        <button class="ghost small" on.click={handover.hand_in(agent.name)}>
+        <button class="ghost small" on.click={handover.hand_in(agent.shown_name())}>
           <Icon name={icons.download}/>"Hand in my results"
         </button>
         <button class="ghost small" on.click={team.leave_seat()}>"Switch agent"</button>

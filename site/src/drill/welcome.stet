@@ -1,7 +1,7 @@
 // The first screen, where an agent says who they are.
 import avatar { Avatar }
 import icons { Icon }
-import ../rules/names { tidy }
+import ../rules/names { max_typed_length, tidy }
 import ../rules/syllabus { Syllabus }
 import ../state/line
 import ../state/team
@@ -34,10 +34,13 @@ view SignIn() {
   var name = ""
 
   // An old record may have a name that prints nothing, and nobody can sign in under that.
-  live returning = team.members.map(agent => agent.name).filter(known => not known.is_empty())
+  live returning =
+    team.members.map(agent => agent.shown_name()).filter(known => not known.is_empty())
 
   <form on.submit={start_as(@name)}>
-    <label>"Your name" <input maxlength="40" autocomplete="off" value={edit @name}/></label>
+    <label>
+      "Your name" <input maxlength={max_typed_length} autocomplete="off" value={edit @name}/>
+    </label>
     <button class="primary" disabled={tidy(@name).is_empty()}>
       <Icon name={icons.headset}/>"Start taking calls"
     </button>

@@ -8,23 +8,46 @@ import ../rules/notes { is_carried_hold, is_lost_clearing }
 import ../rules/readiness { Progress, progress }
 import ../rules/syllabus { Syllabus }
 import ../state/clock
+import ./rename { RenameForm }
 import ./standing { CheckMeter, Pip, StatusBadge, next_step }
 
 const mistakes_shown = 5
 
-pub view AgentRecord(agent: Agent, plan: Syllabus, on.close, on.remove) {
+pub view AgentRecord(agent: Agent, plan: Syllabus, on.close, on.remove, on.rename: Text) {
+  var is_renaming = false
   live judged = readiness.standing(agent, plan, clock.now)
 
-  <dialog.Sheet side={:right} class="record" aria-label={agent.name} on.close={on.close()}>
+  fn stop_renaming() {
+    @is_renaming = false
+    Window.focus("rename")
+  }
+
+  <dialog.Sheet side={:right} class="record" aria-label={agent.shown_name()} on.close={on.close()}>
     <div class="stack">
       <div class="row">
-        <Avatar name={agent.name}/>
-        <h2>{agent.name}</h2>
+        <Avatar name={agent.shown_name()}/>
+        <h2>{agent.shown_name()}</h2>
         <StatusBadge status={@judged.status}/>
         <button class="ghost icon end" aria-label="Close" on.click={on.close()}>
           <Icon name={icons.x}/>
         </button>
       </div>
+      if @is_renaming {
+        <RenameForm
+          agent={agent}
+          on.rename={
+            stop_renaming()
+            on.rename(value)
+          }
+          on.cancel={stop_renaming()}
+        />
+      } else {
+        <div>
+          <button id="rename" class="small" on.click={@is_renaming = true}>
+            <Icon name={icons.pencil}/>"Rename"
+          </button>
+        </div>
+      }
       <CheckMeter agent={agent} plan={plan}/>
       <p class="next-step">{next_step(@judged, plan)}</p>
       <Mistakes agent={agent} edition={plan.edition}/>

@@ -45,7 +45,7 @@ pub view Report(plan: Syllabus) {
   </header>
   if not team.unreadable.is_empty() {
     <p class="alert danger" role="alert">
-      "Some records couldn't be read: {team.unreadable.join(", ")}. Their answers no longer count, so those agents may have to start again when they next sign in."
+      "Some records couldn't be read: {team.unreadable.map(key => team.name_at(key)).join(", ")}. Their answers no longer count, so those agents may have to start again when they next sign in."
     </p>
   }
   <Receipts/>
@@ -70,13 +70,15 @@ pub view Report(plan: Syllabus) {
     <TeamTable rows={@rows} plan={plan}/>
   }
   <WhatReadyMeans plan={plan}/>
-  if team.members.first_where(agent => agent.name == router.query("agent")) is some(agent) {
+  if router.query("agent") is some(name) and team.member_called(name) is some(agent) {
     <AgentRecord
+      key={agent.name}
       agent={agent}
       plan={plan}
       on.close={close_record()}
+      on.rename={router.replace("?screen=team&agent={value}")}
       on.remove={
-        team.remove(agent.name)
+        team.remove(agent.shown_name())
         close_record()
       }
     />
@@ -103,7 +105,7 @@ view TeamTable(rows: List<Row>, plan: Syllabus) {
     data_table.column("overlooks", "Overlooks", cell_class: "wrap"),
   ] + @topic_columns
   live table = data_table.table(rows, row => row.name, @columns, default_sort: "status")
-  live scores = Map.of(team.members, agent => (agent.name, topic_scores(agent, plan)))
+  live scores = Map.of(team.members, agent => (agent.shown_name(), topic_scores(agent, plan)))
 
   <div class="panel">
     <data_table.Table table={@table} label="Agents">

@@ -1,6 +1,7 @@
 // An agent's record.
 import json { Json }
 import ./readiness { hold_calls, most_calls_owed, recently_cleared_a_recall }
+import ./renaming { Naming }
 import ./stamps {
   Stamp, all_stamped, desk_named_for, in_order, goes_before, place_of, stamped, unstamped,
 }
@@ -19,6 +20,7 @@ pub data Attempt is Json {
 
 // Other files can add an attempt, but can't change or remove one.
 pub type Agent {
+  // The name that this record began under, which a rename leaves alone. People see `shown_name`.
   pub name: Text,
   pub is_on_team: Bool = true,
   // False for someone who has only come in files, in which they were off the team.
@@ -28,6 +30,7 @@ pub type Agent {
   pub expects_note: Bool = false,
   // What the answers that are given in this browser are stamped with. See stamps.stet.
   pub desk: Text = "",
+  pub naming: Naming? = none,
 }
   claim every method { (old @attempts).is_prefix_of(@attempts) }
 
@@ -44,6 +47,8 @@ pub fn Attempt.cleared_a_recall(self) -> Bool { @given == :not_covered and not @
 pub fn Attempt.desk(self) -> Str { @stamp?.desk else "" }
 
 pub fn Agent.new(name: Str) -> Agent { Agent { name } }
+
+pub fn Agent.shown_name(self) -> Text { @naming?.name else @name }
 
 pub fn Agent.join(edit self) { (@is_on_team, @has_joined_here) = (true, true) }
 
@@ -101,7 +106,7 @@ pub fn merged(saved: Agent, unsaved: Agent) -> Agent {
     attempts.insert(if before is some(at) { at + 1 } else { 0 }, attempt)
   }
 
-  Agent { ..unsaved, attempts, expects_note: saved.expects_note or unsaved.expects_note }
+  Agent { ..copy unsaved, attempts, expects_note: saved.expects_note or unsaved.expects_note }
 }
 
 // Makes one record of two that an agent built up apart, under two spacings of their name. The
@@ -134,7 +139,7 @@ pub fn joined(one: Agent, other: Agent) -> Agent {
   }
 
   both = Agent {
-    ..one,
+    ..copy one,
     attempts,
     is_on_team: one.is_on_team or other.is_on_team,
     has_joined_here: one.has_joined_here or other.has_joined_here,

@@ -1,6 +1,9 @@
 // When two names are one agent's.
 import unicode
 
+// A field for a name takes this many characters.
+pub const max_typed_length = 40
+
 // A Braille cell with no dots, which Unicode doesn't call white space.
 const blank_braille = "\u{2800}"
 

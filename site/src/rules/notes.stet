@@ -54,7 +54,9 @@ pub fn carried_hold(at: Moment) -> Attempt { Attempt { ..lost_clearing(at), chec
 pub fn is_carried_hold(attempt: Attempt) -> Bool { unstamped(attempt) == carried_hold(attempt.at) }
 
 // These bring a hold, but aren't answers.
-pub fn is_stand_in(attempt: Attempt) -> Bool { is_lost_clearing(attempt) or is_carried_hold(attempt) }
+pub fn is_stand_in(attempt: Attempt) -> Bool {
+  is_lost_clearing(attempt) or is_carried_hold(attempt)
+}
 
 // Puts back any clearing that a saved record lacks.
 pub fn restored(saved: Agent, note: Note?, now: Moment) -> Agent {

@@ -16,7 +16,7 @@ ResultsFile is Json { is_saved = true }
 
 pub fn Results.of(settled_agent: Agent) -> Results {
   Results {
-    name: settled_agent.name,
+    name: settled_agent.shown_name(),
     is_on_team: settled_agent.is_on_team,
     attempts: settled_agent.attempts,
   }
@@ -68,7 +68,7 @@ pub data Gain { name: Text, new_answers: Int, is_change: Bool, is_all_on_other_n
 pub fn Gain.of(here: Agent, handed: Results, edition: Str) -> Gain {
   answers = handed.answers()
   Gain {
-    name: tidy(here.name),
+    name: tidy(here.shown_name()),
     new_answers: handed.count_new(here),
     is_change: added(here, handed) != here,
     is_all_on_other_notices: not answers.is_empty()

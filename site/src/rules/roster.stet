@@ -18,7 +18,7 @@ pub data Row {
 pub Row is fields.Fields
 
 pub fn Row.of(agent: Agent, plan: Syllabus, now: Moment) -> Row {
-  claim result.name == agent.name
+  claim result.name == agent.shown_name()
   claim if recently_cleared_a_recall(agent.attempts, now) { result.status == :on_hold }
   claim (result.status == :ready) == is_ready(agent, plan, now)
   claim result.status == standing(agent, plan, now).status
@@ -27,7 +27,7 @@ pub fn Row.of(agent: Agent, plan: Syllabus, now: Moment) -> Row {
   judged = standing(agent, plan, now)
   spots = blind_spots(topic_scores(agent, plan))
   Row {
-    name: agent.name,
+    name: agent.shown_name(),
     status: judged.status,
     checks_passed: judged.checks_passed,
     calls: agent.attempts.count(attempt => attempt.edition == plan.edition),

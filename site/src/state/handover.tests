@@ -8,16 +8,12 @@ import ../rules/samples
 import ../rules/sharing
 import ../rules/syllabus { Syllabus }
 import ../rules/trainees { practice }
-import ../steps { answer_rightly, next_call, play_until, right_answer, sign_in, start_as }
+import ../steps {
+  add_results, answer_rightly, at_desk, clear_a_recall, downloaded, handed_in, hold_on, next_call,
+  play_until, right_answer, rows, sign_in, start_as, team_at,
+}
 
 with test_tabs
-
-fn downloaded(tab: BrowserTab, button: Str) -> TestFile {
-  before = tab.downloads().size
-  tab.click(button)
-  if tab.downloads().size == before { wait(2s) }  // A browser paces its downloads.
-  tab.downloads()[before]
-}
 
 fn contents(file: TestFile) -> List<(Text, Bool, Int)> {
   everyone = results.read(file.text()) else panic("that isn't a file of results")
@@ -51,43 +47,6 @@ test "the hold for a lost note is the same in every file, and at the desk" {
   expect contents(first) == [("Ann", true, 1)]
   expect downloaded(tab, "Hand in my results").body == first.body
   expect tab.has_text(css(".next-step"), "20 more calls and 45 minutes")
-}
-
-fn at_desk(desk: Str, name: Str) -> BrowserTab {
-  tab = open_tab("/", browser: desk)
-  start_as(tab, name)
-  tab
-}
-
-fn team_at(desk: Str) -> BrowserTab { open_tab("/?screen=team", browser: desk) }
-
-fn handed_in(tab: BrowserTab) -> TestFile { downloaded(tab, "Hand in my results") }
-
-fn clear_a_recall(tab: BrowserTab) {
-  _ = play_until(tab, "Covered")
-  tab.click("Not covered")
-}
-
-// Returns what the page says about the file. A page test can only choose one at a time, so
-// test/many_desks.py adds several in one go.
-fn add_results(report: BrowserTab, file: TestFile) -> Text {
-  report.add_file(file.name, "application/json", file.body)
-  report.type(css("input[type=file]"), file.name)
-  expect report.texts(css(".file"))[0] == file.name
-  report.texts(css(".outcome"))[0]
-}
-
-// The first five cells of each row in the CSV.
-fn rows(report: BrowserTab) -> List<Text> {
-  lines = downloaded(report, "Download CSV").text().lines()
-  lines[1..].map(line => line.split(',').list()[..5].join(","))
-}
-
-fn hold_on(report: BrowserTab, name: Str) -> Text {
-  report.click(name)
-  step = report.texts(css(".next-step"))[0]
-  report.click("Close")
-  step.strip_prefix("Cleared a recalled product. The hold lifts after ") else "no hold"
 }
 
 data Office {

@@ -8,23 +8,28 @@ import ../rules/agents { Agent, Attempt, merged, settled }
 import ../rules/judging { judged, whole_record }
 import ../rules/names { key_of, tidy }
 import ../rules/notes { Namesake, Note, with_note }
+import ../rules/renaming { Directory }
 import ../rules/results { Gain, Results, added }
 import ../rules/syllabus { Syllabus }
 import ../rules/trainees { practice, sample_team }
 import ./clock
 import ./current
+import ./saved_names
 import ./saved_notes
 
 // More than this would hold up the page on a long notice.
 const max_sample_calls = 100
 
 // Each agent is kept under their name's key, so retyping a name in another case or spacing can't
-// start a clean record.
+// start a clean record. A renamed agent stays under the key that they had, which is their home.
 live records = storage.records<Agent>("agents")
 
-// The name of each agent who has a record that can be read, by its key.
+live recorded_namings = @records.all.map((_, agent) => agent.naming).filter_map(naming => naming)
+live directory = Directory.of(@recorded_namings + saved_names.all)
+
+// The name in each agent's record that can be read, by their home.
 live known_names =
-  Map.of(@records.all.map((_, agent) => tidy(agent.name)), name => (key_of(name), name))
+  Map.of(@records.all.map((_, agent) => tidy(agent.name)), name => (home_of(name), name))
 
 live stored_keys = Set.of(@records.all.keys() + @unreadable + saved_notes.all.keys()).keys()
 
@@ -43,7 +48,7 @@ live other_tabs = storage.watch("agents/", on.outside_change: take_in_saves())
 
 // Each tab has its own agent, so that two people can share a computer.
 live seat = storage.slot<Text>("seat", "", area: :session)
-live seat_key = key_of(@seat.value)
+live seat_key = home_of(@seat.value)
 
 pub live is_loading = @records.is_loading
 pub live is_unavailable = @records.is_unavailable
@@ -54,11 +59,14 @@ pub live unreadable = @records.unreadable
 pub live members = @known_names
   .map((_, name) => judged_record(name))
   .filter(agent => agent.is_on_team)
-  .sorted_by(agent => key_of(agent.name))
+  .sorted_by(agent => key_of(agent.shown_name()))
 
 // An old record may have a name that prints nothing, which mustn't pass for an empty seat's.
-pub live seated: Agent? =
-  @members.first_where(agent => not @seat_key.is_empty() and key_of(agent.name) == @seat_key)
+pub live seated: Agent? = if key_of(@seat.value).is_empty() {
+  none
+} else {
+  member_called(@seat.value)
+}
 
 // Whether a clearing by the seated agent would outlast this tab. It would if there's a note to
 // remove, and a saved record that would miss it.
@@ -122,12 +130,13 @@ fn change(name: Str, make_change: fn(edit Agent)) {
   if @is_unavailable { return }
 
   clock.catch_up()
-  (key, now) = (key_of(name), clock.now)
+  (key, now) = (home_of(name), clock.now)
   (own, others) = saved_for(@known_names.get(key) else tidy(name))
   var agent = whole_record(own, others, now)
   if agent.desk.is_empty() { agent.desk = page.uuid() }
   make_change(edit agent)
   agent = settled(agent)
+  if agent.naming is some(naming) { saved_names.back_up(key, naming) }
 
   // While the note can't be saved, its absence keeps the hold, and the record needs no stand-in.
   whole = with_note(agent, saved_notes.read(key), now)
@@ -146,7 +155,20 @@ fn change(name: Str, make_change: fn(edit Agent)) {
   }
 }
 
-fn present_key(stored: Str) -> Text { key_of(@records.all.get(stored)?.name else stored) }
+fn home_of(name: Str) -> Text { @directory.home_of(key_of(name)) }
+
+fn present_key(stored: Str) -> Text { home_of(@records.all.get(stored)?.name else stored) }
+
+// Only their key may be left to name someone whose record is lost or damaged.
+pub fn name_at(key: Str) -> Text {
+  @directory.naming_of(key)?.name else copy @known_names.get(key) else key
+}
+
+// Any of an agent's names will do.
+pub fn member_called(name: Str) -> Agent? {
+  home = home_of(name)
+  @members.first_where(agent => home_of(agent.name) == home)
+}
 
 fn judged_record(name: Str) -> Agent {
   (own, others) = saved_for(name)
@@ -155,8 +177,10 @@ fn judged_record(name: Str) -> Agent {
 
 // What's saved under a name's own key, and under its other spacings.
 fn saved_for(name: Str) -> (Namesake, List<Namesake>) {
-  key = key_of(name)
-  (saved_under(key, name), (@old_keys.get(key) else []).map(old_key => saved_under(old_key, name)))
+  key = home_of(name)
+  var own = saved_under(key, name)
+  own.record.naming = @directory.naming_of(key)
+  (own, (@old_keys.get(key) else []).map(old_key => saved_under(old_key, name)))
 }
 
 fn saved_under(key: Str, name: Str) -> Namesake {
@@ -212,10 +236,23 @@ pub action remove(name: Text) {
   if await toasts.show_with_button("{name} is off the team.", "Undo") { join(name) }
 }
 
+pub data NotSaved {}
+
+// Returns the new name.
+pub fn rename(name: Str, typed: Str) -> Text {
+  saved_names.read_again()
+  home = home_of(name)
+  used = @stored_keys.map(stored => key_of(@records.all.get(stored)?.name else stored))
+    + @recorded_namings.flat_map(naming => naming.keys)
+  naming = @directory.renamed(home, typed, used, Clock.now())
+  if naming.name != name_at(home) and not saved_names.save(home, naming) { fail NotSaved {} }
+  naming.name
+}
+
 // The record is saved first, so that a lost note's hour runs from one time here and in every file.
 pub fn results_of(name: Str) -> Results {
   clock.catch_up()
-  key = key_of(name)
+  key = home_of(name)
   if @known_names.has(key) and @records.all.get(key) != judged_record(name) {
     change(name, _ => {})
   }
@@ -223,16 +260,15 @@ pub fn results_of(name: Str) -> Results {
   Results.of(judged_record(name))
 }
 
-// Someone whose record is lost or damaged may still have a hold. Only their key is left to name
-// them.
+// Someone whose record is lost or damaged may still have a hold.
 pub fn all_results() -> List<Results> {
   keys = Set.of(@stored_keys.map(stored => present_key(stored))).keys().sorted()
-  keys.map(key => results_of(copy @known_names.get(key) else key))
+  keys.map(key => results_of(name_at(key)))
 }
 
 pub fn add(handed: Results, edition: Str) -> Gain {
   clock.catch_up()
-  (key, here) = (key_of(handed.name), judged_record(handed.name))
+  (key, here) = (home_of(handed.name), judged_record(handed.name))
   whole = added(here, handed)
   if not @is_saved or @records.all.get(key) != whole {
     change(handed.name, agent => agent = added(agent, handed))
@@ -247,4 +283,4 @@ pub fn add(handed: Results, edition: Str) -> Gain {
   Gain.of(here, handed, edition)
 }
 
-pub fn has_note(name: Str) -> Bool { saved_notes.all.has(key_of(name)) }
+pub fn has_note(name: Str) -> Bool { saved_notes.all.has(home_of(name)) }
