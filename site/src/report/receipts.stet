@@ -51,12 +51,15 @@ fn summary(gains: [Gain]) -> Text {
     new_answers.with_noun("new answer", "new answers")
   } else if gains.any(gain => gain.is_change) {
     "no new answers, but a hold or a place on the team"
+  } else if gains.any(gain => not gain.replaced_names.is_empty()) {
+    "no new answers"
   } else {
     "nothing was new"
   }
 
   var text = "{whose(gains)}: {news}."
   for gain in gains {
+    for replaced in gain.replaced_names { text += " {replaced} is now called {gain.name}." }
     if gain.is_all_on_other_notices {
       text += " {gain.name}'s answers were all on another notice, and count only toward that."
     }

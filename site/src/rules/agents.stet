@@ -1,7 +1,8 @@
 // An agent's record.
 import json { Json }
+import ./names { key_of }
 import ./readiness { hold_calls, most_calls_owed, recently_cleared_a_recall }
-import ./renaming { Naming }
+import ./renaming { Naming, combined }
 import ./stamps {
   Stamp, all_stamped, desk_named_for, in_order, goes_before, place_of, stamped, unstamped,
 }
@@ -49,6 +50,12 @@ pub fn Attempt.desk(self) -> Str { @stamp?.desk else "" }
 pub fn Agent.new(name: Str) -> Agent { Agent { name } }
 
 pub fn Agent.shown_name(self) -> Text { @naming?.name else @name }
+
+// Takes in the names that the agent has had elsewhere, and keeps their home.
+pub fn Agent.learn_names(edit self, elsewhere: Naming?) {
+  other = elsewhere else return
+  @naming = combined(@naming else Naming { ..other, keys: [key_of(@name)] }, other)
+}
 
 pub fn Agent.join(edit self) { (@is_on_team, @has_joined_here) = (true, true) }
 

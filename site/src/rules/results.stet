@@ -1,13 +1,14 @@
 // Agents' results as a file, to take from one desk to another.
 import json { Json }
-import ./agents { Agent, Attempt, with_answers }
-import ./names { tidy }
+import ./agents { Agent, Attempt, joined, settled, with_answers }
+import ./names { key_of, tidy }
 import ./notes { is_stand_in }
 import ./readiness { calls_after, recently_cleared_a_recall }
+import ./renaming { Naming }
 import ./stamps { goes_before }
 
 // A hold is among the answers, even one that only a note had, or that stands for a lost note.
-pub data Results { name: Text, is_on_team: Bool, attempts: List<Attempt> }
+pub data Results { name: Text, is_on_team: Bool, attempts: List<Attempt>, naming: Naming? = none }
   where attempts.all(attempt => attempt.stamp is not none)
 
 type Format = recall_drill_results
@@ -19,8 +20,12 @@ pub fn Results.of(settled_agent: Agent) -> Results {
     name: settled_agent.shown_name(),
     is_on_team: settled_agent.is_on_team,
     attempts: settled_agent.attempts,
+    naming: settled_agent.naming,
   }
 }
+
+// The keys of all the agent's names. Other desks may know them by any of these.
+pub fn Results.keys(self) -> List<Text> { [key_of(@name)] + (@naming?.keys else []) }
 
 pub fn write(everyone: [Results]) -> Text {
   json.encode(ResultsFile { format: :recall_drill_results, agents: everyone })
@@ -59,18 +64,40 @@ pub fn added(take here: Agent, handed: Results) -> Agent {
   joins = handed.is_on_team and (not here.was_taken_off() or handed.count_new(here) > 0)
   var agent = with_answers(here, handed.attempts)
   if joins { agent.join() }
+  agent.learn_names(handed.naming.map(naming => Naming { ..naming, keys: handed.keys() }))
+  agent
+}
+
+// Makes one of the settled records that a file shows to be one agent's. Their answers go together
+// just as they would have if that file had come first.
+pub fn as_one(take here: Agent, others: [Agent]) -> Agent {
+  var agent = here
+  for other in others {
+    agent = settled(joined(agent, other))
+    agent.learn_names(other.naming)
+  }
+
   agent
 }
 
 // What adding them does, as the supervisor is told it.
-pub data Gain { name: Text, new_answers: Int, is_change: Bool, is_all_on_other_notices: Bool }
+pub data Gain {
+  name: Text,
+  replaced_names: List<Text>,
+  new_answers: Int,
+  is_change: Bool,
+  is_all_on_other_notices: Bool,
+}
 
-pub fn Gain.of(here: Agent, handed: Results, edition: Str) -> Gain {
-  answers = handed.answers()
+// `names_here` are those of the records that `here` is made of.
+pub fn Gain.of(here: Agent, names_here: [Text], handed: Results, edition: Str) -> Gain {
+  (answers, whole) = (handed.answers(), added(here, handed))
+  name = tidy(whole.shown_name())
   Gain {
-    name: tidy(here.shown_name()),
+    name,
+    replaced_names: names_here.map(tidy).filter(known => known != name),
     new_answers: handed.count_new(here),
-    is_change: added(here, handed) != here,
+    is_change: whole.attempts != here.attempts or whole.is_on_team != here.is_on_team,
     is_all_on_other_notices: not answers.is_empty()
       and answers.all(attempt => attempt.edition != edition),
   }

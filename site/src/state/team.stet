@@ -9,7 +9,7 @@ import ../rules/judging { judged, whole_record }
 import ../rules/names { key_of, tidy }
 import ../rules/notes { Namesake, Note, with_note }
 import ../rules/renaming { Directory }
-import ../rules/results { Gain, Results, added }
+import ../rules/results { Gain, Results, added, as_one }
 import ../rules/syllabus { Syllabus }
 import ../rules/trainees { practice, sample_team }
 import ./clock
@@ -268,19 +268,33 @@ pub fn all_results() -> List<Results> {
 
 pub fn add(handed: Results, edition: Str) -> Gain {
   clock.catch_up()
-  (key, here) = (home_of(handed.name), judged_record(handed.name))
+  names = names_here(handed)
+  (key, parts) = (home_of(names[0]), names.map(name => judged_record(name)))
+  here = as_one(parts[0], parts[1..])
   whole = added(here, handed)
   if not @is_saved or @records.all.get(key) != whole {
-    change(handed.name, agent => agent = added(agent, handed))
+    change(names[0], agent => agent = added(as_one(agent, parts[1..]), handed))
   }
 
-  // A record that's still on disk under an old spacing would only miss the note under that.
-  has_new_clearing = not Note.about(here, clock.now).includes(Note.about(whole, clock.now))
-  if has_new_clearing and not has_note(handed.name) {
+  // A record that's still on disk under another name would only miss the note under that.
+  note = Note.about(whole, clock.now)
+  has_new_clearing = parts.any(part => not Note.about(part, clock.now).includes(note))
+  is_join_saved = parts.size == 1 or saved_names.all.any(naming => naming == whole.naming)
+  if has_new_clearing and not (has_note(handed.name) and is_join_saved) {
     for old_key in copy @old_keys.get(key) else [] { saved_notes.remove(old_key) }
   }
 
-  Gain.of(here, handed, edition)
+  Gain.of(here, parts.map(part => part.shown_name()), handed, edition)
+}
+
+// A name for each agent here who has one of the names in these results, or else a new agent's.
+fn names_here(handed: Results) -> List<Text> {
+  homes = Set.of(handed.keys().map(key => @directory.home_of(key))).keys().filter(
+    home => @stored_keys.has(home) or @old_keys.has(home) or @directory.naming_of(home) is not none
+  )
+
+  if homes.is_empty() { return [handed.name] }
+  homes.map(home => if home == home_of(handed.name) { handed.name } else { name_at(home) })
 }
 
 pub fn has_note(name: Str) -> Bool { saved_notes.all.has(home_of(name)) }
