@@ -1,10 +1,11 @@
 // An agent's record.
 import json { Json }
 import ./names { key_of }
-import ./readiness { hold_calls, most_calls_owed, recently_cleared_a_recall }
+import ./readiness { calls_after, hold_calls, most_calls_owed, recently_cleared_a_recall }
 import ./renaming { Naming, combined }
 import ./stamps {
-  Stamp, all_stamped, desk_named_for, in_order, goes_before, place_of, stamped, unstamped,
+  Stamp, all_stamped, desk_named_for, in_order, goes_before, has_all_of, is_before, place_of,
+  stamped, unstamped,
 }
 import ./verdicts { Verdict }
 
@@ -84,6 +85,9 @@ pub fn settled(take agent: Agent) -> Agent {
     }
   }
 
+  claim has_all_of(result.attempts, old agent.attempts)
+  claim result.is_on_team == old agent.is_on_team and result.expects_note == old agent.expects_note
+
   desk = match agent.attempts.first_where(attempt => attempt.stamp is none) {
     some(first) if agent.desk.is_empty() => desk_named_for(first)
     else => agent.desk
@@ -94,6 +98,23 @@ pub fn settled(take agent: Agent) -> Agent {
 
 pub fn with_answers(take agent: Agent, more: [Attempt]) -> Agent {
   Agent { ..agent, attempts: in_order(agent.attempts + more) }
+}
+
+// Places what stands for a clearing in a settled record, with no more than this many calls after
+// it.
+pub fn with_stand_in(take agent: Agent, clearing: Attempt, calls_since: Size) -> Agent {
+  require calls_since < agent.attempts.size and clearing.cleared_a_recall()
+  claim most_calls_owed(result.attempts) >= 20 - calls_since
+  claim every attempt in old agent.attempts { result.attempts.has(attempt) }
+  claim result.is_on_team == old agent.is_on_team and result.expects_note == old agent.expects_note
+
+  var attempts = copy agent.attempts
+  var at = attempts.size - calls_since
+  stand_in = stamped(clearing, agent.desk, place_of(attempts[at - 1]))
+  while at < attempts.size and is_before(attempts[at], stand_in) { at += 1 }
+  attempts.insert(at, stand_in)
+  prove attempts[at].cleared_a_recall() and calls_after(attempts, at) <= calls_since
+  Agent { ..agent, attempts }
 }
 
 // Joins a saved record to a copy that couldn't be saved. The copy's own answers go in by their

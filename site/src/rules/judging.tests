@@ -1,3 +1,4 @@
+import ./agents { Attempt }
 import ./fixtures { toasters }
 import ./notes { is_carried_hold }
 import ./readiness { standing }

@@ -5,7 +5,7 @@
 import json { Json }
 import ./agents { Agent, Attempt, joined, settled }
 import ./readiness { calls_after, calls_owed, hold_time, recently_cleared_a_recall }
-import ./stamps { unstamped }
+import ./stamps { has_all_of, unstamped }
 
 pub data Note { clearings: List<Attempt> } where clearings.all(noted => noted.cleared_a_recall())
 pub Note is Json { is_saved = true }
@@ -58,6 +58,10 @@ pub fn is_stand_in(attempt: Attempt) -> Bool {
   is_lost_clearing(attempt) or is_carried_hold(attempt)
 }
 
+pub spec fn has_cleared_at(attempts: [Attempt], at: Moment) -> Bool {
+  attempts.any(attempt => attempt.cleared_a_recall() and attempt.at == at)
+}
+
 // Puts back any clearing that a saved record lacks.
 pub fn restored(saved: Agent, note: Note?, now: Moment) -> Agent {
   spec is_whole = match note {
@@ -71,7 +75,8 @@ pub fn restored(saved: Agent, note: Note?, now: Moment) -> Agent {
     every noted in found.clearings { result.attempts.has(noted) }
   }
 
-  claim saved.attempts.is_prefix_of(result.attempts)
+  claim if note is none and saved.expects_note { has_cleared_at(result.attempts, now) }
+  claim saved.attempts.is_prefix_of(result.attempts) and result.expects_note == saved.expects_note
   claim result.name == saved.name and result.is_on_team == saved.is_on_team
 
   var agent = copy saved
@@ -100,6 +105,8 @@ pub fn with_note(saved: Agent, note: Note?, now: Moment) -> Agent {
   }
 
   claim if note is none and not saved.expects_note { result == saved }
+  claim has_all_of(result.attempts, saved.attempts)
+  claim result.is_on_team == saved.is_on_team and result.expects_note == saved.expects_note
 
   whole = restored(saved, note, now)
   if whole.attempts.size == saved.attempts.size { whole } else { settled(whole) }
@@ -122,7 +129,7 @@ pub fn gathered(own: Agent, others: [Namesake], now: Moment) -> Agent {
   claim every other in others {
     match other.note {
       some(found) => every noted in found.clearings { result.attempts.has(noted) }
-      none => if other.record.expects_note { is_held }
+      none => if other.record.expects_note { is_held and has_cleared_at(result.attempts, now) }
     }
   }
 

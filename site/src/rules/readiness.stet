@@ -77,6 +77,10 @@ pub fn most_calls_owed(attempts: [Attempt]) -> Int {
     attempts[at].cleared_a_recall() and calls_after(attempts, at) < 20
   }
 
+  claim every at in 0..attempts.size {
+    if attempts[at].cleared_a_recall() { result >= 20 - calls_after(attempts, at) }
+  }
+
   var most = 0
   for at, attempt in attempts {
     if attempt.cleared_a_recall() { most = max(most, calls_owed(attempts, at)) }

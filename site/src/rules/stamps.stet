@@ -24,6 +24,11 @@ pub fn place_of(attempt: Attempt) -> List<Mark> {
 
 pub fn unstamped(attempt: Attempt) -> Attempt { Attempt { ..attempt, stamp: none } }
 
+// Whether each of some answers is in a list, where it may have gained a stamp.
+pub spec fn has_all_of(attempts: [Attempt], some_answers: [Attempt]) -> Bool {
+  every attempt in some_answers { attempts.any(kept => unstamped(kept) == unstamped(attempt)) }
+}
+
 // Places an answer by its own time, as far as that still leaves it after `latest`.
 pub fn stamped(attempt: Attempt, desk: Str, latest: [Mark]) -> Attempt {
   claim unstamped(result) == unstamped(attempt) and result.stamp?.desk == desk
@@ -114,7 +119,7 @@ fn mark_at(attempt: Attempt, depth: Size) -> Mark? {
 }
 
 // Every record is put in order whenever one changes, so this builds no lists.
-fn is_before(one: Attempt, other: Attempt) -> Bool {
+pub fn is_before(one: Attempt, other: Attempt) -> Bool {
   claim result == goes_before(one, other)
 
   for depth in 0..=(one.stamp?.behind.size else 0) {

@@ -289,9 +289,13 @@ pub fn add(handed: Results, edition: Str) -> Gain {
 
 // A name for each agent here who has one of the names in these results, or else a new agent's.
 fn names_here(handed: Results) -> List<Text> {
-  homes = Set.of(handed.keys().map(key => @directory.home_of(key))).keys().filter(
-    home => @stored_keys.has(home) or @old_keys.has(home) or @directory.naming_of(home) is not none
-  )
+  homes = Set.of(handed.keys().map(key => @directory.home_of(key)))
+    .keys()
+    .filter(
+      home => @stored_keys.has(home)
+        or @old_keys.has(home)
+        or @directory.naming_of(home) is not none
+    )
 
   if homes.is_empty() { return [handed.name] }
   homes.map(home => if home == home_of(handed.name) { handed.name } else { name_at(home) })
