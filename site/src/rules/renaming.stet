@@ -9,14 +9,31 @@ pub Naming is Json { is_saved = true }
 
 // Makes one of two namings of an agent. It has the first one's home, and the later name.
 pub fn combined(one: Naming, other: Naming) -> Naming {
+  claim every key: Text {
+    result.keys.has(key) == (one.keys.has(key) or other.keys.has(key) or key == key_of(result.name))
+  }
+
+  claim result.name == if other.given_at > one.given_at { other.name } else { one.name }
+
   latest = if other.given_at > one.given_at { copy other } else { copy one }
   Naming { ..latest, keys: one.keys + copy other.keys }.complete()
 }
 
 // Has each key once, and its own name's among them.
 fn Naming.complete(self) -> Naming {
+  claim every key: Text {
+    result.keys.has(key) == (@keys.has(key) or key == key_of(@name))
+  }
+
+  claim result.name == @name and result.given_at == @given_at
+  claim if @keys.size > 0 { result.keys.first() == @keys.first() }
+
+  all = @keys + [key_of(@name)]
   var keys = List<Text>()
-  for key in @keys + [key_of(@name)] {
+  for at, key in all {
+    invariant keys.first() == all[..at].first()
+    invariant every known: Text { keys.has(known) == all[..at].has(known) }
+
     if not keys.has(key) { keys.push(key) }
   }
 
@@ -27,21 +44,56 @@ fn Naming.shares_a_key_with(self, other: Naming) -> Bool { @keys.any(key => othe
 
 // Every renamed agent in a browser.
 pub type Directory { namings: List<Naming> }
+  claim every naming in @namings { naming.keys.has(key_of(naming.name)) }
+  // No name is two agents'.
+  claim every one in @namings {
+    every other in @namings { one == other or not one.shares_a_key_with(other) }
+  }
 
 // Namings that share a key are one agent's. The one with the most keys has taken in the others, so
 // that gives the home.
 pub fn Directory.of(saved: [Naming]) -> Directory {
+  // Every name that an agent has been saved with leads to one home.
+  claim every naming in saved {
+    every key in naming.keys { result.home_of(key) == result.home_of(key_of(naming.name)) }
+  }
+
   var directory = Directory { namings: [] }
-  for naming in saved.sorted_by(naming => (-naming.keys.size, naming.keys[..])) {
+  in_turn = saved.sorted_by(naming => (-naming.keys.size, naming.keys[..]))
+  for at, naming in in_turn {
+    invariant every done in in_turn[..at] {
+      every key in done.keys { directory.links(key, key_of(done.name)) }
+    }
+
     directory.add(naming.complete())
   }
 
   directory
 }
 
+spec fn Directory.links(self, one: Text, other: Text) -> Bool {
+  any naming in @namings { naming.keys.has(one) and naming.keys.has(other) }
+}
+
 fn Directory.add(edit self, naming: Naming) {
+  proved require naming.keys.has(key_of(naming.name))
+  claim every key in naming.keys { @links(key, key_of(naming.name)) }
+  claim every one: Text {
+    every other: Text {
+      if (old self).links(one, other) { @links(one, other) }
+    }
+  }
+
   var whole = copy naming, apart = List<Naming>()
-  for known in @namings {
+  for at, known in @namings {
+    invariant whole.keys.has(key_of(whole.name))
+    invariant apart == @namings[..at].filter(done => not done.shares_a_key_with(naming))
+    invariant every key: Text {
+      whole.keys.has(key)
+        == (naming.keys.has(key)
+          or @namings[..at].any(done => done.shares_a_key_with(naming) and done.keys.has(key)))
+    }
+
     if known.shares_a_key_with(naming) { whole = combined(known, whole) } else { apart.push(known) }
   }
 
@@ -60,12 +112,34 @@ pub fn Directory.home_of(self, key: Str) -> Text {
   }
 }
 
+// Agents with different homes are shown under names that don't match, whatever has been saved.
+pub proof fn no_two_agents_match(directory: Directory, one: Text, other: Text) {
+  require directory.home_of(key_of(one)) != directory.home_of(key_of(other))
+  claim key_of(directory.naming_of(key_of(one))?.name else one)
+    != key_of(directory.naming_of(key_of(other))?.name else other)
+}
+
 // `taken` has the home of the agent whose name it is, or was.
 pub type Refusal = blank | taken(home: Text)
 
 // The naming to save in place of an agent's own. `used` has each key that a record or a note in
 // this browser is saved under, or that a record lists.
 pub fn Directory.renamed(self, home: Str, typed: Str, used: [Text], now: Moment) -> Naming {
+  require @home_of(home) == home
+  spec wanted = key_of(tidy(typed))
+  spec is_free = not used.has(wanted) and @naming_of(wanted) is none
+  claim succeeds == (not tidy(typed).is_empty() and (is_free or @home_of(wanted) == home))
+  claim if succeeds { result.name == tidy(typed) and result.keys.first() == home }
+
+  // It takes no name from anyone else, and lets go of none that has been used.
+  claim if succeeds {
+    every key in result.keys { @home_of(key) == home or (key == wanted and is_free) }
+  }
+
+  claim if succeeds and @naming_of(home) is some(before) {
+    every key in before.keys { result.keys.has(key) or not used.has(key) }
+  }
+
   name = tidy(typed)
   if name.is_empty() { fail Refusal.blank }
   key = key_of(name)

@@ -240,6 +240,11 @@ pub data NotSaved {}
 
 // Returns the new name.
 pub fn rename(name: Str, typed: Str) -> Text {
+  // It changes no record or note, and saves nothing but a name that was allowed.
+  claim change never called and saved_notes.save never called and saved_notes.remove never called
+  claim before saved_names.save(_, saved) { Directory.renamed returned saved }
+  claim if saved_names.save returned false { fails }
+
   saved_names.read_again()
   home = home_of(name)
   used = @stored_keys.map(stored => key_of(@records.all.get(stored)?.name else stored))
