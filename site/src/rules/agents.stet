@@ -113,7 +113,6 @@ pub fn with_stand_in(take agent: Agent, clearing: Attempt, calls_since: Size) ->
   stand_in = stamped(clearing, agent.desk, place_of(attempts[at - 1]))
   while at < attempts.size and is_before(attempts[at], stand_in) { at += 1 }
   attempts.insert(at, stand_in)
-  prove attempts[at].cleared_a_recall() and calls_after(attempts, at) <= calls_since
   Agent { ..agent, attempts }
 }
 

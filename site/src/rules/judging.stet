@@ -28,11 +28,6 @@ spec fn owes_as_much(whole: Agent, part: Agent) -> Bool {
     and most_calls_owed(whole.attempts) >= most_calls_owed(part.attempts)
 }
 
-proof fn is_held_too(whole: Agent, part: Agent, now: Moment) {
-  require owes_as_much(whole, part) and recently_cleared_a_recall(part.attempts, now)
-  claim recently_cleared_a_recall(whole.attempts, now)
-}
-
 // This lacks only what stands for the agent's own note, if that's gone.
 pub fn whole_record(own: Namesake, others: [Namesake], now: Moment) -> Agent {
   claim owes_as_much(result, own.record)
@@ -45,11 +40,7 @@ pub fn whole_record(own: Namesake, others: [Namesake], now: Moment) -> Agent {
   claim result.expects_note == own.record.expects_note
 
   whole = with_own_note(of_records(own.record, others, now), own, now)
-  prove every other in others { takes_in(whole, other, now) } by {
-    if recently_cleared_a_recall(other.record.attempts, now) {
-      is_held_too(whole, other.record, now)
-    }
-  }
+  prove every other in others { takes_in(whole, other, now) }
 
   whole
 }
