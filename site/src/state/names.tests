@@ -370,3 +370,18 @@ test "that hold travels, and its clearing counts once if it was handed in before
   supervisor.click("Ada Lee")
   expect supervisor.has_text(css(".next-step"), "The hold lifts after 20 more calls.")
 }
+
+test "an old record can be renamed, however it was spaced, and keeps its calls and its hold" {
+  old_names = each(["Ada  Le", "Ada\tLe"], ["\u{200b}", "\t"])
+  tab = opened_on([careless(old_names[0], 3h), careful(old_names[1], 45, 1h)])
+  report = open_tab("/?screen=team")
+  report.click(css("a.agent"))
+  report.click("Rename")
+  report.type("Name", "Ada Lee")
+  report.click("Save name")
+  expect reported() == ["Ada Lee: On hold, 48"] and tab.is_visible("Your name")
+  start_as(tab, "ada lee")
+  answer_rightly(tab, 1)
+  expect tab.has_text(css(".next-step"), "19 more calls.")
+    and reported() == ["Ada Lee: On hold, 49"]
+}
