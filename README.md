@@ -25,6 +25,12 @@ Each browser keeps its own records, and results travel between them as files.
 
 If the page says that an agent's answers were on another notice, that desk's recall differs from yours. Those answers count whenever your recall is the same as that one.
 
+## Correcting a name
+
+Open the agent's row on Team, press "Rename", edit the name and press "Save name". One desk is enough. The others needn't change anything: files under the old name still go to the renamed agent, and adding your "Download results" at a desk gives it the new name.
+
+Renaming can't tell apart two people who typed the same name at different desks, since the old name stays with both. Have one of them sign in under a name of their own.
+
 ## The rules
 
 1. **Both ends of a listed range are covered.** An exception's range includes its ends too, and only takes codes out of its own batch.
@@ -44,7 +50,7 @@ If the page says that an agent's answers were on another notice, that desk's rec
 11. **A file takes nobody off the team, and never changes the recall.** Anyone who is on the team in the file joins it here, unless they were taken off here and the file has no new answer of theirs. A file that isn't results, or can't be read in full, is refused whole. Nothing is handed in or added while the recall or the records can't be read.
 12. **A renamed agent has the same checks, calls, last call and hold, and no two agents on Team have matching names.** Team, the CSV, Drill and later files show the new name, and a tab where the agent is signed in stays so, on the same call. The name is tidied as at sign-in, and may be as long. It's refused if it has nothing in it, or matches another agent's in this browser, on the team or off it. Changing only its case is allowed. A rename that's refused, cancelled or can't be saved changes nothing.
 
-The brief leaves these open, and this is what was decided. No question is open.
+The brief and the tickets leave these open, and this is what was decided. No question is open.
 
 - A character is *allowed* if it gives its segment a value that was really made: a listed code, a number in range, or a real day of production. The notice lists those.
 - *Clearing* is saying "not covered" when that's wrong, even if the right answer was to ask for more. In the drill, such a caller's product always is recalled.
@@ -73,6 +79,7 @@ Each agent's recent clearings are also kept in a small *note*, apart from their 
 - Calls are paused once a save fails, and the agent is offered "Try saving again". So the drill needs a browser that allows storage.
 - A record that couldn't be saved takes in whatever other tabs save meanwhile, so saving it later keeps their answers.
 - If the browser refuses to read the records, Drill and Team say so, and no record is changed.
+- A new name that couldn't be saved stays in the form, and the agent keeps the old one. One that's saved is kept apart from the record, and in it too from its next save, so either can be damaged without parting the agent from their hold.
 - A recall that couldn't be saved stays in the form, and the team keeps the old one.
 - Team names any record that can't be read. That agent starts again at their next sign-in, from any answers that were saved under another spacing, and keeps any hold. A file of their results brings their answers back. Until then, "Download results" has just their hold, and has them off the team.
 - Results that couldn't be saved count in that tab, which says so beside the file's name. A clearing among them is kept by the note, or by its removal, so the hold may then run from later than the clearing. Add the file again once there's room.
@@ -102,9 +109,10 @@ The rules are in site/src/rules, which has no state or views. These hold for eve
 - In both, an agent is ready just when they aren't on hold, got 18 of their last 20 calls on this notice right, and have passed every check, with two right in a row after any miss.
 - A note is made with every recent clearing. A record that's read with it has them all, and is on hold if the note that it expects is gone. A record that lacks nothing gains nothing (notes.stet).
 - Merging an unsaved record with a saved one keeps just the answers of both, and expects a note if either did (agents.stet).
-- Joining records from two spacings of a name keeps just the answers of both, and is on the team just when either was. If either is on hold, so is the joined one, before its answers are stamped. It gains the clearings in the other's note, and is on hold if the other expects a note that's gone (agents.stet and notes.stet).
+- Joining records from two spacings of a name keeps just the answers of both, and is on the team just when either was (agents.stet).
+- The record that's judged, once it has been joined, stamped and read with its notes, is on hold if the record under any spacing is, whether or not that had stamps. It has every answer of those records and every clearing in their notes, and is on hold if any of them expects a note that's gone. The joined record has at least as many calls to go as any of them had (judging.stet).
 - The answer that gets marked is the one that was given, and it's handed on to be recorded, and the page tries to remove a note that it couldn't save (line.stet and saved_notes.stet, in site/src/state). These two rest on Stet's experimental model of a page.
-- *Only tested:* the rest of saving and loading, including that every record is read with its note, which names match, when records are merged or joined and their answers' order, how long a joined hold has left, that stamping keeps it, whose record an answer goes to, and pausing the calls. So are finding the checks (ready says nothing of a check that wasn't found), telling that a notice has changed, finding the last call, drawing the row and writing the CSV.
+- *Only tested:* the rest of saving and loading, including that every record is read with its note, which names match, when records are merged or joined and their answers' order, that a joined hold is no longer than it was, that another spacing's calls don't work off a clearing which only a note has, whose record an answer goes to, and pausing the calls. So are finding the checks (ready says nothing of a check that wasn't found), telling that a notice has changed, finding the last call, drawing the row and writing the CSV.
 
 **Rule 7**
 
@@ -123,6 +131,13 @@ Each answer is *stamped* with its desk and its place in the agent's order (stamp
 - Stamping a record leaves a copy of each of its answers. A new stamp is after the latest one that it's given.
 - *Only tested:* that this order goes by the times and keeps each desk's and each old record's, that later calls do lift a hold, that a file has every hold and the right agents, which record a name is added to, refusing files, what the page says, and all that happens when saving fails.
 
+**Rule 12**
+
+- A new name is allowed just when it isn't blank, and is either one of the agent's own or nobody's. The agent then has it, tidied, and keeps their record's key and every name that they've used. They get no name of anyone else's (renaming.stet).
+- Whatever renames have been saved, agents with different records' keys are shown under names that don't match, and all the names in one rename lead to one key.
+- Renaming calls nothing that changes a record or a note, saves only a name that was allowed, and fails if that save does (team.stet, in site/src/state). This rests on Stet's experimental model of a page.
+- *Only tested:* that a renamed agent's row is the same, finding which names are in use, the length, that every screen and file shows the new name, staying signed in, and all that files do with names.
+
 ## What's only tested
 
 Everything else, including that the drill's calls do bring a careful agent to be ready.
@@ -134,6 +149,8 @@ Everything else, including that the drill's calls do bring a careful agent to be
 - Rule 7 is compared with a slow model, on every code of generated notices and every twin that their drills could show.
 - Rules 8 to 10 are tried on generated days at three desks, whose clocks stop and jump, and which pass files to each other. The hold is compared with a count of the later calls.
 - The page tests take files between separate browsers. test/many_desks.py has Chromium put a clock back, and add many files in one go, including thirty of 300 answers each.
+- Joined holds are compared with a count of each spacing's own calls, on generated records with and without stamps.
+- Linked names are compared with a plain grouping, on generated renames. The page tests add files under an old and a new name in every order, and have four tabs rename agents and take their calls.
 - Made-up agents with one habit each take the drill, which has to name that habit.
 - The page tests answer calls from their own copy of the sample notice, and read back the debrief, the report and the editor. Some use several tabs at once.
 - Others fill the storage, damage the recall, a record or a note, join records that were saved under several spacings, and let a tab save an older copy. That's in a simulated browser. test/refused_storage.py has Chromium refuse a read, and all storage.
@@ -147,9 +164,11 @@ Three things are checked at run time. A saved recall is built again as it's load
 - Files aren't signed. Anyone can edit one, or hand in an older one, and an answer that has been added can't be taken out.
 - A record from before there were notes gets one as the page opens. If there's no room for it even then, a hold in a file that can't be saved lasts only until that tab is reloaded.
 - Reload any tab that's still open on a version of the page from before results could travel. It drops the stamps of a record that it saves, whose answers may then count twice.
+- A version of the page from before renaming shows the old name, and refuses a file that has a renamed agent. Reload it.
+- Agents whom a file has made one can't be parted again. So undo a rename of the wrong agent before you download their results.
 - There are no passwords, and holds go by the device's clock. Anyone can edit the recall, sign in under another name, or clear the site's data.
 - Only a clearing is sure to outlast a failed save. Any other answer is lost if its tab closes before saving works again, or if two tabs save one agent at the same moment.
-- Any other difference in a name, even a look-alike letter from another alphabet, makes another agent. There's no list of agents.
+- Any other difference in a name, even a look-alike letter from another alphabet, makes another agent, unless a rename links the two. There's no list of agents.
 - A browser that's killed can lose its last minute of notes. An agent who first signed in during that minute is then put on hold.
 - A call has at most one gap. A list's codes all have the same length, and dates are from 2000 to 2099. For a year and a week, use two number segments.
 - Calls with a gap come from a sample of the edges' codes, and smudges also from within 400 values of an edge. A kind of gap that none of those gives has no check.
