@@ -1,0 +1,45 @@
+# Reviews
+
+## 8 Jan 2027, at 037827b
+
+Two bugs were found. All that's below was seen in Chromium, on the built page, with the kettle sample unless it says otherwise.
+
+### Bugs
+
+**1. A date range that's unfinished at both ends is dropped from a downloaded recall, with no warning.**
+
+- *Input:* on Recall, add an exception to Batch B, with Line 2 to 2 and Date 06/01 to 06/03, leaving out the year. Press "Download". In another browser, "Open" that file, save it, and try K28-LZ-260610-2. Typing 06/31/2026 at both ends drops the range too.
+- *Right answer:* the page says that the dates need finishing, as it does for a range with one end. That kettle was made on 10 June, outside the days that were typed, so it's recalled. README.md had "No limit is dropped" as proved, and says that the editor asks before it drops unsaved work.
+- *What it did:* the form showed the typed dates, and listed nothing to finish. The notice beside it and the file had the exception on Line 2 alone, for every date. The other browser saved that, and said **Not covered**.
+- In the first browser, "Save recall" is stopped while the dates are showing. But going to Team and back empties them with no question, and it then saves the same wider exception.
+
+**2. A Turkish name in another case is another agent, which gets its owner out of a hold.**
+
+- *Input:* sign in as "Ayşe Yıldız", and clear a recalled product. Press "Switch agent", sign in as "AYŞE YILDIZ", which is that name in capitals, and answer 45 calls rightly.
+- *Right answer:* one agent, On hold. Rule 5 says that case is ignored, and SPEC.md that an agent who recently cleared a recalled product is never reported as ready.
+- *What it did:* within a minute of the clearing, the CSV had `AYŞE YILDIZ,Ready,31,31,45` beside `Ayşe Yıldız,On hold,1,31,2`. "İpek" and "ipek" are two agents as well. Renaming Bo to "AYŞE YILDIZ" is allowed while Ayşe Yıldız is on the team, which the ticket refuses.
+
+### For the owner to decide
+
+README.md names each of these, so they aren't counted as bugs. Each could hurt someone, and the worst are first.
+
+1. **Two people who once typed the same name become one for good, even after both are renamed.** "Sam" at one desk answers 45 calls and is renamed Sam Jones. "Sam" at another answers one, and is renamed Sam Smith. Adding both files gives just `Sam Smith,Ready,31,31,46`. The page asks nothing first, and says afterward that "Sam Jones is now called Sam Smith."
+2. **An old name hands its record to a newcomer.** Once "Sam" is Sam Jones, anyone who signs in there as "Sam" is Sam Jones, and Ready.
+3. **One answered call makes a rename of the wrong agent permanent.** Bo is renamed "Ann Lee" by mistake, answers one call, and is renamed Bo again. "ann le" can then never be renamed "Ann Lee". Ann Lee's file from another desk goes to Bo, with "Bo: 45 new answers.", and makes him Ready.
+4. **A desk's wrong clock changes a hold, with no warning.**
+   - Two hours slow: an agent clears a recalled product and answers 45 calls rightly. Their file makes them Ready at the supervisor's desk within a minute, while their own desk says On hold.
+   - Three hours fast: 45 calls that were taken there *before* a clearing at another desk work off all its 20.
+   - A year fast, and then put right: the hold has 525,660 minutes left, and the page offers no way to lift it.
+5. **A tab on the build before renaming reports a held agent as ready.** "ann le" is on hold, and is renamed Ann Lee. She signs in under her new name in such a tab, and answers 45 calls. Its CSV has `Ann Lee,Ready` beside `ann le,On hold`. The present build rightly has one row, On hold.
+6. **The kind of apostrophe gets an agent out of a hold.** "Pat O'Neil" and "Pat O’Neil" are two agents, and many keyboards choose between those by themselves.
+7. **An agent can delete a clearing from their file** in a text editor, and is then Ready at the supervisor's desk.
+8. **A rare smudge may have no check.** With one segment of 000000 to 200000, recalled up to 199999, ?00000 needs "Ask for more". No check asks about a smudge that matters, so an agent can be Ready without meeting one.
+
+### Tried, and found sound
+
+- Sixty random sessions of 45 steps at three desks, as page tests: signing in under several names, renaming, clearing, adding old and new files, reloading and filling the storage. No answer or hold was lost, no answer counted twice, and the desks agreed once they had swapped files.
+- Case 7 with the real build from before spacings were joined, and then a rename, a file and the 20 calls. Case 6 with a really full localStorage.
+- Names with `/`, `%`, `&`, `#`, `=`, quotes, emoji and `__proto__`. A desk's own file added to itself. A tab that was frozen, and one that came back by Back, after answers and a rename in another.
+- Notices of 100 batches, 300 single lots and a list of 1,500 codes, where no step took over 2 s. A file of 300 renamed agents took 3 s to add.
+
+Not tried: a browser that's killed, any browser but Chromium, and the two limits that the ticket accepts.
