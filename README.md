@@ -87,32 +87,36 @@ Each agent's recent clearings are also kept in a small *note*, apart from their 
 
 ## What's proved
 
-The rules are in site/src/rules, which has no state or views. These hold for every call that returns.
+The rules are in site/src/rules, which has no state or views. Each proof holds for any input, as long as the code runs to its end.
+
+Three things that most rules rely on are only tested: saving and loading, what the screens and the CSV show, and how names are tidied and which ones match. REVIEWS.md has a case where names that should match don't. Holds are proved by the times that the desks' clocks gave, right or wrong.
 
 **Rule 1**
 
-- If a recall is accepted, a code is covered just when it fits a batch as the supervisor typed it, and none of that batch's exceptions. That takes in both typed ends of each range, and the picked codes, each on the segment that it was entered for. No limit is dropped (building.stet, intent.stet and batches.stet).
-- Each segment has the range of what was made, the width and the date style that were entered. Setting one limit leaves the rule's others alone (drafts.stet).
-- *Only tested:* that a sound recall is accepted, splitting a list's lines into codes, removing a segment, and that each field of the form fills its own part of the draft.
+- If a recall is accepted, a code is covered just when it fits a batch and none of that batch's exceptions. Every limit that the form hands on counts, on its own segment, with both ends of its range or all its picked codes (building.stet, intent.stet and batches.stet).
+- Each segment has the range of what was made, the width and the date style that were entered. Setting one limit of a batch or an exception leaves its others alone (drafts.stet).
+- *Only tested:* that a sound recall is accepted, splitting a list's lines into codes, removing a segment, and that the form hands on what was typed. It doesn't always: a range whose dates are both unfinished, or don't exist, counts as blank (REVIEWS.md).
 
 **Rule 2**
 
 - The right answer is never "not covered" for a recalled product, or "covered" for a safe one, whatever a gap hides. A whole code is always decided (verdicts.stet).
 - A smudged code is decided just when all the allowed characters agree. That's also just when all the products that were made, and whose labels would look the same, agree. A torn one is decided just when all the segment's values do.
-- A segment is printed as its listed code, its number with leading zeros, or its date's pattern. Some characters are read as a value just when that value was made and is printed so (segments.stet and dates.stet).
+- A segment is printed as its listed code, its number with leading zeros, or its date's pattern. A segment's characters are read as a value just when that value was made and is printed that way (segments.stet and dates.stet).
 - The text of each segment on a label hides just what the gap does (readings.stet).
-- *Only tested:* drawing the label, the caller's words, the debrief, and splitting up a code that's typed into "Try a code".
+- *Only tested:* the caller's words, the debrief, and splitting up a code that's typed into "Try a code".
 
 **Rule 3, and who is ready**
 
 - Answering "not covered" about a recalled product is marked as clearing it (coaching.stet). An agent whose record has a recent one is on hold, and not ready, in their standing and in their row of the report (readiness.stet and roster.stet).
-- In both, an agent is ready just when they aren't on hold, got 18 of their last 20 calls on this notice right, and have passed every check, with two right in a row after any miss.
-- A note is made with every recent clearing. A record that's read with it has them all, and is on hold if the note that it expects is gone. A record that lacks nothing gains nothing (notes.stet).
-- Merging an unsaved record with a saved one keeps just the answers of both, and expects a note if either did (agents.stet).
-- Joining records from two spacings of a name keeps just the answers of both, and is on the team just when either was (agents.stet).
-- The record that's judged, once it has been joined, stamped and read with its notes, is on hold if the record under any spacing is, whether or not that had stamps. It has every answer of those records and every clearing in their notes, and is on hold if any of them expects a note that's gone. The joined record has at least as many calls to go as any of them had (judging.stet).
-- The answer that gets marked is the one that was given, and it's handed on to be recorded, and the page tries to remove a note that it couldn't save (line.stet and saved_notes.stet, in site/src/state). These two rest on Stet's experimental model of a page.
-- *Only tested:* the rest of saving and loading, including that every record is read with its note, which names match, when records are merged or joined and their answers' order, that a joined hold is no longer than it was, that another spacing's calls don't work off a clearing which only a note has, whose record an answer goes to, and pausing the calls. So are finding the checks (ready says nothing of a check that wasn't found), telling that a notice has changed, finding the last call, drawing the row and writing the CSV.
+- An agent is ready just when they aren't on hold, got 18 of their last 20 calls on this notice right, and have passed every check, with two right in a row after any miss.
+- A note has every recent clearing. Reading a record with its note puts back any that the record lacks, and adds nothing otherwise. If the record had a note and that's gone, the agent is on hold (notes.stet).
+- Merging a record that couldn't be saved with the saved one gives just the answers of both. If either had a note, so must the merged one (agents.stet).
+- Joining records from two spacings of a name gives just the answers of both, and the agent is on the team just when either record was (agents.stet).
+- The record that the page really judges has every answer from every spacing, and every clearing in their notes. It's on hold if any spacing's record is, or has lost its note. Joining leaves a hold with at least as many calls to go as it had. All this holds whether or not the answers had stamps (judging.stet).
+- The answer that gets marked is the one that was given, and it's handed on to be recorded. The page tries to remove a note that it couldn't save (line.stet and saved_notes.stet, in site/src/state). These two rest on Stet's experimental model of a page.
+- *Only tested, of holds:* that an answer goes to the right agent's record, that every record is read with its note, and that calls are paused when saving fails.
+- *Only tested, of merging and joining:* when they happen, the order of the answers, that a joined hold is no longer than it was, and that another spacing's calls don't work off a clearing which only a note has.
+- *Only tested, of being ready:* finding the checks, telling that a notice has changed, and finding the last call. Ready says nothing of a check that wasn't found.
 
 **Rule 7**
 
@@ -128,15 +132,15 @@ Each answer is *stamped* with its desk and its place in the agent's order (stamp
 - A file reads back as it was written. Added to an empty record, a desk's answers for an agent come out just as they were, in the same order.
 - After adding, a clearing from either side has the agent on hold for its hour, and for as long as fewer than 20 calls are later than it. A call is later if it was placed after it at the same desk, or has a later time at another.
 - The agent is then on the team just when they were, or the file has them on it and either has a new answer or they were never on it here.
-- Stamping a record leaves a copy of each of its answers. A new stamp is after the latest one that it's given.
-- *Only tested:* that this order goes by the times and keeps each desk's and each old record's, that later calls do lift a hold, that a file has every hold and the right agents, which record a name is added to, refusing files, what the page says, and all that happens when saving fails.
+- Stamping an old record loses none of its answers. A new stamp always comes after the one that it's meant to follow, whatever the clock says.
+- *Only tested:* that this order goes by the times and keeps each desk's and each old record's, that later calls do lift a hold, that a file has every hold and the right agents, which agent's record results are added to, that two agents whom a file makes one keep their answers and holds, and refusing files.
 
 **Rule 12**
 
-- A new name is allowed just when it isn't blank, and is either one of the agent's own or nobody's. The agent then has it, tidied, and keeps their record's key and every name that they've used. They get no name of anyone else's (renaming.stet).
-- Whatever renames have been saved, agents with different records' keys are shown under names that don't match, and all the names in one rename lead to one key.
-- Renaming calls nothing that changes a record or a note, saves only a name that was allowed, and fails if that save does (team.stet, in site/src/state). This rests on Stet's experimental model of a page.
-- *Only tested:* that a renamed agent's row is the same, finding which names are in use, the length, that every screen and file shows the new name, staying signed in, and all that files do with names.
+- A new name is allowed just when it isn't blank, and is either one of the agent's own or nobody's. The rename that's made has that name, tidied, and every name that the agent has used. It has no name of anyone else's (renaming.stet).
+- Whatever renames have been saved, all the names in one rename lead to the same agent, and two different agents' names never match.
+- Renaming saves only a name that was allowed, and fails if that save does. It uses none of the page's functions for changing a record or a note (team.stet, in site/src/state). This rests on Stet's experimental model of a page.
+- *Only tested:* that the latest rename is the one that shows, that a renamed agent keeps their own record and row, and that renaming never makes two agents one. So are finding which names are in use, the limit on length, staying signed in, and all that files do with names.
 
 ## What's only tested
 
@@ -165,7 +169,7 @@ Three things are checked at run time. A saved recall is built again as it's load
 - A record from before there were notes gets one as the page opens. If there's no room for it even then, a hold in a file that can't be saved lasts only until that tab is reloaded.
 - Reload any tab that's still open on a version of the page from before results could travel. It drops the stamps of a record that it saves, whose answers may then count twice.
 - A version of the page from before renaming shows the old name, and refuses a file that has a renamed agent. Reload it.
-- Agents whom a file has made one can't be parted again. So undo a rename of the wrong agent before you download their results.
+- Agents whom a file has made one can't be parted again. So undo a rename of the wrong agent at once, before they sign in or answer a call, and before you download or add their results.
 - There are no passwords, and holds go by the device's clock. Anyone can edit the recall, sign in under another name, or clear the site's data.
 - Only a clearing is sure to outlast a failed save. Any other answer is lost if its tab closes before saving works again, or if two tabs save one agent at the same moment.
 - Any other difference in a name, even a look-alike letter from another alphabet, makes another agent, unless a rename links the two. There's no list of agents.
