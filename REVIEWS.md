@@ -43,3 +43,34 @@ README.md names each of these, so they aren't counted as bugs. Each could hurt s
 - Notices of 100 batches, 300 single lots and a list of 1,500 codes, where no step took over 2 s. A file of 300 renamed agents took 3 s to add.
 
 Not tried: a browser that's killed, any browser but Chromium, and the two limits that the ticket accepts.
+
+## 8 Jan 2027, again, at 0b99c5b
+
+This looked where the review above didn't: the editor's lists, recalls other than the kettles, a killed browser, and large teams. One more bug was found. The code hasn't changed, so the two above are still open. All that's below was seen in Chromium, on the built page.
+
+### Bug
+
+**3. Typing a listed code in full and pressing Enter can put a different code in the batch.**
+
+- *Input:* on Recall, with the kettle sample, add the line "LE Leicester" to the end of Plant's codes. In Batch B's Plant, type LE and press Enter. Save, and try K28-LE-260610-2 and K28-LD-260610-2.
+- *Right answer:* Batch B gains LE, so the first is Covered and the second is Not covered. LE is exactly a listed code, README.md says that text in a list's field counts as a code, and the same typing followed by Tab does give LE.
+- *What it did:* Batch B gained "LD Leeds", and the recall was saved. The recalled Leicester kettle was **Not covered**, and the Leeds one was Covered.
+- With the plants "B Bedford" and "D Dayton", D and Enter gives Bedford, so one-letter codes meet this easily. The wrong plant does show in the list, the field and the notice, but nothing warns of it.
+
+### For the owner to decide
+
+These follow from what README.md says, so they aren't counted as bugs. The worst are first.
+
+1. **An agent can be Ready without being asked about half of the recalled models.** A list has one check for each side, however many codes it has. With 20 of 30 models in a batch, Ann was Ready after 23 calls, and 10 of the 20 had never come up. She was just as Ready, with nothing missed, when she took four of them for safe.
+2. **A renamed sample agent gives a real one its made-up answers, even after the samples are removed.** Add the sample team, rename Priya Sample to "Ann Lee", and press "Remove the sample team". Team says that nobody is on it. The real Ann Lee's file, with one answer, then gives `Ann Lee,Ready,31,31,47`. "Remove the sample team" comes back, and takes her off.
+3. **A browser that's killed just after "Add results" puts the agents who were new there on hold.** README.md names this only for a first sign-in. Ann's file of 45 right answers made her Ready. After a kill 2 s later she was On hold, and adding the file again said "nothing was new". That browser's "Download results" then put her on hold at her own desk too. A kill after 20 s did no harm.
+
+### Tried, and found sound
+
+- Seventy-five random recalls, against a separate model of rules 1 and 2, with every date style and separator, leap days, and numbers of up to 18 digits. All 900 codes in "Try a code" agreed. Seventeen recalls were refused as having nothing to drill. On the other 58, all 1,354 calls and their twins agreed, and a careful agent became Ready, at their desk and by file at another.
+- Killing the browser after a clearing or a rename, at once and a second later, lost neither. A saved recall outlasted a kill a second later, but not one at the instant that "Saved" appeared.
+- Text that's left in a list's field before Save, Download or another screen. Pasted codes, and correcting a picked one. Saving an earlier recall again from a tab that was frozen, or that came back by Back.
+- Eighty agents of 600 answers each, and notices of up to 30 overlapping batches with exceptions, or 30 exceptions to one. No step took over 3 s. The CSV had every page of the table, and guarded names that look like formulas.
+- Plain http, a host's subfolder, three odd time zones, and a 24-character code on a phone in dark mode. Ctrl, Alt or Meta with an answer's key. The names ".", ".." and "A+B". Files that were empty, doubled, in UTF-16 or with a byte-order mark.
+
+Not tried: any browser but Chromium, and a screen reader.
