@@ -139,3 +139,14 @@ pub fn rename(report: BrowserTab, name: Str, typed: Str) -> Text {
   report.click("Close")
   problem
 }
+
+// What the editor says of a code.
+pub fn tried(editor: BrowserTab, code: Str) -> Text {
+  editor.type("Try a code", code)
+  editor.texts(css(".trial output")).join(" ")
+}
+
+pub fn open_recall(editor: BrowserTab, file: [u8]) {
+  editor.add_file("recall.json", "application/json", file)
+  editor.type(css("input[type=file]"), "recall.json")
+}
