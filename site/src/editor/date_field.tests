@@ -1,5 +1,7 @@
 // These press a date's keys one at a time, as a person does, which takes Chromium.
+import random
 import test_tabs { BrowserTab, css, open_tab }
+import ../rules/sharing
 import ../steps { downloaded, open_recall, tried }
 
 with test_tabs
@@ -70,4 +72,56 @@ test "dates that are then emptied leave no limit" {
   }
 
   expect saved_verdicts(tab) == ["Not covered", "Not covered"]
+}
+
+// What's left in a date's field, by the keys that are pressed once it has been emptied.
+table Entry   | digits: Str | saved: Str? {
+  blank       | ""          | ""
+  whole       | "03102026"  | "2026-03-10"
+  month_only  | "03"        | none
+  no_year     | "0310"      | none
+  short_year  | "031026"    | none
+  no_such_day | "02292026"  | none
+}
+
+type Route = stay | visit_team | reload | by_file
+
+test "whatever is typed as a range of dates, by any route, it's saved as typed or not at all" {
+  set_time_limit(120s)
+  var rng = random.new(each(0..4))
+  for route in Route.all {
+    browser = route.name
+    var tab = open_tab("/?screen=recall", browser: browser)
+    tab.type("Product", "Teapot")
+
+    // Batch A's dates are typed over, and its exception has had none.
+    is_batch = rng.below(2) == 0
+    from = Entry.all[rng.below(Entry.all.size)]
+    to = if rng.below(3) == 0 { Entry.all[rng.below(Entry.all.size)] } else { from }
+    for (end, entry) in [("from", from), ("to", to)] {
+      field = "{if is_batch { "Batch A" } else { "Exception A1" }}: Date {end}"
+      key_in(tab, field, "")
+      for key in ["backspace", "right", "backspace", "right", "backspace"] { tab.press(key) }
+      key_in(tab, field, entry.digits)
+    }
+
+    match route {
+      :stay => {}
+      :visit_team => look_away(tab)
+      :reload => tab.reload()
+      :by_file => {
+        file = downloaded(tab, "Download")
+        tab = open_tab("/?screen=recall", browser: "far")
+        open_recall(tab, file.body)
+      }
+    }
+
+    is_sound = from == to and from.saved is not none
+    expect tab.is_enabled("Save recall") == is_sound and problems(tab).is_empty() == is_sound
+    if not is_sound { continue }
+    tab.click("Save recall")
+    saved = sharing.read(tab.stored(:unsent, "recall") else "") else panic("nothing was saved")
+    rule = if is_batch { saved.batches[0].rule } else { saved.batches[0].exceptions[0] }
+    expect rule.limit_on(3).from == from.saved and rule.limit_on(3).to == to.saved
+  }
 }
