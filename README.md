@@ -49,6 +49,7 @@ Renaming can't tell apart two people who typed the same name at different desks,
 10. **Adding results never loses an answer, and rule 3 holds for a clearing in any file that was added.** A hold's hour runs from the clearing. Later calls at any desk count toward its 20, and earlier ones never do. Answers on another notice count only toward that notice, but their holds count.
 11. **A file takes nobody off the team, and never changes the recall.** Anyone who is on the team in the file joins it here, unless they were taken off here and the file has no new answer of theirs. A file that isn't results, or can't be read in full, is refused whole. Nothing is handed in or added while the recall or the records can't be read.
 12. **A renamed agent has the same checks, calls, last call and hold, and no two agents on Team have matching names.** Team, the CSV, Drill and later files show the new name, and a tab where the agent is signed in stays so, on the same call. The name is tidied as at sign-in, and may be as long. It's refused if it has nothing in it, or matches another agent's in this browser, on the team or off it. Changing only its case is allowed. A rename that's refused, cancelled or can't be saved changes nothing.
+13. **A recall that's saved has every limit that was typed, and just the codes that were chosen.** A date that's unfinished or doesn't exist never counts as blank. It needs finishing until it's finished or emptied, even after a reload, a visit to another screen, or a download that's opened elsewhere.
 
 The brief and the tickets leave these open, and this is what was decided. No question is open.
 
@@ -67,6 +68,7 @@ The brief and the tickets leave these open, and this is what was decided. No que
 - Someone who only came in a file, in which they were off the team, wasn't *taken off here*. So their own file puts them on the team.
 - Names are shown with single spaces, and without what prints nothing. An old record whose name had nothing else stays on Team until it's taken off, but nobody can sign in to it.
 - The editor asks before it drops unsaved work, or saves over a recall that another tab has changed. A recall that can't be read is replaced with no question, and work that was begun before the damage stays in the form. Text that's left in a list's field counts as a code, and has to be on the list. A code that a file picks twice is shown once.
+- A browser won't say what was typed in an unfinished date. So once the form is drawn again, that field is marked but shows no digits. Type the whole date, or empty it with Backspace, Delete or "Empty both dates".
 - An agent *overlooks* a topic if they missed at least two of their last ten calls on it.
 
 ## When saving fails
@@ -95,7 +97,7 @@ Three things that most rules rely on are only tested: saving and loading, what t
 
 - If a recall is accepted, a code is covered just when it fits a batch and none of that batch's exceptions. Every limit that the form hands on counts, on its own segment, with both ends of its range or all its picked codes (building.stet, intent.stet and batches.stet).
 - Each segment has the range of what was made, the width and the date style that were entered. Setting one limit of a batch or an exception leaves its others alone (drafts.stet).
-- *Only tested:* that a sound recall is accepted, splitting a list's lines into codes, removing a segment, and that the form hands on what was typed. It doesn't always: a range whose dates are both unfinished, or don't exist, counts as blank (REVIEWS.md).
+- *Only tested:* that a sound recall is accepted, splitting a list's lines into codes, removing a segment, and that the form hands on what was typed.
 
 **Rule 2**
 
@@ -149,6 +151,7 @@ Everything else, including that the drill's calls do bring a careful agent to be
 - The edges and their twin codes are compared with a full search, on generated batches that overlap. So are the kinds of smudge that get drilled, on codes of one segment.
 - Rule 4 is compared with a model that leaves out each end in turn and tries every code, on generated batches and exceptions.
 - A notice is known by a 64-bit fingerprint, so no proof could say that two always differ. The tests change each kind of field in turn, and compare some 10,000 small notices.
+- Rule 13's dates are typed a key at a time in Chromium, whole, in part or not at all, and taken through Team, a reload and a file.
 - Rule 6 is tried with six kinds of damage, in several tabs. The type of the drill's plan also keeps Drill and Team from being drawn without one.
 - Rule 7 is compared with a slow model, on every code of generated notices and every twin that their drills could show.
 - Rules 8 to 10 are tried on generated days at three desks, whose clocks stop and jump, and which pass files to each other. The hold is compared with a count of the later calls.

@@ -9,6 +9,7 @@ h3 { margin: 0; font-size: 1.05rem; }
 .limit { display: grid; grid-template-columns: 5.5rem minmax(0, 1fr); align-items: center; gap: 0.1rem 0.6rem; overflow-wrap: anywhere; }
 .range { display: flex; align-items: center; gap: 0.5rem; overflow-wrap: normal; }
 .range input { flex: 1; width: 0; }
+.unfinished { grid-column: -2; }
 
 @media (max-width: 600px) {
   .limit { grid-template-columns: minmax(0, 1fr); }

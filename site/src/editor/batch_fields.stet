@@ -5,7 +5,10 @@ import widgets/combobox { MultiSelect, Option }
 import widgets/dialog
 import ../rules/batches { Clause }
 import ../rules/building { split_choices }
-import ../rules/drafts { BatchDraft, Draft, LimitDraft, RuleDraft, SegmentDraft }
+import ../rules/drafts {
+  BatchDraft, Draft, LimitDraft, RuleDraft, SegmentDraft, is_unfinished_date,
+}
+import ./date_field { DateField }
 
 pub view BatchFields(edit draft: Draft) {
   // Removing a batch moves the later ones up, so they all start over and drop any half-typed
@@ -138,11 +141,24 @@ view Range(is_date: Bool, limit: LimitDraft, label: Str, on.change: LimitDraft) 
       on.change={on.change(LimitDraft { ..limit, to: value })}
     />
   </div>
+  if is_date and (is_unfinished_date(limit.from) or is_unfinished_date(limit.to)) {
+    <div class="row unfinished">
+      <span class="danger">"These dates need finishing."</span>
+      <button
+        type="button"
+        class="small"
+        aria-label="Empty both dates of {label}"
+        on.click={on.change(LimitDraft { ..limit, from: "", to: "" })}
+      >
+        "Empty both dates"
+      </button>
+    </div>
+  }
 }
 
 view End(is_date: Bool, text: Text, label: Str, on.change: Text) {
   if is_date {
-    <input type="date" aria-label={label} value={text} on.input={on.change(value)}/>
+    <DateField text={text} label={label} on.change={on.change(value)}/>
   } else {
     <input
       inputmode="numeric"

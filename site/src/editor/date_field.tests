@@ -74,6 +74,27 @@ test "dates that are then emptied leave no limit" {
   expect saved_verdicts(tab) == ["Not covered", "Not covered"]
 }
 
+test "a button empties them too, and so does discarding them, and the fields then show nothing" {
+  set_time_limit(120s)
+  tab = open_tab("/?screen=recall")
+  for end in ["from", "to"] { key_in(tab, "Exception A1: Date {end}", "0310") }
+  expect tab.count(css("input:invalid")) == 2 and tab.is_visible("These dates need finishing.")
+  steps: List<Text> = each(["Empty both dates of Exception A1: Date"], ["Discard", "Discard them"])
+  for step in steps { tab.click(step) }
+  key_in(tab, "Exception A1: Date from", "")
+  key_in(tab, "Exception A1: Date to", "")
+  expect tab.count(css("input:invalid")) == 0 and not tab.is_visible("These dates need finishing.")
+  expect tab.is_visible("The team is drilling this recall")
+}
+
+test "a date in a file that doesn't exist needs finishing too" {
+  tab = open_tab("/?screen=recall")
+  open_recall(tab, downloaded(tab, "Download").text().replace("2026-06-24", "2026-06-31").bytes)
+  expect problems(tab) == ["Batch B, Date: the dates need finishing."]
+  tab.type("Batch B: Date to", "2026-06-30")
+  expect tab.is_enabled("Save recall")
+}
+
 // What's left in a date's field, by the keys that are pressed once it has been emptied.
 table Entry   | digits: Str | saved: Str? {
   blank       | ""          | ""

@@ -3,7 +3,9 @@
 import time { Date }
 import ./batches { Batch, Clause, Limit, Rule, has_one_line_per_segment }
 import ./dates
-import ./drafts { BatchDraft, Draft, LimitDraft, RuleDraft, SegmentDraft, is_unambiguous }
+import ./drafts {
+  BatchDraft, Draft, LimitDraft, RuleDraft, SegmentDraft, is_unambiguous, is_unfinished_date,
+}
 import ./padding { typed_fits }
 import ./recalls { Recall }
 import ./segments { Choice, Code, Kind, Segment, is_printable }
@@ -250,6 +252,9 @@ fn read_limit(segment: Segment, entry: LimitDraft) -> List<Span> {
   span = match segment.kind {
     :listed(_) => return read_picks(segment, entry.picked)
     :number(_, _) => read_span(entry.from.trim(), entry.to.trim(), read_number)
+    :date(_, _) if is_unfinished_date(entry.from) or is_unfinished_date(entry.to) => fail Problem {
+      message: "the dates need finishing",
+    }
     :date(_, _) => read_span(entry.from.trim(), entry.to.trim(), read_day)
   }
 

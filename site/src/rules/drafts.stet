@@ -1,6 +1,7 @@
 // A recall as the supervisor types it, mistakes and all. This is also what's saved and shared, so
 // every Recall comes through the checks in building.stet.
 import json { Json }
+import time { Date }
 import ./dates { DateStyle }
 
 pub table Separator | label: Str | mark: Str {
@@ -33,6 +34,15 @@ pub data LimitDraft is Json {
   picked: List<Text> = [],
   from: Text = "",
   to: Text = "",
+}
+
+// What a limit has for a date that's half typed or doesn't exist, since a browser won't say what was
+// typed. Empty text would mean that there's no limit.
+pub const unfinished_date = "unfinished"
+
+// A file may have other text that isn't a date.
+pub fn is_unfinished_date(text: Str) -> Bool {
+  not text.is_empty() and Date.parse(text.trim()) is none
 }
 
 pub data RuleDraft is Json { limits: List<LimitDraft> = [] }

@@ -1,0 +1,1 @@
+input { flex: 1; width: 0; }
