@@ -3,6 +3,7 @@ import test_tabs { BrowserTab, css, open_tab }
 import ../rules/samples
 import ../rules/sharing
 import ../rules/drafts { BatchDraft, Draft, LimitDraft, RuleDraft }
+import ../steps { open_recall, tried }
 
 with test_tabs
 
@@ -74,10 +75,57 @@ test "a search that's left in a field isn't taken for a blank" {
   expect tab.is_disabled("Save recall")
 }
 
+fn with_plants(more: Str) -> BrowserTab {
+  tab = open_tab("/?screen=recall")
+  tab.type("Segment 2: codes", "LD Leeds\nLZ Linz\nGZ Graz\n{more}")
+  tab
+}
+
+fn enter(tab: BrowserTab, field: Str, typed: Str) {
+  tab.type(field, typed)
+  tab.press("enter")
+}
+
+fn plants_in_batch_b(tab: BrowserTab) -> List<Text> { terms(tab)[9..terms(tab).size - 1] }
+
+test "a plant's code and Enter gives that plant, though an earlier one's name has those letters" {
+  tab = with_plants("LE Leicester")
+  for typed in [each("LE", "le", "Leic"), "LE"] {
+    enter(tab, "Batch B: Plant", typed)
+    expect plants_in_batch_b(tab) == ["LZ Linz", "GZ Graz", "LE Leicester"]
+  }
+
+  tab.click("Save recall")
+  expect tried(tab, "K28-LE-260610-2") == "Covered"
+  expect tried(tab, "K28-LD-260610-2") == "Not covered"
+}
+
+test "while a whole code is typed, the arrows and the mouse can still pick another" {
+  tab = with_plants("LE Leicester")
+  tab.type("Batch B: Plant", "le")
+  if each(true, false) {
+    tab.click(css("[role=option]", text: "LD Leeds"))
+  } else {
+    while tab.texts(css("[role=option][aria-selected=true]")) != ["LD Leeds"] { tab.press("down") }
+    tab.press("enter")
+  }
+
+  expect plants_in_batch_b(tab) == ["LD Leeds", "LZ Linz", "GZ Graz"]
+}
+
+test "D and Enter gives Dayton, and not Bedford" {
+  var draft = samples.oat_bars()
+  draft.segments[1].choices = "B Bedford\nD Dayton"
+  draft.batches[0].exceptions.clear()
+  draft.batches[0].rule.limits.truncate(1)
+  tab = open_file(draft)
+  enter(tab, "Batch A: Plant", "D")
+  expect terms(tab)[2..] == ["D Dayton"]
+}
+
 fn open_file(draft: Draft) -> BrowserTab {
   tab = open_tab("/?screen=recall")
-  tab.add_file("recall.json", "application/json", sharing.write(draft).bytes)
-  tab.type(css("input[type=file]"), "recall.json")
+  open_recall(tab, sharing.write(draft).bytes)
   tab
 }
 
