@@ -123,6 +123,38 @@ test "D and Enter gives Dayton, and not Bedford" {
   expect terms(tab)[2..] == ["D Dayton"]
 }
 
+test "whatever the list's names, the codes that are entered in full are just those that are saved" {
+  set_time_limit(120s)
+  var rng = random.new(each(0..6))
+  var codes: List<Text> = if rng.below(2) == 0 {
+    ["A", "B", "C", "1"]
+  } else {
+    ["AA", "AB", "BA", "A1"]
+  }
+
+  rng.shuffle(edit codes)
+
+  // Each name is made of other codes, or is just one of them, or is left out.
+  lines = codes.map(code => "{code} {rng.sample(codes, rng.below(4)).join("").lower_ascii()}")
+  var draft = samples.kettles(), wanted = Set<Text>()
+  draft.segments[1].choices = lines.join("\n")
+  draft.batches.truncate(1)
+  draft.batches[0].rule.limits.truncate(1)
+  tab = open_file(draft)
+  for _ in 0..5 {
+    code = codes[rng.below(codes.size)]
+    typed = [code, code.lower_ascii(), " {code}", "{code.lower_ascii()} "][rng.below(4)]
+    enter(tab, "Exception A1: Plant", typed)
+    wanted.add(code)
+    chips = tab.texts(css(".exception dd > span")).filter(term => term != "5 to 6")
+    expect chips.map(chip => Text(chip.cut(' ').0)) == codes.filter(listed => wanted.has(listed))
+  }
+
+  tab.click("Save recall")
+  saved = sharing.read(tab.stored(:unsent, "recall") else "") else panic("nothing was saved")
+  expect Set.of(saved.batches[0].exceptions[0].limit_on(2).picked) == wanted
+}
+
 fn open_file(draft: Draft) -> BrowserTab {
   tab = open_tab("/?screen=recall")
   open_recall(tab, sharing.write(draft).bytes)
