@@ -49,7 +49,7 @@ Renaming can't tell apart two people who typed the same name at different desks,
 10. **Adding results never loses an answer, and rule 3 holds for a clearing in any file that was added.** A hold's hour runs from the clearing. Later calls at any desk count toward its 20, and earlier ones never do. Answers on another notice count only toward that notice, but their holds count.
 11. **A file takes nobody off the team, and never changes the recall.** Anyone who is on the team in the file joins it here, unless they were taken off here and the file has no new answer of theirs. A file that isn't results, or can't be read in full, is refused whole. Nothing is handed in or added while the recall or the records can't be read.
 12. **A renamed agent has the same checks, calls, last call and hold, and no two agents on Team have matching names.** Team, the CSV, Drill and later files show the new name, and a tab where the agent is signed in stays so, on the same call. The name is tidied as at sign-in, and may be as long. It's refused if it has nothing in it, or matches another agent's in this browser, on the team or off it. Changing only its case is allowed. A rename that's refused, cancelled or can't be saved changes nothing.
-13. **A recall that's saved has every limit that was typed, and just the codes that were chosen.** A date that's unfinished or doesn't exist never counts as blank. It needs finishing until it's finished or emptied, even after a reload, a visit to another screen, or a download that's opened elsewhere.
+13. **A recall that's saved has every limit that was typed, and just the codes that were chosen.** A date that's unfinished or doesn't exist never counts as blank. It needs finishing until it's finished or emptied, even after a reload, a visit to another screen, or a download that's opened elsewhere. Typing a listed code in full, in either case, and pressing Enter gives that code and no other, even if it's chosen already.
 
 The brief and the tickets leave these open, and this is what was decided. No question is open.
 
@@ -151,7 +151,7 @@ Everything else, including that the drill's calls do bring a careful agent to be
 - The edges and their twin codes are compared with a full search, on generated batches that overlap. So are the kinds of smudge that get drilled, on codes of one segment.
 - Rule 4 is compared with a model that leaves out each end in turn and tries every code, on generated batches and exceptions.
 - A notice is known by a 64-bit fingerprint, so no proof could say that two always differ. The tests change each kind of field in turn, and compare some 10,000 small notices.
-- Rule 13's dates are typed a key at a time in Chromium, whole, in part or not at all, and taken through Team, a reload and a file.
+- Rule 13's dates are typed a key at a time in Chromium, whole, in part or not at all, and taken through Team, a reload and a file. Its codes are entered on generated lists whose names hold other codes.
 - Rule 6 is tried with six kinds of damage, in several tabs. The type of the drill's plan also keeps Drill and Team from being drawn without one.
 - Rule 7 is compared with a slow model, on every code of generated notices and every twin that their drills could show.
 - Rules 8 to 10 are tried on generated days at three desks, whose clocks stop and jump, and which pass files to each other. The hold is compared with a count of the later calls.

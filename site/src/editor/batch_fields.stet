@@ -108,8 +108,18 @@ view Picker(segment: SegmentDraft, limit: LimitDraft, label: Str, on.change: Lim
     ),
   )
 
+  live matching = @options.values().filter(option => text_search.contains(option.label, @search))
+
+  // Enter takes the first of these, so a code that's typed in full goes before any name that has
+  // its letters.
+  live offered = match @options.get(@search.trim().upper_ascii()) {
+    some(typed) => [if @picked.has(typed.value) { as_repeat(typed) } else { copy typed }]
+      + @matching.filter(option => option != typed)
+    none => @matching
+  }
+
   fn choose(chosen: [Option]) {
-    codes = Set.of(chosen.map(option => option.value.upper_ascii()))
+    codes = Set.of(chosen.map(option => option.value.trim().upper_ascii()))
     on.change(LimitDraft { ..limit, picked: codes.keys() })
   }
 
@@ -119,10 +129,16 @@ view Picker(segment: SegmentDraft, limit: LimitDraft, label: Str, on.change: Lim
     allows_custom={true}
     placeholder={if limit.picked.is_empty() { "Any" } else { "" }}
     chosen={@picked.map(code => @options.get(code) else Option { value: code, label: code })}
-    options={@options.values().filter(option => text_search.contains(option.label, @search))}
+    options={@offered}
     on.search={@search = value}
     on.change={choose(value)}
   />
+}
+
+// MultiSelect leaves out an option whose value is chosen already, and Enter would then take the
+// next.
+fn as_repeat(option: Option) -> Option {
+  Option { value: "{option.value} ", label: "{option.label} (already chosen)" }
 }
 
 view Range(is_date: Bool, limit: LimitDraft, label: Str, on.change: LimitDraft) {

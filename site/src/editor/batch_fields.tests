@@ -113,6 +113,17 @@ test "while a whole code is typed, the arrows and the mouse can still pick anoth
   expect plants_in_batch_b(tab) == ["LD Leeds", "LZ Linz", "GZ Graz"]
 }
 
+test "a code that's pasted, or taken back to be corrected, is still that code after Enter" {
+  tab = with_plants("LE")
+  tab.paste("Batch B: Plant", "LE")
+  tab.press("enter")
+  expect plants_in_batch_b(tab) == ["LZ Linz", "GZ Graz", "LE"]
+  tab.press("backspace")
+  expect tab.value("Batch B: Plant") == "LE"
+  tab.press("enter")
+  expect plants_in_batch_b(tab) == ["LZ Linz", "GZ Graz", "LE"]
+}
+
 test "D and Enter gives Dayton, and not Bedford" {
   var draft = samples.oat_bars()
   draft.segments[1].choices = "B Bedford\nD Dayton"
