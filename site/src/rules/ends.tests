@@ -138,24 +138,28 @@ fn small_recall(listed: [(Terms, List<Terms>)]) -> Recall {
   }
 }
 
-// The notice as it's read by someone who leaves out one end of one range.
+// A line without one of its picked codes, or without one end of its range.
+fn shortenings(limit: Limit, is_listed: Bool) -> List<List<Span>> {
+  if is_listed {
+    return limit.spans.map(lost => limit.spans.filter(span => span != lost))
+  }
+
+  Span { first, last } = limit.spans[0]
+  if first == last { return [[]] }
+  [[Span { first: first + 1, last }], [Span { first, last: last - 1 }]]
+}
+
+// The notice as it's read by someone who shortens one line.
 fn misreadings(recall: Recall) -> List<Recall> {
   var found = List<Recall>()
   for at, batch in recall.batches {
     for place, rule in batch.rules() {
       for line, limit in rule.limits {
-        if recall.segments[limit.segment].is_listed() { continue }
-        Span { first, last } = limit.spans[0]
-        for (from, to) in [(first + 1, last), (first, last - 1)] {
+        for spans in shortenings(limit, recall.segments[limit.segment].is_listed()) {
           var misread = recall
           edit changed = misread.batches[at]
           edit shortened = if place == 0 { changed.rule } else { changed.exceptions[place - 1] }
-          shortened.limits[line].spans = if from > to {
-            []
-          } else {
-            [Span { first: from, last: to }]
-          }
-
+          shortened.limits[line].spans = spans
           found.push(misread)
         }
       }
@@ -165,7 +169,7 @@ fn misreadings(recall: Recall) -> List<Recall> {
   found
 }
 
-// For each end that matters, the whole codes that would get the other verdict without it.
+// For each end or pick that matters, the whole codes that would get the other verdict without it.
 fn codes_at_stake(recall: Recall) -> List<List<Reading>> {
   made = List.filled_by(48, at => Reading { code: [at / 16, at / 4 % 4, new_year + at % 4] })
   misreadings(recall)
@@ -177,7 +181,7 @@ fn asks_only(check: Check, codes: [Reading]) -> Bool {
   not check.questions.is_empty() and check.questions.all(question => codes.has(question.reading))
 }
 
-test "each end that matters has a check of just its codes, and is given no second" (
+test "each end or pick that matters has a check of just its codes, and is given no second" (
   listed: List<(Terms, List<Terms>)>,
 ) {
   set_time_limit(120s)
@@ -194,7 +198,7 @@ test "each end that matters has a check of just its codes, and is given no secon
   expect Set.of(plan.checks.map(check => check.id)).size == plan.checks.size
 }
 
-test "whoever leaves out an end that matters isn't ready, however lucky their calls" (
+test "whoever leaves out an end or a pick that matters isn't ready, however lucky their calls" (
   listed: List<(Terms, List<Terms>)>,
 ) {
   set_time_limit(120s)
