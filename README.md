@@ -36,7 +36,7 @@ Renaming can't tell apart two people who typed the same name at different desks,
 1. **Both ends of a listed range are covered.** An exception's range includes its ends too, and only takes codes out of its own batch.
 2. **A smudged code is decidable only if every allowed character in that spot gives the same verdict.** The same goes for the values of a missing segment.
 3. **An agent who recently cleared a recalled product is never reported as ready.**
-4. **Nobody is ready without having answered rightly on every end of a range that matters.** An end *matters* if a code that was made lies on it, and would get the other verdict if the range left that value out. That goes for numbers and dates, in batches and exceptions. Each such end has a check that asks only such codes, whole, and gets no second if another check does that already. A miss counts toward its segment or exception, and the debrief names the range.
+4. **Nobody is ready without having answered rightly on every end of a range that matters, and every picked code that matters, up to 30 a line.** An end *matters* if a code that was made lies on it, and would get the other verdict if the range left that value out. A picked code matters if a product that was made has it, and would get the other verdict if that line didn't match it. That goes for numbers, dates and lists, in batches and exceptions. Each has a check that asks only such codes, whole, and gets no second if another check does that already. A miss counts toward its segment or exception, and the debrief names the range or the picked code.
 5. **No spacing of a name, now or in a record saved earlier, gets an agent out of a hold.** Any run of white space counts as one space, and characters that print nothing are ignored, as are case and how an accent was typed. A name with nothing else in it is refused. Records that were saved under names which now match are one agent, with the answers and the holds of them all, who is on the team if any of them was.
 6. **Nobody is drilled or reported on the sample in place of a recall that can't be read.** Drill and Team then show only a message, with a link to Recall, and the keys answer nothing. Recall opens on the sample, with a warning. Saving any sound recall there, even the untouched sample, brings them back in every tab. Records and holds are kept throughout. A browser that has never saved a recall opens on the sample.
 7. **When a debrief names a closest batch and shows a twin, that batch covers the twin, and the segment that it names is the one in which the two codes differ. No reason names a line that the code fits as one that it doesn't.** For a whole code that fits no batch, the *closest* batch is the one with the fewest lines that don't fit, and the reason names the first of those lines. A code that fits a batch, and that an exception takes out, is told that instead. A tie is broken by these, in turn:
@@ -56,7 +56,7 @@ The brief and the tickets leave these open, and this is what was decided. No que
 - A character is *allowed* if it gives its segment a value that was really made: a listed code, a number in range, or a real day of production. The notice lists those.
 - *Clearing* is saying "not covered" when that's wrong, even if the right answer was to ask for more. In the drill, such a caller's product always is recalled.
 - It's *recent* until both an hour and 20 more calls have gone by. Reloading, changing the notice, or leaving the team and coming back doesn't lift that hold.
-- To be *ready*, an agent also needs 18 of their last 20 calls right, and has to pass every check. There's one for each side of each edge, for the ends in rule 4, and for gaps that matter and gaps that don't. One right answer passes a check, or two in a row after a miss.
+- To be *ready*, an agent also needs 18 of their last 20 calls right, and has to pass every check. There's one for each side of each edge, for the ends and picked codes in rule 4, and for gaps that matter and gaps that don't. One right answer passes a check, or two in a row after a miss.
 - Changing the codes or the batches makes everyone qualify again. Rewording doesn't, and going back to an earlier notice brings back the answers to it.
 - When records from two spacings are joined, calls that were taken under one don't work off the other's hold. It keeps the calls and the time that it had left, here and in files, even if its clearing had been stamped or handed in before the join.
 - **A renamed agent's old name stays theirs,** since rules 3, 8 and 10 would otherwise fail. Signing in under it, or adding a file that has it, reaches the same record and the same hold. So it's refused as another agent's new name.
@@ -149,7 +149,7 @@ Each answer is *stamped* with its desk and its place in the agent's order (stamp
 Everything else, including that the drill's calls do bring a careful agent to be ready.
 
 - The edges and their twin codes are compared with a full search, on generated batches that overlap. So are the kinds of smudge that get drilled, on codes of one segment.
-- Rule 4 is compared with a model that leaves out each end in turn and tries every code, on generated batches and exceptions.
+- Rule 4 is compared with a model that leaves out each end and each picked code in turn and tries every code, on generated batches and exceptions. Its limit of 30 is tried on a list of 100.
 - A notice is known by a 64-bit fingerprint, so no proof could say that two always differ. The tests change each kind of field in turn, and compare some 10,000 small notices.
 - Rule 13's dates are typed a key at a time in Chromium, whole, in part or not at all, and taken through Team, a reload and a file. Its codes are entered on generated lists whose names hold other codes.
 - Rule 6 is tried with six kinds of damage, in several tabs. The type of the drill's plan also keeps Drill and Team from being drawn without one.
@@ -177,6 +177,7 @@ Three things are checked at run time. A saved recall is built again as it's load
 - Only a clearing is sure to outlast a failed save. Any other answer is lost if its tab closes before saving works again, or if two tabs save one agent at the same moment.
 - Any other difference in a name, even a look-alike letter from another alphabet, makes another agent, unless a rename links the two. There's no list of agents.
 - A browser that's killed can lose its last minute of notes. An agent who first signed in during that minute is then put on hold.
+- If one line has more than 30 picked codes that matter, 30 of them are checked. They're drawn from the whole line, and are the same at every desk. An agent can be Ready without meeting the rest.
 - A call has at most one gap. A list's codes all have the same length, and dates are from 2000 to 2099. For a year and a week, use two number segments.
 - Calls with a gap come from a sample of the edges' codes, and smudges also from within 400 values of an edge. A kind of gap that none of those gives has no check.
 - "Try a code" ignores where its separators are typed.

@@ -105,7 +105,7 @@ def thirty_long_files_take_under_ten_seconds(agents=30, answers=300):
     for _ in range(2):
         desk.wait_until("document.querySelector('.totals')")
         assert sum(map(int, texts(desk, ".totals dd"))) == agents + 5
-        assert download(desk, "Download CSV").count(f",31,{answers},") == agents
+        assert download(desk, "Download CSV").count(f",35,{answers},") == agents
         desk.run("downloaded = 'before'; location.reload()")
         desk.wait_until("!window.downloaded")
 

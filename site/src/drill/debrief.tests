@@ -8,8 +8,10 @@ import ../steps { code_on_label, next_call, open_with_saved, right_answer, sign_
 with test_tabs
 
 test "after each call, the debrief shows its twin or what its gap could hide" {
+  set_time_limit(120s)
   tab = sign_in("Ada")
-  for _ in 0..15 {
+  var picks = Set<Text>()
+  while tab.texts(css(".standing")) != ["Ready"] {
     (code, answer) = (code_on_label(tab), right_answer(tab))
     expect tab.count(css(".fit")) == 0
     tab.click(answer)
@@ -24,6 +26,16 @@ test "after each call, the debrief shows its twin or what its gap could hide" {
       expect tab.texts(css(".reason")) == [
         "It fits Batch A, but Exception A1 takes it out. Exception A1's Line range is 5 to 6, and both ends are included.",
       ]
+    } else if tab.has_text(css(".reason"), "list includes") {
+      (batch, line, pick) = if code.starts_with("K28") {
+        ("Batch B", "Plant", code[4..6])
+      } else {
+        ("Batch A", "Model", code[..3])
+      }
+
+      expect tab.texts(css(".reason"))
+        == ["It fits every line of {batch}. {batch}'s {line} list includes {pick}."]
+      picks.add(pick)
     } else {
       verdicts = tab.texts(css(".twins strong"))
       expect tab.texts(css(".twins code"))[0] == code
@@ -32,6 +44,8 @@ test "after each call, the debrief shows its twin or what its gap could hide" {
 
     next_call(tab)
   }
+
+  expect picks.keys().sorted() == ["GZ", "K20", "K26", "LZ"]
 }
 
 test "an agent who clears the last lot that was made is told that its range includes it" {

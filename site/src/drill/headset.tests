@@ -7,10 +7,10 @@ fn shown(tab: BrowserTab) -> Text { tab.texts(css(".standing, .next-step")).join
 
 test "an agent who answers every call rightly is told that they're ready" {
   tab = sign_in("Ada")
-  expect shown(tab) == "Not started: 31 checks to go."
+  expect shown(tab) == "Not started: 35 checks to go."
   answer_rightly(tab, 2)
-  expect shown(tab) == "In training: 29 checks to go."
-  expect tab.count(css(".pip-passed")) == 2 and tab.count(css(".pip-untried")) == 29
+  expect shown(tab) == "In training: 33 checks to go."
+  expect tab.count(css(".pip-passed")) == 2 and tab.count(css(".pip-untried")) == 33
   answer_rightly(tab, 38)
   expect shown(tab) == "Ready: Ready for the phones."
 }
@@ -51,6 +51,6 @@ test "an agent who has made up for three slips is told that they still need a st
     next_call(tab)
   }
 
-  while tab.count(css(".pip-passed")) < 31 { answer_rightly(tab, 1) }
+  while tab.count(css(".pip-passed")) < 35 { answer_rightly(tab, 1) }
   expect shown(tab) == "In training: Needs 18 of the last 20 calls right, and has 17."
 }

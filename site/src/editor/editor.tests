@@ -40,7 +40,7 @@ test "rewording keeps an agent's progress" {
   tab.type("Between them", "A slash")
   tab.click("Save recall")
   tab.click("Drill")
-  expect tab.is_visible("29 checks to go.") and code_on_label(tab).has('/')
+  expect tab.is_visible("33 checks to go.") and code_on_label(tab).has('/')
 }
 
 test "changing the codes asks first, and resets progress but not a hold" {
@@ -94,10 +94,10 @@ test "a recall that the browser can't store isn't called saved" {
   tab.type("Product", "Teapot")
   tab.set_storage_full(true)
   tab.click("Save recall")
-  expect not tab.is_visible("Saved. The drill has 31 checks.") and tab.is_visible("Not saved yet")
+  expect not tab.is_visible("Saved. The drill has 35 checks.") and tab.is_visible("Not saved yet")
   tab.set_storage_full(false)
   tab.click("Save recall")
-  expect tab.is_visible("Saved. The drill has 31 checks.")
+  expect tab.is_visible("Saved. The drill has 35 checks.")
 }
 
 test "a recall that the browser can't store isn't the one that's reported on" {

@@ -18,7 +18,7 @@ test "a record has the latest mistakes first, and the state of every check" {
   tab.click("Ada & Co")
   expect tab.texts(css(".mistakes code")) == [second, first]
   expect tab.texts(css(".cleared > span")) == ["Said “Not covered”. It was “Covered”."]
-  expect tab.count(css(".edges .check")) == 31 and tab.count(css(".edges .pip-passed")) == passed
+  expect tab.count(css(".edges .check")) == 35 and tab.count(css(".edges .pip-passed")) == passed
   expect tab.texts(css(".edges .check")).has("Covered (missed)")
   tab.back()
   expect tab.count(css("dialog")) == 0

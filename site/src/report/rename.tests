@@ -28,7 +28,7 @@ fn ann_renamed() -> Desk {
 }
 
 const ticket_morning = 1_799_398_800_000  // 09:00 on 8 January 2027
-const both: List<Text> = ["Ann Lee,Ready,31,31,45", "Bo,In training,2,31,2"]
+const both: List<Text> = ["Ann Lee,Ready,35,35,45", "Bo,In training,2,35,2"]
 
 test "a renamed agent has the same row, before and after a reload"
     with Clock = FakeClock { ms: ticket_morning } {
@@ -38,7 +38,7 @@ test "a renamed agent has the same row, before and after a reload"
   for _ in 0..2 {
     expect names_on(report) == ["Ann Lee", "Bo"] and rows(report) == both
     expect downloaded(report, "Download CSV").text().lines()[1]
-      == "Ann Lee,Ready,31,31,45,,2027-01-08 09:00,Brightwell electric kettle,2027-01-08 09:45"
+      == "Ann Lee,Ready,35,35,45,,2027-01-08 09:00,Brightwell electric kettle,2027-01-08 09:45"
     report.reload()
   }
 }
@@ -48,7 +48,7 @@ test "her tab shows the new name at once, and she signs in under it" {
   Desk { ann, report } = ann_renamed()
   expect seat_in(ann) == "Ann Lee, Call 46"
   answer_rightly(ann, 1)
-  expect rows(report)[0] == "Ann Lee,Ready,31,31,46"
+  expect rows(report)[0] == "Ann Lee,Ready,35,35,46"
   tab = open_tab("/", browser: "desk")
   expect ["Carry on as Ann Lee", "Carry on as Bo"].all(button => tab.is_visible(button))
   expect tab.count(css(".returning button")) == 2
@@ -109,7 +109,7 @@ test "a name is tidied, may change only in its case, and may go back to what it 
     expect rename(report, was, typed) == ""
     for _ in 0..2 {
       expect names_on(report) == ["Ann Lee", shown]
-      expect rows(report) == [both[0], "{shown},In training,2,31,2"]
+      expect rows(report) == [both[0], "{shown},In training,2,35,2"]
       report.reload()
     }
   }

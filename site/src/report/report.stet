@@ -7,6 +7,7 @@ import uploads { FileButton }
 import extra/data_table
 import ../rules/agents { Tally }
 import ../rules/coaching { calls_per_topic, topic_scores }
+import ../rules/ends { picks_per_line }
 import ../rules/readiness { Status }
 import ../rules/roster { Row }
 import ../rules/syllabus { Syllabus }
@@ -157,7 +158,7 @@ view WhatReadyMeans(plan: Syllabus) {
     <div>
       <h3>"Every check is passed"</h3>
       <p>
-        "This notice has {plan.checks.size}: both sides of each edge, each end of a range that matters, and each kind of gap. A miss takes two right answers in a row to make up."
+        "This notice has {plan.checks.size}: both sides of each edge, each end of a range and each picked code that matters (up to {picks_per_line} a line), and each kind of gap. A miss takes two right answers in a row to make up."
       </p>
     </div>
     <div>

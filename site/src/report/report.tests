@@ -16,17 +16,17 @@ test "the report and its CSV have each agent's status and checks" {
   expect tab.texts(css(".totals dd")) == ["1", "1", "1", "1"]
   expect tab.texts(css(".agent b")) == ["Zoe", "Ben", "=Cy", "Ada"]
   expect tab.texts(css("table .standing")) == ["Ready", "In training", "Not started", "On hold"]
-  expect tab.texts(css(".checks")) == ["31 of 31", "2 of 31", "0 of 31", "{right} of 31"]
+  expect tab.texts(css(".checks")) == ["35 of 35", "2 of 35", "0 of 35", "{right} of 35"]
   expect tab.count(css(".heat.slip")) == 1 and tab.count(css(".heat.habit")) == 0
 
   tab.click("Download CSV")
   (nine, kettle) = ("2027-03-01 09:00", "Brightwell electric kettle")
   expect tab.downloads()[0].text().lines()[1..] == [
-    "Zoe,Ready,31,31,40,,{nine},{kettle},{nine}",
-    "Ben,In training,2,31,2,,{nine},{kettle},{nine}",
+    "Zoe,Ready,35,35,40,,{nine},{kettle},{nine}",
+    "Ben,In training,2,35,2,,{nine},{kettle},{nine}",
     // A spreadsheet mustn't take a name for a formula.
-    `"'=Cy","Not started","0","31","0","","","Brightwell electric kettle","2027-03-01 09:00"`,
-    "Ada,On hold,{right},31,{right + 1},,{nine},{kettle},{nine}",
+    `"'=Cy","Not started","0","35","0","","","Brightwell electric kettle","2027-03-01 09:00"`,
+    "Ada,On hold,{right},35,{right + 1},,{nine},{kettle},{nine}",
   ]
 }
 
@@ -105,7 +105,7 @@ test "Team and the CSV have the local time of each agent's last call on this not
   tab.click("Download CSV")
   expect tab.downloads()[0].text().lines() == [
     "Agent,Status,Checks passed,Checks,Calls,Overlooks,Last call,Recall,Reported at",
-    "Ann,In training,2,31,2,,2027-02-28 23:05,Brightwell electric kettle,2027-03-01 00:05",
+    "Ann,In training,2,35,2,,2027-02-28 23:05,Brightwell electric kettle,2027-03-01 00:05",
   ]
 
   for step in [

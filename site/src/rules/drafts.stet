@@ -36,8 +36,8 @@ pub data LimitDraft is Json {
   to: Text = "",
 }
 
-// What a limit has for a date that's half typed or doesn't exist, since a browser won't say what was
-// typed. Empty text would mean that there's no limit.
+// What a limit has for a date that's half typed or doesn't exist, since a browser won't say what
+// was typed. Empty text would mean that there's no limit.
 pub const unfinished_date = "unfinished"
 
 // A file may have other text that isn't a date.

@@ -69,7 +69,7 @@ const earlier_kettle_checks: List<Text> = [
 ].flat_map(edge => ["{edge}/covered", "{edge}/not_covered"])
   + [0, 1, 2, 3].flat_map(at => ["smudged/{at}", "missing/{at}"])
 
-test "an agent who was ready on the kettles has just the end of Exception A1 to pass" {
+test "an agent who was ready on the kettles has just the end of Exception A1 and four picks to pass" {
   plan = Syllabus(build(samples.kettles()))
   earlier = Syllabus {
     ..plan,
@@ -83,9 +83,12 @@ test "an agent who was ready on the kettles has just the end of Exception A1 to 
 
   expect standing(agent, earlier, noon).status == :ready
   judged = standing(agent, plan, noon)
-  expect (judged.status, judged.checks_passed, plan.checks.size) == (:training, 30, 31)
+  expect (judged.status, judged.checks_passed, plan.checks.size) == (:training, 30, 35)
 
-  [added] = plan.checks.filter(check => not earlier.checks.has(check)) else panic("not just one")
+  later = plan.checks.filter(check => not earlier.checks.has(check))
+  expect later[1..].map(check => check.title)
+    == ["Batch A: Model K20", "Batch A: Model K26", "Batch B: Plant LZ", "Batch B: Plant GZ"]
+  added = later[0]
   expect (added.title, added.verdict) == ("Exception A1: Line, end of range", :not_covered)
   expect added.topic.name(plan.recall) == "Exception A1"
   for question in added.questions {
@@ -95,7 +98,7 @@ test "an agent who was ready on the kettles has just the end of Exception A1 to 
     expect line == "6"
   }
 
-  while agent.attempts.last()?.check_id != added.id {
+  while not later.all(check => agent.attempts.any(attempt => attempt.check_id == check.id)) {
     expect standing(agent, plan, noon).status == :training
     take_call(edit agent, plan, reading => decide(plan.recall, reading))
   }

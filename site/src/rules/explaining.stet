@@ -80,6 +80,10 @@ pub fn explain_end(recall: Recall, end: End) -> Text {
     "It fits {Clause { batch: end.clause.batch }.name()}, but {name} takes it out."
   }
 
+  if end.side == :list {
+    return "{verdict} {name}'s {segment.name} list includes {segment.print(end.value())}."
+  }
+
   range = "{segment.meaning(end.range.first)} to {segment.meaning(end.range.last)}"
   "{verdict} {name}'s {segment.name} range is {range}, and both ends are included."
 }

@@ -13,9 +13,9 @@ import ./verdicts { decide }
 const noon = Moment.from_ms(1_800_000_000_000)
 
 // A code is a model and a lot. One batch has the first few models, and lots 300 to 600.
-fn models(listed: Size, picked: Size) -> Syllabus {
+fn fans(listed: Size, picked: Size) -> Draft {
   codes = List.filled_by(listed, at => "M{(at + 1).zero_pad("{listed}".size)}")
-  draft = Draft {
+  Draft {
     product: "Fan",
     segments: [
       SegmentDraft { id: 1, kind: :list, name: "Model", choices: codes.join("\n") },
@@ -28,9 +28,9 @@ fn models(listed: Size, picked: Size) -> Syllabus {
       ]),
     ],
   }
-
-  Syllabus(build(draft))
 }
+
+fn models(listed: Size, picked: Size) -> Syllabus { Syllabus(build(fans(listed, picked))) }
 
 fn careful_until_ready(name: Str, plan: Syllabus) -> Agent {
   var agent = Agent(name)
@@ -69,4 +69,24 @@ test "of 80 recalled models an agent meets at least 30, and is ready at another 
   expect models_met_as_covered(agent) >= 30
   file = results.read(results.write([Results.of(agents.settled(agent))])) else panic("unreadable")
   expect standing(added(Agent(agent.name), file[0]), models(100, 80), noon).status == :ready
+}
+
+test "only picks that matter count toward a line's 30, and one that's there twice counts once" {
+  // A second batch has every lot of the first few models, which then don't matter in Batch A.
+  hidden = each(49, 50, 51, 79)
+  var draft = fans(100, 80)
+  codes = copy draft.batches[0].rule.limits[0].picked
+  draft.batches[0].rule.limits[0].picked += codes
+  draft.batches.push(batch_of([LimitDraft { segment_id: 1, picked: codes[..hidden] }]))
+  plan = Syllabus(build(draft))
+  var checked = List<Int>()
+  for check in plan.checks {
+    asked = Set.of(check.questions.map(question => question.reading.code[0])).keys()
+    is_whole = check.questions.all(question => question.reading.gap is none)
+    if asked is [model] and is_whole and check.verdict == :covered and model >= hidden {
+      checked.push(model)
+    }
+  }
+
+  expect Set.of(checked).size == min(30, 80 - hidden)
 }

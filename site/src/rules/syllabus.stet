@@ -3,7 +3,7 @@ import fnv
 import random { Rng }
 import ./batches { Clause, clauses }
 import ./edges { Edge, find_edges }
-import ./ends { End, all_ends }
+import ./ends { End, all_ends, picks_to_check }
 import ./readings { Gap, Reading, without_separators }
 import ./recalls { Recall }
 import ./segments { Code, Segment, with_value }
@@ -20,11 +20,12 @@ const sides = [Verdict.covered, :not_covered]
 // What an agent may overlook.
 pub type Topic = segment(Size) | exception(Clause) | smudges | missing_segments
 
-// A whole code has a twin, which is the code across its edge, or else it's on the end of a range. A
-// code with a gap comes from an edge, or near one.
+// A whole code has a twin, which is the code across its edge, or else it's on the end of a range or
+// has a picked code. A code with a gap comes from an edge, or near one.
 pub data Question { reading: Reading, edge_topic: Topic, twin: Code? = none, end: End? = none }
 
-// One side of an edge, one end of a range, or one kind of gap. All its questions have this verdict.
+// One side of an edge, one end of a range, one picked code, or one kind of gap. All its questions
+// have this verdict.
 pub data Check {
   key id: Text,
   topic: Topic,
@@ -64,11 +65,9 @@ pub fn Syllabus.new(take recall: Recall) -> Syllabus {
   checks.retain(check => not check.questions.is_empty())
 
   // These come last and change no other check, since saved answers count toward those.
-  for end in all_ends(recall) {
-    if checks.any(check => check.asks_only_about(recall, end)) { continue }
-    check = end_check(recall, end, edit rng)
-    if not check.questions.is_empty() { checks.push(check) }
-  }
+  add_end_checks(edit checks, recall, all_ends(recall), edit rng)
+  picks = picks_to_check(recall, edit rng)
+  add_end_checks(edit checks, recall, picks, edit rng)
 
   Syllabus {
     edition: edition_of(recall),
@@ -126,12 +125,26 @@ fn Check.asks_only_about(self, recall: Recall, end: End) -> Bool {
   @questions.all(asked => asked.reading.gap is none and end.is_hinge_of(recall, asked.reading.code))
 }
 
+fn add_end_checks(edit checks: List<Check>, recall: Recall, ends: [End], edit rng: Rng) {
+  for end in ends {
+    if checks.any(check => check.asks_only_about(recall, end)) { continue }
+    check = end_check(recall, end, edit rng)
+    if not check.questions.is_empty() { checks.push(check) }
+  }
+}
+
 fn end_check(recall: Recall, end: End, edit rng: Rng) -> Check {
-  topic = topic_of(end.edge())
+  (topic, place) = (topic_of(end.edge()), end.edge().title(recall))
+  pick = if end.side == :list {
+    some(recall.segments[end.segment].print(end.value()))
+  } else {
+    none
+  }
+
   Check {
-    id: "{end.clause.name()}/{end.segment}/{end.side.name}/end",
+    id: "{end.clause.name()}/{end.segment}/{end.side.name}/{pick else "end"}",
     topic,
-    title: end.edge().title(recall),
+    title: if pick is some(code) { "{place} {code}" } else { place },
     verdict: if end.clause.exception is none { :covered } else { :not_covered },
     questions: end.find_codes(recall, edit rng)
       .map(code => Question { reading: Reading { code }, edge_topic: topic, end }),

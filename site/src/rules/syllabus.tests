@@ -11,11 +11,11 @@ fn edition_after(change: fn(edit Draft)) -> Text {
   edition_of(build(draft))
 }
 
-test "the kettles have both sides of nine edges, an end, eight deciding gaps and four harmless ones" {
+test "the kettles have both sides of nine edges, an end, four picks and twelve kinds of gap" {
   plan = Syllabus(build(samples.kettles()))
   expect Verdict.all.map(verdict => plan.checks.count(check => check.verdict == verdict))
-    == [11, 12, 8]
-  expect Set.of(plan.checks.map(check => check.id)).size == 31
+    == [15, 12, 8]
+  expect Set.of(plan.checks.map(check => check.id)).size == 35
   expect plan.topics().map(topic => topic.name(plan.recall))
     == ["Model", "Plant", "Date", "Exception A1", "Smudges", "Missing parts"]
 }

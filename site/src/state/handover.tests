@@ -74,7 +74,7 @@ fn first_morning() -> Office {
 test "two desks' files make one report, and what the page says stays until it's dismissed" {
   set_time_limit(120s)
   Office { anns, bos, supervisor, .. } = first_morning()
-  expect rows(supervisor)[0] == "Ann,Ready,31,31,45"
+  expect rows(supervisor)[0] == "Ann,Ready,35,35,45"
   expect hold_on(supervisor, "Bo") == "20 more calls and 20 minutes."
   wait(10m)
   for step in ["Drill", "Team"] { supervisor.click(step) }
@@ -92,7 +92,7 @@ test "an answer counts once, by whatever route it comes" {
   desk = team_at("desk 1")
   for file in [anns, downloaded(desk, "Download results")] {
     expect add_results(supervisor, file) == "Ann: nothing was new."
-    expect rows(supervisor)[0] == "Ann,Ready,31,31,50"
+    expect rows(supervisor)[0] == "Ann,Ready,35,35,50"
   }
 
   expect add_results(desk, downloaded(supervisor, "Download results")).starts_with("Ann and Bo: ")
@@ -167,7 +167,7 @@ test "answers on another notice count only toward that one, but their hold count
   supervisor = team_at("supervisor")
   expect add_results(supervisor, handed_in(desk))
     .ends_with("new answers. Cy's answers were all on another notice, and count only toward that.")
-  expect rows(supervisor) == ["Cy,{before},0,31,0"]
+  expect rows(supervisor) == ["Cy,{before},0,35,0"]
   end_batch_a_a_day_later(supervisor)
   supervisor.click("Team")
   expect supervisor.texts(css(".standing")) == [after]
@@ -257,7 +257,7 @@ test "results that can't be saved say so, and keep their hold, until adding them
   expect not add_results(supervisor, careless).contains("couldn't")
   supervisor.reload()
   calls = 45 + contents(careless)[0].2
-  expect rows(supervisor)[0] == "Ann,On hold,30,31,{calls}"
+  expect rows(supervisor)[0] == "Ann,On hold,34,35,{calls}"
 }
 
 test "a hold that can't be saved outlasts a reload, however old the agent's record is" {
@@ -279,7 +279,7 @@ test "right answers that can't be saved bring no hold" {
   supervisor.set_storage_full(true)
   expect add_results(supervisor, handed_in(desk)).contains("couldn't be saved")
   supervisor.reload()
-  expect rows(supervisor) == ["Ann Lee,Ready,31,31,45"]
+  expect rows(supervisor) == ["Ann Lee,Ready,35,35,45"]
 }
 
 test "an old record's answers count once, even if they were handed in while nothing could be saved" {
@@ -294,7 +294,7 @@ test "an old record's answers count once, even if they were handed in while noth
   ann = at_desk("desk", "Ann")
   answer_rightly(ann, 1)
   expect add_results(supervisor, handed_in(ann)) == "Ann: 1 new answer."
-  expect rows(supervisor) == ["Ann,Ready,31,31,46"]
+  expect rows(supervisor) == ["Ann,Ready,35,35,46"]
 }
 
 type Damage = older_record | lost_note | damaged_record | both_damaged | no_record
@@ -350,7 +350,7 @@ test "tabs that add files and take calls in turn lose no answer, whichever saves
   }
 
   for report in reports { _ = add_results(report, handed_in(drill)) }
-  expect rows(team_at("desk"))[0].ends_with(",31,12")
+  expect rows(team_at("desk"))[0].ends_with(",35,12")
 }
 
 test "while the recall can't be read, nothing can be handed in or added" {

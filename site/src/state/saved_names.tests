@@ -35,7 +35,7 @@ test "files under the old name go to the renamed agent, with their holds, and le
   supervisor = corrected()
   expect add_results(supervisor, file_of("desk 1", "ann le", 0)) == "Ann Lee: nothing was new."
   expect add_results(supervisor, file_of("desk 1", "ann le", 1)) == "Ann Lee: 1 new answer."
-  expect rows(supervisor) == ["Ann Lee,In training,3,31,3"]
+  expect rows(supervisor) == ["Ann Lee,In training,3,35,3"]
   _ = add_results(supervisor, clearing_by("desk 2", "ANN LE"))
   supervisor.reload()
   expect statuses(supervisor) == ["Ann Lee: On hold"]
@@ -48,7 +48,7 @@ test "a file takes the new name to a desk that has the old one, whose agent stay
   expect add_results(desk, file) == "Ann Lee: nothing was new."
   expect ann.texts(css(".headset h1")) == ["Ann Lee"]
   answer_rightly(ann, 1)
-  expect rows(desk) == ["Ann Lee,In training,3,31,3"]
+  expect rows(desk) == ["Ann Lee,In training,3,35,3"]
 
   // The desk doesn't need the record to know whose name that is.
   desk.store_file("agents/ann le", "[".bytes)
@@ -64,7 +64,7 @@ test "of two renames at different desks, the later one gives the name" {
   expect add_results(desk, earlier) == "Anne Lee: nothing was new."
   expect add_results(supervisor, later)
     == "Anne Lee: no new answers. Ann Lee is now called Anne Lee."
-  expect [desk, supervisor].all(report => rows(report) == ["Anne Lee,In training,2,31,2"])
+  expect [desk, supervisor].all(report => rows(report) == ["Anne Lee,In training,2,35,2"])
 }
 
 test "files under both names give one agent and one hold, in any order" {

@@ -144,7 +144,7 @@ test "calls are paused after a save fails, until it's tried again and works" {
   expect tab.is_enabled("Not covered") and not tab.is_visible("Try saving again")
   report = open_report()
   report.click("Download CSV")
-  expect report.downloads()[0].text().lines()[1].contains(",31,{calls + 1},,2027-")
+  expect report.downloads()[0].text().lines()[1].contains(",35,{calls + 1},,2027-")
 
   // A clearing is listed, and so is the loss of its note, however many tries the save took.
   report.click("Ada")
