@@ -1,6 +1,8 @@
 import clock { FakeClock }
+import json
 import random
 import test_tabs { BrowserTab, css, open_tab, wait }
+import ../rules/renaming { Naming }
 import ../steps {
   add_results, answer_rightly, at_desk, clear_a_recall, code_on_label, downloaded, handed_in,
   hold_on, next_call, rename, right_answer, rows, start_as, team_at,
@@ -211,10 +213,26 @@ test "the name of an agent whose record is damaged is still theirs" {
   expect rename(report, "Bo", "Ann").starts_with("That is ann's name.")
 }
 
-test "a renamed sample agent still goes with the sample team" {
+test "a sample agent can't be renamed, so their answers go to nobody real" {
+  report = team_at("desk")
+  for step in ["Add a sample team", "Priya Sample"] { report.click(step) }
+  expect report.count("Rename") == 0 and report.is_visible("A sample agent can't be renamed.")
+}
+
+test "nobody can be renamed to a sample agent's name, even where there's never been a sample team" {
+  (bo, report) = (at_desk("desk", "Bo"), team_at("desk"))
+  expect rename(report, "Bo", each("priya sample", " JOAN  Sample"))
+    == "That name is kept for the sample team, whose answers are made up."
+  report.reload()
+  expect names_on(report) == ["Bo"] and seat_in(bo) == "Bo, Call 1"
+}
+
+test "a sample agent who was renamed earlier keeps that name, and still goes with the sample team" {
   report = team_at("desk")
   report.click("Add a sample team")
-  expect rename(report, "Priya Sample", "Priya") == ""
+  earlier = Naming { name: "Priya", given_at: Clock.now(), keys: ["priya sample", "priya"] }
+  report.store(:unsent, "naming/priya sample", json.encode(earlier))
+  expect names_on(report).has("Priya") and not names_on(report).has("Priya Sample")
   report.click("Remove the sample team")
   expect report.is_visible("Nobody is on the team yet")
 }
