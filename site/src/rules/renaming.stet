@@ -2,6 +2,7 @@
 // is their *home*, so a rename is one small write that can't lose an answer or a hold.
 import json { Json }
 import ./names { key_of, tidy }
+import ./trainees { sample_team }
 
 // What a renamed agent is called. `keys` are those of all their names, with their home first.
 pub data Naming { name: Text, given_at: Moment, keys: List<Text> }
@@ -138,6 +139,11 @@ pub fn Directory.renamed(self, home: Str, typed: Str, used: [Text], now: Moment)
 
   claim if succeeds and @naming_of(home) is some(before) {
     every key in before.keys { result.keys.has(key) or not used.has(key) }
+  }
+
+  // It links nobody to a name that made-up answers go under.
+  claim if succeeds {
+    every sample in sample_team { not result.keys.has(key_of(sample.0)) }
   }
 
   name = tidy(typed)
