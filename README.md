@@ -48,7 +48,7 @@ Renaming can't tell apart two people who typed the same name at different desks,
 9. **One desk's file, added in an empty browser with the same recall, gives its agents the standing that they have at that desk, with the same hold.** Results are all of an agent's answers, on every notice, and any hold, whatever its cause.
 10. **Adding results never loses an answer, and rule 3 holds for a clearing in any file that was added.** A hold's hour runs from the clearing. Later calls at any desk count toward its 20, and earlier ones never do. Answers on another notice count only toward that notice, but their holds count.
 11. **A file takes nobody off the team, and never changes the recall.** Anyone who is on the team in the file joins it here, unless they were taken off here and the file has no new answer of theirs. A file that isn't results, or can't be read in full, is refused whole. Nothing is handed in or added while the recall or the records can't be read.
-12. **A renamed agent has the same checks, calls, last call and hold, and no two agents on Team have matching names.** Team, the CSV, Drill and later files show the new name, and a tab where the agent is signed in stays so, on the same call. The name is tidied as at sign-in, and may be as long. It's refused if it has nothing in it, or matches another agent's in this browser, on the team or off it. Changing only its case is allowed. A rename that's refused, cancelled or can't be saved changes nothing.
+12. **A renamed agent has the same checks, calls, last call and hold, and no two agents on Team have matching names.** Team, the CSV, Drill and later files show the new name, and a tab where the agent is signed in stays so, on the same call. The name is tidied as at sign-in, and may be as long. It's refused if it has nothing in it, or matches another agent's in this browser, on the team or off it. A sample agent can't be renamed, and nobody can be renamed to a sample agent's name, even where there has never been a sample team. Changing only its case is allowed. A rename that's refused, cancelled or can't be saved changes nothing.
 13. **A recall that's saved has every limit that was typed, and just the codes that were chosen.** A date that's unfinished or doesn't exist never counts as blank. It needs finishing until it's finished or emptied, even after a reload, a visit to another screen, or a download that's opened elsewhere. Typing a listed code in full, in either case, and pressing Enter gives that code and no other, even if it's chosen already.
 
 The brief and the tickets leave these open, and this is what was decided. No question is open.
@@ -62,7 +62,6 @@ The brief and the tickets leave these open, and this is what was decided. No que
 - **A renamed agent's old name stays theirs,** since rules 3, 8 and 10 would otherwise fail. Signing in under it, or adding a file that has it, reaches the same record and the same hold. So it's refused as another agent's new name.
 - A name that was given by a rename is let go if it's replaced before it has been used, so renaming the wrong agent can be undone. It's *used* once the agent's record is saved under it, which signing in, answering, leaving the team, and downloading or adding their results all do.
 - A file has all of a renamed agent's names, and results that share any name are one agent's. If that's true of two agents here, they become one, as if their answers had come from two desks. The latest rename gives the name, wherever it was made, and the page says when a file changes one.
-- A sample agent who is renamed still goes with "Remove the sample team".
 - When clocks disagree, a hold is kept the longer. A call at another desk counts toward it only if its time is later than the clearing's, and than any time that the agent's record at the clearing's desk already had.
 - A new answer comes after all of the agent's that its desk already has, even if some of those came from a desk whose clock is ahead. Otherwise calls that were taken before a clearing could work it off.
 - Someone who only came in a file, in which they were off the team, wasn't *taken off here*. So their own file puts them on the team.
@@ -139,7 +138,7 @@ Each answer is *stamped* with its desk and its place in the agent's order (stamp
 
 **Rule 12**
 
-- A new name is allowed just when it isn't blank, and is either one of the agent's own or nobody's. The rename that's made has that name, tidied, and every name that the agent has used. It has no name of anyone else's (renaming.stet).
+- A new name is allowed just when it isn't blank or a sample agent's, is either one of the agent's own or nobody's, and the agent has no sample's name that they'd keep. The rename that's made has that name, tidied, and every name that the agent has used. It has no name of anyone else's, and none of the sample team's (renaming.stet).
 - Whatever renames have been saved, all the names in one rename lead to the same agent, and two different agents' names never match.
 - Renaming saves only a name that was allowed, and fails if that save does. It uses none of the page's functions for changing a record or a note (team.stet, in site/src/state). This rests on Stet's experimental model of a page.
 - *Only tested:* that the latest rename is the one that shows, that a renamed agent keeps their own record and row, and that renaming never makes two agents one. So are finding which names are in use, the limit on length, staying signed in, and all that files do with names.
@@ -173,6 +172,7 @@ Three things are checked at run time. A saved recall is built again as it's load
 - Reload any tab that's still open on a version of the page from before results could travel. It drops the stamps of a record that it saves, whose answers may then count twice.
 - A version of the page from before renaming shows the old name, and refuses a file that has a renamed agent. Reload it.
 - Agents whom a file has made one can't be parted again. So undo a rename of the wrong agent at once, before they sign in or answer a call, and before you download or add their results.
+- A rename of a sample agent, or to a sample agent's name, that was made on an earlier version of the page stays, and travels in files. Whoever has that name has the made-up answers, and goes with "Remove the sample team". So does anyone who signs in under a sample agent's own name. Have them use another.
 - There are no passwords, and holds go by the device's clock. Anyone can edit the recall, sign in under another name, or clear the site's data.
 - Only a clearing is sure to outlast a failed save. Any other answer is lost if its tab closes before saving works again, or if two tabs save one agent at the same moment.
 - Any other difference in a name, even a look-alike letter from another alphabet, makes another agent, unless a rename links the two. There's no list of agents.

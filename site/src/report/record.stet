@@ -4,11 +4,13 @@ import icons { Icon }
 import widgets/dialog
 import widgets/relative_time { RelativeTime }
 import ../rules/agents { Agent }
+import ../rules/names { key_of }
 import ../rules/notes { is_carried_hold, is_lost_clearing }
 import ../rules/readiness { Progress, progress }
 import ../rules/syllabus { Syllabus }
+import ../rules/trainees { is_sample_key }
 import ../state/clock
-import ./rename { RenameForm }
+import ./rename { RenameForm, samples_keep_their_names }
 import ./standing { CheckMeter, Pip, StatusBadge, next_step }
 
 const mistakes_shown = 5
@@ -32,7 +34,9 @@ pub view AgentRecord(agent: Agent, plan: Syllabus, on.close, on.remove, on.renam
           <Icon name={icons.x}/>
         </button>
       </div>
-      if @is_renaming {
+      if is_sample_key(key_of(agent.name)) {
+        <p class="muted">{samples_keep_their_names}</p>
+      } else if @is_renaming {
         <RenameForm
           agent={agent}
           on.rename={

@@ -4,6 +4,8 @@ import ../rules/names { key_of, max_typed_length }
 import ../rules/renaming { Refusal }
 import ../state/team
 
+pub const samples_keep_their_names = "A sample agent can't be renamed."
+
 // `on.rename` has the name that the agent now has.
 pub view RenameForm(agent: Agent, on.rename: Text, on.cancel) {
   var typed = agent.shown_name()
@@ -40,8 +42,15 @@ pub view RenameForm(agent: Agent, on.rename: Text, on.cancel) {
 }
 
 fn why_refused(refusal: Refusal, typed: Str) -> Text {
-  :taken(home) = refusal else return "A name can't be blank."
-  owner = team.name_at(home)
+  match refusal {
+    :blank => "A name can't be blank."
+    :taken(home) => why_taken(team.name_at(home), typed)
+    :sample_name => "That name is kept for the sample team, whose answers are made up."
+    :sample_agent => samples_keep_their_names
+  }
+}
+
+fn why_taken(owner: Str, typed: Str) -> Text {
   if key_of(owner) == key_of(typed) {
     "That is {owner}'s name. No two agents can share one, on the team or off it."
   } else {

@@ -2,7 +2,7 @@
 // is their *home*, so a rename is one small write that can't lose an answer or a hold.
 import json { Json }
 import ./names { key_of, tidy }
-import ./trainees { sample_team }
+import ./trainees { is_sample_key, sample_team }
 
 // What a renamed agent is called. `keys` are those of all their names, with their home first.
 pub data Naming { name: Text, given_at: Moment, keys: List<Text> }
@@ -121,7 +121,7 @@ pub proof fn no_two_agents_match(directory: Directory, one: Text, other: Text) {
 }
 
 // `taken` has the home of the agent whose name it is, or was.
-pub type Refusal = blank | taken(home: Text)
+pub type Refusal = blank | taken(home: Text) | sample_name | sample_agent
 
 // The naming to save in place of an agent's own. `used` has each key that a record or a note in
 // this browser is saved under, or that a record lists.
@@ -129,7 +129,16 @@ pub fn Directory.renamed(self, home: Str, typed: Str, used: [Text], now: Moment)
   require @home_of(home) == home
   spec wanted = key_of(tidy(typed))
   spec is_free = not used.has(wanted) and @naming_of(wanted) is none
-  claim succeeds == (not tidy(typed).is_empty() and (is_free or @home_of(wanted) == home))
+  spec is_sample = is_sample_key(home)
+    or (@naming_of(home) is some(present) and any key in present.keys {
+      is_sample_key(key) and (used.has(key) or key != key_of(present.name))
+    })
+
+  claim succeeds
+    == (not tidy(typed).is_empty()
+      and (is_free or @home_of(wanted) == home)
+      and not is_sample_key(wanted)
+      and not is_sample)
   claim if succeeds { result.name == tidy(typed) and result.keys.first() == home }
 
   // It takes no name from anyone else, and lets go of none that has been used.
@@ -149,6 +158,7 @@ pub fn Directory.renamed(self, home: Str, typed: Str, used: [Text], now: Moment)
   name = tidy(typed)
   if name.is_empty() { fail Refusal.blank }
   key = key_of(name)
+  if is_sample_key(key) { fail Refusal.sample_name }
   if @home_of(key) != home and (used.has(key) or @naming_of(key) is not none) {
     fail Refusal.taken(@home_of(key))
   }
@@ -162,5 +172,6 @@ pub fn Directory.renamed(self, home: Str, typed: Str, used: [Text], now: Moment)
     naming.keys += before.keys.filter(kept => used.has(kept) or kept != key_of(before.name))
   }
 
+  if naming.keys.any(is_sample_key) { fail Refusal.sample_agent }
   naming.complete()
 }

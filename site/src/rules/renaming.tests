@@ -37,3 +37,16 @@ test "a rename replaces one from a clock that was ahead" {
   mended = Directory.of([ahead]).renamed("bo", "Bo Berg", ahead.keys, noon)
   expect Directory.of([ahead, mended]).naming_of("bo burg")?.name == "Bo Berg"
 }
+
+test "a sample agent can't be renamed under a name that they were given earlier, at any desk" {
+  keys: List<Text> = each(["priya sample", "ann lee"], ["ann lee", "priya sample"])
+  directory = Directory.of([Naming { name: "Ann Lee", given_at: noon, keys }])
+  expect directory.renamed(keys[0], "Cy", keys, noon) fails Refusal.sample_agent
+}
+
+test "a sample's name that was given to someone earlier can be taken back, until it has been used" {
+  keys: List<Text> = ["bo", "priya sample"]
+  directory = Directory.of([Naming { name: "Priya Sample", given_at: noon, keys }])
+  expect directory.renamed("bo", "Bo", ["bo"], noon).keys == ["bo"]
+  expect directory.renamed("bo", "Bo", keys, noon) fails Refusal.sample_agent
+}

@@ -3,6 +3,7 @@
 import ./agents { Agent }
 import ./batches { Rule }
 import ./coaching { next_call }
+import ./names { key_of }
 import ./readings { Reading }
 import ./recalls { Recall }
 import ./syllabus { Syllabus }
@@ -24,6 +25,8 @@ pub const sample_team: List<(Text, Habit)> = [
   ("Kofi Sample", :asks_at_every_smudge),
   ("Joan Sample", :stops_short),
 ]
+
+pub fn is_sample_key(key: Str) -> Bool { sample_team.any(((name, _)) => key_of(name) == key) }
 
 fn Habit.answer(self, recall: Recall, reading: Reading) -> Verdict {
   var as_read = copy recall
