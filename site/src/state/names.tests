@@ -16,10 +16,10 @@ with test_tabs
 
 const kettles = Syllabus(build(samples.kettles()) catch _ { panic("the sample is unsound") })
 
-fn status(tab: BrowserTab) -> Text { tab.texts(css(".standing")).join(", ") }
+pub fn status(tab: BrowserTab) -> Text { tab.texts(css(".standing")).join(", ") }
 
 // The name, status and calls in each row of the CSV.
-fn rows_in(report: BrowserTab) -> List<Text> {
+pub fn rows_in(report: BrowserTab) -> List<Text> {
   report.click("Download CSV")
   csv = report.downloads().last()?.text() else panic("nothing was downloaded")
   rows = csv.lines()[1..].map(row => row.split(',').list())
@@ -27,21 +27,21 @@ fn rows_in(report: BrowserTab) -> List<Text> {
   rows.map(cells => "{cells[0]}: {cells[1]}, {cells[4]}")
 }
 
-fn reported() -> List<Text> {
+pub fn reported() -> List<Text> {
   report = open_tab("/?screen=team")
   rows = rows_in(report)
   report.close()
   rows
 }
 
-fn careful(name: Str, calls: Int, ago: Duration) -> Agent {
+pub fn careful(name: Str, calls: Int, ago: Duration) -> Agent {
   var agent = Agent(name)
   practice(edit agent, :careful, kettles, calls, Clock.now() - ago)
   agent
 }
 
 // Three calls, the last of which was a clearing.
-fn careless(name: Str, ago: Duration) -> Agent {
+pub fn careless(name: Str, ago: Duration) -> Agent {
   var agent = careful(name, 2, ago + 1m)
   check = kettles.checks[0]
   call = coaching.Call {
@@ -64,7 +64,7 @@ fn save_as_before(tab: BrowserTab, take agent: Agent) {
   tab.store_file("agents/{key}", json.encode(saved).bytes)
 }
 
-fn opened_on(earlier: [Agent]) -> BrowserTab {
+pub fn opened_on(earlier: [Agent]) -> BrowserTab {
   tab = open_tab("/")
   for agent in earlier { save_as_before(tab, agent) }
   tab
