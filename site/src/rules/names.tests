@@ -14,3 +14,45 @@ test "any other difference makes another agent" {
 test "a tidy name has the same key, and is left as it is" (name: Text) {
   expect tidy(tidy(name)) == tidy(name) and key_of(tidy(name)) == key_of(name)
 }
+
+// Every way of typing an i, among other letters, and accents that may land on any of them.
+const pieces: List<Text> = [
+  "i",
+  "I",
+  "ı",
+  "İ",
+  "I\u{307}",
+  "í",
+  "Î",
+  "\u{301}",
+  "\u{323}",
+  "\u{200b}",
+  "ş",
+  "ß",
+  "ż",
+  "l",
+  " ",
+]
+
+type Piece = Int where 0 <= it < 15
+
+test "a name is the same in either case, by Turkish rules or any other, and by the key that it had" (
+  chosen: List<Piece>,
+) {
+  name = chosen.map(at => pieces[at]).join("")
+  for retyped in [
+    unicode.upper(name),
+    unicode.lower(name),
+    unicode.upper(name.replace("i", "İ")),
+    unicode.lower(name.replace("İ", "i").replace("I", "ı")),
+    unicode.name_key(tidy(name)),
+    key_of(name),
+  ] {
+    expect key_of(retyped) == key_of(name)
+  }
+}
+
+test "an accent on an i still makes another agent, and so does a dot on any other letter" {
+  keys = ["Iza", "Íza", "Îza", "Iża", "lza"].map(key_of)
+  expect Set.of(keys).size == keys.size
+}
