@@ -37,7 +37,7 @@ Renaming can't tell apart two people who typed the same name at different desks,
 2. **A smudged code is decidable only if every allowed character in that spot gives the same verdict.** The same goes for the values of a missing segment.
 3. **An agent who recently cleared a recalled product is never reported as ready.**
 4. **Nobody is ready without having answered rightly on every end of a range that matters, and every picked code that matters, up to 30 a line.** An end *matters* if a code that was made lies on it, and would get the other verdict if the range left that value out. A picked code matters if a product that was made has it, and would get the other verdict if that line didn't match it. That goes for numbers, dates and lists, in batches and exceptions. Each has a check that asks only such codes, whole, and gets no second if another check does that already. A miss counts toward its segment or exception, and the debrief names the range or the picked code.
-5. **No spacing of a name, now or in a record saved earlier, gets an agent out of a hold.** Any run of white space counts as one space, and characters that print nothing are ignored, as are case and how an accent was typed. A name with nothing else in it is refused. Records that were saved under names which now match are one agent, with the answers and the holds of them all, who is on the team if any of them was.
+5. **No spacing or case of a name, now or in a record, a rename or a file from earlier, gets an agent out of a hold.** Any run of white space counts as one space, and characters that print nothing are ignored, as are case and how an accent was typed. I, İ, ı and i count as one letter. A name with nothing else in it is refused. Records that were saved under names which now match are one agent, with the answers and the holds of them all, who is on the team if any of them was.
 6. **Nobody is drilled or reported on the sample in place of a recall that can't be read.** Drill and Team then show only a message, with a link to Recall, and the keys answer nothing. Recall opens on the sample, with a warning. Saving any sound recall there, even the untouched sample, brings them back in every tab. Records and holds are kept throughout. A browser that has never saved a recall opens on the sample.
 7. **When a debrief names a closest batch and shows a twin, that batch covers the twin, and the segment that it names is the one in which the two codes differ. No reason names a line that the code fits as one that it doesn't.** For a whole code that fits no batch, the *closest* batch is the one with the fewest lines that don't fit, and the reason names the first of those lines. A code that fits a batch, and that an exception takes out, is told that instead. A tie is broken by these, in turn:
    1. In a debrief that shows a twin, a batch that covers the twin. "Try a code" has no twin, so it may name another batch for the same code.
@@ -58,7 +58,8 @@ The brief and the tickets leave these open, and this is what was decided. No que
 - It's *recent* until both an hour and 20 more calls have gone by. Reloading, changing the notice, or leaving the team and coming back doesn't lift that hold.
 - To be *ready*, an agent also needs 18 of their last 20 calls right, and has to pass every check. There's one for each side of each edge, for the ends and picked codes in rule 4, and for gaps that matter and gaps that don't. One right answer passes a check, or two in a row after a miss.
 - Changing the codes or the batches makes everyone qualify again. Rewording doesn't, and going back to an earlier notice brings back the answers to it.
-- When records from two spacings are joined, calls that were taken under one don't work off the other's hold. It keeps the calls and the time that it had left, here and in files, even if its clearing had been stamped or handed in before the join.
+- Names that differ only in their kind of i are treated as two *spacings* are, here and below.
+- When records from two spacings are joined, calls that were taken under one don't work off the other's hold. It keeps the calls and the time that it had left, here and in files, even if its clearing had been stamped or handed in before the join. That goes for an earlier file that has both, too. Results that come in separate files are added as any two desks' are, by rule 10.
 - **A renamed agent's old name stays theirs,** since rules 3, 8 and 10 would otherwise fail. Signing in under it, or adding a file that has it, reaches the same record and the same hold. So it's refused as another agent's new name.
 - A name that was given by a rename is let go if it's replaced before it has been used, so renaming the wrong agent can be undone. It's *used* once the agent's record is saved under it, which signing in, answering, leaving the team, and downloading or adding their results all do.
 - A file has all of a renamed agent's names, and results that share any name are one agent's. If that's true of two agents here, they become one, as if their answers had come from two desks. The latest rename gives the name, wherever it was made, and the page says when a file changes one.
@@ -90,7 +91,7 @@ Each agent's recent clearings are also kept in a small *note*, apart from their 
 
 The rules are in site/src/rules, which has no state or views. Each proof holds for any input, as long as the code runs to its end.
 
-Three things that most rules rely on are only tested: saving and loading, what the screens and the CSV show, and how names are tidied and which ones match. REVIEWS.md has a case where names that should match don't. Holds are proved by the times that the desks' clocks gave, right or wrong.
+Three things that most rules rely on are only tested: saving and loading, what the screens and the CSV show, and how names are tidied and which ones match. Holds are proved by the times that the desks' clocks gave, right or wrong.
 
 **Rule 1**
 
@@ -134,7 +135,7 @@ Each answer is *stamped* with its desk and its place in the agent's order (stamp
 - After adding, a clearing from either side has the agent on hold for its hour, and for as long as fewer than 20 calls are later than it. A call is later if it was placed after it at the same desk, or has a later time at another.
 - The agent is then on the team just when they were, or the file has them on it and either has a new answer or they were never on it here.
 - Stamping an old record loses none of its answers. A new stamp always comes after the one that it's meant to follow, whatever the clock says.
-- *Only tested:* that this order goes by the times and keeps each desk's and each old record's, that later calls do lift a hold, that a file has every hold and the right agents, which agent's record results are added to, that two agents whom a file makes one keep their answers and holds, and refusing files.
+- *Only tested:* that this order goes by the times and keeps each desk's and each old record's, that later calls do lift a hold, that a file has every hold and the right agents, joining results in one file whose names now match, which agent's record results are added to, that two agents whom a file makes one keep their answers and holds, and refusing files.
 
 **Rule 12**
 
@@ -156,6 +157,7 @@ Everything else, including that the drill's calls do bring a careful agent to be
 - Rules 8 to 10 are tried on generated days at three desks, whose clocks stop and jump, and which pass files to each other. The hold is compared with a count of the later calls.
 - The page tests take files between separate browsers. test/many_desks.py has Chromium put a clock back, and add many files in one go, including thirty of 300 answers each.
 - Joined holds are compared with a count of each spacing's own calls, on generated records with and without stamps.
+- Generated names are put in upper and lower case, by Turkish rules and the default ones, and have to match. The page tests open earlier records, renames and files under such names.
 - Linked names are compared with a plain grouping, on generated renames. The page tests add files under an old and a new name in every order, and have four tabs rename agents and take their calls.
 - Made-up agents with one habit each take the drill, which has to name that habit.
 - The page tests answer calls from their own copy of the sample notice, and read back the debrief, the report and the editor. Some use several tabs at once.

@@ -80,7 +80,7 @@ fn with_own_note(take whole: Agent, own: Namesake, now: Moment) -> Agent {
 // Calls under another spacing did nothing to work off a hold. But a clearing that has a stamp can't
 // be moved past them, since a file may have it already, and it would then count twice. So its hold
 // is carried past them by a stand-in, which has as many calls to go as the hold has in `part`.
-fn with_calls_owed_in(take whole: Agent, part: Agent) -> Agent {
+pub fn with_calls_owed_in(take whole: Agent, part: Agent) -> Agent {
   claim most_calls_owed(result.attempts) >= most_calls_owed(part.attempts)
   claim owes_as_much(result, old whole)
   claim result.is_on_team == (old whole).is_on_team

@@ -56,3 +56,11 @@ test "an accent on an i still makes another agent, and so does a dot on any othe
   keys = ["Iza", "Íza", "Îza", "Iża", "lza"].map(key_of)
   expect Set.of(keys).size == keys.size
 }
+
+test "any other name keeps the key that its record is saved under" (name: Text) {
+  earlier = unicode.name_key(tidy(name))
+  expect key_of(earlier) == key_of(name)
+  if not earlier.contains("ı") and not unicode.nfd(earlier).contains("\u{307}") {
+    expect key_of(name) == earlier
+  }
+}

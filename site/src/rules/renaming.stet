@@ -20,6 +20,14 @@ pub fn combined(one: Naming, other: Naming) -> Naming {
   Naming { ..latest, keys: one.keys + copy other.keys }.complete()
 }
 
+// A naming as it's read, since its keys may be from when fewer names matched.
+pub fn Naming.rekeyed(self) -> Naming {
+  claim every key in @keys { result.keys.has(key_of(key)) }
+  claim result.name == @name and result.given_at == @given_at
+
+  Naming { ..self, keys: @keys.map(key_of) }.complete()
+}
+
 // Has each key once, and its own name's among them.
 fn Naming.complete(self) -> Naming {
   claim every key: Text {

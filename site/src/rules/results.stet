@@ -1,10 +1,11 @@
 // Agents' results as a file, to take from one desk to another.
 import json { Json }
 import ./agents { Agent, Attempt, joined, settled, with_answers }
+import ./judging { with_calls_owed_in }
 import ./names { key_of, tidy }
 import ./notes { is_stand_in }
 import ./readiness { calls_after, recently_cleared_a_recall }
-import ./renaming { Naming }
+import ./renaming { Directory, Naming }
 import ./stamps { goes_before }
 
 // A hold is among the answers, even one that only a note had, or that stands for a lost note.
@@ -25,7 +26,7 @@ pub fn Results.of(settled_agent: Agent) -> Results {
 }
 
 // The keys of all the agent's names. Other desks may know them by any of these.
-pub fn Results.keys(self) -> List<Text> { [key_of(@name)] + (@naming?.keys else []) }
+pub fn Results.keys(self) -> List<Text> { [key_of(@name)] + (@naming?.rekeyed().keys else []) }
 
 pub fn write(everyone: [Results]) -> Text {
   json.encode(ResultsFile { format: :recall_drill_results, agents: everyone })
@@ -78,6 +79,24 @@ pub fn as_one(take here: Agent, others: [Agent]) -> Agent {
   }
 
   agent
+}
+
+// A file from when fewer names matched may have one agent's results under several. They're joined
+// as those records now are at their own desk, where calls under one didn't work off another's hold.
+pub fn one_for_each_agent(everyone: [Results]) -> List<Results> {
+  directory = Directory.of(everyone.filter_map(handed => handed.naming?.rekeyed()))
+  everyone.group_by(handed => directory.home_of(key_of(handed.name))).map((_, parts) => together(parts))
+}
+
+fn together(parts: [Results]) -> Results {
+  if parts is [only] { return only }
+
+  var nobody = Agent(parts[0].name)
+  (nobody.is_on_team, nobody.has_joined_here) = (false, false)
+  var whole = nobody
+  for part in parts { whole = added(whole, part) }
+  for part in parts { whole = with_calls_owed_in(whole, added(nobody, part)) }
+  Results.of(whole)
 }
 
 // What adding them does, as the supervisor is told it.

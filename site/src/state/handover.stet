@@ -1,6 +1,6 @@
 // Results leaving this browser as files, and arriving from other desks.
 import browser
-import ../rules/results { Gain, Results }
+import ../rules/results { Gain, Results, one_for_each_agent }
 import ./clock
 import ./current
 import ./team
@@ -45,7 +45,7 @@ pub action add_files(files: List<File>) {
 }
 
 fn add(contents: List<Results>?) -> Outcome {
-  everyone = contents else return :not_results
+  everyone = one_for_each_agent(contents else return :not_results)
 
   // Either may have been lost while the files were chosen or read.
   edition = copy current.plan?.edition else return :nothing_to_add_to

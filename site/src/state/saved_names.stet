@@ -4,6 +4,7 @@
 import json
 import storage
 import tab
+import ../rules/names { key_of }
 import ../rules/renaming { Naming, combined }
 
 const prefix = "naming/"
@@ -22,6 +23,12 @@ task catch_up {
 // Returns false if it couldn't be saved, and nothing has then changed.
 pub fn save(home: Str, naming: Naming) -> Bool {
   is_saved = Storage.set(:unsent, "{prefix}{home}", json.encode(naming))
+
+  // It also replaces one that's under an earlier key of this home.
+  for earlier in stored_homes().filter(stored => stored != home and key_of(stored) == home) {
+    if is_saved { _ = Storage.set(:unsent, "{prefix}{earlier}", none) }
+  }
+
   read_again()
   is_saved
 }
@@ -36,9 +43,11 @@ pub fn back_up(home: Str, naming: Naming) {
 pub fn read_again() { @all = read_all() }
 
 fn read(home: Str) -> Naming? {
-  json.try_decode<Naming>(try Storage.get(:unsent, "{prefix}{home}"))
+  json.try_decode<Naming>(try Storage.get(:unsent, "{prefix}{home}"))?.rekeyed()
 }
 
-fn read_all() -> List<Naming> {
-  Storage.keys(:unsent).filter_map(stored => read(try stored.strip_prefix(prefix)))
+fn stored_homes() -> List<Text> {
+  Storage.keys(:unsent).filter_map(stored => Text(try stored.strip_prefix(prefix)))
 }
+
+fn read_all() -> List<Naming> { stored_homes().filter_map(home => read(home)) }

@@ -24,7 +24,7 @@ const max_sample_calls = 100
 // start a clean record. A renamed agent stays under the key that they had, which is their home.
 live records = storage.records<Agent>("agents")
 
-live recorded_namings = @records.all.map((_, agent) => agent.naming).filter_map(naming => naming)
+live recorded_namings = @records.all.map((_, agent) => agent.naming).filter_map(naming => naming?.rekeyed())
 live directory = Directory.of(@recorded_namings + saved_names.all)
 
 // The name in each agent's record that can be read, by their home.
@@ -33,7 +33,7 @@ live known_names =
 
 live stored_keys = Set.of(@records.all.keys() + @unreadable + saved_notes.all.keys()).keys()
 
-// Keys used to have a name's own spacing. These are the ones that still have a record or a note, by
+// Keys used to have a name's own spacing, and its own kind of i. These are the ones that still have a record or a note, by
 // the key that they'd have now. They're read with the agent's own, and joined to it at its next
 // save.
 live old_keys = @stored_keys
@@ -161,7 +161,7 @@ fn present_key(stored: Str) -> Text { home_of(@records.all.get(stored)?.name els
 
 // Only their key may be left to name someone whose record is lost or damaged.
 pub fn name_at(key: Str) -> Text {
-  @directory.naming_of(key)?.name else copy @known_names.get(key) else key
+  @directory.naming_of(key_of(key))?.name else copy @known_names.get(key) else key
 }
 
 // Any of an agent's names will do.
