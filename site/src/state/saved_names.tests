@@ -122,3 +122,29 @@ test "a hold under the new name that can't be saved still holds the old one afte
   desk.reload()
   expect statuses(desk) == ["Ann Lee: On hold"]
 }
+
+fn edited(file: TestFile, was: Str, now: Str) -> TestFile {
+  expect file.text().contains(was)
+  TestFile { name: "edited.json", body: file.text().replace(was, now).bytes }
+}
+
+test "results under a blank name are left out, and the rest of their file is added" {
+  set_time_limit(120s)
+  for (name, calls) in [("Ann", 3), ("Zed", 45)] { answer_rightly(at_desk("desk", name), calls) }
+  file = edited(downloaded(team_at("desk"), "Download results"), `"Zed"`, "\" \u{200b}\"")
+  supervisor = team_at("supervisor")
+  expect add_results(supervisor, file) == "Ann: 3 new answers. Results with no name were left out."
+  supervisor.reload()
+  expect rows(supervisor) == ["Ann,In training,3,35,3"]
+}
+
+test "a file with a blank rename is refused whole" {
+  (bo, report) = (at_desk("desk", "Bo"), team_at("desk"))
+  answer_rightly(bo, 2)
+  _ = rename(report, "Bo", "Bo Berg")
+  later = edited(handed_in(bo), `"given_at":"2027`, `"given_at":"2028`)
+  file = edited(later, `"naming":{"name":"Bo Berg"`, `"naming":{"name":" "`)
+  expect add_results(report, file) == "Refused: it renames an agent to a blank name."
+  report.reload()
+  expect rows(report) == ["Bo Berg,In training,2,35,2"]
+}
