@@ -28,6 +28,10 @@ pub fn Results.of(settled_agent: Agent) -> Results {
 // The keys of all the agent's names. Other desks may know them by any of these.
 pub fn Results.keys(self) -> List<Text> { [key_of(@name)] + (@naming?.rekeyed().keys else []) }
 
+pub spec fn has_no_blank_name(handed: Results) -> Bool {
+  tidy(handed.name) != "" and if handed.naming is some(naming) { tidy(naming.name) != "" }
+}
+
 pub fn write(everyone: [Results]) -> Text {
   json.encode(ResultsFile { format: :recall_drill_results, agents: everyone })
 }
@@ -85,7 +89,9 @@ pub fn as_one(take here: Agent, others: [Agent]) -> Agent {
 // as those records now are at their own desk, where calls under one didn't work off another's hold.
 pub fn one_for_each_agent(everyone: [Results]) -> List<Results> {
   directory = Directory.of(everyone.filter_map(handed => handed.naming?.rekeyed()))
-  everyone.group_by(handed => directory.home_of(key_of(handed.name))).map((_, parts) => together(parts))
+  everyone
+    .group_by(handed => directory.home_of(key_of(handed.name)))
+    .map((_, parts) => together(parts))
 }
 
 fn together(parts: [Results]) -> Results {

@@ -9,7 +9,7 @@ import ../rules/judging { judged, whole_record }
 import ../rules/names { key_of, tidy }
 import ../rules/notes { Namesake, Note, with_note }
 import ../rules/renaming { Directory }
-import ../rules/results { Gain, Results, added, as_one }
+import ../rules/results { Gain, Results, added, as_one, has_no_blank_name }
 import ../rules/syllabus { Syllabus }
 import ../rules/trainees { practice, sample_team }
 import ./clock
@@ -24,7 +24,9 @@ const max_sample_calls = 100
 // start a clean record. A renamed agent stays under the key that they had, which is their home.
 live records = storage.records<Agent>("agents")
 
-live recorded_namings = @records.all.map((_, agent) => agent.naming).filter_map(naming => naming?.rekeyed())
+live recorded_namings =
+  @records.all.map((_, agent) => agent.naming).filter_map(naming => naming?.rekeyed())
+
 live directory = Directory.of(@recorded_namings + saved_names.all)
 
 // The name in each agent's record that can be read, by their home.
@@ -33,9 +35,9 @@ live known_names =
 
 live stored_keys = Set.of(@records.all.keys() + @unreadable + saved_notes.all.keys()).keys()
 
-// Keys used to have a name's own spacing, and its own kind of i. These are the ones that still have a record or a note, by
-// the key that they'd have now. They're read with the agent's own, and joined to it at its next
-// save.
+// Keys used to have a name's own spacing, and its own kind of i. These are the ones that still have
+// a record or a note, by the key that they'd have now. They're read with the agent's own, and
+// joined to it at its next save.
 live old_keys = @stored_keys
   .filter(stored => present_key(stored) != stored)
   .sorted()
@@ -272,6 +274,8 @@ pub fn all_results() -> List<Results> {
 }
 
 pub fn add(handed: Results, edition: Str) -> Gain {
+  proved require has_no_blank_name(handed)
+
   clock.catch_up()
   names = names_here(handed)
   (key, parts) = (home_of(names[0]), names.map(name => judged_record(name)))
