@@ -47,7 +47,7 @@ Renaming can't tell apart two people who typed the same name at different desks,
 8. **An agent's answers and standing are the same in whatever order files of results are added, and however often.** An answer counts once, by whatever route it came. Answers go by their times, but each desk's keep their order, even if its clock was put back. If answers from two desks have the same time, a wrong one is the later.
 9. **One desk's file, added in an empty browser with the same recall, gives its agents the standing that they have at that desk, with the same hold.** Results are all of an agent's answers, on every notice, and any hold, whatever its cause.
 10. **Adding results never loses an answer, and rule 3 holds for a clearing in any file that was added.** A hold's hour runs from the clearing. Later calls at any desk count toward its 20, and earlier ones never do. Answers on another notice count only toward that notice, but their holds count.
-11. **A file takes nobody off the team, and never changes the recall.** Anyone who is on the team in the file joins it here, unless they were taken off here and the file has no new answer of theirs. A file that isn't results, or can't be read in full, is refused whole. Nothing is handed in or added while the recall or the records can't be read.
+11. **A file takes nobody off the team, and never changes the recall.** Anyone who is on the team in the file joins it here, unless they were taken off here and the file has no new answer of theirs. A file that isn't results, or can't be read in full, is refused whole, and so is one with a blank rename. Results under a blank name are left out, the page says so, and the rest of their file is added. Nothing is handed in or added while the recall or the records can't be read.
 12. **A renamed agent has the same checks, calls, last call and hold, and no two agents on Team have matching names.** Team, the CSV, Drill and later files show the new name, and a tab where the agent is signed in stays so, on the same call. The name is tidied as at sign-in, and may be as long. It's refused if it has nothing in it, or matches another agent's in this browser, on the team or off it. A sample agent can't be renamed, and nobody can be renamed to a sample agent's name, even where there has never been a sample team. Changing only its case is allowed. A rename that's refused, cancelled or can't be saved changes nothing.
 13. **A recall that's saved has every limit that was typed, and just the codes that were chosen.** A date that's unfinished or doesn't exist never counts as blank. It needs finishing until it's finished or emptied, even after a reload, a visit to another screen, or a download that's opened elsewhere. Typing a listed code in full, in either case, and pressing Enter gives that code and no other, even if it's chosen already.
 
@@ -66,7 +66,7 @@ The brief and the tickets leave these open, and this is what was decided. No que
 - When clocks disagree, a hold is kept the longer. A call at another desk counts toward it only if its time is later than the clearing's, and than any time that the agent's record at the clearing's desk already had.
 - A new answer comes after all of the agent's that its desk already has, even if some of those came from a desk whose clock is ahead. Otherwise calls that were taken before a clearing could work it off.
 - Someone who only came in a file, in which they were off the team, wasn't *taken off here*. So their own file puts them on the team.
-- Names are shown with single spaces, and without what prints nothing. An old record whose name had nothing else stays on Team until it's taken off, but nobody can sign in to it.
+- Names are shown with single spaces, and without what prints nothing. An old record whose name had nothing else stays on Team until it's taken off, but nobody can sign in to it, and other desks leave out its results until it's renamed. An agent whom an earlier file renamed to nothing is shown under their name before that, in lower case, until they're renamed.
 - The editor asks before it drops unsaved work, or saves over a recall that another tab has changed. A recall that can't be read is replaced with no question, and work that was begun before the damage stays in the form. Text that's left in a list's field counts as a code, and has to be on the list. A code that a file picks twice is shown once.
 - A browser won't say what was typed in an unfinished date. So once the form is drawn again, that field is marked but shows no digits. Type the whole date, or empty it with Backspace, Delete or "Empty both dates".
 - An agent *overlooks* a topic if they missed at least two of their last ten calls on it.
@@ -134,8 +134,9 @@ Each answer is *stamped* with its desk and its place in the agent's order (stamp
 - A file reads back as it was written. Added to an empty record, a desk's answers for an agent come out just as they were, in the same order.
 - After adding, a clearing from either side has the agent on hold for its hour, and for as long as fewer than 20 calls are later than it. A call is later if it was placed after it at the same desk, or has a later time at another.
 - The agent is then on the team just when they were, or the file has them on it and either has a new answer or they were never on it here.
+- No results with a blank name or a blank rename are ever added. A file that can be read is refused for its names just when it has a blank rename, and is marked as having nameless results just when it has some (results.stet, and team.stet in site/src/state).
 - Stamping an old record loses none of its answers. A new stamp always comes after the one that it's meant to follow, whatever the clock says.
-- *Only tested:* that this order goes by the times and keeps each desk's and each old record's, that later calls do lift a hold, that a file has every hold and the right agents, joining results in one file whose names now match, which agent's record results are added to, that two agents whom a file makes one keep their answers and holds, and refusing files.
+- *Only tested:* that this order goes by the times and keeps each desk's and each old record's, that later calls do lift a hold, that a file has every hold and the right agents, joining results in one file whose names now match, which agent's record results are added to, that two agents whom a file makes one keep their answers and holds, that the rest of a file with a blank name is added, and refusing files that can't be read.
 
 **Rule 12**
 

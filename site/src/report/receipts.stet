@@ -24,15 +24,20 @@ view FileReceipt(receipt: Receipt) {
   <li>
     <span class="file muted">{receipt.file_name}</span>
     match receipt.outcome {
-      :added(_, _) if not receipt.is_on_disk and not team.has_failed => <span class="outcome">
+      :added(_, _, _) if not receipt.is_on_disk and not team.has_failed => <span class="outcome">
         "Saving…"
       </span>
-      :added(gains, true) if receipt.is_on_disk => <span class="outcome">{summary(gains)}</span>
-      :added(gains, _) => <span class="outcome trouble">
+      :added(gains, true, has_nameless) if receipt.is_on_disk => <span class="outcome">
+        {summary(gains)} if has_nameless { " Results with no name were left out." }
+      </span>
+      :added(gains, _, _) => <span class="outcome trouble">
         "{whose(gains)}: these results couldn't be saved. This browser's storage may be full. Make room, and add the file again before you rely on the report."
       </span>
       :not_results => <span class="outcome trouble">
         "Refused: it isn't a file of results, or it can't be read in full."
+      </span>
+      :blank_rename => <span class="outcome trouble">
+        "Refused: it renames an agent to a blank name."
       </span>
       :nothing_to_add_to => <span class="outcome trouble">
         "Not added, since the recall or the records here couldn't be read."

@@ -85,6 +85,7 @@ pub fn with_calls_owed_in(take whole: Agent, part: Agent) -> Agent {
   claim owes_as_much(result, old whole)
   claim result.is_on_team == (old whole).is_on_team
     and result.expects_note == (old whole).expects_note
+  claim result.name == (old whole).name and result.naming == (old whole).naming
 
   owed = most_calls_owed(part.attempts)
   if owed == 0 or most_calls_owed(whole.attempts) >= owed { return whole }

@@ -20,12 +20,22 @@ pub fn combined(one: Naming, other: Naming) -> Naming {
   Naming { ..latest, keys: one.keys + copy other.keys }.complete()
 }
 
-// A naming as it's read, since its keys may be from when fewer names matched.
-pub fn Naming.rekeyed(self) -> Naming {
-  claim every key in @keys { result.keys.has(key_of(key)) }
-  claim result.name == @name and result.given_at == @given_at
+// A naming as it's read, since its keys may be from when fewer names matched. An earlier page could
+// also save a blank name, which would have this desk's files refused. That gives way to the agent's
+// last key, until there's any real rename.
+pub fn Naming.as_read(self) -> Naming? {
+  claim if tidy(@name) != "" { result?.name == @name and result?.given_at == @given_at }
+  claim if result is some(naming) {
+    tidy(naming.name) != "" and every key in @keys { naming.keys.has(key_of(key)) }
+  }
 
-  Naming { ..self, keys: @keys.map(key_of) }.complete()
+  var naming = Naming { ..self, keys: @keys.map(key_of) }
+  if tidy(@name).is_empty() {
+    naming.name = try naming.keys.last_where(key => not tidy(key).is_empty())
+    naming.given_at = Moment.from_ms(0)
+  }
+
+  naming.complete()
 }
 
 // Has each key once, and its own name's among them.

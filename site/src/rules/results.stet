@@ -26,7 +26,7 @@ pub fn Results.of(settled_agent: Agent) -> Results {
 }
 
 // The keys of all the agent's names. Other desks may know them by any of these.
-pub fn Results.keys(self) -> List<Text> { [key_of(@name)] + (@naming?.rekeyed().keys else []) }
+pub fn Results.keys(self) -> List<Text> { [key_of(@name)] + (@naming?.as_read()?.keys else []) }
 
 pub spec fn has_no_blank_name(handed: Results) -> Bool {
   tidy(handed.name) != "" and if handed.naming is some(naming) { tidy(naming.name) != "" }
@@ -85,23 +85,52 @@ pub fn as_one(take here: Agent, others: [Agent]) -> Agent {
   agent
 }
 
+// What's to be added from a file, and whether any results were left out for having no name.
+pub data Intake { agents: List<Results>, has_nameless: Bool }
+
+// There's none if the file has a blank rename.
+pub fn Intake.of(everyone: [Results]) -> Intake? {
+  claim (result is none)
+    == any handed in everyone { handed.naming is some(naming) and tidy(naming.name) == "" }
+
+  claim if result is some(intake) {
+    intake.has_nameless == (any handed in everyone { tidy(handed.name) == "" })
+      and every handed in intake.agents { has_no_blank_name(handed) }
+  }
+
+  if everyone.any(handed => handed.naming is some(naming) and tidy(naming.name).is_empty()) {
+    return none
+  }
+
+  named = everyone.filter(handed => not tidy(handed.name).is_empty())
+  Intake { agents: one_for_each_agent(named), has_nameless: named.size < everyone.size }
+}
+
 // A file from when fewer names matched may have one agent's results under several. They're joined
 // as those records now are at their own desk, where calls under one didn't work off another's hold.
-pub fn one_for_each_agent(everyone: [Results]) -> List<Results> {
-  directory = Directory.of(everyone.filter_map(handed => handed.naming?.rekeyed()))
-  everyone
-    .group_by(handed => directory.home_of(key_of(handed.name)))
-    .map((_, parts) => together(parts))
+fn one_for_each_agent(everyone: [Results]) -> List<Results> {
+  proved require every handed in everyone { has_no_blank_name(handed) }
+  claim every handed in result { has_no_blank_name(handed) }
+
+  directory = Directory.of(everyone.filter_map(handed => handed.naming?.as_read()))
+  by_agent = everyone.group_by(handed => directory.home_of(key_of(handed.name)))
+  by_agent.values().map(parts => together(parts))
 }
 
 fn together(parts: [Results]) -> Results {
+  require parts.size > 0
+  proved require every part in parts { has_no_blank_name(part) }
+  claim has_no_blank_name(result)
+
   if parts is [only] { return only }
 
-  var nobody = Agent(parts[0].name)
-  (nobody.is_on_team, nobody.has_joined_here) = (false, false)
-  var whole = nobody
+  var whole = Agent(parts[0].name)
+  (whole.is_on_team, whole.has_joined_here) = (false, false)
   for part in parts { whole = added(whole, part) }
-  for part in parts { whole = with_calls_owed_in(whole, added(nobody, part)) }
+  for part in parts {
+    whole = with_calls_owed_in(whole, with_answers(Agent(part.name), part.attempts))
+  }
+
   Results.of(whole)
 }
 

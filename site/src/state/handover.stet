@@ -1,11 +1,16 @@
 // Results leaving this browser as files, and arriving from other desks.
 import browser
-import ../rules/results { Gain, Results, one_for_each_agent }
+import ../rules/results { Gain, Intake, Results }
 import ./clock
 import ./current
 import ./team
 
-pub type Outcome = added(gains: List<Gain>, has_notes: Bool) | not_results | nothing_to_add_to
+pub type Outcome =
+  | added(gains: List<Gain>, has_notes: Bool, has_nameless: Bool)
+  | not_results
+  | blank_rename
+  | nothing_to_add_to
+
 pub data Receipt { file_name: Text, outcome: Outcome, is_on_disk: Bool = false }
 
 // What became of each file, with the latest lot first.
@@ -45,14 +50,16 @@ pub action add_files(files: List<File>) {
 }
 
 fn add(contents: List<Results>?) -> Outcome {
-  everyone = one_for_each_agent(contents else return :not_results)
+  in_file = contents else return :not_results
+  intake = Intake.of(in_file) else return :blank_rename
 
   // Either may have been lost while the files were chosen or read.
   edition = copy current.plan?.edition else return :nothing_to_add_to
   if team.is_unavailable { return :nothing_to_add_to }
 
-  gains = everyone.map(handed => team.add(handed, edition))
-  :added(gains, has_notes: everyone.all(handed => team.has_note(handed.name)))
+  gains = intake.agents.map(handed => team.add(handed, edition))
+  has_notes = intake.agents.all(handed => team.has_note(handed.name))
+  :added(gains, has_notes, intake.has_nameless)
 }
 
 pub fn dismiss() { @receipts.clear() }

@@ -43,7 +43,7 @@ pub fn back_up(home: Str, naming: Naming) {
 pub fn read_again() { @all = read_all() }
 
 fn read(home: Str) -> Naming? {
-  json.try_decode<Naming>(try Storage.get(:unsent, "{prefix}{home}"))?.rekeyed()
+  json.try_decode<Naming>(try Storage.get(:unsent, "{prefix}{home}"))?.as_read()
 }
 
 fn stored_homes() -> List<Text> {

@@ -1,5 +1,8 @@
 // A renamed agent is one agent, whichever of their names a desk or a file knows them by.
+import json
 import test_tabs { BrowserTab, TestFile, css, wait }
+import ../rules/agents { Agent }
+import ../rules/renaming { Naming }
 import ../steps {
   add_results, answer_rightly, at_desk, clear_a_recall, downloaded, handed_in, hold_on, rename,
   rows, team_at,
@@ -147,4 +150,19 @@ test "a file with a blank rename is refused whole" {
   expect add_results(report, file) == "Refused: it renames an agent to a blank name."
   report.reload()
   expect rows(report) == ["Bo Berg,In training,2,35,2"]
+}
+
+test "a blank rename that was saved earlier doesn't have the desk's own files refused" {
+  (bo, report) = (at_desk("desk", "Bo"), team_at("desk"))
+  answer_rightly(bo, 2)
+  _ = rename(report, "Bo", "Bo Berg")
+  sound = handed_in(bo)
+  blank = `{"name":" ","given_at":"2028-01-01T00:00:00.000Z","keys":["bo","bo berg",""]}`
+  bo.store(:unsent, "naming/bo", blank)
+  var record = json.decode<Agent>(bo.stored_file("agents/bo")?.text() else "")
+  record.naming = json.decode<Naming>(blank)
+  bo.store_file("agents/bo", json.encode(record).bytes)
+  expect add_results(team_at("supervisor"), downloaded(report, "Download results"))
+    == "bo berg: 2 new answers."
+  expect add_results(report, sound) == "Bo Berg: no new answers. bo berg is now called Bo Berg."
 }

@@ -25,7 +25,7 @@ const max_sample_calls = 100
 live records = storage.records<Agent>("agents")
 
 live recorded_namings =
-  @records.all.map((_, agent) => agent.naming).filter_map(naming => naming?.rekeyed())
+  @records.all.map((_, agent) => agent.naming).filter_map(naming => naming?.as_read())
 
 live directory = Directory.of(@recorded_namings + saved_names.all)
 
