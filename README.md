@@ -168,22 +168,40 @@ Three things are checked at run time. A saved recall is built again as it's load
 
 ## Limits
 
-- A report knows only what has been handed in. A clearing at another desk holds nobody here until its file is added.
-- Times come from each desk's clock. One that's slow shortens the hour of a clearing that's made there, and one that's fast lengthens it, and can make its calls look later than another desk's clearing.
-- Files aren't signed. Anyone can edit one, or hand in an older one, and an answer that has been added can't be taken out.
-- A record from before there were notes gets one as the page opens. If there's no room for it even then, a hold in a file that can't be saved lasts only until that tab is reloaded.
-- Reload any tab that's still open on a version of the page from before results could travel. It drops the stamps of a record that it saves, whose answers may then count twice.
-- A version of the page from before renaming shows the old name, and refuses a file that has a renamed agent. Reload it.
-- Agents whom a file has made one can't be parted again. So undo a rename of the wrong agent at once, before they sign in or answer a call, and before you download or add their results.
-- A rename of a sample agent, or to a sample agent's name, that was made on an earlier version of the page stays, and travels in files. Whoever has that name has the made-up answers, and goes with "Remove the sample team". So does anyone who signs in under a sample agent's own name. Have them use another.
-- There are no passwords, and holds go by the device's clock. Anyone can edit the recall, sign in under another name, or clear the site's data.
-- Only a clearing is sure to outlast a failed save. Any other answer is lost if its tab closes before saving works again, or if two tabs save one agent at the same moment.
-- Any other difference in a name, even a look-alike letter from another alphabet, makes another agent, unless a rename links the two. There's no list of agents.
-- A browser that's killed can lose its last minute of notes. An agent who first signed in during that minute is then put on hold.
+**The drill**
+
 - If one line has more than 30 picked codes that matter, 30 of them are checked. They're drawn from the whole line, and are the same at every desk. An agent can be Ready without meeting the rest.
+- Calls with a gap come from a sample of the edges' codes, and smudges also from within 400 values of an edge. A kind of gap that none of those gives has no check, so an agent can be Ready without meeting a rare smudge. With codes of 000000 to 200000, recalled up to 199999, ?00000 is one.
 - A call has at most one gap. A list's codes all have the same length, and dates are from 2000 to 2099. For a year and a week, use two number segments.
-- Calls with a gap come from a sample of the edges' codes, and smudges also from within 400 values of an edge. A kind of gap that none of those gives has no check.
 - "Try a code" ignores where its separators are typed.
+
+**Names**
+
+- There are no passwords, and no list of agents. Anyone can edit the recall, sign in under another name, or clear the site's data.
+- Any difference in a name that rule 5 doesn't ignore makes another agent, who has none of the first one's hold, unless a rename links the two. That includes the kind of apostrophe, as in "Pat O'Neil" and "Pat O’Neil", and a look-alike letter from another alphabet.
+- Two people who once typed the same name at different desks become one when their files meet, even if both have been renamed since. The page doesn't ask first, and agents whom a file has made one can't be parted again.
+- An old name hands its record to a newcomer. Once "Sam" is renamed Sam Jones, anyone who signs in as "Sam" is Sam Jones, and may be Ready.
+- One answered call makes a rename of the wrong agent permanent. The name stays theirs, and files under it go to them. So undo it at once, before they sign in or answer a call, and before you download or add their results.
+- A rename of a sample agent, or to a sample agent's name, that was made on an earlier version of the page stays, and travels in files. Whoever has that name shares the sample's made-up answers, as does anyone who signs in under a sample agent's own name. Have them use another.
+
+**Desks, files and clocks**
+
+- A report knows only what has been handed in. A clearing at another desk holds nobody here until its file is added.
+- Holds go by each desk's clock, and nothing warns of one that's wrong. One that's slow shortens the hour of a clearing that's made there, even to nothing. One that's fast can make its earlier calls work off another desk's clearing. It also lengthens the hour of its own clearings by as much as it's fast, and there's no way to lift a hold.
+- Files aren't signed. Anyone can edit one, or hand in an older one, so an agent can delete a clearing from their file and be Ready at your desk. An answer that has been added can't be taken out.
+
+**Saving**
+
+- Only a clearing is sure to outlast a failed save. Any other answer is lost if its tab closes before saving works again, or if two tabs save one agent at the same moment.
+- A browser that's killed can lose its last minute of notes. An agent who first signed in during that minute is then put on hold. So is one who was new there when it's killed just after "Add results". Adding the file again doesn't lift that hold, and that browser's files carry it to other desks, the agent's own among them.
+- A browser that's killed at the instant that a recall is saved can lose that save.
+- A record from before there were notes gets one as the page opens. If there's no room for it even then, a hold in a file that can't be saved lasts only until that tab is reloaded.
+
+**Tabs that are still open on an earlier version of the page.** Reload them all.
+
+- One from before results could travel drops the stamps of a record that it saves, whose answers may then count twice.
+- One from before renaming shows the old name, and refuses a file that has a renamed agent. It takes the new name for another agent, so it can report someone who is on hold as Ready.
+- One from before picked codes had checks reports agents as Ready without those, and takes a Turkish name in capitals for another agent.
 
 ## Stet's parts
 

@@ -1,5 +1,7 @@
 # Reviews
 
+Each says what was seen at its commit. The three bugs have since been fixed, and so have the second review's first two gaps. The other gaps are among README.md's limits.
+
 ## 8 Jan 2027, at 037827b
 
 Two bugs were found. All that's below was seen in Chromium, on the built page, with the kettle sample unless it says otherwise.
