@@ -79,3 +79,22 @@ test "however an agent brings up a call, it can't be answered until it has rung"
   wait(200ms)
   expect tab.is_enabled("Not covered") and tab.is_focused(css("#call"))
 }
+
+// A call follows from the agent's record, so a change here would change the call that's waiting for
+// everyone who has one saved.
+test "a careful Ann always gets the same calls on the kettles, and is ready after 45" {
+  set_time_limit(120s)
+  tab = sign_in("Ann")
+  var codes = List<Text>()
+  for _ in 0..45 {
+    codes.push(code_on_label(tab))
+    answer_rightly(tab, 1)
+  }
+
+  expect codes[..5] == [
+    "K26-LD-260417-1", "K28-GZ-260624-1", "K28-LZ-??????-3", "K28-GZ-260609-5", "K20-LD-260?09-1",
+  ]
+  expect codes[44] == "K28-LZ-260531-5"
+  tab.click("Team")
+  expect tab.texts(css(".standing, .checks")) == ["Ready", "35 of 35"]
+}

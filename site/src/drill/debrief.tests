@@ -2,6 +2,7 @@ import test_tabs { css, open_tab }
 import ../rules/building { build }
 import ../rules/fixtures { heaters }
 import ../rules/readings
+import ../rules/sharing
 import ../rules/verdicts { decide }
 import ../steps { code_on_label, next_call, open_with_saved, right_answer, sign_in, start_as }
 
@@ -106,4 +107,40 @@ test "until an agent is ready on the heaters, each closest batch is the one with
 
   // Only the twin tells this batch from Batch A, whose dates take in all of its own.
   expect debriefs.any(shown => shown.contains("Batch C, which doesn't include Model"))
+}
+
+test "each code that an exception picks has a check, whose debrief names it" {
+  set_time_limit(120s)
+  tab = open_tab("/?screen=recall")
+  tab.click("Add an exception to Batch B")
+  for plant in ["LZ", "GZ"] {
+    tab.type("Exception B1: Plant", plant)
+    tab.press("enter")
+  }
+
+  for end in ["from", "to"] { tab.type("Exception B1: Line {end}", "2") }
+  tab.click("Save recall")
+  expect tab.is_visible("Saved. The drill has 40 checks.")
+  tab.click("Drill")
+  start_as(tab, "Ann")
+  expect open_tab("/?screen=team&agent=Ann")
+      .texts(css(".edges li"))
+      .filter(check => check.starts_with("Exception B1: Plant"))
+    == [
+      "Exception B1: Plant LZ Not covered (not tried yet)",
+      "Exception B1: Plant GZ Not covered (not tried yet)",
+    ]
+
+  recall = build(sharing.read(tab.stored(:unsent, "recall") else "") else panic("it wasn't saved"))
+  var reasons = List<Text>()
+  while not tab.is_visible("Ready") {
+    code = code_on_label(tab)
+    tab.click(decide(recall, readings.parse(recall, code)).label)
+    reasons.append(tab.texts(css(".reason")))
+    next_call(tab)
+  }
+
+  expect reasons.has(
+    "It fits Batch B, but Exception B1 takes it out. Exception B1's Plant list includes LZ."
+  )
 }

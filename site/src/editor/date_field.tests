@@ -95,6 +95,17 @@ test "a date in a file that doesn't exist needs finishing too" {
   expect tab.is_enabled("Save recall")
 }
 
+test "a year of two digits is named as the mistake, after a visit to Team too" {
+  set_time_limit(120s)
+  tab = open_tab("/?screen=recall")
+  key_in(tab, "Batch B: Date to", "062426")
+  for _ in 0..2 {
+    expect tab.is_visible("1 thing to finish")
+    expect problems(tab) == ["Batch B, Date: 0026-06-24 isn't a date from 2000 to 2099."]
+    look_away(tab)
+  }
+}
+
 // What's left in a date's field, by the keys that are pressed once it has been emptied.
 table Entry   | digits: Str | saved: Str? {
   blank       | ""          | ""

@@ -1,6 +1,6 @@
 import test_tabs { BrowserTab, css, open_tab }
 import ../rules/fixtures { heaters, ladders }
-import ../steps { open_with_saved }
+import ../steps { open_with_saved, tried }
 
 with test_tabs
 
@@ -55,4 +55,15 @@ test "a kettle that isn't covered is told the line or the exception that spares 
   expect reason_for(tab, "K20-LD-260418-1")
     == "It's closest to Batch A, which doesn't include Date 18 Apr 2026."
   expect reason_for(tab, "K20-LD-260320-5") == "It fits Batch A, but Exception A1 takes it out."
+}
+
+test "an oat bar's gap is decided just when all that it could hide agree" {
+  tab = open_tab("/?screen=recall")
+  for step in ["Start from", "The oat bar sample"] { tab.click(step) }
+  expect tried(tab, "26020 D ?N 465") == "Ask for more"
+  expect tab.texts(css(".possibilities li > *"))
+    == ["CN", "Cinnamon", "Covered", "HN", "Honey", "Not covered"]
+  for code in ["26020 B ?N 465", "26020 D C? 465"] { expect tried(tab, code) == "Covered" }
+  expect tried(tab, "26020 D HN ???") == "Not covered"
+  expect tab.texts(css(".possibilities li > *")) == ["001 to 850", "Not covered"]
 }

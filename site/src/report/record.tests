@@ -1,5 +1,5 @@
-import test_tabs { css }
-import ../steps { code_on_label, next_call, play_until, sign_in }
+import test_tabs { css, open_tab }
+import ../steps { code_on_label, next_call, play_until, rows, sign_in }
 
 with test_tabs
 
@@ -45,4 +45,20 @@ test "taking someone off the team can be undone" {
   tab.click("Take off the team")
   tab.click("Undo")
   expect tab.texts(css(".agent b")) == ["Ada"] and tab.count(css("dialog")) == 0
+}
+
+test "a mistake stays on the sheet when the notice changes, and is marked until it changes back" {
+  (tab, sheet) = (sign_in("Ann"), open_tab("/?screen=team&agent=Ann"))
+  expect sheet.is_visible("Latest mistakes") and sheet.is_visible("None so far.")
+  expect code_on_label(tab) == "K26-LD-260417-1"
+  tab.click("Not covered")
+  tab.click("Recall")
+  for (last_day, calls, is_marked) in [("2026-04-18", 0, true), ("2026-04-17", 1, false)] {
+    tab.type("Batch A: Date to", last_day)
+    tab.click("Save recall")
+    if is_marked { tab.click("Save and start over") }
+    expect rows(open_tab("/?screen=team")) == ["Ann,On hold,0,35,{calls}"]
+    expect sheet.texts(css(".mistakes code")) == ["K26-LD-260417-1"]
+    expect sheet.has_text(css(".mistakes"), "On another notice") == is_marked
+  }
 }

@@ -1,5 +1,8 @@
-import test_tabs { css, open_blank_tab, open_tab, wait }
-import ../steps { answer_rightly, play_until, sign_in, start_as }
+import test_tabs { TestFile, css, open_blank_tab, open_tab, wait }
+import ../rules/results { Results }
+import ../steps {
+  add_results, answer_rightly, handed_in, play_until, rows, sign_in, start_as, team_at,
+}
 
 with test_tabs
 
@@ -122,4 +125,20 @@ test "Team and the CSV have the local time of each agent's last call on this not
 
   expect not tab.has_text(css("table"), "23:05")
   expect tab.downloads()[1].text().lines()[1].ends_with(",0,,,Meadowlark oat bar,2027-03-01 00:05")
+}
+
+test "a large team is shown 25 to a page, and the totals and the CSV have everyone" {
+  set_time_limit(120s)
+  desk = sign_in("Ann")
+  answer_rightly(desk, 2)
+  anns = results.read(handed_in(desk).text())?.first() else panic("the file has no results")
+  names = List.filled_by(60, at => "Agent {(at + 1).zero_pad(2)}")
+  file = results.write(names.map(name => Results { ..anns, name }))
+  report = team_at("supervisor")
+  _ = add_results(report, TestFile { name: "team.json", body: file.bytes })
+  expect report.texts(css(".totals dd")) == ["0", "60", "0", "0"]
+  expect rows(report) == names.map(name => "{name},In training,2,35,2")
+  expect report.texts(css(".agent b")) == names[..25]
+  report.click("Next page")
+  expect report.texts(css(".agent b")) == names[25..50]
 }

@@ -360,3 +360,16 @@ test "while the recall can't be read, nothing can be handed in or added" {
   drill.store(:unsent, "recall", "[")
   expect not buttons.any(button => drill.is_visible(button) or report.is_visible(button))
 }
+
+test "a file with no agents, or with only a nameless one, adds nobody" {
+  (supervisor, nameless) =
+    (team_at("supervisor"), Results { name: " ", is_on_team: true, attempts: [] })
+  expect add_results(supervisor, TestFile { name: "empty.json", body: results.write([]).bytes })
+    == "Nobody: nothing was new."
+  expect add_results(supervisor, TestFile {
+    name: "blank.json",
+    body: results.write([nameless]).bytes,
+  }) == "Nobody: nothing was new. Results with no name were left out."
+
+  expect supervisor.is_visible("Nobody is on the team yet")
+}
