@@ -5,8 +5,8 @@ import widgets/dialog
 import widgets/relative_time { RelativeTime }
 import ../rules/agents { Agent }
 import ../rules/names { key_of }
-import ../rules/notes { is_carried_hold, is_lost_clearing }
 import ../rules/readiness { Progress, progress }
+import ../rules/stand_ins { is_carried_hold, is_lost_clearing }
 import ../rules/syllabus { Syllabus }
 import ../rules/trainees { is_sample_key }
 import ../state/clock

@@ -3,10 +3,10 @@ import fnv
 import random
 import ./agents { Agent, Attempt, Tally }
 import ./ends { End }
-import ./notes { is_carried_hold }
 import ./readiness { Progress, progress }
 import ./readings { Reading, without_separators }
 import ./segments { Code }
+import ./stand_ins { is_carried_hold }
 import ./syllabus { Check, Syllabus, Topic }
 import ./verdicts { Verdict, decide }
 

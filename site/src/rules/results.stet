@@ -1,12 +1,12 @@
 // Agents' results as a file, to take from one desk to another.
 import json { Json }
-import ./agents { Agent, Attempt, joined, settled, with_answers }
-import ./judging { with_calls_owed_in }
+import ./agents { Agent, Attempt }
+import ./combining { added_results, joined_in_file }
 import ./names { key_of, tidy }
-import ./notes { is_stand_in }
 import ./readiness { calls_after, recently_cleared_a_recall }
 import ./renaming { Directory, Naming }
 import ./stamps { goes_before }
+import ./stand_ins { is_stand_in }
 
 // A hold is among the answers, even one that only a note had, or that stands for a lost note.
 pub data Results { name: Text, is_on_team: Bool, attempts: List<Attempt>, naming: Naming? = none }
@@ -44,45 +44,9 @@ pub fn read(text: Str) -> List<Results>? {
 
 fn Results.answers(self) -> List<Attempt> { @attempts.filter(attempt => not is_stand_in(attempt)) }
 
-fn Results.count_new(self, here: Agent) -> Int {
+pub fn Results.count_new(self, here: Agent) -> Int {
   known = Set.of(here.attempts)
   Set.of(@answers().filter(attempt => not known.has(attempt))).size
-}
-
-// Adds an agent's results to their settled record in this browser.
-pub fn added(take here: Agent, handed: Results) -> Agent {
-  claim every attempt: Attempt {
-    result.attempts.has(attempt)
-      == ((old here).attempts.has(attempt) or handed.attempts.has(attempt))
-  }
-
-  claim result.attempts.strictly_sorted(goes_before)
-
-  spec has_new_answer = any attempt in handed.attempts {
-    not is_stand_in(attempt) and not (old here).attempts.has(attempt)
-  }
-
-  claim result.is_on_team
-    == ((old here).is_on_team
-      or (handed.is_on_team and (not (old here).has_joined_here or has_new_answer)))
-
-  joins = handed.is_on_team and (not here.was_taken_off() or handed.count_new(here) > 0)
-  var agent = with_answers(here, handed.attempts)
-  if joins { agent.join() }
-  agent.learn_names(handed.naming.map(naming => Naming { ..naming, keys: handed.keys() }))
-  agent
-}
-
-// Makes one of the settled records that a file shows to be one agent's. Their answers go together
-// just as they would have if that file had come first.
-pub fn as_one(take here: Agent, others: [Agent]) -> Agent {
-  var agent = here
-  for other in others {
-    agent = settled(joined(agent, other))
-    agent.learn_names(other.naming)
-  }
-
-  agent
 }
 
 // What's to be added from a file, and whether any results were left out for having no name.
@@ -106,32 +70,14 @@ pub fn Intake.of(everyone: [Results]) -> Intake? {
   Intake { agents: one_for_each_agent(named), has_nameless: named.size < everyone.size }
 }
 
-// A file from when fewer names matched may have one agent's results under several. They're joined
-// as those records now are at their own desk, where calls under one didn't work off another's hold.
+// A file from when fewer names matched may have one agent's results under several.
 fn one_for_each_agent(everyone: [Results]) -> List<Results> {
   proved require every handed in everyone { has_no_blank_name(handed) }
   claim every handed in result { has_no_blank_name(handed) }
 
   directory = Directory.of(everyone.filter_map(handed => handed.naming?.as_read()))
   by_agent = everyone.group_by(handed => directory.home_of(key_of(handed.name)))
-  by_agent.values().map(parts => together(parts))
-}
-
-fn together(parts: [Results]) -> Results {
-  require parts.size > 0
-  proved require every part in parts { has_no_blank_name(part) }
-  claim has_no_blank_name(result)
-
-  if parts is [only] { return only }
-
-  var whole = Agent(parts[0].name)
-  (whole.is_on_team, whole.has_joined_here) = (false, false)
-  for part in parts { whole = added(whole, part) }
-  for part in parts {
-    whole = with_calls_owed_in(whole, with_answers(Agent(part.name), part.attempts))
-  }
-
-  Results.of(whole)
+  by_agent.values().map(parts => joined_in_file(parts))
 }
 
 // What adding them does, as the supervisor is told it.
@@ -145,7 +91,7 @@ pub data Gain {
 
 // `names_here` are those of the records that `here` is made of.
 pub fn Gain.of(here: Agent, names_here: [Text], handed: Results, edition: Str) -> Gain {
-  (answers, whole) = (handed.answers(), added(here, handed))
+  (answers, whole) = (handed.answers(), added_results(here, handed))
   name = tidy(whole.shown_name())
   Gain {
     name,
@@ -158,21 +104,23 @@ pub fn Gain.of(here: Agent, names_here: [Text], handed: Results, edition: Str) -
 }
 
 pub proof fn files_are_added_in_any_order(here: Agent, one: Results, other: Results) {
-  claim added(added(here, one), other).attempts == added(added(here, other), one).attempts
+  claim added_results(added_results(here, one), other).attempts
+    == added_results(added_results(here, other), one).attempts
 
   same_members_sorted(
-    added(added(here, one), other).attempts,
-    added(added(here, other), one).attempts,
+    added_results(added_results(here, one), other).attempts,
+    added_results(added_results(here, other), one).attempts,
     goes_before,
   )
 }
 
 pub proof fn a_file_counts_once(here: Agent, handed: Results) {
-  claim added(added(here, handed), handed).attempts == added(here, handed).attempts
+  claim added_results(added_results(here, handed), handed).attempts
+    == added_results(here, handed).attempts
 
   same_members_sorted(
-    added(added(here, handed), handed).attempts,
-    added(here, handed).attempts,
+    added_results(added_results(here, handed), handed).attempts,
+    added_results(here, handed).attempts,
     goes_before,
   )
 }
@@ -180,9 +128,9 @@ pub proof fn a_file_counts_once(here: Agent, handed: Results) {
 // A settled record is in this order.
 pub proof fn an_empty_browser_gets_the_same_answers(empty: Agent, handed: Results) {
   require empty.attempts.is_empty() and handed.attempts.strictly_sorted(goes_before)
-  claim added(empty, handed).attempts == handed.attempts
+  claim added_results(empty, handed).attempts == handed.attempts
 
-  same_members_sorted(added(empty, handed).attempts, handed.attempts, goes_before)
+  same_members_sorted(added_results(empty, handed).attempts, handed.attempts, goes_before)
 }
 
 // Whether a call was taken after a clearing, as far as anyone can tell.
@@ -199,10 +147,10 @@ pub proof fn no_earlier_call_lifts_a_hold(
   require here.attempts.has(clearing) or handed.attempts.has(clearing)
   require clearing.given == :not_covered and clearing.expected != :not_covered
   require now - clearing.at < 1h
-    or added(here, handed).attempts.count(call => is_later(call, clearing)) < 20
-  claim recently_cleared_a_recall(added(here, handed).attempts, now)
+    or added_results(here, handed).attempts.count(call => is_later(call, clearing)) < 20
+  claim recently_cleared_a_recall(added_results(here, handed).attempts, now)
 
-  holds_in_order(added(here, handed).attempts, clearing, now)
+  holds_in_order(added_results(here, handed).attempts, clearing, now)
 }
 
 proof fn holds_in_order(all: [Attempt], clearing: Attempt, now: Moment) {

@@ -45,9 +45,9 @@ test "a file takes nobody off the team, and brings someone back only with a new 
     (false, false, false, true, false),
   )
 
-  var here = with_answers(Agent("Ada"), ada().attempts[if has_new { 1 } else { 0 }..])
+  var here = agents.with_attempts(Agent("Ada"), ada().attempts[if has_new { 1 } else { 0 }..])
   (here.is_on_team, here.has_joined_here) = (is_on_here, has_joined_here)
-  expect added(here, Results { ..ada(), is_on_team: is_on_there }).is_on_team == expected
+  expect added_results(here, Results { ..ada(), is_on_team: is_on_there }).is_on_team == expected
 }
 
 type Desk = Int where 0 <= it <= 2
@@ -87,7 +87,7 @@ fn played(steps: [Step]) -> Day {
       }
       :hand_over(from, to) => {
         file = handed_in(day.desks[from])
-        day.desks[to] = added(day.desks[to], file)
+        day.desks[to] = added_results(day.desks[to], file)
         day.files.push(file)
       }
     }
@@ -99,7 +99,7 @@ fn played(steps: [Step]) -> Day {
 
 fn collected(files: [Results]) -> Agent {
   var agent = Agent("Ada")
-  for file in files { agent = added(agent, file) }
+  for file in files { agent = added_results(agent, file) }
   agent
 }
 

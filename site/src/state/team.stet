@@ -4,12 +4,14 @@ import page
 import storage
 import tab
 import widgets/toasts
-import ../rules/agents { Agent, Attempt, merged, settled }
-import ../rules/judging { judged, whole_record }
+import ../rules/agents { Agent, Attempt, settled }
+import ../rules/combining {
+  Stored, added_agents, added_results, joined_in_browser, judged, merged_copies, restored_from_note,
+}
 import ../rules/names { key_of, tidy }
-import ../rules/notes { Namesake, Note, with_note }
+import ../rules/notes { Note }
 import ../rules/renaming { Directory }
-import ../rules/results { Gain, Results, added, as_one, has_no_blank_name }
+import ../rules/results { Gain, Results, has_no_blank_name }
 import ../rules/syllabus { Syllabus }
 import ../rules/trainees { practice, sample_team }
 import ./clock
@@ -115,8 +117,9 @@ action take_in_saves() {
   if @records.is_saved { return }
   for key in @changed_keys.keys() {
     saved = await read_from_disk(key) else continue
-    if @records.all.get(key) is some(unsaved) and settled(merged(saved, unsaved)) != unsaved {
-      change(saved.name, agent => agent = merged(saved, agent))
+    if @records.all.get(key) is some(unsaved)
+        and settled(merged_copies(saved, unsaved)) != unsaved {
+      change(saved.name, agent => agent = merged_copies(saved, agent))
     }
   }
 }
@@ -134,14 +137,14 @@ fn change(name: Str, make_change: fn(edit Agent)) {
   clock.catch_up()
   (key, now) = (home_of(name), clock.now)
   (own, others) = saved_for(@known_names.get(key) else tidy(name))
-  var agent = whole_record(own, others, now)
+  var agent = joined_in_browser(own, others, now)
   if agent.desk.is_empty() { agent.desk = page.uuid() }
   make_change(edit agent)
   agent = settled(agent)
   if agent.naming is some(naming) { saved_names.back_up(key, naming) }
 
   // While the note can't be saved, its absence keeps the hold, and the record needs no stand-in.
-  whole = with_note(agent, saved_notes.read(key), now)
+  whole = restored_from_note(agent, saved_notes.read(key), now)
   if saved_notes.save(key, Note.about(whole, now)) {
     agent = whole
     agent.expects_note = true
@@ -178,23 +181,22 @@ fn judged_record(name: Str) -> Agent {
 }
 
 // What's saved under a name's own key, and under its other spacings.
-fn saved_for(name: Str) -> (Namesake, List<Namesake>) {
+fn saved_for(name: Str) -> (Stored, List<Stored>) {
   key = home_of(name)
   var own = saved_under(key, name)
   own.record.naming = @directory.naming_of(key)
   (own, (@old_keys.get(key) else []).map(old_key => saved_under(old_key, name)))
 }
 
-fn saved_under(key: Str, name: Str) -> Namesake {
-  Namesake { record: record_under(key, name), note: saved_notes.all.get(key) }
+fn saved_under(key: Str, name: Str) -> Stored {
+  Stored { record: record_under(key, name), note: saved_notes.all.get(key) }
 }
 
 // If a new record takes the place of one that can't be read, only a note can show that it had no
 // hold.
 fn record_under(key: Str, name: Str) -> Agent {
   if @records.all.get(key) is some(saved) { return saved }
-  var agent = Agent(name)
-  (agent.is_on_team, agent.has_joined_here) = (false, false)
+  var agent = Agent.stranger(name)
   agent.expects_note = @unreadable.has(key)
   agent
 }
@@ -279,10 +281,10 @@ pub fn add(handed: Results, edition: Str) -> Gain {
   clock.catch_up()
   names = names_here(handed)
   (key, parts) = (home_of(names[0]), names.map(name => judged_record(name)))
-  here = as_one(parts[0], parts[1..])
-  whole = added(here, handed)
+  here = added_agents(parts[0], parts[1..])
+  whole = added_results(here, handed)
   if not @is_saved or @records.all.get(key) != whole {
-    change(names[0], agent => agent = added(as_one(agent, parts[1..]), handed))
+    change(names[0], agent => agent = added_results(added_agents(agent, parts[1..]), handed))
   }
 
   // A record that's still on disk under another name would only miss the note under that.
