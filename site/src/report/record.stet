@@ -34,7 +34,7 @@ pub view AgentRecord(agent: Agent, plan: Syllabus, on.close, on.remove, on.renam
           <Icon name={icons.x}/>
         </button>
       </div>
-      if is_sample_key(key_of(agent.name)) {
+      if is_sample_key(key_of(agent.original_name)) {
         <p class="muted">{samples_keep_their_names}</p>
       } else if @is_renaming {
         <RenameForm

@@ -12,7 +12,7 @@ pub view RenameForm(agent: Agent, on.rename: Text, on.cancel) {
   var problem = ""
 
   fn save() {
-    name = team.rename(agent.name, @typed) catch e {
+    name = team.rename(agent.original_name, @typed) catch e {
       @problem = match e {
         Refusal(refusal) => why_refused(refusal, @typed)
         team.NotSaved(_) => "The name couldn't be saved. This browser's storage may be full. Make room, and try again."

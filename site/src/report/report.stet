@@ -73,7 +73,7 @@ pub view Report(plan: Syllabus) {
   <WhatReadyMeans plan={plan}/>
   if router.query("agent") is some(name) and team.member_called(name) is some(agent) {
     <AgentRecord
-      key={agent.name}
+      key={agent.original_name}
       agent={agent}
       plan={plan}
       on.close={close_record()}

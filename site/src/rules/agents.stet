@@ -22,7 +22,7 @@ pub data Attempt is Json {
 // Other files can add an attempt, but can't change or remove one.
 pub type Agent {
   // The name that this record began under, which a rename leaves alone. People see `shown_name`.
-  pub name: Text,
+  pub original_name: Text,
   pub is_on_team: Bool = true,
   // False for someone who has only come in files, in which they were off the team.
   pub has_joined_here: Bool = true,
@@ -35,7 +35,7 @@ pub type Agent {
 }
   claim every method { (old @attempts).is_prefix_of(@attempts) }
 
-pub Agent is Json
+pub Agent is Json { original_name as "name" }
 
 pub data Tally { right: Int, total: Int }
 
@@ -47,19 +47,19 @@ pub fn Attempt.cleared_a_recall(self) -> Bool { @given == :not_covered and not @
 
 pub fn Attempt.desk(self) -> Str { @stamp?.desk else "" }
 
-pub fn Agent.new(name: Str) -> Agent { Agent { name } }
+pub fn Agent.new(name: Str) -> Agent { Agent { original_name: name } }
 
 // Someone who has never been on the team in this browser.
 pub fn Agent.stranger(name: Str) -> Agent {
-  Agent { name, is_on_team: false, has_joined_here: false }
+  Agent { original_name: name, is_on_team: false, has_joined_here: false }
 }
 
-pub fn Agent.shown_name(self) -> Text { @naming?.name else @name }
+pub fn Agent.shown_name(self) -> Text { @naming?.name else @original_name }
 
 // Takes in the names that the agent has had elsewhere, and keeps their home.
 pub fn Agent.learn_names(edit self, elsewhere: Naming?) {
   other = elsewhere else return
-  @naming = combined(@naming else Naming { ..other, keys: [key_of(@name)] }, other)
+  @naming = combined(@naming else Naming { ..other, keys: [key_of(@original_name)] }, other)
 }
 
 pub fn Agent.join(edit self) { (@is_on_team, @has_joined_here) = (true, true) }

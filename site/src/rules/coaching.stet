@@ -53,7 +53,7 @@ pub fn TopicScore.percent_missed(self) -> Int {
 // The call follows from the agent's record alone, so reloading the page can't get rid of a hard
 // one. There's none if the recall has nothing to drill.
 pub fn next_call(agent: Agent, plan: Syllabus) -> Call? {
-  var rng = random.stream(fnv.hash_64("{plan.edition} {agent.name}"), agent.attempts.size)
+  var rng = random.stream(fnv.hash_64("{plan.edition} {agent.original_name}"), agent.attempts.size)
   check = plan.checks[try rng.weighted(weights(agent, plan))]
   heard = Set.of(agent.attempts.map(attempt => without_separators(attempt.code)))
   fresh = check.questions.filter(

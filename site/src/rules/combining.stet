@@ -62,7 +62,7 @@ pub fn merged_copies(saved: Agent, unsaved: Agent) -> Agent {
   }
 
   claim result.expects_note == (saved.expects_note or unsaved.expects_note)
-  claim result.name == unsaved.name and result.is_on_team == unsaved.is_on_team
+  claim result.original_name == unsaved.original_name and result.is_on_team == unsaved.is_on_team
 
   var attempts = saved.attempts
   for attempt in unsaved.attempts {
@@ -114,7 +114,7 @@ pub fn with_lost_clearings(saved: Agent, note: Note?, now: Moment) -> Agent {
 
   claim if note is none and saved.expects_note { has_cleared_at(result.attempts, now) }
   claim saved.attempts.is_prefix_of(result.attempts) and result.expects_note == saved.expects_note
-  claim result.name == saved.name and result.is_on_team == saved.is_on_team
+  claim result.original_name == saved.original_name and result.is_on_team == saved.is_on_team
 
   var agent = copy saved
   match note {
@@ -215,7 +215,7 @@ fn pooled(own: Agent, others: [Stored], now: Moment) -> Agent {
   }
 
   claim result.is_on_team == (own.is_on_team or others.any(other => other.record.is_on_team))
-  claim result.name == own.name and result.expects_note == own.expects_note
+  claim result.original_name == own.original_name and result.expects_note == own.expects_note
   claim if others.is_empty() { result == own }
 
   var agent = own
@@ -246,7 +246,7 @@ fn interleaved(one: Agent, other: Agent) -> Agent {
   }
 
   claim result.is_on_team == (one.is_on_team or other.is_on_team)
-  claim result.name == one.name and result.expects_note == one.expects_note
+  claim result.original_name == one.original_name and result.expects_note == one.expects_note
 
   var attempts = copy one.attempts, place = 0
   for at, attempt in other.attempts {
@@ -297,7 +297,7 @@ fn with_holds_carried(take whole: Agent, owed_by_parts: [Int]) -> Agent {
   claim owes_as_much(result, old whole)
   claim result.is_on_team == (old whole).is_on_team
     and result.expects_note == (old whole).expects_note
-  claim result.name == (old whole).name and result.naming == (old whole).naming
+  claim result.original_name == (old whole).original_name and result.naming == (old whole).naming
 
   var agent = whole
   for owed in owed_by_parts {

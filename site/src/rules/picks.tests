@@ -69,7 +69,8 @@ test "of 80 recalled models an agent meets at least 30, and is ready at another 
   agent = careful_until_ready(each("Ada", "Ben", "Cy"), models(100, 80))
   expect models_met_as_covered(agent) >= 30
   file = results.read(results.write([Results.of(agents.settled(agent))])) else panic("unreadable")
-  expect standing(added_results(Agent(agent.name), file[0]), models(100, 80), noon).status == :ready
+  expect standing(added_results(Agent(agent.original_name), file[0]), models(100, 80), noon).status
+    == :ready
 }
 
 test "only picks that matter count toward a line's 30, and one that's there twice counts once" {

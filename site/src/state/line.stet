@@ -16,8 +16,8 @@ var last_answered: Answered? = none
 // An answered call stays on the line until the agent moves on, or the agent or the notice changes.
 live answered: Answered? = match @last_answered {
   some(last)
-    if team.seated?.name == last.agent_name and last.attempt.edition == current.plan?.edition =>
-      last
+    if team.seated?.original_name == last.agent_name
+      and last.attempt.edition == current.plan?.edition => last
   else => none
 }
 
@@ -42,8 +42,8 @@ pub fn answer(given: Verdict) {
   plan = current.plan else return
   clock.catch_up()
   made = asked.answered(plan, given, clock.now)
-  team.record(agent.name, made)
-  @last_answered = Answered { agent_name: agent.name, call: asked, attempt: made }
+  team.record(agent.original_name, made)
+  @last_answered = Answered { agent_name: agent.original_name, call: asked, attempt: made }
 }
 
 // The phone rings for a moment, so that the second half of a double click can't answer it.

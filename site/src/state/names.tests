@@ -59,7 +59,7 @@ pub fn careless(name: Str, ago: Duration) -> Agent {
 fn save_as_before(tab: BrowserTab, take agent: Agent) {
   var saved = agent
   saved.expects_note = true
-  key = unicode.name_key(saved.name)
+  key = unicode.name_key(saved.original_name)
   tab.store(:local, "note/{key}", json.encode(Note.about(saved, Clock.now())))
   tab.store_file("agents/{key}", json.encode(saved).bytes)
 }

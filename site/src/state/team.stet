@@ -33,7 +33,7 @@ live directory = Directory.of(@recorded_namings + saved_names.all)
 
 // The name in each agent's record that can be read, by their home.
 live known_names =
-  Map.of(@records.all.map((_, agent) => tidy(agent.name)), name => (home_of(name), name))
+  Map.of(@records.all.map((_, agent) => tidy(agent.original_name)), name => (home_of(name), name))
 
 live stored_keys = Set.of(@records.all.keys() + @unreadable + saved_notes.all.keys()).keys()
 
@@ -85,7 +85,8 @@ pub live has_progress = @is_unavailable
 
 pub live has_results = not @stored_keys.is_empty()
 
-pub live has_samples = @members.any(agent => sample_team.any(((name, _)) => name == agent.name))
+pub live has_samples =
+  @members.any(agent => sample_team.any(((name, _)) => name == agent.original_name))
 
 // A tab can open with an agent already seated, whose note is gone or who has never had one.
 task save_on_opening {
@@ -97,7 +98,7 @@ task save_on_opening {
   // remove.
   for name in @records.all.values()
       .filter(agent => not agent.expects_note)
-      .map(agent => agent.name) {
+      .map(agent => agent.original_name) {
     change(name, _ => {})
   }
 }
@@ -119,7 +120,7 @@ action take_in_saves() {
     saved = await read_from_disk(key) else continue
     if @records.all.get(key) is some(unsaved)
         and settled(merged_copies(saved, unsaved)) != unsaved {
-      change(saved.name, agent => agent = merged_copies(saved, agent))
+      change(saved.original_name, agent => agent = merged_copies(saved, agent))
     }
   }
 }
@@ -162,7 +163,7 @@ fn change(name: Str, make_change: fn(edit Agent)) {
 
 fn home_of(name: Str) -> Text { @directory.home_of(key_of(name)) }
 
-fn present_key(stored: Str) -> Text { home_of(@records.all.get(stored)?.name else stored) }
+fn present_key(stored: Str) -> Text { home_of(@records.all.get(stored)?.original_name else stored) }
 
 // Only their key may be left to name someone whose record is lost or damaged.
 pub fn name_at(key: Str) -> Text {
@@ -172,7 +173,7 @@ pub fn name_at(key: Str) -> Text {
 // Any of an agent's names will do.
 pub fn member_called(name: Str) -> Agent? {
   home = home_of(name)
-  @members.first_where(agent => home_of(agent.name) == home)
+  @members.first_where(agent => home_of(agent.original_name) == home)
 }
 
 fn judged_record(name: Str) -> Agent {
@@ -229,7 +230,7 @@ pub fn leave_seat() { @seat.set("") }
 pub fn record(name: Str, attempt: Attempt) { change(name, agent => agent.answer(attempt)) }
 
 pub fn save_again() {
-  name = copy @seated?.name else return
+  name = copy @seated?.original_name else return
   change(name, _ => {})
 }
 
@@ -251,7 +252,7 @@ pub fn rename(name: Str, typed: Str) -> Text {
 
   saved_names.read_again()
   home = home_of(name)
-  used = @stored_keys.map(stored => key_of(@records.all.get(stored)?.name else stored))
+  used = @stored_keys.map(stored => key_of(@records.all.get(stored)?.original_name else stored))
     + @recorded_namings.flat_map(naming => naming.keys)
   naming = @directory.renamed(home, typed, used, Clock.now())
   if naming.name != name_at(home) and not saved_names.save(home, naming) { fail NotSaved {} }

@@ -280,7 +280,7 @@ test "whichever saves fail in two tabs, a saved record only ever gains" {
     tab.set_storage_full(false)
     wait(1s)
     for edit before in known {
-      after = saved_record(tab, before.name)
+      after = saved_record(tab, before.original_name)
       expect after.attempts.filter(attempt => before.attempts.has(attempt)) == before.attempts
       expect after.expects_note or not before.expects_note
       before = after
