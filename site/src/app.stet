@@ -10,7 +10,11 @@ import ./editor/editor { Editor }
 import ./report/report { Report }
 import ./state/current
 import ./state/line
-import ./state/team
+import ./state/saved_notes
+import ./state/saved_records
+
+// No record is saved ahead of its note.
+claim before saved_records.save(home, _) { saved_notes.save(key: home) called }
 
 // The screen is in the address's query, and not its path, so the site works in any host's folder.
 const config = site.Config { base: "./" }
@@ -42,7 +46,11 @@ view Page() {
     </header>
     <main class="flow">
       match (@screen, current.plan) {
-        _ if team.is_loading => <span class="spinner" role="status" aria-label="Loading"></span>
+        _ if saved_records.is_loading => <span
+          class="spinner"
+          role="status"
+          aria-label="Loading"
+        ></span>
         (:recall, _) => <Editor/>
         (_, none) => <div class="alert danger" role="alert">
           <p>
@@ -50,7 +58,7 @@ view Page() {
             <a href="?screen=recall">"Open Recall"</a>" and save one to bring them back."
           </p>
         </div>
-        _ if team.is_unavailable => <p class="alert danger" role="alert">
+        _ if saved_records.is_unavailable => <p class="alert danger" role="alert">
           "This browser won't let the page read the agents' records. Check that it allows this site to store data, and reload."
         </p>
         (:drill, some(plan)) => <Drill plan={plan}/>

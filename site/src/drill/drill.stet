@@ -3,7 +3,7 @@ import ../notice/notice { Notice }
 import ../rules/agents { Agent }
 import ../rules/syllabus { Syllabus }
 import ../state/line
-import ../state/team
+import ../state/seat
 import ./call { CallCard }
 import ./debrief { Debrief }
 import ./headset { Headset }
@@ -11,7 +11,7 @@ import ./welcome { Welcome }
 
 pub view Drill(plan: Syllabus) {
   <div class="beside-notice">
-    if team.seated is some(agent) {
+    if seat.agent is some(agent) {
       <Desk agent={agent} plan={plan}/>
     } else {
       <Welcome plan={plan}/>
@@ -25,12 +25,12 @@ pub view Drill(plan: Syllabus) {
 view Desk(agent: Agent, plan: Syllabus) {
   <div class="stack">
     <Headset agent={agent} plan={plan}/>
-    if not team.can_record {
+    if not seat.can_record {
       <div class="alert danger" role="alert">
         <p>
           "Calls are paused, since this browser can't save your answers. Its storage may be full or turned off."
         </p>
-        <button class="small" on.click={team.save_again()}>"Try saving again"</button>
+        <button class="small" on.click={seat.save_again()}>"Try saving again"</button>
       </div>
     }
     if line.call is some(on_line) {

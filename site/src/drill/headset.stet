@@ -8,7 +8,7 @@ import ../rules/readiness
 import ../rules/syllabus { Syllabus }
 import ../state/clock
 import ../state/handover
-import ../state/team
+import ../state/seat
 
 pub view Headset(agent: Agent, plan: Syllabus) {
   live judged = readiness.standing(agent, plan, clock.now)
@@ -22,7 +22,7 @@ pub view Headset(agent: Agent, plan: Syllabus) {
         <button class="ghost small" on.click={handover.hand_in(agent.shown_name())}>
           <Icon name={icons.download}/>"Hand in my results"
         </button>
-        <button class="ghost small" on.click={team.leave_seat()}>"Switch agent"</button>
+        <button class="ghost small" on.click={seat.sign_out()}>"Switch agent"</button>
       </div>
     </div>
     <CheckMeter agent={agent} plan={plan}/>

@@ -4,6 +4,7 @@ import icons { Icon }
 import ../rules/names { max_typed_length, tidy }
 import ../rules/syllabus { Syllabus }
 import ../state/line
+import ../state/seat
 import ../state/team
 import ./twins { TwinCodes }
 
@@ -26,7 +27,7 @@ pub view Welcome(plan: Syllabus) {
 }
 
 fn start_as(name: Str) {
-  team.take_seat(name)
+  seat.sign_in(name)
   line.take_next_call()
 }
 

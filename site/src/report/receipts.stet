@@ -2,7 +2,7 @@
 import locale
 import ../rules/results { Gain }
 import ../state/handover { Receipt }
-import ../state/team
+import ../state/saved_records
 
 pub view Receipts() {
   <div role="status">
@@ -24,9 +24,10 @@ view FileReceipt(receipt: Receipt) {
   <li>
     <span class="file muted">{receipt.file_name}</span>
     match receipt.outcome {
-      :added(_, _, _) if not receipt.is_on_disk and not team.has_failed => <span class="outcome">
-        "Saving…"
-      </span>
+      :added(_, _, _)
+        if not receipt.is_on_disk and not saved_records.has_failed => <span class="outcome">
+          "Saving…"
+        </span>
       :added(gains, true, has_nameless) if receipt.is_on_disk => <span class="outcome">
         {summary(gains)} if has_nameless { " Results with no name were left out." }
       </span>

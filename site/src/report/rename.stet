@@ -2,7 +2,8 @@
 import ../rules/agents { Agent }
 import ../rules/names { key_of, max_typed_length }
 import ../rules/renaming { Refusal }
-import ../state/team
+import ../state/homes
+import ../state/renames
 
 pub const samples_keep_their_names = "A sample agent can't be renamed."
 
@@ -12,10 +13,10 @@ pub view RenameForm(agent: Agent, on.rename: Text, on.cancel) {
   var problem = ""
 
   fn save() {
-    name = team.rename(agent.original_name, @typed) catch e {
+    name = renames.rename(agent.original_name, @typed) catch e {
       @problem = match e {
         Refusal(refusal) => why_refused(refusal, @typed)
-        team.NotSaved(_) => "The name couldn't be saved. This browser's storage may be full. Make room, and try again."
+        renames.NotSaved(_) => "The name couldn't be saved. This browser's storage may be full. Make room, and try again."
       }
 
       return
@@ -44,7 +45,7 @@ pub view RenameForm(agent: Agent, on.rename: Text, on.cancel) {
 fn why_refused(refusal: Refusal, typed: Str) -> Text {
   match refusal {
     :blank => "A name can't be blank."
-    :taken(home) => why_taken(team.name_at(home), typed)
+    :taken(home) => why_taken(homes.shown_name_at(home), typed)
     :sample_name => "That name is kept for the sample team, whose answers are made up."
     :sample_agent => samples_keep_their_names
   }

@@ -13,6 +13,9 @@ import ../rules/roster { Row }
 import ../rules/syllabus { Syllabus }
 import ../state/clock
 import ../state/handover
+import ../state/homes
+import ../state/sample_agents
+import ../state/saved_records
 import ../state/team
 import ./receipts { Receipts }
 import ./record { AgentRecord }
@@ -29,13 +32,13 @@ pub view Report(plan: Syllabus) {
 
   <header>
     <hgroup><h1>"Who's ready for the phones"</h1><p>{plan.recall.product}</p></hgroup>
-    if team.has_samples {
-      <button class="ghost" on.click={team.remove_samples()}>"Remove the sample team"</button>
+    if sample_agents.are_on_team {
+      <button class="ghost" on.click={sample_agents.remove()}>"Remove the sample team"</button>
     }
     <FileButton accept=".json" on.files={handover.add_files(value)}>
       <Icon name={icons.folder_open}/>"Add results"
     </FileButton>
-    if team.has_results {
+    if handover.has_results {
       <button on.click={handover.download_all()}>
         <Icon name={icons.download}/>"Download results"
       </button>
@@ -44,9 +47,9 @@ pub view Report(plan: Syllabus) {
       <button on.click={download()}><Icon name={icons.download}/>"Download CSV"</button>
     }
   </header>
-  if not team.unreadable.is_empty() {
+  if not saved_records.unreadable_keys.is_empty() {
     <p class="alert danger" role="alert">
-      "Some records couldn't be read: {team.unreadable.map(key => team.name_at(key)).join(", ")}. Their answers no longer count, so those agents may have to start again when they next sign in."
+      "Some records couldn't be read: {saved_records.unreadable_keys.map(key => homes.shown_name_at(key)).join(", ")}. Their answers no longer count, so those agents may have to start again when they next sign in."
     </p>
   }
   <Receipts/>
@@ -57,7 +60,7 @@ pub view Report(plan: Syllabus) {
       <p>
         "Agents appear here once they start the drill, or once you add their results from other desks. To see how it looks, let five made-up agents take the drill."
       </p>
-      <button class="primary" on.click={team.add_samples(plan)}>"Add a sample team"</button>
+      <button class="primary" on.click={sample_agents.add(plan)}>"Add a sample team"</button>
     </div>
   } else {
     <dl class="totals">

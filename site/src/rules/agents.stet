@@ -65,7 +65,7 @@ pub fn Agent.learn_names(edit self, elsewhere: Naming?) {
 pub fn Agent.join(edit self) { (@is_on_team, @has_joined_here) = (true, true) }
 
 // An agent is on the team if any record of theirs is.
-pub fn Agent.share_place_of(edit self, other: Agent) {
+pub fn Agent.share_membership(edit self, other: Agent) {
   @is_on_team = @is_on_team or other.is_on_team
   @has_joined_here = @has_joined_here or other.has_joined_here
 }

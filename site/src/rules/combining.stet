@@ -23,7 +23,7 @@ import ./stand_ins { carried_hold, is_stand_in, lost_clearing }
 pub data Stored { record: Agent, note: Note? }
 
 // The record that the page judges, which is all that's stored for an agent, joined and restored.
-// `own` is what's under their home, and `others` what's left under any other keys of theirs.
+// `own` is what's under their home, and `others` what's under their former keys (state/homes.stet).
 pub fn judged(own: Stored, others: [Stored], now: Moment) -> Agent {
   claim takes_in(result, own, now)
   claim every other in others { takes_in(result, other, now) }
@@ -145,7 +145,7 @@ pub fn joined_in_browser(own: Stored, others: [Stored], now: Moment) -> Agent {
   claim result.is_on_team == (own.record.is_on_team or others.any(other => other.record.is_on_team))
   claim result.expects_note == own.record.expects_note
 
-  whole = with_own_note(with_other_keys(own.record, others, now), own, now)
+  whole = with_own_note(with_former_keys(own.record, others, now), own, now)
   prove every other in others { takes_in(whole, other, now) }
 
   whole
@@ -164,7 +164,7 @@ pub fn joined_in_file(parts: [Results]) -> Results {
   Results.of(with_holds_carried(whole, parts.map(part => most_calls_owed(in_order(part.attempts)))))
 }
 
-fn with_other_keys(own: Agent, others: [Stored], now: Moment) -> Agent {
+fn with_former_keys(own: Agent, others: [Stored], now: Moment) -> Agent {
   claim owes_as_much(result, own)
   claim every other in others { owes_as_much(result, other.record) }
   claim every other in others {
@@ -261,7 +261,7 @@ fn interleaved(one: Agent, other: Agent) -> Agent {
   }
 
   var both = with_attempts(copy one, attempts)
-  both.share_place_of(other)
+  both.share_membership(other)
   with_clearing_moved(with_clearing_moved(both, one), other)
 }
 
@@ -359,7 +359,7 @@ pub fn added_agents(take here: Agent, others: [Agent]) -> Agent {
   for other in others {
     attempts = in_order(agent.attempts + other.attempts)
     agent = with_attempts(agent, attempts)
-    agent.share_place_of(other)
+    agent.share_membership(other)
     agent.learn_names(other.naming)
   }
 

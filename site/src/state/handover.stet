@@ -1,8 +1,12 @@
 // Results leaving this browser as files, and arriving from other desks.
 import browser
 import ../rules/results { Gain, Intake, Results }
+import ./adding
 import ./clock
 import ./current
+import ./homes
+import ./saved_records
+import ./saving
 import ./team
 
 pub type Outcome =
@@ -16,16 +20,36 @@ pub data Receipt { file_name: Text, outcome: Outcome, is_on_disk: Bool = false }
 // What became of each file, with the latest lot first.
 pub var receipts = List<Receipt>()
 
+pub live has_results = not homes.stored_keys.is_empty()
+
 // A save that failed is tried again with the next one, so this may come much later.
 task confirm_saves {
-  run while team.is_saved and @receipts.any(receipt => not receipt.is_on_disk)
+  run while saved_records.is_saved and @receipts.any(receipt => not receipt.is_on_disk)
 
   for edit receipt in @receipts { receipt.is_on_disk = true }
 }
 
-pub fn hand_in(name: Str) { download(name, [team.results_of(name)]) }
+pub fn hand_in(name: Str) { download(name, [results_of(name)]) }
 
-pub fn download_all() { download("team", team.all_results()) }
+pub fn download_all() { download("team", all_results()) }
+
+// The record is saved first, so that a lost note's hour runs from one time here and in every file.
+fn results_of(name: Str) -> Results {
+  clock.catch_up()
+  home = homes.home_of(name)
+  if homes.original_names.has(home)
+      and not saved_records.has_exactly(home, team.judged_record(name)) {
+    saving.save(name)
+  }
+
+  Results.of(team.judged_record(name))
+}
+
+// Someone whose record is lost or damaged may still have a hold.
+fn all_results() -> List<Results> {
+  all_homes = Set.of(homes.stored_keys.map(stored_key => homes.home_for_stored(stored_key)))
+  all_homes.keys().sorted().map(home => results_of(homes.shown_name_at(home)))
+}
 
 fn download(whose: Str, everyone: [Results]) {
   when = clock.local_text(Clock.now()).replace(" ", "-").replace(":", "")
@@ -55,10 +79,10 @@ fn add(contents: List<Results>?) -> Outcome {
 
   // Either may have been lost while the files were chosen or read.
   edition = copy current.plan?.edition else return :nothing_to_add_to
-  if team.is_unavailable { return :nothing_to_add_to }
+  if saved_records.is_unavailable { return :nothing_to_add_to }
 
-  gains = intake.agents.map(handed => team.add(handed, edition))
-  has_notes = intake.agents.all(handed => team.has_note(handed.name))
+  gains = intake.agents.map(handed => adding.add(handed, edition))
+  has_notes = intake.agents.all(handed => adding.has_note(handed.name))
   :added(gains, has_notes, intake.has_nameless)
 }
 
