@@ -101,11 +101,26 @@ pub fn at_desk(desk: Str, name: Str) -> BrowserTab {
 
 pub fn team_at(desk: Str) -> BrowserTab { open_tab("/?screen=team", browser: desk) }
 
+pub fn open_report() -> BrowserTab { open_tab("/?screen=team") }
+
 pub fn handed_in(tab: BrowserTab) -> TestFile { downloaded(tab, "Hand in my results") }
 
 pub fn clear_a_recall(tab: BrowserTab) {
   _ = play_until(tab, "Covered")
   tab.click("Not covered")
+}
+
+// What an agent hands in after this many more right answers at a desk.
+pub fn file_after_calls(desk: Str, name: Str, calls: Int) -> TestFile {
+  tab = at_desk(desk, name)
+  answer_rightly(tab, calls)
+  handed_in(tab)
+}
+
+pub fn file_after_clearing(desk: Str, name: Str) -> TestFile {
+  tab = at_desk(desk, name)
+  clear_a_recall(tab)
+  handed_in(tab)
 }
 
 // Returns what the page says about the file. A page test can only choose one at a time, so
@@ -117,10 +132,30 @@ pub fn add_results(report: BrowserTab, file: TestFile) -> Text {
   report.texts(css(".outcome"))[0]
 }
 
-// The first five cells of each row in the CSV.
-pub fn rows(report: BrowserTab) -> List<Text> {
-  lines = downloaded(report, "Download CSV").text().lines()
-  lines[1..].map(line => line.split(',').list()[..5].join(","))
+// Each badge that's showing: the seated agent's on Drill, or everyone's on Team.
+pub fn status(tab: BrowserTab) -> Text { tab.texts(css(".standing")).join(", ") }
+
+const first_columns: List<Text> = ["Agent", "Status", "Checks passed", "Checks", "Calls"]
+
+// These cells of each row in the CSV, whose statuses have to be those on the table's first page.
+pub fn rows(report: BrowserTab, columns: [Text] = first_columns) -> List<Text> {
+  lines = downloaded(report, "Download CSV").text().strip_prefix("\u{feff}")?.lines() else []
+  cells = lines.map(line => line.split(',').list().map(cell => Text(cell)))
+  places = columns.map(column => cells[0].find(column) else panic("the CSV has no such column"))
+  expect status(report) == cells[1..].first_items(25).map(row => row[1]).join(", ")
+  cells[1..].map(row => places.map(at => row[at]).join(","))
+}
+
+pub fn standings(report: BrowserTab) -> List<Text> {
+  rows(report, columns: ["Agent", "Status", "Calls"])
+}
+
+// As a tab that has just been opened gives them.
+pub fn reported() -> List<Text> {
+  report = open_report()
+  found = standings(report)
+  report.close()
+  found
 }
 
 pub fn hold_on(report: BrowserTab, name: Str) -> Text {

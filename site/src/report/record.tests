@@ -1,5 +1,5 @@
 import test_tabs { css, open_tab }
-import ../steps { code_on_label, next_call, play_until, rows, sign_in }
+import ../steps { code_on_label, next_call, open_report, play_until, rows, sign_in }
 
 with test_tabs
 
@@ -57,7 +57,7 @@ test "a mistake stays on the sheet when the notice changes, and is marked until 
     tab.type("Batch A: Date to", last_day)
     tab.click("Save recall")
     if is_marked { tab.click("Save and start over") }
-    expect rows(open_tab("/?screen=team")) == ["Ann,On hold,0,35,{calls}"]
+    expect rows(open_report()) == ["Ann,On hold,0,35,{calls}"]
     expect sheet.texts(css(".mistakes code")) == ["K26-LD-260417-1"]
     expect sheet.has_text(css(".mistakes"), "On another notice") == is_marked
   }

@@ -19,7 +19,7 @@ fn seat_in(tab: BrowserTab) -> Text {
 
 data Desk { ann: BrowserTab, report: BrowserTab }
 
-// The ticket's first case, from which the next five go on.
+// At one desk, Bo has two right answers, and "ann le" has 45 and has been renamed Ann Lee.
 fn ann_renamed() -> Desk {
   (bo, ann) = (at_desk("desk", "Bo"), at_desk("desk", "ann le"))
   answer_rightly(bo, 2)
@@ -29,11 +29,11 @@ fn ann_renamed() -> Desk {
   Desk { ann, report }
 }
 
-const ticket_morning = 1_799_398_800_000  // 09:00 on 8 January 2027
+const nine_oclock = 1_799_398_800_000  // On 8 January 2027
 const both: List<Text> = ["Ann Lee,Ready,35,35,45", "Bo,In training,2,35,2"]
 
 test "a renamed agent has the same row, before and after a reload"
-    with Clock = FakeClock { ms: ticket_morning } {
+    with Clock = FakeClock { ms: nine_oclock } {
   set_time_limit(120s)
   Desk { report, .. } = ann_renamed()
   wait(44m + 20s)  // The calls took about 50 seconds.

@@ -1,9 +1,7 @@
 import test_tabs { BrowserTab, css, open_tab }
-import ../steps { answer_rightly, play_until, sign_in }
+import ../steps { answer_rightly, open_report, play_until, sign_in, status }
 
 with test_tabs
-
-fn status(tab: BrowserTab) -> Text { tab.texts(css(".standing")).join(", ") }
 
 fn shows_only_the_message(tab: BrowserTab) -> Bool {
   tab.texts(css("main > *")) == [
@@ -18,7 +16,7 @@ test "a damaged recall stops the drill and the report until another is saved" {
   bo = sign_in("Bo")
   _ = play_until(bo, "Covered")
   bo.click("Not covered")
-  report = open_tab("/?screen=team")
+  report = open_report()
   expect status(report) == "Ready, On hold" and report.is_visible("Download CSV")
 
   record = ann.stored_file("agents/ann")?.text()
@@ -53,7 +51,7 @@ test "however a recall is damaged, no tab has the sample in its place, until tha
     editor.click(step)
   }
 
-  (report, asleep) = (open_tab("/?screen=team&agent=Ada"), open_tab("/?screen=team"))
+  (report, asleep) = (open_tab("/?screen=team&agent=Ada"), open_report())
   record = drill.stored_file("agents/ada")?.text()
   asleep.hide()
   asleep.store(:unsent, "recall", damaged[each(0..damaged.size)], is_heard: false)

@@ -1,16 +1,11 @@
-import json
 import random
 import test_tabs { BrowserTab, TestFile, css, open_blank_tab, open_tab, wait }
-import unicode
-import ../rules/agents { Agent }
-import ../rules/building { build }
+import ../earlier { careful, store_earlier }
 import ../rules/samples
 import ../rules/sharing
-import ../rules/syllabus { Syllabus }
-import ../rules/trainees { practice }
 import ../steps {
-  add_results, answer_rightly, at_desk, clear_a_recall, downloaded, handed_in, hold_on, next_call,
-  play_until, right_answer, rows, sign_in, start_as, team_at,
+  add_results, answer_rightly, at_desk, clear_a_recall, downloaded, file_after_clearing, handed_in,
+  hold_on, next_call, play_until, right_answer, rows, sign_in, start_as, status, team_at,
 }
 
 with test_tabs
@@ -57,7 +52,8 @@ data Office {
   supervisor: BrowserTab,
 }
 
-// The ticket's first case, from which most of the others go on. It ends at about 09:40.
+// Ann is ready at one desk, and Bo has cleared a recall at another. Forty minutes later, the
+// supervisor has added both their files.
 fn first_morning() -> Office {
   (ann, bo) = (at_desk("desk 1", "Ann"), at_desk("desk 2", "Bo"))
   answer_rightly(ann, 45)
@@ -217,31 +213,10 @@ test "a file that isn't results, or is cut short, is refused by name and changes
   expect add_results(supervisor, cys) == "Cy: 2 new answers."
 }
 
-fn status(tab: BrowserTab) -> Text { tab.texts(css(".standing")).join(", ") }
-
-const kettles = Syllabus(build(samples.kettles()) catch _ { panic("the sample is unsound") })
-
-// A ready agent's record, as it was saved before answers had stamps.
-fn store_old_record(tab: BrowserTab, name: Str, has_note: Bool) {
-  var agent = Agent(name)
-  practice(edit agent, :careful, kettles, 45, Clock.now() - 1h)
-  agent.expects_note = has_note
-  key = unicode.name_key(name)
-  if has_note { tab.store(:local, "note/{key}", `{"clearings":[]}`) }
-  tab.store_file("agents/{key}", json.encode(agent).bytes)
-  tab.reload()
-}
-
-fn clearing_by(name: Str) -> TestFile {
-  desk = at_desk("careless desk", name)
-  clear_a_recall(desk)
-  handed_in(desk)
-}
-
 test "results that can't be saved say so, and keep their hold, until adding them again works" {
   set_time_limit(120s)
   Office { supervisor, .. } = first_morning()
-  (careless, watching) = (clearing_by("ANN"), team_at("supervisor"))
+  (careless, watching) = (file_after_clearing("careless desk", "ANN"), team_at("supervisor"))
   supervisor.set_storage_full(true)
   for _ in 0..2 {
     expect add_results(supervisor, careless).starts_with("Ann: these results couldn't be saved.")
@@ -263,8 +238,9 @@ test "results that can't be saved say so, and keep their hold, until adding them
 test "a hold that can't be saved outlasts a reload, however old the agent's record is" {
   (name, has_note) =
     each(("Ann Lee", true), ("Ann Lee", false), ("Ann  Lee", true), ("Ann  Lee", false))
-  (supervisor, careless) = (team_at("supervisor"), clearing_by("Ann Lee"))
-  store_old_record(supervisor, name, has_note)
+  (supervisor, careless) = (team_at("supervisor"), file_after_clearing("careless desk", "Ann Lee"))
+  store_earlier(supervisor, careful(name, 45, 1h), has_note: has_note)
+  supervisor.reload()
   expect status(supervisor) == "Ready"
   supervisor.set_storage_full(true)
   expect add_results(supervisor, careless).contains("couldn't be saved")
@@ -275,7 +251,8 @@ test "a hold that can't be saved outlasts a reload, however old the agent's reco
 test "right answers that can't be saved bring no hold" {
   (supervisor, desk) = (team_at("supervisor"), at_desk("desk", "Ann Lee"))
   answer_rightly(desk, 1)
-  store_old_record(supervisor, each("Ann Lee", "Ann  Lee"), true)
+  store_earlier(supervisor, careful(each("Ann Lee", "Ann  Lee"), 45, 1h))
+  supervisor.reload()
   supervisor.set_storage_full(true)
   expect add_results(supervisor, handed_in(desk)).contains("couldn't be saved")
   supervisor.reload()
@@ -284,7 +261,8 @@ test "right answers that can't be saved bring no hold" {
 
 test "an old record's answers count once, even if they were handed in while nothing could be saved" {
   (desk, supervisor) = (team_at("desk"), team_at("supervisor"))
-  store_old_record(desk, "Ann", true)
+  store_earlier(desk, careful("Ann", 45, 1h))
+  desk.reload()
   desk.set_storage_full(true)
   first = downloaded(desk, "Download results")
   desk.set_storage_full(false)

@@ -3,72 +3,12 @@ import json
 import random
 import test_tabs { BrowserTab, css, open_tab, wait }
 import unicode
-import ../rules/agents { Agent }
-import ../rules/building { build }
-import ../rules/coaching { next_call }
-import ../rules/notes { Note }
-import ../rules/samples
-import ../rules/syllabus { Syllabus }
-import ../rules/trainees { practice }
-import ../steps { answer_rightly, play_until, sign_in, start_as }
+import ../earlier { careful, careless, opened_on, store_earlier, with_right_calls }
+import ../steps {
+  answer_rightly, open_report, play_until, reported, sign_in, standings, start_as, status,
+}
 
 with test_tabs
-
-const kettles = Syllabus(build(samples.kettles()) catch _ { panic("the sample is unsound") })
-
-pub fn status(tab: BrowserTab) -> Text { tab.texts(css(".standing")).join(", ") }
-
-// The name, status and calls in each row of the CSV.
-pub fn rows_in(report: BrowserTab) -> List<Text> {
-  report.click("Download CSV")
-  csv = report.downloads().last()?.text() else panic("nothing was downloaded")
-  rows = csv.lines()[1..].map(row => row.split(',').list())
-  expect status(report) == rows.map(cells => cells[1]).join(", ")
-  rows.map(cells => "{cells[0]}: {cells[1]}, {cells[4]}")
-}
-
-pub fn reported() -> List<Text> {
-  report = open_tab("/?screen=team")
-  rows = rows_in(report)
-  report.close()
-  rows
-}
-
-pub fn careful(name: Str, calls: Int, ago: Duration) -> Agent {
-  var agent = Agent(name)
-  practice(edit agent, :careful, kettles, calls, Clock.now() - ago)
-  agent
-}
-
-// Three calls, the last of which was a clearing.
-pub fn careless(name: Str, ago: Duration) -> Agent {
-  var agent = careful(name, 2, ago + 1m)
-  check = kettles.checks[0]
-  call = coaching.Call {
-    number: 3,
-    check_id: check.id,
-    reading: check.questions[0].reading,
-    twin: none,
-  }
-
-  agent.record(call.answered(kettles, :not_covered, Clock.now() - ago))
-  agent
-}
-
-// The page used to keep a record and its note under a key that had the name's own spacing.
-fn save_as_before(tab: BrowserTab, take agent: Agent) {
-  var saved = agent
-  saved.expects_note = true
-  key = unicode.name_key(saved.original_name)
-  tab.store(:local, "note/{key}", json.encode(Note.about(saved, Clock.now())))
-  tab.store_file("agents/{key}", json.encode(saved).bytes)
-}
-
-pub fn opened_on(earlier: [Agent]) -> BrowserTab {
-  tab = open_tab("/")
-  for agent in earlier { save_as_before(tab, agent) }
-  tab
-}
 
 test "a slip in the spacing of a name doesn't escape a hold" {
   tab = sign_in("Ada King")
@@ -77,11 +17,11 @@ test "a slip in the spacing of a name doesn't escape a hold" {
   for name in ["Ada  King", "Ada\u{a0}King", "Ada Ki\u{200b}ng"] {
     tab.click("Switch agent")
     start_as(tab, name)
-    expect status(tab) == "On hold" and reported() == ["Ada King: On hold, {calls}"]
+    expect status(tab) == "On hold" and reported() == ["Ada King,On hold,{calls}"]
   }
 
   _ = sign_in("AdaKing")
-  expect reported() == ["AdaKing: Not started, 0", "Ada King: On hold, {calls}"]
+  expect reported() == ["AdaKing,Not started,0", "Ada King,On hold,{calls}"]
 }
 
 test "a name that prints nothing is refused" {
@@ -93,12 +33,12 @@ test "a name that prints nothing is refused" {
 
 test "records that were saved under two spacings are one agent, with the answers and the hold" {
   tab = opened_on([careful("Ada King", 45, 30m), careless("Ada  King", 10m)])
-  expect reported() == ["Ada King: On hold, 48"]
+  expect reported() == ["Ada King,On hold,48"]
   tab.reload()
-  expect reported() == ["Ada King: On hold, 48"]
+  expect reported() == ["Ada King,On hold,48"]
   tab.click("Carry on as Ada King")
   tab.reload()
-  expect status(tab) == "On hold" and reported() == ["Ada King: On hold, 48"]
+  expect status(tab) == "On hold" and reported() == ["Ada King,On hold,48"]
 }
 
 const blanks: List<Text> = [
@@ -133,7 +73,7 @@ test "however a name is spaced, now or in a saved record, it's the agent who is 
     tab.click("Switch agent")
   }
 
-  expect reported() == ["Zoe\u{308} King: On hold, 7"]
+  expect reported() == ["Zoe\u{308} King,On hold,7"]
 }
 
 // Where a hold can be, other than plainly in a record.
@@ -150,7 +90,7 @@ test "wherever the hold of either spacing is kept, it's the joined agent's, and 
     :off_the_team => {
       var agent = careless(held, 10m)
       agent.is_on_team = false
-      save_as_before(tab, agent)
+      store_earlier(tab, agent)
     }
     :stale_record | :lost_note => {
       var agent = careful(held, 2, 11m)
@@ -162,7 +102,7 @@ test "wherever the hold of either spacing is kept, it's the joined agent's, and 
   }
 
   if trouble is :lost_note | :both_damaged { tab.store(:local, note, none) }
-  report = open_tab("/?screen=team")
+  report = open_report()
   expect status(report) == "On hold"
   start_as(tab, ready)
   report.reload()
@@ -172,17 +112,16 @@ test "wherever the hold of either spacing is kept, it's the joined agent's, and 
 test "calls under another spacing haven't worked off a hold, which lifts after those it had left" {
   set_time_limit(120s)
   (held, ready) = each(("Ada King", "Ada  King"), ("Ada  King", "Ada King"))
-  var agent = careless(held, 5h)
-  practice(edit agent, :careful, kettles, 12, Clock.now() - 4h)
+  agent = with_right_calls(careless(held, 5h), 12, 4h)
   tab = opened_on([agent, careful(ready, 45, 2h)])
-  expect reported() == ["Ada King: On hold, 60"]
+  expect reported() == ["Ada King,On hold,60"]
   start_as(tab, ready)
   expect tab.has_text(css(".next-step"), "The hold lifts after 8 more calls.")
   answer_rightly(tab, 7)
   tab.reload()
   expect status(tab) == "On hold"
   answer_rightly(tab, 1)
-  expect reported() == ["Ada King: Ready, 68"]
+  expect reported() == ["Ada King,Ready,68"]
 }
 
 type Move = sign_in | answer | save_again | reload | look_away | leave_team
@@ -193,7 +132,7 @@ test "whichever saves fail as two tabs join an agent's records, the hold and the
   var names: List<Text> = ["Ada King", "Ada  King", "Ada\u{a0}King"]
   rng.shuffle(edit names)
   earlier = [careless(names[0], 5h), careful(names[1], 45, 2h), careful(names[2], 2, 1h)]
-  (tabs, report) = ([opened_on(earlier), open_tab("/")], open_tab("/?screen=team"))
+  (tabs, report) = ([opened_on(earlier), open_tab("/")], open_report())
   for turn in 0..10 {
     tab = tabs[rng.below(2)]
     tab.set_storage_full(turn == 0 or rng.below(2) == 0)
@@ -215,8 +154,8 @@ test "whichever saves fail as two tabs join an agent's records, the hold and the
     tab.set_storage_full(false)
     wait(1s)
     for shown in tabs.map(status) { expect shown == "" or shown == "On hold" }
-    [row] = rows_in(report) else panic("Team doesn't have just one row")
-    expect row.strip_prefix("Ada King: On hold, ")?.to_int() is some(calls) and calls >= 50
+    [row] = standings(report) else panic("Team doesn't have just one row")
+    expect row.strip_prefix("Ada King,On hold,")?.to_int() is some(calls) and calls >= 50
   }
 }
 
@@ -230,7 +169,7 @@ test "a join that couldn't be saved keeps its hold when the tab looks at the dis
   tab.set_storage_full(false)
   tab.click("Try saving again")
   expect tab.has_text(css(".next-step"), "20 more calls")
-  expect reported() == ["Ada King: On hold, 48"]
+  expect reported() == ["Ada King,On hold,48"]
 }
 
 test "joining brings no hold, even if it can't be saved, and an agent who is seated stays so" {
@@ -241,7 +180,7 @@ test "joining brings no hold, even if it can't be saved, and an agent who is sea
   for _ in 0..2 {
     tab.reload()
     expect status(tab) == "Ready" and tab.is_enabled("Covered") != is_full
-    expect reported() == ["Ada King: Ready, 47"]
+    expect reported() == ["Ada King,Ready,47"]
   }
 
   expect (tab.stored_file("agents/ada  king") is none) != is_full
@@ -251,7 +190,7 @@ test "a joined agent is on the team if any spacing was, and leaves it as one" {
   var earlier = [careful("Ada King", 1, 2h), careful("Ada  King", 2, 1h)]
   earlier[each(0, 1)].is_on_team = false
   tab = opened_on(earlier)
-  expect reported() == ["Ada King: In training, 3"]
+  expect reported() == ["Ada King,In training,3"]
   for step in ["Team", "Ada King", "Take off the team"] { tab.click(step) }
   tab.reload()
   expect tab.is_visible("Nobody is on the team yet")
@@ -260,7 +199,7 @@ test "a joined agent is on the team if any spacing was, and leaves it as one" {
 test "an old record whose name prints nothing seats nobody, and can be taken off the team" {
   tab = opened_on([careful("\u{200b}", 2, 1h)])
   expect tab.is_visible("Your name") and tab.count(css(".returning")) == 0
-  expect reported() == [": In training, 2"]
+  expect reported() == [",In training,2"]
   tab.click("Team")
   tab.click(css("a.agent"))
   tab.click("Take off the team")
@@ -269,21 +208,19 @@ test "an old record whose name prints nothing seats nobody, and can be taken off
 }
 
 test "an old record's hold stays as it was when its answers are stamped, even if storage is full" {
-  var agent = careless("Ada", 50m)
-  practice(edit agent, :careful, kettles, 12, Clock.now() - 3h)
+  agent = with_right_calls(careless("Ada", 50m), 12, 3h)
   tab = opened_on([agent])
   tab.set_storage_full(each(true, false))
   for _ in 0..2 {
     if tab.is_visible("Your name") { start_as(tab, "Ada") }
     expect tab.has_text(css(".next-step"), "after 8 more calls and 10 minutes.")
-    expect reported() == ["Ada: On hold, 15"]
+    expect reported() == ["Ada,On hold,15"]
     tab.reload()
   }
 }
 
 test "an old record keeps its hold as it was if its note has been stamped, but it hasn't" {
-  var agent = careless("Ada", 50m)
-  practice(edit agent, :careful, kettles, 12, Clock.now() - 3h)
+  agent = with_right_calls(careless("Ada", 50m), 12, 3h)
   tab = opened_on([agent])
   old_record = tab.stored_file("agents/ada")?.body
   start_as(tab, "Ada")
@@ -294,12 +231,11 @@ test "an old record keeps its hold as it was if its note has been stamped, but i
 // Ada's old record has been stamped by her signing in, and then a tab from before spacings were
 // joined saves her right calls under two spaces.
 fn joined_after_stamping(calls_since: Int) -> BrowserTab {
-  var agent = careless("Ada Lee", 3h)
-  practice(edit agent, :careful, kettles, calls_since, Clock.now() - 2h)
+  agent = with_right_calls(careless("Ada Lee", 3h), calls_since, 2h)
   tab = opened_on([agent])
   start_as(tab, "Ada Lee")
   expect status(tab) == "On hold"
-  save_as_before(tab, careful("Ada  Lee", 45, 1h))
+  store_earlier(tab, careful("Ada  Lee", 45, 1h))
   tab
 }
 
@@ -308,7 +244,7 @@ test "calls under another spacing don't work off a clearing that's been stamped"
   tab = joined_after_stamping(0)
   for _ in 0..2 {
     tab.reload()
-    expect reported() == ["Ada Lee: On hold, 48"] and tab.name_of(css("#call")) == "Call 49"
+    expect reported() == ["Ada Lee,On hold,48"] and tab.name_of(css("#call")) == "Call 49"
     expect tab.has_text(css(".next-step"), "The hold lifts after 20 more calls.")
     tab.click("Switch agent")
     start_as(tab, "Ada Lee")  // This saves the join.
@@ -319,7 +255,7 @@ test "calls under another spacing don't work off a clearing that's been stamped"
   answer_rightly(tab, 19)
   expect tab.has_text(css(".next-step"), "The hold lifts after 1 more call.")
   answer_rightly(tab, 1)
-  expect reported() == ["Ada Lee: Ready, 68"]
+  expect reported() == ["Ada Lee,Ready,68"]
 }
 
 test "that hold has just the calls that it had left, even if the join can't be saved" {
@@ -332,7 +268,7 @@ test "that hold has just the calls that it had left, even if the join can't be s
   tab.store_file("agents/ada lee", record?.body)
   tab.store_file("agents/ada  lee", other?.body)
   tab.reload()
-  expect reported() == ["Ada Lee: On hold, 60"]
+  expect reported() == ["Ada Lee,On hold,60"]
 
   // A note that couldn't be saved is removed, which counts as a new clearing.
   left = if is_note_saved { "8 more calls." } else { "20 more calls and 60 minutes." }
@@ -343,7 +279,7 @@ test "nor do they work off a clearing that only the agent's note still has" {
   tab = joined_after_stamping(0)
   tab.store_file("agents/ada lee", "[".bytes)
   for _ in 0..2 {
-    expect reported() == ["Ada Lee: On hold, 46"]
+    expect reported() == ["Ada Lee,On hold,46"]
     expect sign_in("Ada Lee").has_text(css(".next-step"), "The hold lifts after 20 more calls.")
   }
 }
@@ -352,7 +288,7 @@ test "that hold travels, and its clearing counts once if it was handed in before
   tab = opened_on([careless("Ada Lee", 3h)])
   start_as(tab, "Ada Lee")
   tab.click("Hand in my results")
-  save_as_before(tab, careful("Ada  Lee", 45, 1h))
+  store_earlier(tab, careful("Ada  Lee", 45, 1h))
   wait(2s)
   tab.click("Hand in my results")
   supervisor = open_tab("/?screen=team", browser: "supervisor")
@@ -366,7 +302,7 @@ test "that hold travels, and its clearing counts once if it was handed in before
   }
 
   expect supervisor.texts(css(".outcome")) == news.map(text => "Ada Lee: {text}.")
-  expect rows_in(supervisor) == ["Ada Lee: On hold, 48"]
+  expect standings(supervisor) == ["Ada Lee,On hold,48"]
   supervisor.click("Ada Lee")
   expect supervisor.has_text(css(".next-step"), "The hold lifts after 20 more calls.")
 }
@@ -374,14 +310,13 @@ test "that hold travels, and its clearing counts once if it was handed in before
 test "an old record can be renamed, however it was spaced, and keeps its calls and its hold" {
   old_names = each(["Ada  Le", "Ada\tLe"], ["\u{200b}", "\t"])
   tab = opened_on([careless(old_names[0], 3h), careful(old_names[1], 45, 1h)])
-  report = open_tab("/?screen=team")
+  report = open_report()
   report.click(css("a.agent"))
   report.click("Rename")
   report.type("Name", "Ada Lee")
   report.click("Save name")
-  expect reported() == ["Ada Lee: On hold, 48"] and tab.is_visible("Your name")
+  expect reported() == ["Ada Lee,On hold,48"] and tab.is_visible("Your name")
   start_as(tab, "ada lee")
   answer_rightly(tab, 1)
-  expect tab.has_text(css(".next-step"), "19 more calls.")
-    and reported() == ["Ada Lee: On hold, 49"]
+  expect tab.has_text(css(".next-step"), "19 more calls.") and reported() == ["Ada Lee,On hold,49"]
 }

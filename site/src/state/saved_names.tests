@@ -4,44 +4,30 @@ import test_tabs { BrowserTab, TestFile, css, wait }
 import ../rules/agents { Agent }
 import ../rules/renaming { Naming }
 import ../steps {
-  add_results, answer_rightly, at_desk, clear_a_recall, downloaded, handed_in, hold_on, rename,
-  rows, team_at,
+  add_results, answer_rightly, at_desk, downloaded, file_after_calls, file_after_clearing,
+  handed_in, hold_on, rename, rows, team_at,
 }
 
 with test_tabs
 
-fn statuses(report: BrowserTab) -> List<Text> {
-  rows(report).map(row => row.split(',').list()[..2].join(": "))
-}
-
-fn file_of(desk: Str, name: Str, calls: Int) -> TestFile {
-  tab = at_desk(desk, name)
-  answer_rightly(tab, calls)
-  handed_in(tab)
-}
-
-fn clearing_by(desk: Str, name: Str) -> TestFile {
-  tab = at_desk(desk, name)
-  clear_a_recall(tab)
-  handed_in(tab)
-}
-
 // The supervisor has two answers from desk 1 under "ann le", and has corrected that.
 fn corrected() -> BrowserTab {
   supervisor = team_at("supervisor")
-  _ = add_results(supervisor, file_of("desk 1", "ann le", 2))
+  _ = add_results(supervisor, file_after_calls("desk 1", "ann le", 2))
   expect rename(supervisor, "ann le", "Ann Lee") == ""
   supervisor
 }
 
 test "files under the old name go to the renamed agent, with their holds, and leave the new name" {
   supervisor = corrected()
-  expect add_results(supervisor, file_of("desk 1", "ann le", 0)) == "Ann Lee: nothing was new."
-  expect add_results(supervisor, file_of("desk 1", "ann le", 1)) == "Ann Lee: 1 new answer."
+  expect add_results(supervisor, file_after_calls("desk 1", "ann le", 0))
+    == "Ann Lee: nothing was new."
+  expect add_results(supervisor, file_after_calls("desk 1", "ann le", 1))
+    == "Ann Lee: 1 new answer."
   expect rows(supervisor) == ["Ann Lee,In training,3,35,3"]
-  _ = add_results(supervisor, clearing_by("desk 2", "ANN LE"))
+  _ = add_results(supervisor, file_after_clearing("desk 2", "ANN LE"))
   supervisor.reload()
-  expect statuses(supervisor) == ["Ann Lee: On hold"]
+  expect rows(supervisor, columns: ["Agent", "Status"]) == ["Ann Lee,On hold"]
 }
 
 test "a file takes the new name to a desk that has the old one, whose agent stays signed in" {
@@ -73,14 +59,18 @@ test "of two renames at different desks, the later one gives the name" {
 test "files under both names give one agent and one hold, in any order" {
   set_time_limit(120s)
   linking = downloaded(corrected(), "Download results")
-  files = [linking, clearing_by("desk 2", "ann le"), file_of("desk 3", "Ann Lee", 5)]
+  files = [
+    linking,
+    file_after_clearing("desk 2", "ann le"),
+    file_after_calls("desk 3", "Ann Lee", 5),
+  ]
   wait(2h)
   var found = Set<List<Text>>()
   for order in [[0, 1, 2], [0, 2, 1], [1, 0, 2], [1, 2, 0], [2, 0, 1], [2, 1, 0]] {
     report = team_at("browser {order[0]}{order[1]}")
     for at in order { _ = add_results(report, files[at]) }
     report.reload()
-    expect statuses(report) == ["Ann Lee: On hold"]
+    expect rows(report, columns: ["Agent", "Status"]) == ["Ann Lee,On hold"]
       and hold_on(report, "Ann Lee") == "15 more calls."
     found.add(rows(report))
     report.close()
@@ -109,21 +99,20 @@ test "two agents whom a file makes one both stay signed in, even if one had been
 
 test "a hold under the new name that can't be saved still holds the old one after a reload" {
   supervisor = corrected()
-  careless = clearing_by("desk 2", "Ann Lee")
+  careless = file_after_clearing("desk 2", "Ann Lee")
   _ = add_results(supervisor, careless)
   (file, desk) = (downloaded(supervisor, "Download results"), team_at("desk 1"))
-  (has_both, expected) =
-    each((false, "ann le: On hold"), (true, "ann le: On hold, Ann Lee: On hold"))
+  (has_both, expected) = each((false, "ann le,On hold"), (true, "ann le,On hold, Ann Lee,On hold"))
   if has_both { _ = add_results(desk, careless) }
   desk.set_storage_full(true)
   expect add_results(desk, file).starts_with("Ann Lee: these results couldn't be saved.")
-  expect statuses(desk) == ["Ann Lee: On hold"]
+  expect rows(desk, columns: ["Agent", "Status"]) == ["Ann Lee,On hold"]
   desk.reload()
-  expect statuses(desk).join(", ") == expected
+  expect rows(desk, columns: ["Agent", "Status"]).join(", ") == expected
   desk.set_storage_full(false)
   _ = add_results(desk, file)
   desk.reload()
-  expect statuses(desk) == ["Ann Lee: On hold"]
+  expect rows(desk, columns: ["Agent", "Status"]) == ["Ann Lee,On hold"]
 }
 
 fn edited(file: TestFile, was: Str, now: Str) -> TestFile {

@@ -3,7 +3,8 @@ import random
 import test_tabs { BrowserTab, css, open_tab, wait }
 import unicode
 import ../steps {
-  answer_rightly, code_on_label, next_call, play_until, right_answer, sign_in, start_as,
+  answer_rightly, code_on_label, next_call, open_report, play_until, right_answer, sign_in,
+  start_as, status,
 }
 
 with test_tabs
@@ -16,10 +17,6 @@ fn about_to_slip() -> BrowserTab {
   expect status(tab) == "Ready"
   tab
 }
-
-fn status(tab: BrowserTab) -> Text { tab.texts(css(".standing")).join(", ") }
-
-fn open_report() -> BrowserTab { open_tab("/?screen=team") }
 
 test "a clearing that can't be saved holds the agent in every tab, in the CSV, and after a reload" {
   (tab, watching) = (about_to_slip(), open_report())
