@@ -1,11 +1,16 @@
-// Names that differ only in their spacing are one agent, whenever their records were saved.
+// Names that differ only in their spacing, or their kinds of i, are one agent, whenever their
+// records were saved.
 import json
 import random
 import test_tabs { BrowserTab, css, open_tab, wait }
 import unicode
-import ../earlier { careful, careless, opened_on, store_earlier, with_right_calls }
+import ../earlier {
+  ayse, ayse_in_capitals, careful, careless, opened_on, store_earlier, with_right_calls,
+}
+import ../rules/agents { settled }
 import ../steps {
-  answer_rightly, open_report, play_until, reported, sign_in, standings, start_as, status,
+  answer_rightly, clear_a_recall, hold_on, open_report, play_until, rename, reported, sign_in,
+  standings, start_as, status,
 }
 
 with test_tabs
@@ -319,4 +324,34 @@ test "an old record can be renamed, however it was spaced, and keeps its calls a
   start_as(tab, "ada lee")
   answer_rightly(tab, 1)
   expect tab.has_text(css(".next-step"), "19 more calls.") and reported() == ["Ada Lee,On hold,49"]
+}
+
+test "capitals don't get a Turkish name out of a hold, and nobody else can take them" {
+  set_time_limit(120s)
+  tab = sign_in(ayse)
+  clear_a_recall(tab)
+  tab.click("Switch agent")
+  start_as(tab, ayse_in_capitals)
+  answer_rightly(tab, 45)
+  report = open_report()
+  expect report.texts(css(".agent b")) == [ayse] and status(report) == "On hold"
+  _ = sign_in("Bo")
+  expect rename(report, "Bo", ayse_in_capitals).starts_with("That is {ayse}'s name.")
+}
+
+test "İpek and ipek are one agent" {
+  answer_rightly(sign_in("İpek"), 1)
+  answer_rightly(sign_in("ipek"), 1)
+  expect reported() == ["İpek,In training,2"]
+}
+
+test "earlier records under two kinds of i are one agent, whose hold has all its calls to go" {
+  (ago, left) = each((10m, "20 more calls and 50 minutes."), (3h, "20 more calls."))
+  tab = opened_on([settled(careless(ayse, ago)), settled(careful(ayse_in_capitals, 45, 1m))])
+  for _ in 0..2 {
+    expect reported() == ["{ayse_in_capitals},On hold,48"]
+    expect hold_on(open_report(), ayse_in_capitals) == left
+    _ = sign_in(ayse)  // This saves the join.
+    tab.reload()
+  }
 }
