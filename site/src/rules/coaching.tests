@@ -1,10 +1,9 @@
 import ./building { build }
 import ./drafts { BatchDraft, LimitDraft, RuleDraft, Separator }
+import ./fixtures { noon }
 import ./readiness { standing }
 import ./samples
 import ./trainees { Habit, practice }
-
-const noon = Moment.from_ms(1_800_000_000_000)
 
 fn kettles() -> Syllabus { Syllabus(build(samples.kettles())) }
 

@@ -1,41 +1,23 @@
 import json
-import ./fixtures { toasters }
+import ./fixtures { answered, noon, toasters }
 import ./readiness { standing }
 import ./stand_ins { is_carried_hold }
 import ./syllabus { Syllabus }
-import ./verdicts { Verdict }
 
 const plan = Syllabus(toasters())
-const noon = Moment.from_ms(1_800_000_000_000)
 
-fn about_a_recall(given: Verdict, at: Moment) -> Attempt {
-  Attempt { at, edition: "first", check_id: "check", code: "A1", expected: :covered, given }
-}
-
-fn answered_at(seconds: [Int]) -> Agent {
-  var agent = Agent("Ada")
-  for second in seconds {
-    agent.record(Attempt {
-      at: Moment.from_ms(0) + 1s * second,
-      edition: "first",
-      check_id: "check",
-      code: "A1",
-      expected: :covered,
-      given: :covered,
-    })
-  }
-
-  agent
+fn right_at(seconds: [Int]) -> Agent {
+  with_attempts(Agent("Ada"), seconds.map(second => answered(:covered, noon + 1s * second)))
 }
 
 test "an unsaved answer goes in once, by its time, and the saved ones keep their order" {
-  expect merged_copies(answered_at([1, 3, 4]), answered_at([1, 2])) == answered_at([1, 2, 3, 4])
-  expect merged_copies(answered_at([2]), answered_at([1, 3])) == answered_at([1, 2, 3])
-  expect merged_copies(answered_at([5, 1, 2]), answered_at([5, 3])) == answered_at([5, 1, 2, 3])
+  expect merged_copies(right_at([1, 3, 4]), right_at([1, 2])) == right_at([1, 2, 3, 4])
+  expect merged_copies(right_at([2]), right_at([1, 3])) == right_at([1, 2, 3])
+  expect merged_copies(right_at([5, 1, 2]), right_at([5, 3])) == right_at([5, 1, 2, 3])
 }
 
 test "a clearing is put back once, with its own time" {
-  note = Note { clearings: [about_a_recall(:not_covered, noon)] }
+  note = Note { clearings: [answered(:not_covered, noon)] }
   once = with_lost_clearings(Agent("Ada"), note, noon + 5m)
   expect once.attempts == note.clearings and with_lost_clearings(once, note, noon + 6m) == once
 }
@@ -46,9 +28,9 @@ test "a record from before there were notes is taken as it is" {
 }
 
 test "two records are joined by their times, and each keeps its order if the clock went back" {
-  expect interleaved(answered_at([1, 3, 4]), answered_at([2, 3, 5])) == answered_at([1, 2, 3, 4, 5])
-  expect interleaved(answered_at([2, 6]), answered_at([5, 1, 7])) == answered_at([2, 5, 1, 6, 7])
-  expect interleaved(answered_at([]), answered_at([5, 1, 1])) == answered_at([5, 1, 1])
+  expect interleaved(right_at([1, 3, 4]), right_at([2, 3, 5])) == right_at([1, 2, 3, 4, 5])
+  expect interleaved(right_at([2, 6]), right_at([5, 1, 7])) == right_at([2, 5, 1, 6, 7])
+  expect interleaved(right_at([]), right_at([5, 1, 1])) == right_at([5, 1, 1])
 }
 
 type Spacing = Int where 0 <= it <= 2
@@ -60,15 +42,14 @@ data Sitting { spacing: Spacing, clears: Bool, right: Run }
 test "a joined record has just the longer of the two holds, and its other answers are in order" (
   sittings: List<Sitting>,
 ) {
-  var records = [Agent("Ada King"), Agent("Ada  King")], now = Moment.from_ms(0)
+  var records = [Agent("Ada King"), Agent("Ada  King")], now = noon
   for sitting in sittings.first_items(6) {
     for call in 0..=sitting.right {
       now += 2m
-      records[sitting.spacing % 2].record(Attempt {
-        ..answered_at([0]).attempts[0],
-        at: now,
-        given: if sitting.clears and call == 0 { :not_covered } else { :covered },
-      })
+      is_clearing = sitting.clears and call == 0
+      records[sitting.spacing % 2].record(
+        answered(if is_clearing { :not_covered } else { :covered }, now)
+      )
     }
   }
 
@@ -89,21 +70,15 @@ test "stamped or not, records are judged with each answer once, and just the lon
   sittings: List<Sitting>,
   are_stamped: (Bool, Bool, Bool),
 ) {
-  var records = [Agent("Ada King"), Agent("Ada  King"), Agent("Ada\tKing")], now = Moment.from_ms(0)
+  var records = [Agent("Ada King"), Agent("Ada  King"), Agent("Ada\tKing")], now = noon
   var times = List<Moment>(), owed = [0, 0, 0], hour_ends = now
   for sitting in sittings.first_items(6) {
     for call in 0..=sitting.right {
       now += 2m
       is_clearing = sitting.clears and call == 0
-      records[sitting.spacing].record(Attempt {
-        at: now,
-        edition: plan.edition,
-        check_id: "check",
-        code: "A1",
-        expected: :covered,
-        given: if is_clearing { :not_covered } else { :covered },
-      })
-
+      records[sitting.spacing].record(
+        answered(if is_clearing { :not_covered } else { :covered }, now, edition: plan.edition)
+      )
       times.push(now)
       owed[sitting.spacing] = if is_clearing { 20 } else { max(0, owed[sitting.spacing] - 1) }
       if is_clearing { hour_ends = now + 1h }
@@ -129,10 +104,10 @@ test "stamped or not, records are judged with each answer once, and just the lon
 }
 
 test "a note that's left from another spacing doesn't bring back a hold that has been worked off" {
-  note = Note { clearings: [about_a_recall(:not_covered, noon)] }
+  note = Note { clearings: [answered(:not_covered, noon)] }
   left_over = [Stored { record: Agent("Ada"), note }]
   var agent = pooled(Agent("Ada"), left_over, noon)
   expect agent.attempts == note.clearings
-  for _ in 0..20 { agent.record(about_a_recall(:covered, noon)) }
+  for _ in 0..20 { agent.record(answered(:covered, noon)) }
   expect pooled(agent, left_over, noon + 1h) == agent
 }

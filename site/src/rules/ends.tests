@@ -3,6 +3,7 @@ import ./agents { Agent }
 import ./batches { Batch, Limit, Rule }
 import ./building { build }
 import ./coaching { blind_spots, next_call, topic_scores }
+import ./fixtures { noon }
 import ./readiness { standing }
 import ./readings { Reading }
 import ./recalls { Recall }
@@ -11,8 +12,6 @@ import ./segments { Segment }
 import ./spans { Span }
 import ./syllabus { Check, Syllabus }
 import ./verdicts { Verdict, decide }
-
-const noon = Moment.from_ms(1_800_000_000_000)
 
 // Lots from 001 to `last_made`, with a batch for each range.
 fn lots(last_made: Int, ranges: [(Int, Int)]) -> Syllabus {

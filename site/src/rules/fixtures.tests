@@ -1,10 +1,36 @@
-// Recalls that are small enough to work out by hand.
+// What the tests of the rules share: a time, answers, and recalls that are small enough to work out
+// by hand.
 import time { Date }
+import ./agents { Agent, Attempt }
 import ./batches { Batch, Limit, Rule }
 import ./drafts { BatchDraft, Draft, LimitDraft, RuleDraft, SegmentDraft }
 import ./recalls { Recall }
 import ./segments { Choice, Segment }
 import ./spans { Span }
+import ./verdicts { Verdict }
+
+pub const noon = Moment.from_ms(1_800_000_000_000)
+
+// Unless `expected` says otherwise, the call was about a recalled product.
+pub fn answered(
+  given: Verdict,
+  at: Moment,
+  expected: Verdict = :covered,
+  edition: Str = "first",
+  check_id: Str = "check",
+  code: Str = "A1",
+) -> Attempt {
+  Attempt { at, edition, check_id, code, expected, given }
+}
+
+// The answers as one desk stamps them, after any that it already had.
+pub fn given_at(desk: Str, answers: [Attempt], already_had: [Attempt] = []) -> List<Attempt> {
+  var agent = Agent("Ada")
+  agent.desk = desk
+  for attempt in already_had { agent.record(attempt) }
+  for attempt in answers { agent.answer(attempt) }
+  agent.attempts
+}
 
 fn days(first: Str, last: Str) -> Span {
   numbers = [first, last].map(text => (Date.parse(text) else panic("not a date")).day_number())

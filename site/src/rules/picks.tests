@@ -1,17 +1,15 @@
-// Rule 4 for picked codes, on the ticket's long lists. ends.tests compares it with a slow model.
+// Rule 4 for picked codes, on long lists. ends.tests compares it with a slow model.
 import ./agents { Agent }
 import ./building { build }
 import ./coaching { next_call }
 import ./combining { added_results }
 import ./drafts { Draft, LimitDraft, SegmentDraft }
-import ./fixtures { batch_of }
+import ./fixtures { batch_of, noon }
 import ./readiness { standing }
 import ./results { Results }
 import ./syllabus { Syllabus }
 import ./trainees { practice }
 import ./verdicts { decide }
-
-const noon = Moment.from_ms(1_800_000_000_000)
 
 // A code is a model and a lot. One batch has the first few models, and lots 300 to 600.
 fn fans(listed: Size, picked: Size) -> Draft {

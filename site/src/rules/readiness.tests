@@ -1,18 +1,11 @@
-import ./fixtures { toasters }
+import ./fixtures { answered, given_at, noon, toasters }
 import ./stamps
 import ./verdicts { Verdict }
 
-const morning = Moment.from_ms(1_800_000_000_000)
-
-fn answer(edit agent: Agent, plan: Syllabus, check: Check, given: Verdict, at: Moment = morning) {
-  agent.record(Attempt {
-    at,
-    edition: plan.edition,
-    check_id: check.id,
-    code: "",
-    expected: check.verdict,
-    given,
-  })
+fn answer(edit agent: Agent, plan: Syllabus, check: Check, given: Verdict, at: Moment = noon) {
+  agent.record(
+    answered(given, at, expected: check.verdict, edition: plan.edition, check_id: check.id)
+  )
 }
 
 fn answer_rightly(edit agent: Agent, plan: Syllabus, check: Check, times: Int) {
@@ -32,14 +25,14 @@ fn check_for(plan: Syllabus, verdict: Verdict) -> Check {
 test "an agent is ready at the last check, and not before" {
   plan = Syllabus(toasters())
   var agent = Agent("Ada")
-  expect standing(agent, plan, morning).status == :not_started
+  expect standing(agent, plan, noon).status == :not_started
   for passed, check in plan.checks {
-    expect standing(agent, plan, morning).status != :ready
+    expect standing(agent, plan, noon).status != :ready
     answer_rightly(edit agent, plan, check, 1)
-    expect standing(agent, plan, morning).checks_passed == passed + 1
+    expect standing(agent, plan, noon).checks_passed == passed + 1
   }
 
-  expect standing(agent, plan, morning).status == :ready
+  expect standing(agent, plan, noon).status == :ready
 }
 
 test "a false alarm takes two right answers to mend, and brings no hold" {
@@ -52,7 +45,7 @@ test "a false alarm takes two right answers to mend, and brings no hold" {
     (:not_covered, :ready),
   ] {
     answer(edit agent, plan, check, given)
-    expect standing(agent, plan, morning).status == status
+    expect standing(agent, plan, noon).status == status
   }
 }
 
@@ -62,9 +55,9 @@ test "three misses in the last twenty calls are too many" {
   var agent = graduate(plan)
   for _ in 0..3 { answer(edit agent, plan, check, :covered) }
   answer_rightly(edit agent, plan, check, 17)
-  expect standing(agent, plan, morning).status == :training
+  expect standing(agent, plan, noon).status == :training
   answer_rightly(edit agent, plan, check, 1)
-  expect standing(agent, plan, morning).status == :ready
+  expect standing(agent, plan, noon).status == :ready
 }
 
 test "a hold lasts for both twenty calls and an hour" {
@@ -73,11 +66,11 @@ test "a hold lasts for both twenty calls and an hour" {
   var agent = graduate(plan)
   answer(edit agent, plan, check, :not_covered)
   answer_rightly(edit agent, plan, check, 19)
-  expect standing(agent, plan, morning + 999h).hold == Hold { calls_left: 1, time_left: 0s }
+  expect standing(agent, plan, noon + 999h).hold == Hold { calls_left: 1, time_left: 0s }
   answer_rightly(edit agent, plan, check, 1)
-  expect standing(agent, plan, morning + 59m).hold == Hold { calls_left: 0, time_left: 1m }
-  expect standing(agent, plan, morning - 999h).status == :on_hold
-  expect standing(agent, plan, morning + 1h).status == :ready
+  expect standing(agent, plan, noon + 59m).hold == Hold { calls_left: 0, time_left: 1m }
+  expect standing(agent, plan, noon - 999h).status == :on_hold
+  expect standing(agent, plan, noon + 1h).status == :ready
 }
 
 test "a hold goes by the latest time, even if the clock was put back between two calls" {
@@ -85,35 +78,28 @@ test "a hold goes by the latest time, even if the clock was put back between two
   check = check_for(plan, :covered)
   var agent = graduate(plan)
   answer(edit agent, plan, check, :not_covered)
-  answer(edit agent, plan, check, :not_covered, at: morning - 5h)
+  answer(edit agent, plan, check, :not_covered, at: noon - 5h)
   answer_rightly(edit agent, plan, check, 20)
-  expect standing(agent, plan, morning).status == :on_hold
+  expect standing(agent, plan, noon).status == :on_hold
 }
 
 test "a new notice takes away readiness, but not a hold" {
   plan = Syllabus(toasters())
   revised = Syllabus { ..plan, edition: "second" }
   var agent = graduate(plan)
-  expect standing(agent, revised, morning).status == :not_started
+  expect standing(agent, revised, noon).status == :not_started
   answer(edit agent, plan, check_for(plan, :covered), :not_covered)
-  expect standing(agent, revised, morning).status == :on_hold
+  expect standing(agent, revised, noon).status == :on_hold
 }
 
-// Calls at one desk about a recalled product, at these minutes past the morning's start.
+// Calls at one desk about a recalled product, at these minutes past noon.
 fn at_desk(desk: Str, calls: [(Verdict, Int)]) -> List<Attempt> {
-  var agent = Agent("Ada")
-  agent.desk = desk
-  for (given, minute) in calls {
-    at = morning + 1m * minute
-    agent.answer(Attempt { at, edition: "", check_id: "", code: "", expected: :covered, given })
-  }
-
-  agent.attempts
+  given_at(desk, calls.map(((given, minute)) => answered(given, noon + 1m * minute)))
 }
 
 fn calls_left(here: [(Verdict, Int)], there: [(Verdict, Int)]) -> Int {
   both = stamps.in_order(at_desk("here", here) + at_desk("there", there))
-  hold_on(both, morning + 999h)?.calls_left else 0
+  hold_on(both, noon + 999h)?.calls_left else 0
 }
 
 fn rightly(minutes: [Int]) -> List<(Verdict, Int)> {

@@ -1,4 +1,4 @@
-const noon = Moment.from_ms(1_800_000_000_000)
+import ./fixtures { noon }
 
 type Letter = Int where 0 <= it <= 6
 

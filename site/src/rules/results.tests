@@ -1,12 +1,11 @@
 import random
-import ./fixtures { toasters }
+import ./fixtures { answered, noon, toasters }
 import ./readiness { Hold, standing }
 import ./syllabus { Syllabus }
 import ./trainees { practice }
 import ./verdicts { Verdict }
 
 const plan = Syllabus(toasters())
-const noon = Moment.from_ms(1_800_000_000_000)
 
 fn ada() -> Results {
   var agent = Agent("Ada")
@@ -74,15 +73,10 @@ fn played(steps: [Step]) -> Day {
       :sit(sitting) => for call in 0..sitting.calls {
         at = noon + 1m * (sitting.from + if sitting.is_stopped { 0 } else { call })
         given = if call == 0 { sitting.first } else { :covered }
-        day.desks[sitting.desk].answer(Attempt {
-          at,
-          edition: plan.edition,
-          check_id: plan.checks[day.history.size % plan.checks.size].id,
-          code: "{day.history.size}",
-          expected: :covered,
-          given,
-        })
-
+        (check, code) = (plan.checks[day.history.size % plan.checks.size], "{day.history.size}")
+        day.desks[sitting.desk].answer(
+          answered(given, at, edition: plan.edition, check_id: check.id, code: code)
+        )
         day.history.push(Given { desk: sitting.desk, at, is_clearing: given == :not_covered })
       }
       :hand_over(from, to) => {

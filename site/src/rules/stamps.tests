@@ -1,22 +1,8 @@
 import ./agents { Agent, settled }
+import ./fixtures { answered, given_at, noon }
 
 fn answer_at(minute: Int, is_wrong: Bool = false) -> Attempt {
-  Attempt {
-    at: Moment.from_ms(0) + 1m * minute,
-    edition: "first",
-    check_id: "check",
-    code: "A1",
-    expected: :covered,
-    given: if is_wrong { :ask_for_more } else { :covered },
-  }
-}
-
-fn given_at(desk: Str, answers: [Attempt], already_had: [Attempt] = []) -> List<Attempt> {
-  var agent = Agent("Ada")
-  agent.desk = desk
-  for attempt in already_had { agent.record(attempt) }
-  for attempt in answers { agent.answer(attempt) }
-  agent.attempts
+  answered(if is_wrong { :ask_for_more } else { :covered }, noon + 1m * minute)
 }
 
 fn right_at(desk: Str, minutes: [Int], already_had: [Attempt] = []) -> List<Attempt> {
@@ -24,7 +10,7 @@ fn right_at(desk: Str, minutes: [Int], already_had: [Attempt] = []) -> List<Atte
 }
 
 fn listed(attempts: [Attempt]) -> Text {
-  attempts.map(attempt => "{attempt.desk()}{attempt.at.seconds() / 60}").join(" ")
+  attempts.map(attempt => "{attempt.desk()}{(attempt.at - noon).ms() / 60_000}").join(" ")
 }
 
 test "answers go by their times, and each desk's keep their order if its clock was put back" {
