@@ -28,7 +28,7 @@ pub view Debrief(recall: Recall, call: Call, attempt: Attempt) {
         "Next call"<Icon name={icons.arrow_right}/>
       </button>
     </div>
-    <Reasons recall={recall} reading={call.reading} twin={call.twin} end={call.end}/>
+    <Reasons recall={recall} reading={call.reading} twin={call.twin} hinge={call.hinge}/>
     if call.twin is some(twin) {
       <p class="kicker">"This code, and its twin across the edge"</p>
       <TwinCodes recall={recall} code={call.reading.code} twin={twin}/>

@@ -143,14 +143,14 @@ fn as_repeat(option: Option) -> Option {
 
 view Range(is_date: Bool, limit: LimitDraft, label: Str, on.change: LimitDraft) {
   <div class="range">
-    <End
+    <RangeField
       is_date={is_date}
       text={limit.from}
       label="{label} from"
       on.change={on.change(LimitDraft { ..limit, from: value })}
     />
     "to"
-    <End
+    <RangeField
       is_date={is_date}
       text={limit.to}
       label="{label} to"
@@ -172,7 +172,7 @@ view Range(is_date: Bool, limit: LimitDraft, label: Str, on.change: LimitDraft) 
   }
 }
 
-view End(is_date: Bool, text: Text, label: Str, on.change: Text) {
+view RangeField(is_date: Bool, text: Text, label: Str, on.change: Text) {
   if is_date {
     <DateField text={text} label={label} on.change={on.change(value)}/>
   } else {

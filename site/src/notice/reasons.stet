@@ -1,14 +1,14 @@
 // The reason for a verdict, with all that a gap could be hiding.
-import ../rules/ends { End }
-import ../rules/explaining { explain, explain_end, possibilities }
+import ../rules/explaining { explain, explain_hinge, possibilities }
+import ../rules/hinges { Hinge }
 import ../rules/readings { Reading }
 import ../rules/recalls { Recall }
 import ../rules/segments { Code }
 
-pub view Reasons(recall: Recall, reading: Reading, twin: Code? = none, end: End? = none) {
+pub view Reasons(recall: Recall, reading: Reading, twin: Code? = none, hinge: Hinge? = none) {
   <p class="reason">
-    if end is some(asked) {
-      {explain_end(recall, asked)}
+    if hinge is some(asked) {
+      {explain_hinge(recall, asked)}
     } else {
       {explain(recall, reading, twin: twin)}
     }

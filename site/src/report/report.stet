@@ -7,7 +7,7 @@ import uploads { FileButton }
 import extra/data_table
 import ../rules/agents { Tally }
 import ../rules/coaching { calls_per_topic, topic_scores }
-import ../rules/ends { picks_per_line }
+import ../rules/hinges { picks_per_line }
 import ../rules/readiness { Status }
 import ../rules/roster { Row }
 import ../rules/syllabus { Syllabus }

@@ -2,7 +2,7 @@
 import fnv
 import random
 import ./agents { Agent, Attempt, Tally }
-import ./ends { End }
+import ./hinges { Hinge }
 import ./readiness { Progress, progress }
 import ./readings { Reading, without_separators }
 import ./segments { Code }
@@ -16,7 +16,7 @@ pub const calls_per_topic = 10
 pub data TopicScore { key topic: Topic, tally: Tally }
 
 // An agent's first call has the number 1.
-pub data Call { number: Int, check_id: Text, reading: Reading, twin: Code?, end: End? = none }
+pub data Call { number: Int, check_id: Text, reading: Reading, twin: Code?, hinge: Hinge? = none }
 
 // Someone who never looks at the plant also gets it wrong when the label is smudged. That says
 // nothing about smudges, so such calls count toward the plant for as long as it's a blind spot.
@@ -65,7 +65,7 @@ pub fn next_call(agent: Agent, plan: Syllabus) -> Call? {
     check_id: check.id,
     reading: question.reading,
     twin: question.twin,
-    end: question.end,
+    hinge: question.hinge,
   }
 }
 

@@ -36,6 +36,9 @@ pub fn find_edges(recall: Recall, edit rng: Rng, max_cells: Size = sample_size) 
   found
 }
 
+// Such as "Batch A/2/last". The ids of its checks begin with this.
+pub fn Edge.id(self) -> Text { "{@clause.name()}/{@segment}/{@side.name}" }
+
 // Such as "Batch A: Date, end of range".
 pub fn Edge.title(self, recall: Recall) -> Text {
   name = recall.segments[@segment].name
@@ -64,7 +67,7 @@ fn find_twins(
     (outside, inside)
   }
 
-  region = region_along(recall, edge)
+  region = region_along(recall, edge.clause, edge.segment)
   cells = sample_cells(region, max_cells, edit rng)
   found = twins_in(recall, edge, cells, covered, not_covered, edit rng)
   if not found.is_empty() { return found }
@@ -139,15 +142,15 @@ fn differences(segment: Segment, one: Int, other: Int) -> Int {
   List.filled_by(left.size, at => left[at] != right[at]).count(differs => differs)
 }
 
-// The cells that are within the edge's batch and clause in every other segment.
-pub fn region_along(recall: Recall, edge: Edge) -> Region {
-  limits = recall.batches[edge.clause.batch].rule.limits + edge.clause.rule(recall.batches).limits
+// The cells that are within a clause and its batch in every segment but this one.
+pub fn region_along(recall: Recall, clause: Clause, segment: Size) -> Region {
+  limits = recall.batches[clause.batch].rule.limits + clause.rule(recall.batches).limits
   everything = List.filled_by(
     recall.segments.size,
     at => stretches(recall.batches, at, recall.segments[at].values()),
   )
   var region = within(everything, limits)
-  region[edge.segment] = [recall.segments[edge.segment].values()]
+  region[segment] = [recall.segments[segment].values()]
   region
 }
 

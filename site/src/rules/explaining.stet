@@ -1,7 +1,7 @@
 // Why a call has the verdict that it has.
 import ./batches { Clause, Limit }
 import ./closest { closest_miss }
-import ./ends { End }
+import ./hinges { Hinge }
 import ./readings { Gap, Reading }
 import ./recalls { Recall }
 import ./segments { Code, alphabet, with_value }
@@ -71,21 +71,21 @@ pub fn explain(recall: Recall, reading: Reading, twin: Code? = none) -> Text {
   explain_not_covered(recall, reading.code, twin)
 }
 
-// For a code that hinges on this end. It may lie on the ends of other ranges too.
-pub fn explain_end(recall: Recall, end: End) -> Text {
-  (segment, name) = (recall.segments[end.segment], end.clause.name())
-  verdict = if end.clause.exception is none {
+// For a code that turns on this hinge. It may have others too.
+pub fn explain_hinge(recall: Recall, hinge: Hinge) -> Text {
+  (segment, name) = (recall.segments[hinge.segment], hinge.clause.name())
+  verdict = if hinge.clause.exception is none {
     "It fits every line of {name}."
   } else {
-    "It fits {Clause { batch: end.clause.batch }.name()}, but {name} takes it out."
+    "It fits {Clause { batch: hinge.clause.batch }.name()}, but {name} takes it out."
   }
 
-  if end.side == :list {
-    return "{verdict} {name}'s {segment.name} list includes {segment.print(end.value())}."
+  line = match hinge.kind {
+    :pick(value) => "list includes {segment.print(value)}"
+    :first_of(range) | :last_of(range) => "range is {segment.meaning(range.first)} to {segment.meaning(range.last)}, and both ends are included"
   }
 
-  range = "{segment.meaning(end.range.first)} to {segment.meaning(end.range.last)}"
-  "{verdict} {name}'s {segment.name} range is {range}, and both ends are included."
+  "{verdict} {name}'s {segment.name} {line}."
 }
 
 fn explain_gap(recall: Recall, reading: Reading, gap: Gap) -> Text {

@@ -49,7 +49,7 @@ test "each line of the notice fits, doesn't, or can't be told" {
 }
 
 test "a call about an end names that range, whichever others its code is at the end of" {
-  expect ends.all_ends(toasters()).map(end => explain_end(toasters(), end))[1..3] == [
+  expect hinges.all_ends(toasters()).map(end => explain_hinge(toasters(), end))[1..3] == [
     "It fits every line of Batch A. Batch A's Date range is 10 Mar 2026 to 29 Mar 2026, and both ends are included.",
     "It fits Batch A, but Exception A1 takes it out. Exception A1's Lot range is 25 to 34, and both ends are included.",
   ]

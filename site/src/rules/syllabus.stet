@@ -3,7 +3,7 @@ import fnv
 import random { Rng }
 import ./batches { Clause, clauses }
 import ./edges { Edge, find_edges }
-import ./ends { End, all_ends, picks_to_check }
+import ./hinges { Hinge, all_ends, picks_to_check, turns_on }
 import ./readings { Gap, Reading, without_separators }
 import ./recalls { Recall }
 import ./segments { Code, Segment, with_value }
@@ -20,9 +20,9 @@ const sides = [Verdict.covered, :not_covered]
 // What an agent may overlook.
 pub type Topic = segment(Size) | exception(Clause) | smudges | missing_segments
 
-// A whole code has a twin, which is the code across its edge, or else it's on the end of a range or
-// has a picked code. A code with a gap comes from an edge, or near one.
-pub data Question { reading: Reading, edge_topic: Topic, twin: Code? = none, end: End? = none }
+// A whole code has a twin, which is the code across its edge, or else it turns on a hinge. A code
+// with a gap comes from an edge, or near one.
+pub data Question { reading: Reading, edge_topic: Topic, twin: Code? = none, hinge: Hinge? = none }
 
 // One side of an edge, one end of a range, one picked code, or one kind of gap. All its questions
 // have this verdict.
@@ -65,9 +65,9 @@ pub fn Syllabus.new(take recall: Recall) -> Syllabus {
   checks.retain(check => not check.questions.is_empty())
 
   // These come last and change no other check, since saved answers count toward those.
-  add_end_checks(edit checks, recall, all_ends(recall), edit rng)
+  add_hinge_checks(edit checks, recall, all_ends(recall), edit rng)
   picks = picks_to_check(recall, edit rng)
-  add_end_checks(edit checks, recall, picks, edit rng)
+  add_hinge_checks(edit checks, recall, picks, edit rng)
 
   Syllabus {
     edition: edition_of(recall),
@@ -104,7 +104,7 @@ fn topic_of(edge: Edge) -> Topic {
 
 fn edge_check(recall: Recall, edge: Edge, verdict: Verdict) -> Check {
   Check {
-    id: "{edge.clause.name()}/{edge.segment}/{edge.side.name}/{verdict.name}",
+    id: "{edge.id()}/{verdict.name}",
     topic: topic_of(edge),
     title: edge.title(recall),
     verdict,
@@ -121,33 +121,28 @@ fn questions_on(edge: Edge, verdict: Verdict) -> List<Question> {
 }
 
 // One right answer passes a check, so a single question on any other code could let a habit by.
-fn Check.asks_only_about(self, recall: Recall, end: End) -> Bool {
-  @questions.all(asked => asked.reading.gap is none and end.is_hinge_of(recall, asked.reading.code))
+fn Check.asks_only_about(self, recall: Recall, hinge: Hinge) -> Bool {
+  @questions.all(asked => asked.reading.gap is none and turns_on(recall, asked.reading.code, hinge))
 }
 
-fn add_end_checks(edit checks: List<Check>, recall: Recall, ends: [End], edit rng: Rng) {
-  for end in ends {
-    if checks.any(check => check.asks_only_about(recall, end)) { continue }
-    check = end_check(recall, end, edit rng)
+fn add_hinge_checks(edit checks: List<Check>, recall: Recall, hinges: [Hinge], edit rng: Rng) {
+  for hinge in hinges {
+    if checks.any(check => check.asks_only_about(recall, hinge)) { continue }
+    check = hinge_check(recall, hinge, edit rng)
     if not check.questions.is_empty() { checks.push(check) }
   }
 }
 
-fn end_check(recall: Recall, end: End, edit rng: Rng) -> Check {
-  (topic, place) = (topic_of(end.edge()), end.edge().title(recall))
-  pick = if end.side == :list {
-    some(recall.segments[end.segment].print(end.value()))
-  } else {
-    none
-  }
-
+fn hinge_check(recall: Recall, hinge: Hinge, edit rng: Rng) -> Check {
+  (id, title) = hinge.id_and_title(recall)
+  topic = topic_of(hinge.edge())
   Check {
-    id: "{end.clause.name()}/{end.segment}/{end.side.name}/{pick else "end"}",
+    id,
     topic,
-    title: if pick is some(code) { "{place} {code}" } else { place },
-    verdict: if end.clause.exception is none { :covered } else { :not_covered },
-    questions: end.find_codes(recall, edit rng)
-      .map(code => Question { reading: Reading { code }, edge_topic: topic, end }),
+    title,
+    verdict: if hinge.clause.exception is none { :covered } else { :not_covered },
+    questions: hinge.find_codes(recall, edit rng)
+      .map(code => Question { reading: Reading { code }, edge_topic: topic, hinge }),
   }
 }
 
