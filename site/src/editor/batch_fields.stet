@@ -119,7 +119,7 @@ view Picker(segment: SegmentDraft, limit: LimitDraft, label: Str, on.change: Lim
   }
 
   fn choose(chosen: [Option]) {
-    codes = Set.of(chosen.map(option => option.value.trim().upper_ascii()))
+    codes = Set.of(chosen.map(code_of))
     on.change(LimitDraft { ..limit, picked: codes.keys() })
   }
 
@@ -136,10 +136,13 @@ view Picker(segment: SegmentDraft, limit: LimitDraft, label: Str, on.change: Lim
 }
 
 // MultiSelect leaves out an option whose value is chosen already, and Enter would then take the
-// next.
+// next. So a repeat is offered under a value of its own, with a space that `code_of` takes off.
 fn as_repeat(option: Option) -> Option {
   Option { value: "{option.value} ", label: "{option.label} (already chosen)" }
 }
+
+// The option may be a listed one, one from `as_repeat`, or text as it was typed.
+fn code_of(option: Option) -> Text { option.value.trim().upper_ascii() }
 
 view Range(is_date: Bool, limit: LimitDraft, label: Str, on.change: LimitDraft) {
   <div class="range">
