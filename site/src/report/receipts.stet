@@ -2,7 +2,6 @@
 import locale
 import ../rules/results { Gain }
 import ../state/handover { Receipt }
-import ../state/saved_records
 
 pub view Receipts() {
   <div role="status">
@@ -24,16 +23,16 @@ view FileReceipt(receipt: Receipt) {
   <li>
     <span class="file muted">{receipt.file_name}</span>
     match receipt.outcome {
-      :added(_, _, _)
-        if not receipt.is_on_disk and not saved_records.has_failed => <span class="outcome">
-          "Saving…"
+      :added(addition) => match handover.save_state(receipt, addition) {
+        :saving => <span class="outcome">"Saving…"</span>
+        :saved => <span class="outcome">
+          {summary(addition.gains)}
+          if addition.has_nameless { " Results with no name were left out." }
         </span>
-      :added(gains, true, has_nameless) if receipt.is_on_disk => <span class="outcome">
-        {summary(gains)} if has_nameless { " Results with no name were left out." }
-      </span>
-      :added(gains, _, _) => <span class="outcome trouble">
-        "{whose(gains)}: these results couldn't be saved. This browser's storage may be full. Make room, and add the file again before you rely on the report."
-      </span>
+        :not_saved => <span class="outcome trouble">
+          "{whose(addition.gains)}: these results couldn't be saved. This browser's storage may be full. Make room, and add the file again before you rely on the report."
+        </span>
+      }
       :not_results => <span class="outcome trouble">
         "Refused: it isn't a file of results, or it can't be read in full."
       </span>

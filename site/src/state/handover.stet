@@ -9,13 +9,13 @@ import ./saved_records
 import ./saving
 import ./team
 
-pub type Outcome =
-  | added(gains: List<Gain>, has_notes: Bool, has_nameless: Bool)
-  | not_results
-  | blank_rename
-  | nothing_to_add_to
+pub data Addition { gains: List<Gain>, has_nameless: Bool, are_notes_saved: Bool }
 
-pub data Receipt { file_name: Text, outcome: Outcome, is_on_disk: Bool = false }
+pub type Outcome = added(Addition) | not_results | blank_rename | nothing_to_add_to
+
+pub data Receipt { file_name: Text, outcome: Outcome, are_records_saved: Bool = false }
+
+pub type SaveState = saving | saved | not_saved
 
 // What became of each file, with the latest lot first.
 pub var receipts = List<Receipt>()
@@ -24,9 +24,15 @@ pub live has_results = not homes.stored_keys.is_empty()
 
 // A save that failed is tried again with the next one, so this may come much later.
 task confirm_saves {
-  run while saved_records.is_saved and @receipts.any(receipt => not receipt.is_on_disk)
+  run while saved_records.is_saved and @receipts.any(receipt => not receipt.are_records_saved)
 
-  for edit receipt in @receipts { receipt.is_on_disk = true }
+  for edit receipt in @receipts { receipt.are_records_saved = true }
+}
+
+// Results are only called saved once their records are on disk, and each has its note.
+pub fn save_state(receipt: Receipt, addition: Addition) -> SaveState {
+  if not receipt.are_records_saved and not saved_records.has_failed { return :saving }
+  if receipt.are_records_saved and addition.are_notes_saved { :saved } else { :not_saved }
 }
 
 pub fn hand_in(name: Str) { download(name, [results_of(name)]) }
@@ -82,8 +88,8 @@ fn add(contents: List<Results>?) -> Outcome {
   if saved_records.is_unavailable { return :nothing_to_add_to }
 
   gains = intake.agents.map(handed => adding.add(handed, edition))
-  has_notes = intake.agents.all(handed => adding.has_note(handed.name))
-  :added(gains, has_notes, intake.has_nameless)
+  are_notes_saved = intake.agents.all(handed => adding.has_note(handed.name))
+  :added(Addition { gains, has_nameless: intake.has_nameless, are_notes_saved })
 }
 
 pub fn dismiss() { @receipts.clear() }
