@@ -31,7 +31,7 @@ pub fn add(handed: Results, edition: Str) -> Gain {
   Gain.of(here, parts.map(part => part.shown_name()), handed, edition)
 }
 
-pub fn has_note(name: Str) -> Bool { saved_notes.all.has(home_of(name)) }
+pub fn has_note(name: Str) -> Bool { saved_notes.has(home_of(name)) }
 
 // A name for each agent here who has one of the names in these results, or else a new agent's.
 fn names_here(handed: Results) -> List<Text> {

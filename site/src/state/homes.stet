@@ -21,7 +21,7 @@ pub live directory = Directory.of(saved_records.namings + saved_names.all)
 // By their homes, for each agent who has a record that can be read.
 pub live original_names = Map.of(saved_records.original_names, name => (home_of(name), name))
 
-pub live stored_keys = Set.of(saved_records.keys + saved_notes.all.keys()).keys()
+pub live stored_keys = Set.of(saved_records.keys + saved_notes.keys).keys()
 
 live former_keys_by_home = @stored_keys
   .filter(stored_key => home_for_stored(stored_key) != stored_key)
@@ -58,7 +58,7 @@ pub fn stored_for(name: Str) -> (Stored, List<Stored>) {
 }
 
 fn stored_under(key: Str, name: Str) -> Stored {
-  Stored { record: record_under(key, name), note: saved_notes.all.get(key) }
+  Stored { record: record_under(key, name), note: saved_notes.get(key) }
 }
 
 // If a new record takes the place of one that can't be read, only a note can show that it had no

@@ -1,32 +1,20 @@
-// Renames, as the browser keeps them, each under the agent's home. This kind of storage says at
-// once whether a write worked. A record has its agent's naming too, once it's next saved, so that
-// neither being damaged parts an agent from their hold.
-import json
-import storage
-import tab
+// Renames, as the browser keeps them, each under the agent's home. A record has its agent's naming
+// too, once it's next saved, so that neither being damaged parts an agent from their hold.
 import ../rules/names { key_of }
 import ../rules/renaming { Naming, combined }
+import ./shelves { shelf }
 
-const prefix = "naming/"
+live stored = shelf<Naming>(:unsent, "naming/")
 
-pub var all = read_all()
-
-live other_tabs = storage.watch(prefix, on.outside_change: read_again())
-
-// A tab that the browser has frozen hears nothing.
-task catch_up {
-  run while tab.visible
-
-  read_again()
-}
+pub live all = @stored.all.values().filter_map(naming => naming.as_read())
 
 // Returns false if it couldn't be saved, and nothing has then changed.
 pub fn save(home: Str, naming: Naming) -> Bool {
-  is_saved = Storage.set(:unsent, "{prefix}{home}", json.encode(naming))
+  is_saved = @stored.write(home, naming)
 
-  // It also replaces one that's under an earlier key of this home.
-  for earlier in stored_homes().filter(stored => stored != home and key_of(stored) == home) {
-    if is_saved { _ = Storage.set(:unsent, "{prefix}{earlier}", none) }
+  // It also replaces one that's under a former key of this home.
+  for former_key in @stored.stored_keys().filter(key => key != home and key_of(key) == home) {
+    if is_saved { @stored.remove(former_key) }
   }
 
   read_again()
@@ -35,19 +23,9 @@ pub fn save(home: Str, naming: Naming) -> Bool {
 
 // Copies a record's naming, without undoing a rename that this tab hasn't heard of yet.
 pub fn back_up(home: Str, naming: Naming) {
-  kept = read(home)
+  kept = @stored.read(home)?.as_read()
   whole = combined(naming, kept else naming)
   if kept != whole { _ = save(home, whole) }
 }
 
-pub fn read_again() { @all = read_all() }
-
-fn read(home: Str) -> Naming? {
-  json.try_decode<Naming>(try Storage.get(:unsent, "{prefix}{home}"))?.as_read()
-}
-
-fn stored_homes() -> List<Text> {
-  Storage.keys(:unsent).filter_map(stored => Text(try stored.strip_prefix(prefix)))
-}
-
-fn read_all() -> List<Naming> { stored_homes().filter_map(home => read(home)) }
+pub fn read_again() { @stored.read_again() }

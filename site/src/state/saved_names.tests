@@ -1,4 +1,5 @@
 // Renames that an earlier version of the page saved. report/rename.tests has those made today.
+import json
 import test_tabs
 import unicode
 import ../earlier { ayse, ayse_in_capitals, careful, careless, earlier_file, opened_on }

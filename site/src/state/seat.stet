@@ -22,7 +22,7 @@ pub live agent: Agent? = if key_of(@signed_in.value).is_empty() {
 // Whether a clearing by this agent would outlast the tab. It would if there's a note to remove, and
 // a saved record that would miss it.
 pub live can_record = @agent?.expects_note == true
-  and saved_notes.all.has(@home)
+  and saved_notes.has(@home)
   and not saved_records.has_failed
   and not saved_records.is_unavailable
 
