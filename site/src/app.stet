@@ -10,11 +10,12 @@ import ./editor/editor { Editor }
 import ./report/report { Report }
 import ./state/current
 import ./state/line
-import ./state/saved_notes
 import ./state/saved_records
+import ./state/saving
 
-// No record is saved ahead of its note.
-claim before saved_records.save(home, _) { saved_notes.save(key: home) called }
+// Nothing goes around the function that saves a record's note first.
+claim never uses saved_records.save except [saving.change]
+claim never uses saved_records.remove except [saving.change]
 
 // The screen is in the address's query, and not its path, so the site works in any host's folder.
 const config = site.Config { base: "./" }

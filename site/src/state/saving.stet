@@ -38,6 +38,8 @@ fn record_to_change(original_name: Str) -> Agent {
 }
 
 fn write(home: Str, take agent: Agent) {
+  claim before saved_records.save(key, _) { saved_notes.save(key: key) called }
+
   if agent.naming is some(naming) { saved_names.back_up(home, naming) }
   saved_records.save(home, after_saving_note(home, agent))
 
