@@ -12,6 +12,7 @@
 //    taken as coming from different desks, so any later call counts. They go by their stamps alone,
 //    which is why the order of the files doesn't matter.
 import ./agents { Agent, Attempt, settled, with_attempts }
+import ./names { tidy }
 import ./notes { Note }
 import ./readiness { hold_calls, most_calls_owed, recently_cleared_a_recall }
 import ./renaming { Naming }
@@ -25,12 +26,33 @@ pub data Stored { record: Agent, note: Note? }
 // The record that the page judges, which is all that's stored for an agent, joined and restored.
 // `own` is what's under their home, and `others` what's under their former keys (state/homes.stet).
 pub fn judged(own: Stored, others: [Stored], now: Moment) -> Agent {
+  // These carry rules 3 and 5 from storage to `standing`. The claims of restoring and joining are
+  // steps toward them.
   claim takes_in(result, own, now)
   claim every other in others { takes_in(result, other, now) }
   claim result.is_on_team == (own.record.is_on_team or others.any(other => other.record.is_on_team))
 
   whole = joined_in_browser(own, others, now)
   if own.note is none { restored_from_note(whole, none, now) } else { whole }
+}
+
+// Rule 3, when saving fails. Whatever record is found in place of the true one, its note keeps the
+// agent on hold for the hour, whether that's under their home or a former key.
+pub proof fn a_hold_outlasts_its_record(
+  agent: Agent,
+  clearing: Attempt,
+  note: Note,
+  own: Stored,
+  others: [Stored],
+  later: Moment,
+) {
+  require agent.attempts.has(clearing) and clearing.cleared_a_recall()
+  require note.includes(Note.about(agent, clearing.at))
+  require own.note == note or others.any(other => other.note == note)
+  require later - clearing.at < 1h
+  claim if judged(own, others, later) returns whole {
+    recently_cleared_a_recall(whole.attempts, later)
+  }
 }
 
 // Whether a record has all that was stored under one key, and any hold that there was under it.
@@ -100,7 +122,7 @@ pub fn restored_from_note(saved: Agent, note: Note?, now: Moment) -> Agent {
 }
 
 // They go at the end, until the record is settled.
-pub fn with_lost_clearings(saved: Agent, note: Note?, now: Moment) -> Agent {
+fn with_lost_clearings(saved: Agent, note: Note?, now: Moment) -> Agent {
   spec is_whole = match note {
     some(found) => every noted in found.clearings { saved.attempts.has(noted) }
     none => not saved.expects_note
@@ -160,7 +182,12 @@ pub fn joined_in_file(parts: [Results]) -> Results {
   if parts is [only] { return only }
 
   var whole = Agent.stranger(parts[0].name)
-  for part in parts { whole = added_results(whole, part) }
+  for part in parts {
+    invariant tidy(whole.shown_name()) != ""
+
+    whole = added_results(whole, part)
+  }
+
   Results.of(with_holds_carried(whole, parts.map(part => most_calls_owed(in_order(part.attempts)))))
 }
 
@@ -336,6 +363,7 @@ pub fn added_results(take here: Agent, handed: Results) -> Agent {
 
   claim result.attempts.strictly_sorted(goes_before)
 
+  // Rule 11.
   spec has_new_answer = any attempt in handed.attempts {
     not is_stand_in(attempt) and not (old here).attempts.has(attempt)
   }

@@ -1,11 +1,10 @@
 // A hold mustn't depend on one save, since a record can fail to save, be damaged, or be overwritten
 // by a tab that has an older copy. So each agent's recent clearings are also kept in a note, apart
 // from their record. A note that can't be brought up to date is removed, which takes no room, and
-// its absence then counts as a clearing.
+// its absence then counts as a clearing. combining.stet reads a record with its note.
 import json { Json }
 import ./agents { Agent, Attempt }
-import ./combining { with_lost_clearings }
-import ./readiness { calls_after, calls_owed, hold_time, recently_cleared_a_recall }
+import ./readiness { calls_after, calls_owed, hold_time }
 import ./stamps { unstamped }
 
 pub data Note { clearings: List<Attempt> } where clearings.all(noted => noted.cleared_a_recall())
@@ -38,17 +37,3 @@ pub fn Note.includes(self, other: Note) -> Bool {
 
 // The note as it was written before answers had stamps.
 pub fn Note.without_stamps(self) -> Note { Note { clearings: @clearings.map(unstamped) } }
-
-// Whatever record is found in place of the true one, the note keeps the agent on hold for the hour.
-pub proof fn a_hold_outlasts_its_record(
-  agent: Agent,
-  clearing: Attempt,
-  found: Agent,
-  note: Note,
-  later: Moment,
-) {
-  require agent.attempts.has(clearing) and clearing.cleared_a_recall()
-  require note.includes(Note.about(agent, clearing.at))
-  require later - clearing.at < 1h
-  claim recently_cleared_a_recall(with_lost_clearings(found, note, later).attempts, later)
-}

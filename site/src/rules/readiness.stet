@@ -28,11 +28,6 @@ pub data Hold { calls_left: Int, time_left: Duration }
 
 pub data Standing { status: Status, checks_passed: Int, recent: Tally, hold: Hold? }
 
-spec fn latest_was_right(attempts: [Attempt], check: Check) -> Bool {
-  attempts.filter(attempt => attempt.check_id == check.id).last() is some(latest)
-    and latest.given == latest.expected
-}
-
 // The check has been answered, and each miss on it was followed by two right answers in a row.
 spec fn is_passed(attempts: [Attempt], check: Check) -> Bool {
   tries = attempts.filter(attempt => attempt.check_id == check.id)
@@ -42,7 +37,6 @@ spec fn is_passed(attempts: [Attempt], check: Check) -> Bool {
 
 // One right answer passes a check, but it takes two in a row to make up for a miss.
 pub fn progress(attempts: [Attempt], check: Check) -> Progress {
-  claim if result == :passed { latest_was_right(attempts, check) }
   claim (result == :passed) == is_passed(attempts, check)
 
   tries = attempts.filter(attempt => attempt.check_id == check.id)
@@ -124,14 +118,12 @@ pub spec fn is_ready(agent: Agent, plan: Syllabus, now: Moment) -> Bool {
 pub fn standing(agent: Agent, plan: Syllabus, now: Moment) -> Standing {
   spec answers = agent.attempts.filter(attempt => attempt.edition == plan.edition)
 
+  // Rule 3, in the brief's words.
   claim if recently_cleared_a_recall(agent.attempts, now) { result.status != :ready }
+
+  // Just who is on hold, who is ready, and what's shown of the rest. Rule 4 rests on the second,
+  // along with the checks that hinges.stet finds.
   claim (result.status == :on_hold) == recently_cleared_a_recall(agent.attempts, now)
-
-  // Nobody is ready unless their latest answer to every check of this notice was right.
-  claim if result.status == :ready {
-    every check in plan.checks { latest_was_right(answers, check) }
-  }
-
   claim (result.status == :ready) == is_ready(agent, plan, now)
   claim (result.status == :not_started)
     == (answers.is_empty() and not recently_cleared_a_recall(agent.attempts, now))

@@ -103,6 +103,7 @@ pub fn Gain.of(here: Agent, names_here: [Text], handed: Results, edition: Str) -
   }
 }
 
+// Rule 8, with the next.
 pub proof fn files_are_added_in_any_order(here: Agent, one: Results, other: Results) {
   claim added_results(added_results(here, one), other).attempts
     == added_results(added_results(here, other), one).attempts
@@ -125,7 +126,7 @@ pub proof fn a_file_counts_once(here: Agent, handed: Results) {
   )
 }
 
-// A settled record is in this order.
+// Rule 9, with `a_file_reads_back`. A settled record is in this order.
 pub proof fn an_empty_browser_gets_the_same_answers(empty: Agent, handed: Results) {
   require empty.attempts.is_empty() and handed.attempts.strictly_sorted(goes_before)
   claim added_results(empty, handed).attempts == handed.attempts
@@ -138,6 +139,7 @@ spec fn is_later(call: Attempt, clearing: Attempt) -> Bool {
   if call.desk() == clearing.desk() { goes_before(clearing, call) } else { call.at > clearing.at }
 }
 
+// Rule 10.
 pub proof fn no_earlier_call_lifts_a_hold(
   here: Agent,
   handed: Results,
